@@ -1,0 +1,64 @@
+// A set of pixels, such as the whole of an object or the part of it that can be seen.
+import ./geometry { Bounds, height, width }
+import ./row { Row }
+
+pub data Mask { rows: List<Row> } where rows.size == height
+
+pub fn Mask.new() -> Mask { Mask { rows: List.filled(height, Row()) } }
+
+pub fn Mask.has(self, x: Int, y: Int) -> Bool { 0 <= y < height and @rows[y].has(x) }
+
+pub fn Mask.area(self) -> Int {
+  claim result == range_list(0, height).sum(y => range_list(0, width).count(x => @has(x, y)))
+
+  @rows.sum(row => row.area())
+}
+
+pub fn Mask.remove(edit self, other: Mask) {
+  claim every x: Int, y: Int { @has(x, y) == ((old self).has(x, y) and not other.has(x, y)) }
+
+  for y in 0..height { @rows[y].remove(other.rows[y]) }
+}
+
+// The tight box: it holds every pixel, and each of its four sides touches one.
+pub fn Mask.bounds(self) -> Bounds? {
+  claim is_tight(result, self)
+
+  var found: Bounds? = none
+  for y, row in @rows {
+    invariant is_tight_above(y, found, self)
+    invariant if found is some(box) { box.top < y }
+
+    if row.is_empty() { continue }
+    (left, right) = (row.spans[0].from, row.spans[row.spans.size - 1].to)
+    prove @has(left, y) and @has(right - 1, y)
+    prove every x: Int {
+      if @has(x, y) { left <= x < right }
+    }
+
+    found = match found {
+      none => Bounds { left, top: y, right, bottom: y + 1 }
+      some(box) => Bounds {
+        left: min(box.left, left),
+        top: box.top,
+        right: max(box.right, right),
+        bottom: y + 1,
+      }
+    }
+  }
+
+  found
+}
+
+pub spec fn is_tight(bounds: Bounds?, mask: Mask) -> Bool { is_tight_above(height, bounds, mask) }
+
+spec fn is_tight_above(end: Int, bounds: Bounds?, mask: Mask) -> Bool {
+  box = bounds else return every x: Int, y: Int { y >= end or not mask.has(x, y) }
+  (every x: Int, y: Int {
+    if y < end and mask.has(x, y) { box.has(x, y) }
+  })
+    and (any y in 0..height { mask.has(box.left, y) })
+    and (any y in 0..height { mask.has(box.right - 1, y) })
+    and (any x in 0..width { mask.has(x, box.top) })
+    and (any x in 0..width { mask.has(x, box.bottom - 1) })
+}

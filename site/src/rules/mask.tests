@@ -1,0 +1,17 @@
+import ./sketches { sketch }
+
+test "removing a mask can cut another in two" {
+  var bar = sketch("###### ######")
+  bar.remove(sketch("..##.. #..##. ######"))
+  expect bar == sketch("##..## .##..#")
+  expect bar.area() == 7
+}
+
+test "a tight box reaches the farthest pixel on each side" {
+  expect sketch("..... ...#. ..... .#..# ..#..").bounds()
+    == Bounds { left: 1, top: 1, right: 5, bottom: 5 }
+}
+
+test "an empty mask has no area and no box" {
+  expect Mask().area() == 0 and Mask().bounds() is none
+}
