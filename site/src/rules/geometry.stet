@@ -7,6 +7,15 @@ pub const height = 600
 pub type X = Int where 0 <= it <= width
 pub type Y = Int where 0 <= it <= height
 
+pub data Point { x: X, y: Y }
+
+// The point of the picture that's nearest to a place, which may be outside it.
+pub fn Point.nearest(x: F64, y: F64) -> Point {
+  Point { x: x.round().to_int_clamped(0, width), y: y.round().to_int_clamped(0, height) }
+}
+
+pub fn Point.distance_to(self, other: Point) -> F64 { F64(@x - other.x).hypot(F64(@y - other.y)) }
+
 // The pixels from `left` up to but not including `right`, and likewise from `top` to `bottom`.
 pub data Bounds { left: X, top: Y, right: X, bottom: Y }
 

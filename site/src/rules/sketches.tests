@@ -1,5 +1,7 @@
 // Helpers that let a test write its shapes by hand.
+import ./geometry { Point }
 import ./mask { Mask }
+import ./outline { Outline }
 import ./row { Span }
 
 // A mask drawn in text, where "#" is a pixel and a space ends a row.
@@ -12,4 +14,22 @@ pub fn sketch(drawing: Str) -> Mask {
   }
 
   drawn
+}
+
+pub fn polygon(corners: [(Int, Int)]) -> Outline {
+  Outline { corners: corners.map(((x, y)) => Point { x, y }) }
+}
+
+pub fn rectangle(left: Int, top: Int, right: Int, bottom: Int) -> Outline {
+  polygon([(left, top), (right, top), (right, bottom), (left, bottom)])
+}
+
+// Generated outlines stay in one small corner of the picture, so that they often meet.
+pub const small = 12
+
+pub type Small = Int where 0 <= it <= small
+pub data Doodle { corners: List<(Small, Small)> } where 3 <= corners.size <= 8
+
+pub fn Doodle.outline(self) -> Outline {
+  Outline { corners: @corners.map(((x, y)) => Point { x, y }) }
 }

@@ -1,0 +1,37 @@
+import ./sketches { Doodle, polygon, rectangle, sketch, small }
+
+expect rectangle(1, 1, 4, 3).fill() == sketch(".... .### .###")
+expect polygon([(0, 0), (3, 3), (6, 6)]).fill() == Mask()
+expect rectangle(0, 0, width, height).fill().area() == 576_000
+
+test "two triangles that share a side share no pixel, and leave no gap" {
+  expect polygon([(0, 0), (3, 0), (3, 3)]).fill() == sketch("### .## ..#")
+  expect polygon([(0, 0), (3, 3), (0, 3)]).fill() == sketch("... #.. ##.")
+}
+
+// Casts a ray to the right from the pixel's center, and counts the sides that it meets.
+fn is_inside(outline: Outline, x: Int, y: Int) -> Bool {
+  (center_x, center_y) = (F64(x) + 0.5, F64(y) + 0.5)
+  var met = 0
+  for corner in 0..outline.corners.size {
+    (a, b) = outline.side(corner)
+    if (F64(a.y) < center_y) == (F64(b.y) < center_y) { continue }
+    if F64(a.x) + (center_y - F64(a.y)) * F64(b.x - a.x) / F64(b.y - a.y) > center_x { met += 1 }
+  }
+
+  met % 2 == 1
+}
+
+test "filling agrees with asking each pixel" (doodle: Doodle) {
+  outline = doodle.outline()
+  filled = outline.fill()
+  for y in 0..=small {
+    for x in 0..=small { expect filled.has(x, y) == is_inside(outline, x, y) }
+  }
+}
+
+test "an outline that's moved stops at the edge, and keeps its shape" {
+  expect rectangle(10, 10, 30, 50).moved(5, -4) == rectangle(15, 6, 35, 46)
+  expect rectangle(10, 10, 30, 50).moved(-99, 9999) == rectangle(0, 560, 20, 600)
+  expect rectangle(10, 10, 30, 50).moved(9999, -99) == rectangle(940, 0, 960, 40)
+}
