@@ -24,7 +24,7 @@ pub fn Row.is_empty(self) -> Bool { @spans.is_empty() }
 
 // Adds a span to the right of all the others, and joins it to the last if they touch.
 pub fn Row.append(edit self, span: Span) {
-  require @spans.all(other => other.to <= span.from)
+  require @spans.is_empty() or @spans[@spans.size - 1].to <= span.from
   claim every x: Int { @has(x) == ((old self).has(x) or span.from <= x < span.to) }
 
   if @spans.last() is some(last) and last.to == span.from {
