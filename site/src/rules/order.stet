@@ -1,5 +1,6 @@
 // What lies behind what. The labeller says it of pairs, and this keeps one order from front to back
 // that agrees with all that they've said. No such order can exist if the statements make a loop.
+import json { Json }
 
 pub type Id = Size
 
@@ -12,6 +13,8 @@ pub data WouldLoop { chain: List<Id> }
 pub type Order { pub readonly front_to_back: List<Id>, pub readonly links: List<Link> }
   claim agrees(@front_to_back, @links)
   claim @links.all(link => @front_to_back.has(link.back) and @front_to_back.has(link.front))
+
+pub Order is Json
 
 // Nothing is listed twice, or is said to lie behind itself or behind something that's listed later.
 fn agrees(ids: [Id], links: [Link]) -> Bool {

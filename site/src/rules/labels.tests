@@ -1,0 +1,52 @@
+import ./order { WouldLoop }
+import ./sketches { polygon, rectangle }
+
+fn three_objects() -> Labels {
+  var labels = Labels()
+  for left in 0..3 { _ = labels.add(Object { outline: rectangle(left, 0, 9, 9) }) }
+  labels
+}
+
+test "an object is named by its class and a number that's never used again" {
+  var labels = three_objects()
+  labels.classify(2, :jar)
+  expect labels.name(1) == "Object 1" and labels.name(2) == "Jar 2"
+  labels.remove(3)
+  expect labels.add(Object { outline: rectangle(0, 0, 1, 1) }) == 4
+}
+
+test "an outline has to enclose a pixel" {
+  var labels = three_objects()
+  line = polygon([(0, 0), (5, 0), (9, 0)])
+  expect labels.add(Object { outline: line }) fails EnclosesNothing {}
+  expect labels.reshape(1, line) fails EnclosesNothing {}
+  expect labels == three_objects()
+}
+
+test "a pair can be turned round, unless other statements stand in the way" {
+  var labels = three_objects()
+  labels.put_behind(3, 1)
+  labels.reorder(1, 3)
+  labels.put_behind(1, 2)
+  labels.put_behind(2, 3)
+  expect labels.reorder(3, 1) fails WouldLoop { chain: [1, 2, 3] }
+  expect labels.order.says(1, 3)
+}
+
+test "a checked pair is reopened when either outline changes" {
+  var labels = three_objects()
+  labels.mark_distinct(2, 1)
+  labels.reshape(3, rectangle(0, 0, 5, 5))
+  expect labels.are_distinct(1, 2)
+  labels.reshape(each(1, 2), rectangle(0, 0, 5, 5))
+  expect not labels.are_distinct(1, 2)
+}
+
+test "saved labels read back, but not if a loop or a stranger was written into them" {
+  var labels = three_objects()
+  labels.put_behind(2, 1)
+  saved = json.encode(labels)
+  expect json.try_decode<Labels>(saved) == labels
+  link = each(`{"back":1,"front":2}`, `{"back":3,"front":3}`, `{"back":7,"front":1}`)
+  expect json.try_decode<Labels>(saved.replace(`"links":[`, `"links":[` + link + ",")) is none
+}
