@@ -16,6 +16,7 @@ pub type Labels {
   distinct: List<(Id, Id)>,
   next_id: Id,
 }
+  // allow(slow-guard): This is tested as labels are loaded, and a scene has a few dozen objects.
   claim every id, _ in @objects { id < @next_id and @order.front_to_back.has(id) }
   claim every id in @order.front_to_back { @objects.has(id) }
 
@@ -55,10 +56,15 @@ pub fn Labels.reshape(edit self, id: Id, outline: Outline) {
 
 pub fn Labels.classify(edit self, id: Id, product: Product) { @objects[id].product = product }
 
-pub fn Labels.put_behind(edit self, back: Id, front: Id) { @order.put_behind(back, front) }
+pub fn Labels.put_behind(edit self, back: Id, front: Id) {
+  require @objects.has(back) and @objects.has(front)
+
+  @order.put_behind(back, front)
+}
 
 // Says that `back` lies behind `front`, in place of whatever was said of the two before.
 pub fn Labels.reorder(edit self, back: Id, front: Id) {
+  require @objects.has(back) and @objects.has(front)
   claim if fails { identical(self, old self) } else { @order.says(back, front) }
 
   var changed = @order

@@ -11,8 +11,9 @@ pub data Link { back: Id, front: Id }
 pub data WouldLoop { chain: List<Id> }
 
 pub type Order { pub readonly front_to_back: List<Id>, pub readonly links: List<Link> }
+  // allow(slow-guard): This is tested as labels are loaded, and a scene has a few dozen objects.
   claim agrees(@front_to_back, @links)
-  claim @links.all(link => @front_to_back.has(link.back) and @front_to_back.has(link.front))
+    and @links.all(link => @front_to_back.has(link.back) and @front_to_back.has(link.front))
 
 pub Order is Json
 
@@ -65,7 +66,7 @@ fn Order.is_before(self, one: Id, other: Id) -> Bool {
 
 // People outline what's in plain view first, so a new object starts at the back.
 pub fn Order.add(edit self, id: Id) {
-  require not @front_to_back.has(id)
+  proved require not @front_to_back.has(id)
   claim @front_to_back == old @front_to_back + [id] and @links == old @links
 
   @front_to_back.push(id)
@@ -83,7 +84,7 @@ pub fn Order.remove(edit self, id: Id) {
 }
 
 pub fn Order.put_behind(edit self, back: Id, front: Id) {
-  require @front_to_back.has(back) and @front_to_back.has(front)
+  proved require @front_to_back.has(back) and @front_to_back.has(front)
   claim if fails { identical(self, old self) }
   claim if succeeds {
     every link: Link {

@@ -1,0 +1,105 @@
+// Works out what can be seen of each object.
+import ./labels { Labels }
+import ./mask { Mask }
+import ./order { Id }
+
+// An object's pixels. However many pieces `visible` falls into, they're all in this one mask.
+pub data Shape { key id: Id, whole: Mask, visible: Mask }
+
+// Gives a shape for each object, from front to back.
+pub fn shapes(labels: Labels) -> List<Shape> {
+  // Each object counts exactly once, and its whole shape is what its outline encloses.
+  claim result.map(shape => shape.id) == labels.order.front_to_back
+  claim every shape in result { shape.whole == labels.objects[shape.id].outline.fill() }
+
+  // A pixel of an object is visible just when nothing earlier in the order has it too.
+  claim every at in 0..result.size { shows_uncovered(result, at) }
+
+  var found = List<Shape>()
+  for done, id in labels.order.front_to_back {
+    invariant found.size == done
+    invariant every at in 0..done { found[at].id == labels.order.front_to_back[at] }
+    invariant every shape in found { shape.whole == labels.objects[shape.id].outline.fill() }
+    invariant every at in 0..done { shows_uncovered(found, at) }
+
+    whole = labels.objects[id].outline.fill()
+    visible = uncovered(whole, found)
+    found.push(Shape { id, whole, visible })
+  }
+
+  found
+}
+
+spec fn shows_uncovered(all: [Shape], at: Int) -> Bool {
+  require 0 <= at < all.size
+
+  every x: Int, y: Int {
+    all[at].visible.has(x, y)
+      == (all[at].whole.has(x, y) and every earlier in 0..at { not all[earlier].whole.has(x, y) })
+  }
+}
+
+fn uncovered(whole: Mask, in_front: [Shape]) -> Mask {
+  claim every x: Int, y: Int {
+    result.has(x, y)
+      == (whole.has(x, y) and every at in 0..in_front.size { not in_front[at].whole.has(x, y) })
+  }
+
+  var left = whole
+  for done, shape in in_front {
+    invariant every x: Int, y: Int {
+      left.has(x, y)
+        == (whole.has(x, y) and every at in 0..done { not in_front[at].whole.has(x, y) })
+    }
+
+    left.remove(shape.whole)
+  }
+
+  left
+}
+
+// What must never happen to a pixel, whatever has been said about the order.
+pub proof fn each_pixel_is_seen_once(labels: Labels, x: Int, y: Int) {
+  spec all = shapes(labels)
+
+  // It's never visible for two objects.
+  claim every one in all {
+    every other in all {
+      one.id == other.id or not (one.visible.has(x, y) and other.visible.has(x, y))
+    }
+  }
+
+  // It's never lost: if any object has it, it's visible for one.
+  claim if all.any(shape => shape.whole.has(x, y)) { all.any(shape => shape.visible.has(x, y)) }
+
+  // It never shows through an object that was said to be in front.
+  claim every back in all {
+    every front in all {
+      if labels.order.says(back.id, front.id) and front.whole.has(x, y) {
+        not back.visible.has(x, y)
+      }
+    }
+  }
+}
+
+pub type Percent = Decimal(1)
+
+pub fn Shape.hidden(self) -> Percent {
+  area = @whole.area()
+  percent(area - @visible.area(), area)
+}
+
+pub fn percent(part: Int, all: Int) -> Percent { Percent.units(thousandths(part, all)) }
+
+// Rounds to the nearest, except that 0 and 1000 are kept for none and for all. So an object that's
+// 100% hidden really can't be seen.
+fn thousandths(part: Int, all: Int) -> Int {
+  require 0 <= part <= all
+  claim (result == 0) == (part == 0) and (result == 1000) == (0 < part and part == all)
+  claim if all <= 2000 * part < 1999 * all { 2 * (result * all - 1000 * part).abs() <= all }
+  claim (result * all - 1000 * part).abs() <= all
+
+  if part == 0 { return 0 }
+  if part == all { return 1000 }
+  ((2000 * part + all) / (2 * all)).clamp(1, 999)
+}
