@@ -33,3 +33,15 @@ pub data Doodle { corners: List<(Small, Small)> } where 3 <= corners.size <= 8
 pub fn Doodle.outline(self) -> Outline {
   Outline { corners: @corners.map(((x, y)) => Point { x, y }) }
 }
+
+// Any pattern of eight pixels by eight.
+pub fn speckles(bits: u64) -> Mask {
+  var drawn = Mask()
+  for at in 0..64 {
+    if (bits >> at) & 1 == 1 {
+      drawn.rows[at / 8].append(Span { from: at % 8, to: at % 8 + 1 })
+    }
+  }
+
+  drawn
+}
