@@ -23,3 +23,7 @@ pub fn Bounds.width(self) -> Int { @right - @left }
 pub fn Bounds.height(self) -> Int { @bottom - @top }
 
 pub fn Bounds.has(self, x: Int, y: Int) -> Bool { @left <= x < @right and @top <= y < @bottom }
+
+pub fn Bounds.overlaps(self, other: Bounds) -> Bool {
+  @left < other.right and other.left < @right and @top < other.bottom and other.top < @bottom
+}

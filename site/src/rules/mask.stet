@@ -20,6 +20,12 @@ pub fn Mask.remove(edit self, other: Mask) {
   for y in 0..height { @rows[y].remove(other.rows[y]) }
 }
 
+pub fn Mask.shared_with(self, other: Mask) -> Mask {
+  claim every x: Int, y: Int { result.has(x, y) == (@has(x, y) and other.has(x, y)) }
+
+  Mask { rows: List.filled_by(height, y => @rows[y].shared_with(other.rows[y])) }
+}
+
 // The tight box: it holds every pixel, and each of its four sides touches one.
 pub fn Mask.bounds(self) -> Bounds? {
   claim is_tight(result, self)

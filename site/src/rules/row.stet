@@ -41,6 +41,16 @@ pub fn Row.remove(edit self, other: Row) {
   for hole in other.spans { @spans = cut(@spans, hole) }
 }
 
+pub fn Row.shared_with(self, other: Row) -> Row {
+  claim every x: Int { result.has(x) == (@has(x) and other.has(x)) }
+
+  if @is_empty() or other.is_empty() { return Row() }
+  var outside = copy self, inside = self
+  outside.remove(other)
+  inside.remove(outside)
+  inside
+}
+
 fn cut(spans: [Span], hole: Span) -> List<Span> {
   proved require are_in_order(spans)
   claim are_in_order(result)

@@ -89,7 +89,14 @@ pub fn Shape.hidden(self) -> Percent {
   percent(area - @visible.area(), area)
 }
 
-pub fn percent(part: Int, all: Int) -> Percent { Percent.units(thousandths(part, all)) }
+// The pixels that both have, out of those that either has. It's also called intersection over
+// union.
+pub fn likeness(one: Mask, other: Mask) -> Percent {
+  shared = one.shared_with(other).area()
+  percent(shared, one.area() + other.area() - shared)
+}
+
+fn percent(part: Int, all: Int) -> Percent { Percent.units(thousandths(part, all)) }
 
 // Rounds to the nearest, except that 0 and 1000 are kept for none and for all. So an object that's
 // 100% hidden really can't be seen.
