@@ -1,0 +1,15 @@
+// The first scene, which is arranged by hand.
+import ./scene { Item, Scene }
+
+pub fn first_scene() -> Scene {
+  items = [
+    Item { product: :box, hue: 12, x: 215.0, y: 498.0, scale: 2.15 },
+    Item { product: :carton, hue: 207, x: 640.0, y: 498.0, scale: 2.15 },
+    Item { product: :bag, hue: 282, x: 785.0, y: 505.0, scale: 2.0, degrees: -5.0 },
+    Item { product: :baguette, hue: 0, x: 430.0, y: 512.0, scale: 1.95, degrees: -24.0 },
+    Item { product: :bottle, hue: 150, x: 420.0, y: 522.0, scale: 2.15 },
+    Item { product: :jar, hue: 345, x: 680.0, y: 526.0, scale: 1.9 },
+    Item { product: :apple, hue: 1, x: 105.0, y: 528.0, scale: 1.9 },
+  ]
+  Scene { hue: 200, shelves: [538], items: items.map(item => item.settled()) }
+}
