@@ -1,6 +1,7 @@
 // A picture of shelves. The page draws it, and so knows the true shape of everything in it.
 import math { tau }
 import ../rules/geometry { Point, height, width }
+import ../rules/labels { Labels, Object }
 import ../rules/outline { Outline }
 import ../rules/product { Product }
 import ./goods
@@ -37,6 +38,17 @@ const wall = 16
 
 // `shelves` has the height of each one's front edge, and `items` run from back to front.
 pub data Scene { hue: Int, shelves: List<Int>, items: List<Item> }
+
+// What a perfect labeller would say. The nearest item is object 1.
+pub fn Scene.answer(self) -> Labels {
+  var answer = Labels()
+  for item in reverse @items {
+    object = Object { outline: item.outline(), product: item.product }
+    _ = answer.add(object) catch _ { panic("every item covers some pixels") }
+  }
+
+  answer
+}
 
 // Everything that's behind the items.
 pub fn Scene.backdrop(self) -> List<Mark> {
