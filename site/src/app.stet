@@ -1,10 +1,16 @@
-import ./scenes/example
-import ./views/picture { Picture }
+// A page for outlining the goods on a shelf, hidden parts and all.
+import icons { Icon }
+import ./views/inventory { Inventory }
+import ./views/stage { Stage }
 
 view Page() {
-  <main>
-    <svg viewBox="0 0 960 600" role="img" aria-label="A shelf of goods">
-      <Picture scene={example.first_scene()} number={0}/>
-    </svg>
-  </main>
+  <div class="app">
+    <header class="top row">
+      <h1><Icon name={icons.bring_to_front}/>"Shelf Outliner"</h1>
+    </header>
+    <main>
+      <section class="easel" aria-label="Picture"><Stage/></section>
+      <Inventory/>
+    </main>
+  </div>
 }

@@ -58,6 +58,10 @@ pub fn Order.new() -> Order { Order { front_to_back: [], links: [] } }
 
 pub fn Order.says(self, back: Id, front: Id) -> Bool { @links.has(Link { back, front }) }
 
+pub fn Order.said_in_front_of(self, back: Id) -> List<Id> {
+  @links.filter(link => link.back == back).map(link => link.front).sorted()
+}
+
 fn Order.is_before(self, one: Id, other: Id) -> Bool {
   @front_to_back.find(one) is some(first)
     and @front_to_back.find(other) is some(second)

@@ -1,4 +1,6 @@
-// The first scene, which is arranged by hand.
+// The first scene, which is arranged by hand, and starts out partly labelled to show the idea.
+import ../rules/labels { Labels, Object }
+import ../rules/product { Product }
 import ./scene { Item, Scene }
 
 pub fn first_scene() -> Scene {
@@ -12,4 +14,24 @@ pub fn first_scene() -> Scene {
     Item { product: :apple, hue: 1, x: 105.0, y: 528.0, scale: 1.9 },
   ]
   Scene { hue: 200, shelves: [538], items: items.map(item => item.settled()) }
+}
+
+pub fn first_labels() -> Labels {
+  label_three() catch _ { panic("the example keeps the rules") }
+}
+
+fn label_three() -> Labels {
+  var labels = Labels()
+  bottle = labels.add(traced(:bottle))
+  baguette = labels.add(traced(:baguette))
+  box = labels.add(traced(:box))
+  labels.put_behind(baguette, bottle)
+  labels.put_behind(box, baguette)
+  labels
+}
+
+fn traced(product: Product) -> Object {
+  items = first_scene().items
+  item = items.first_where(it => it.product == product) else panic("it's in the first scene")
+  Object { outline: item.outline(), product }
 }

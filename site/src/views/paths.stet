@@ -1,5 +1,8 @@
 // Shapes in the notation of SVG's paths, which a canvas reads too.
+import ../rules/borders
 import ../rules/geometry { Point }
+import ../rules/mask { Mask }
+import ../rules/measures { Measured }
 import ../rules/outline { Outline }
 
 pub fn through(points: [Point]) -> Text {
@@ -7,3 +10,9 @@ pub fn through(points: [Point]) -> Text {
 }
 
 pub fn of_outline(outline: Outline) -> Text { through(outline.corners) + "Z" }
+
+pub fn of_mask(pixels: Mask) -> Text { borders.rings(pixels).map(of_outline).join("") }
+
+pub fn of_visible(object: Measured) -> Text {
+  object.pieces.flat_map(piece => piece.rings.map(of_outline)).join("")
+}

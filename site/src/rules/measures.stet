@@ -1,0 +1,65 @@
+// The figures for one object. The page shows these and the exports write them, so the two agree.
+import ./borders
+import ./geometry { Bounds, Point }
+import ./labels { Labels }
+import ./mask { Mask, is_tight }
+import ./order { Id }
+import ./outline { Outline }
+import ./pieces { split }
+import ./product { Product }
+import ./survey { Percent, Shape }
+
+// `middle` is a pixel that's well inside the piece, where a tag can go.
+pub data Piece { area: Int, box: Bounds, rings: List<Outline>, middle: Point }
+
+pub data Measured {
+  key id: Id,
+  name: Text,
+  product: Product?,
+  outline: Outline,
+  whole_area: Int,
+  whole_box: Bounds?,
+  visible_area: Int,
+  visible_box: Bounds?,
+  hidden: Percent,
+  pieces: List<Piece>,  // The largest comes first.
+}
+
+pub fn measure(labels: Labels, shape: Shape) -> Measured {
+  claim is_tight(result.whole_box, shape.whole) and is_tight(result.visible_box, shape.visible)
+  claim result.whole_area == shape.whole.area() and result.visible_area == shape.visible.area()
+
+  object = labels.objects[shape.id]
+  Measured {
+    id: shape.id,
+    name: labels.name(shape.id),
+    product: object.product,
+    outline: object.outline,
+    whole_area: shape.whole.area(),
+    whole_box: shape.whole.bounds(),
+    visible_area: shape.visible.area(),
+    visible_box: shape.visible.bounds(),
+    hidden: shape.hidden(),
+    pieces: split(shape.visible).map(measure_piece).sorted_by(piece => -piece.area),
+  }
+}
+
+fn measure_piece(pixels: Mask) -> Piece {
+  box = pixels.bounds() else panic("a piece has at least one pixel")
+  Piece { area: pixels.area(), box, rings: borders.rings(pixels), middle: middle_of(pixels, box) }
+}
+
+// The center of a span that's both wide, and far from the top and the bottom.
+fn middle_of(pixels: Mask, box: Bounds) -> Point {
+  var best = Point { x: box.left, y: box.top }, most_room = 0
+  for y in box.top..box.bottom {
+    for span in pixels.rows[y].spans {
+      room = (span.to - span.from) * min(y + 1 - box.top, box.bottom - y)
+      if room > most_room {
+        (best, most_room) = (Point { x: (span.from + span.to) / 2, y }, room)
+      }
+    }
+  }
+
+  best
+}

@@ -1,0 +1,22 @@
+// The scene that's open, and every scene's labels, which are saved in the browser.
+import json { Json }
+import storage
+import ../rules/labels { Labels }
+import ../scenes/example
+import ../scenes/stocking { SceneNumber }
+
+data Saved { scenes: Map<SceneNumber, Labels> }
+Saved is Json
+
+live store = storage.slot("labels", first_visit())
+
+pub var scene_number: SceneNumber = 1
+
+pub live scene = stocking.stock(@scene_number)
+pub live labels = @store.value.scenes.get(@scene_number) else Labels()
+
+fn first_visit() -> Saved {
+  var saved = Saved { scenes: Map() }
+  saved.scenes[1] = example.first_labels()
+  saved
+}

@@ -1,0 +1,32 @@
+// What the page tests share.
+import json
+import test_tabs { BrowserTab, css, open_blank_tab }
+import ./rules/labels { Labels, Object }
+import ./rules/sketches { rectangle }
+
+pub fn open_with(labels: Labels) -> BrowserTab {
+  tab = open_blank_tab()
+  tab.store(:local, "labels", `{"scenes":[[1,` + json.encode(labels) + "]]}")
+  tab.visit("/")
+  tab
+}
+
+// A baguette of 400 by 100, which a bottle cuts into pieces that are 100 and 200 wide.
+pub fn crossed() -> Labels {
+  var labels = Labels()
+  baguette = labels.add(Object { outline: rectangle(100, 200, 500, 300), product: :baguette })
+  bottle = labels.add(Object { outline: rectangle(200, 100, 300, 400), product: :bottle })
+  labels.put_behind(baguette, bottle)
+  labels
+}
+
+pub const crossed_rows: List<Text> = [
+  "Baguette 1 Bottle 2 25.0% 2 400 × 100 at 100, 200 400 × 100 at 100, 200",
+  "Bottle 2 0.0% 1 100 × 300 at 200, 100 100 × 300 at 200, 100",
+]
+
+pub fn rows(tab: BrowserTab) -> List<Text> { tab.texts(css(".inventory tbody tr:has(.name)")) }
+
+pub fn outline_of(tab: BrowserTab, id: Int) -> Text? {
+  tab.attribute(css(".object[data-id='{id}'] .whole"), "d")
+}

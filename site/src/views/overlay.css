@@ -1,0 +1,8 @@
+path { vector-effect: non-scaling-stroke; fill-rule: evenodd; stroke-linejoin: round; }
+
+.whole { fill: none; stroke: hsl(var(--hue) 95% 68%); stroke-width: 1.5; stroke-dasharray: 5 4; }
+.visible { fill: hsl(var(--hue) 95% 60% / 0.16); stroke: hsl(var(--hue) 95% 68%); stroke-width: 1.75; }
+
+.tag { scale: var(--marker-scale); }
+.tag rect { fill: hsl(var(--hue) 95% 74%); stroke: #0008; }
+.tag text { fill: #111; font-size: 13px; font-weight: 650; text-anchor: middle; }

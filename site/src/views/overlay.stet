@@ -1,0 +1,46 @@
+// The labels, drawn over the picture.
+import ../rules/geometry { Point, height, width }
+import ../rules/measures { Measured }
+import ../state/shown
+import ./parts { hue_of }
+import ./paths
+
+// A tag would cover a piece that's smaller than this many pixels.
+const smallest_tagged = 400
+
+pub view Overlay() {
+  for object in shown.objects.reversed() { <Traced object={object}/> }
+  for object in shown.objects { <Tags object={object}/> }
+}
+
+// The whole outline is dashed, and the border of what's visible is drawn solid on top of it.
+view Traced(object: Measured) {
+  <g class="object" data-id={object.id} style.--hue={hue_of(object.id)}>
+    <path class="whole" d={paths.of_outline(object.outline)}/>
+    <path class="visible" d={paths.of_visible(object)}/>
+  </g>
+}
+
+// The largest piece has the object's name, and the others have its number.
+view Tags(object: Measured) {
+  <g style.--hue={hue_of(object.id)}>
+    for at, piece in object.pieces key at {
+      if at == 0 {
+        <Tag text={object.name} place={piece.middle}/>
+      } else if piece.area >= smallest_tagged {
+        <Tag text="{object.id}" place={piece.middle}/>
+      }
+    }
+  </g>
+}
+
+view Tag(text: Str, place: Point) {
+  live half = text.size * 4 + 7
+
+  <g transform="translate({place.x.clamp(@half, width - @half)} {place.y.clamp(11, height - 11)})">
+    <g class="tag">
+      <rect x={-@half} y="-11" width={2 * @half} height="22" rx="11"/>
+      <text y="4.5">{text}</text>
+    </g>
+  </g>
+}
