@@ -13,6 +13,8 @@
 
 h2 { font-size: 1.05rem; }
 
+dialog.roomy { width: 60rem; max-width: calc(100vw - 1.5rem); }
+
 main {
   display: grid;
   grid-template: "easel side" auto "inventory side" 1fr / minmax(0, 1fr) 22rem;

@@ -1,5 +1,6 @@
 // A page for outlining the goods on a shelf, hidden parts and all.
 import icons { Icon }
+import ./views/gallery { ScenePicker }
 import ./views/inventory { Inventory }
 import ./views/stage { Stage }
 
@@ -7,6 +8,7 @@ view Page() {
   <div class="app">
     <header class="top row">
       <h1><Icon name={icons.bring_to_front}/>"Shelf Outliner"</h1>
+      <ScenePicker/>
     </header>
     <main>
       <section class="easel" aria-label="Picture"><Stage/></section>

@@ -1,4 +1,5 @@
 // Small things that several views share.
+import icons { Icon }
 import ../rules/geometry { Bounds }
 import ../rules/order { Id }
 import ../state/work
@@ -13,4 +14,13 @@ pub view Name(id: Id) {
 pub fn box_text(bounds: Bounds?) -> Text {
   box = bounds else return "none"
   "{box.width()} × {box.height()} at {box.left}, {box.top}"
+}
+
+pub view DialogTitle(children: view(), on.close) {
+  <div class="row">
+    <h2>children()</h2>
+    <button class="icon ghost end" aria-label="Close" on.click={on.close()}>
+      <Icon name={icons.x}/>
+    </button>
+  </div>
 }

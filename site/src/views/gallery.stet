@@ -1,0 +1,80 @@
+// Choosing a scene.
+import icons { Icon }
+import widgets/dialog
+import widgets/tabs
+import ../rules/geometry { height, width }
+import ../scenes/stocking { Clutter, SceneNumber, clutter_of, last_scene }
+import ../state/work
+import ./parts { DialogTitle }
+import ./picture { Picture }
+
+pub view ScenePicker() {
+  var is_browsing = false
+  live number = work.scene_number
+
+  <nav class="row" aria-label="Scenes">
+    <button
+      class="icon ghost"
+      aria-label="Previous scene"
+      disabled={@number == 1}
+      on.click={work.open(@number - 1)}
+    >
+      <Icon name={icons.chevron_left}/>
+    </button>
+    <button id="scenes" aria-haspopup="dialog" on.click={@is_browsing = true}>
+      <Icon name={icons.images}/>"Scene {@number} · {clutter_of(@number).label}"
+    </button>
+    <button
+      class="icon ghost"
+      aria-label="Next scene"
+      disabled={@number == last_scene}
+      on.click={work.open(@number + 1)}
+    >
+      <Icon name={icons.chevron_right}/>
+    </button>
+  </nav>
+  if @is_browsing { <Gallery on.close={@is_browsing = false}/> }
+}
+
+view Gallery(on.close) {
+  var clutter = clutter_of(work.scene_number)
+
+  <dialog.Dialog class="roomy" aria-label="Choose a scene" on.close={on.close()}>
+    <DialogTitle on.close={on.close()}>"Choose a scene"</DialogTitle>
+    <tabs.Tabs
+      id="clutter"
+      aria-label="Clutter"
+      items={Clutter.all}
+      selected={@clutter}
+      on.select={@clutter = value}
+    >
+      view label(choice) { {choice.label} }
+    </tabs.Tabs>
+    <tabs.Panel id="clutter" class="thumbnails">
+      for number in @clutter.scenes() {
+        <Thumbnail
+          number={number}
+          on.choose={
+            work.open(number)
+            on.close()
+          }
+        />
+      }
+    </tabs.Panel>
+  </dialog.Dialog>
+}
+
+view Thumbnail(number: SceneNumber, on.choose) {
+  live scene = stocking.stock(number)
+  live outlined = work.objects_in(number)
+
+  <button class="plain thumbnail" aria-current={number == work.scene_number} on.click={on.choose()}>
+    <svg viewBox="0 0 {width} {height}" aria-hidden="true">
+      <Picture scene={@scene} number={number}/>
+    </svg>
+    <span class="row">
+      <b>"Scene {number}"</b>
+      if @outlined > 0 { <small class="end muted">"{@outlined} outlined"</small> }
+    </span>
+  </button>
+}
