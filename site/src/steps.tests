@@ -30,3 +30,18 @@ pub fn rows(tab: BrowserTab) -> List<Text> { tab.texts(css(".inventory tbody tr:
 pub fn outline_of(tab: BrowserTab, id: Int) -> Text? {
   tab.attribute(css(".object[data-id='{id}'] .whole"), "d")
 }
+
+pub fn stage() -> Text { css("#stage") }
+
+// Presses at the first point and moves through the others, without letting go.
+pub fn hold_and_move(tab: BrowserTab, points: [(Int, Int)]) {
+  for at, (x, y) in points {
+    tab.point_at(stage(), F64(x), F64(y))
+    if at == 0 { tab.pointer_down() }
+  }
+}
+
+pub fn drag(tab: BrowserTab, points: [(Int, Int)]) {
+  hold_and_move(tab, points)
+  tab.pointer_up()
+}

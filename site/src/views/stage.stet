@@ -1,5 +1,7 @@
 // The picture with its labels.
-import ../rules/geometry { height, width }
+import extra/zoomable/buttons
+import ../state/camera
+import ../state/pointer
 import ../state/work
 import ./overlay { Overlay }
 import ./picture { Picture }
@@ -8,12 +10,18 @@ pub view Stage() {
   <div class="frame">
     <svg
       id="stage"
-      viewBox="0 0 {width} {height}"
+      viewBox={camera.view_box}
       role="img"
       aria-label="Scene {work.scene_number}, a shelf of goods"
+      on.pointerdown={pointer.press(event)}
+      on.pointermove={pointer.move(event)}
+      on.pointerup={pointer.lift(event)}
+      on.pointercancel={pointer.cancel(event)}
+      on.wheel={pointer.turn_wheel(event)}
     >
       <Picture scene={work.scene} number={0}/>
       <Overlay/>
     </svg>
+    <buttons.Buttons can_zoom_in={camera.scale < camera.closest} can_zoom_out={camera.scale > 1.0} on.zoom={camera.zoom_by(value)}/>
   </div>
 }
