@@ -1,8 +1,10 @@
 // A page for outlining the goods on a shelf, hidden parts and all.
 import icons { Icon }
+import widgets/toasts
 import ./views/gallery { ScenePicker }
 import ./views/inventory { Inventory }
 import ./views/stage { Stage }
+import ./views/toolbar { Hint, Toolbar }
 
 view Page() {
   <div class="app">
@@ -11,8 +13,13 @@ view Page() {
       <ScenePicker/>
     </header>
     <main>
-      <section class="easel" aria-label="Picture"><Stage/></section>
+      <section class="easel" aria-label="Picture">
+        <Toolbar/>
+        <Stage/>
+        <Hint/>
+      </section>
       <Inventory/>
     </main>
+    <toasts.ToastList/>
   </div>
 }

@@ -45,3 +45,9 @@ pub fn drag(tab: BrowserTab, points: [(Int, Int)]) {
   hold_and_move(tab, points)
   tab.pointer_up()
 }
+
+pub fn click_at(tab: BrowserTab, points: [(Int, Int)]) {
+  for point in points { drag(tab, [point]) }
+}
+
+pub fn selected(tab: BrowserTab) -> List<Text> { tab.texts(css(".inventory [aria-current]")) }

@@ -23,6 +23,12 @@ pub fn point_under(event: PointerEvent) -> Point {
   Point.nearest(x * F64(width), y * F64(height))
 }
 
+// How near a press has to be to hit a corner, in the picture's pixels.
+pub fn reach(event: PointerEvent) -> F64 {
+  on_screen = if event.touch { 16.0 } else { 9.0 }
+  on_screen * F64(width) / (event.width * @scale)
+}
+
 pub fn follow(motion: Motion, event: PointerEvent) {
   @framing.follow(motion, filled(event.width), filled(event.height), closest)
 }

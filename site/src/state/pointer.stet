@@ -1,18 +1,98 @@
 // What a mouse, a pen or fingers do on the picture.
 import extra/gestures
+import ../rules/geometry { Point }
 import ./camera
+import ./editor
+
+const middle_button = 1
+
+// A press is `undecided` until it moves. A trace remembers how many corners there were before it.
+type Gesture = idle | undecided(start: Point) | panning | tracing(corners_before: Size)
 
 var pointers = gestures.Pointers()
+var taps = gestures.Taps()
+var gesture = Gesture.idle
 
-pub fn press(event: PointerEvent) { @pointers.press(event) }
+// Where the next corner would go.
+pub var cursor: Point? = none
 
-pub fn move(event: PointerEvent) {
-  if @pointers.move(event) is some(motion) { camera.follow(motion, event) }
+pub fn press(event: PointerEvent) {
+  if event.button > middle_button { return }
+  @pointers.press(event)
+  if @pointers.count() == 1 and event.button != middle_button {
+    @gesture = :undecided(camera.point_under(event))
+  } else {
+    abandon()
+    @gesture = :panning
+  }
 }
 
-pub fn lift(event: PointerEvent) { @pointers.lift(event) }
+pub fn move(event: PointerEvent) {
+  here = camera.point_under(event)
+  @cursor = here
+  motion = @pointers.move(event) else return
+  if @gesture is :undecided(start) { begin_drag(start) }
+  match @gesture {
+    :panning => camera.follow(motion, event)
+    :tracing(_) => editor.add_corner(here, gap: 1.5 * camera.reach(event))
+    :idle | :undecided(_) => {}
+  }
+}
 
-pub fn cancel(event: PointerEvent) { @pointers.cancel(event) }
+fn begin_drag(start: Point) {
+  if editor.tool == :outline {
+    @gesture = :tracing(editor.draft.size)
+    editor.add_corner(start)
+  } else {
+    @gesture = :panning
+  }
+}
+
+pub fn lift(event: PointerEvent) {
+  @pointers.lift(event)
+  if @pointers.count() > 0 { return }
+  match replace(edit @gesture, :idle) {
+    :undecided(start) => tap(start, camera.reach(event), @taps.is_double(event))
+    :tracing(_) => if closes_draft(camera.point_under(event), 2.0 * camera.reach(event)) {
+      editor.finish_outline()
+    }
+    :idle | :panning => {}
+  }
+}
+
+fn tap(point: Point, reach: F64, is_double: Bool) {
+  match editor.tool {
+    :outline => if closes_draft(point, reach) or repeats_corner(point, reach / 3.0) {
+      editor.finish_outline()
+    } else {
+      editor.add_corner(point)
+    }
+    // The second half of a double click mustn't undo what the first half selected.
+    :select => if not is_double { editor.select_at(point) }
+  }
+}
+
+fn closes_draft(point: Point, reach: F64) -> Bool {
+  editor.can_finish and editor.draft[0].distance_to(point) <= reach
+}
+
+fn repeats_corner(point: Point, reach: F64) -> Bool {
+  editor.can_finish and editor.draft[editor.draft.size - 1].distance_to(point) <= reach
+}
+
+pub fn cancel(event: PointerEvent) {
+  @pointers.cancel(event)
+  abandon()
+}
+
+// Takes back what an interrupted drag had done so far.
+fn abandon() {
+  if replace(edit @gesture, :idle) is :tracing(corners_before) {
+    editor.keep_corners(corners_before)
+  }
+}
+
+pub fn leave() { @cursor = none }
 
 // The wheel is left to scroll the page while the whole picture shows.
 pub fn turn_wheel(event: PointerEvent) {

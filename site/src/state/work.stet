@@ -1,6 +1,7 @@
 // The scene that's open, and every scene's labels, which are saved in the browser.
 import json { Json }
 import storage
+import extra/undo { History }
 import ../rules/labels { Labels }
 import ../scenes/example
 import ../scenes/stocking { SceneNumber }
@@ -8,7 +9,10 @@ import ../scenes/stocking { SceneNumber }
 data Saved { scenes: Map<SceneNumber, Labels> }
 Saved is Json
 
-live store = storage.slot("labels", first_visit())
+var history = History<Labels>()
+
+// The history is dropped when another tab saves, or Undo would erase that tab's work.
+live store = storage.slot("labels", first_visit(), on.outside_change: @history.clear())
 live last_opened = storage.slot("scene", 1)
 
 // Each tab has its own scene, and a new one starts where the last left off.
@@ -16,6 +20,8 @@ pub var scene_number: SceneNumber = SceneNumber.of(@last_opened.value) else 1
 
 pub live scene = stocking.stock(@scene_number)
 pub live labels = @store.value.scenes.get(@scene_number) else Labels()
+pub live can_undo = @history.can_undo()
+pub live can_redo = @history.can_redo()
 
 fn first_visit() -> Saved {
   var saved = Saved { scenes: Map() }
@@ -25,9 +31,37 @@ fn first_visit() -> Saved {
 
 pub fn open(number: SceneNumber) {
   @scene_number = number
+  @history.clear()
   @last_opened.set(number)
 }
 
 pub fn objects_in(number: SceneNumber) -> Int {
   @store.value.scenes.get(number)?.objects.size else 0
+}
+
+// Changes the open scene's labels, as one step that can be undone. A failure changes nothing.
+pub fn change<R: Owned, E>(make_change: fn(edit Labels) -> R fails E) -> R fails E {
+  var changed = copy @labels
+  outcome = make_change(edit changed)
+  if changed != @labels {
+    @history.record(@labels)
+    save(changed)
+  }
+
+  outcome
+}
+
+pub fn undo() {
+  var earlier = copy @labels
+  if @history.undo(edit earlier) { save(earlier) }
+}
+
+pub fn redo() {
+  var later = copy @labels
+  if @history.redo(edit later) { save(later) }
+}
+
+fn save(changed: Labels) {
+  number = @scene_number
+  @store.change(saved => saved.scenes[number] = changed)
 }

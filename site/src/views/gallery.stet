@@ -4,6 +4,7 @@ import widgets/dialog
 import widgets/tabs
 import ../rules/geometry { height, width }
 import ../scenes/stocking { Clutter, SceneNumber, clutter_of, last_scene }
+import ../state/editor
 import ../state/work
 import ./parts { DialogTitle }
 import ./picture { Picture }
@@ -17,7 +18,7 @@ pub view ScenePicker() {
       class="icon ghost"
       aria-label="Previous scene"
       disabled={@number == 1}
-      on.click={work.open(@number - 1)}
+      on.click={editor.open_scene(@number - 1)}
     >
       <Icon name={icons.chevron_left}/>
     </button>
@@ -28,7 +29,7 @@ pub view ScenePicker() {
       class="icon ghost"
       aria-label="Next scene"
       disabled={@number == last_scene}
-      on.click={work.open(@number + 1)}
+      on.click={editor.open_scene(@number + 1)}
     >
       <Icon name={icons.chevron_right}/>
     </button>
@@ -55,7 +56,7 @@ view Gallery(on.close) {
         <Thumbnail
           number={number}
           on.choose={
-            work.open(number)
+            editor.open_scene(number)
             on.close()
           }
         />

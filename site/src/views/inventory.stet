@@ -5,6 +5,7 @@ import ../rules/measures { Measured }
 import ../rules/order { Id }
 import ../rules/product { Product }
 import ../rules/survey { Percent }
+import ../state/editor
 import ../state/shown
 import ../state/work
 import ./parts { Name, box_text }
@@ -52,7 +53,13 @@ pub view Inventory() {
     <data_table.Table table={@table} label="Objects" empty="Nothing is outlined in this scene yet.">
       view cell(line, field) {
         match field {
-          "name" => <Name id={line.id}/>
+          "name" => <button
+            class="plain row-link"
+            aria-current={if editor.selected == line.id { true } else { none }}
+            on.click={editor.select(line.id)}
+          >
+            <Name id={line.id}/>
+          </button>
           "hidden" => "{line.hidden}%"
           else => "{@table.cell_text(line, field)}"
         }

@@ -1,6 +1,7 @@
 // The labels, drawn over the picture.
 import ../rules/geometry { Point, height, width }
 import ../rules/measures { Measured }
+import ../state/editor
 import ../state/shown
 import ./parts { hue_of }
 import ./paths
@@ -15,7 +16,12 @@ pub view Overlay() {
 
 // The whole outline is dashed, and the border of what's visible is drawn solid on top of it.
 view Traced(object: Measured) {
-  <g class="object" data-id={object.id} style.--hue={hue_of(object.id)}>
+  <g
+    class="object"
+    class.selected={editor.selected == object.id}
+    data-id={object.id}
+    style.--hue={hue_of(object.id)}
+  >
     <path class="whole" d={paths.of_outline(object.outline)}/>
     <path class="visible" d={paths.of_visible(object)}/>
   </g>

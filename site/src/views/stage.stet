@@ -1,13 +1,15 @@
 // The picture with its labels.
 import extra/zoomable/buttons
 import ../state/camera
+import ../state/editor
 import ../state/pointer
 import ../state/work
+import ./handles { Draft }
 import ./overlay { Overlay }
 import ./picture { Picture }
 
 pub view Stage() {
-  <div class="frame">
+  <div class="frame" data-tool={editor.tool.name} style.--zoom={camera.scale}>
     <svg
       id="stage"
       viewBox={camera.view_box}
@@ -17,11 +19,17 @@ pub view Stage() {
       on.pointermove={pointer.move(event)}
       on.pointerup={pointer.lift(event)}
       on.pointercancel={pointer.cancel(event)}
+      on.pointerleave={pointer.leave()}
       on.wheel={pointer.turn_wheel(event)}
     >
       <Picture scene={work.scene} number={0}/>
       <Overlay/>
+      if editor.tool == :outline { <Draft/> }
     </svg>
-    <buttons.Buttons can_zoom_in={camera.scale < camera.closest} can_zoom_out={camera.scale > 1.0} on.zoom={camera.zoom_by(value)}/>
+    <buttons.Buttons
+      can_zoom_in={camera.scale < camera.closest}
+      can_zoom_out={camera.scale > 1.0}
+      on.zoom={camera.zoom_by(value)}
+    />
   </div>
 }

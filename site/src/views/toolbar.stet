@@ -1,0 +1,59 @@
+// The tools above the picture, and the hint below it.
+import icons { Icon }
+import ../state/editor
+import ../state/work
+
+pub view Toolbar() {
+  <div class="toolbar row">
+    <div class="segmented" role="group" aria-label="Tool">
+      <button aria-pressed={editor.tool == :select} on.click={editor.use_tool(:select)}>
+        <Icon name={icons.mouse_pointer_2}/>"Select"
+      </button>
+      <button aria-pressed={editor.tool == :outline} on.click={editor.use_tool(:outline)}>
+        <Icon name={icons.pen_tool}/>"Outline"
+      </button>
+    </div>
+    <button
+      class="icon ghost"
+      aria-label="Undo"
+      disabled={not editor.can_undo}
+      on.click={editor.undo()}
+    >
+      <Icon name={icons.undo_2}/>
+    </button>
+    <button
+      class="icon ghost"
+      aria-label="Redo"
+      disabled={not work.can_redo}
+      on.click={work.redo()}
+    >
+      <Icon name={icons.redo_2}/>
+    </button>
+  </div>
+}
+
+pub view Hint() {
+  <div class="hint">
+    <p class="muted" role="status">{hint()}</p>
+    if editor.tool == :outline {
+      <button
+        class="small primary"
+        disabled={not editor.can_finish}
+        on.click={editor.finish_outline()}
+      >
+        "Finish"
+      </button>
+    }
+    if editor.tool != :select {
+      <button class="small" on.click={editor.use_tool(:select)}>"Cancel"</button>
+    }
+  </div>
+}
+
+fn hint() -> Text {
+  match editor.tool {
+    :outline if editor.can_finish => "To finish, click the first corner, or the last one again."
+    :outline => "Click corner by corner, or drag to trace. Go round the hidden part too."
+    :select => "Click an outlined object to select it, and again for what's behind it."
+  }
+}
