@@ -2,7 +2,7 @@
 
 @palette { color: #0d7a74 }
 
-:root { --spacing: 3.5px; }
+:root { --spacing: 3.5px; --darkroom: #171c22; }
 
 /* The picture is as large as it can be while it and its hint fit in the window. */
 .app { max-width: max(64rem, (100dvh - 12rem) * 1.6 + 26rem); margin-inline: auto; padding: 0 1.25rem 2rem; }
@@ -12,6 +12,9 @@
 .top h1 svg { color: var(--primary-text); }
 
 h2 { font-size: 1.05rem; }
+h3 { font-size: 0.9rem; }
+
+.panel button[aria-pressed="true"] { border-color: var(--primary); background: var(--primary); color: var(--primary-foreground); }
 
 dialog.roomy { width: 60rem; max-width: calc(100vw - 1.5rem); }
 
@@ -25,6 +28,11 @@ main {
 
 .easel { grid-area: easel; display: grid; grid-template-columns: minmax(0, 1fr); gap: 0.6rem; }
 .inventory { grid-area: inventory; --gap: 0.5rem; }
+.panel { grid-area: side; padding: 1rem; }
+
+@media (width >= 60rem) {
+  .panel { position: sticky; top: 0.75rem; max-height: calc(100dvh - 5rem); overflow-y: auto; }
+}
 
 @media (width < 60rem) {
   .app { padding-inline: 0.75rem; }

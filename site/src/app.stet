@@ -2,6 +2,7 @@
 import icons { Icon }
 import widgets/toasts
 import ./views/gallery { ScenePicker }
+import ./views/inspector { Inspector }
 import ./views/inventory { Inventory }
 import ./views/stage { Stage }
 import ./views/toolbar { Hint, Toolbar }
@@ -18,6 +19,7 @@ view Page() {
         <Stage/>
         <Hint/>
       </section>
+      <aside class="panel card"><Inspector/></aside>
       <Inventory/>
     </main>
     <toasts.ToastList/>

@@ -51,3 +51,5 @@ pub fn click_at(tab: BrowserTab, points: [(Int, Int)]) {
 }
 
 pub fn selected(tab: BrowserTab) -> List<Text> { tab.texts(css(".inventory [aria-current]")) }
+
+pub fn choose(tab: BrowserTab, name: Str) { tab.click(css(".inventory .row-link", text: name)) }

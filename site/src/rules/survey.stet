@@ -82,6 +82,12 @@ pub proof fn each_pixel_is_seen_once(labels: Labels, x: Int, y: Int) {
   }
 }
 
+pub fn Shape.covered(self) -> Mask {
+  var covered = @whole
+  covered.remove(@visible)
+  covered
+}
+
 pub type Percent = Decimal(1)
 
 pub fn Shape.hidden(self) -> Percent {

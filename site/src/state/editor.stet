@@ -4,6 +4,7 @@ import ../rules/geometry { Point }
 import ../rules/labels { Object }
 import ../rules/order { Id }
 import ../rules/outline { Outline, fewest_corners }
+import ../rules/product { Product }
 import ../scenes/stocking { SceneNumber }
 import ./camera
 import ./shown
@@ -77,6 +78,16 @@ fn add(object: Object) {
 fn warn_of_empty_outline() {
   toasts.show("That outline has nothing inside it.", kind: :warning)
 }
+
+// A shelf has many of the same thing, and a copy of one in plain view gives a hidden one its shape.
+pub fn add_copy(id: Id) {
+  original = work.labels.objects[id]
+  add(Object { ..original, outline: original.outline.moved(24, -12) })
+}
+
+pub fn remove(id: Id) { work.change(labels => labels.remove(id)) }
+
+pub fn classify(id: Id, product: Product) { work.change(labels => labels.classify(id, product)) }
 
 pub live can_undo = work.can_undo or not @draft.is_empty()
 

@@ -2,7 +2,7 @@
 import ../rules/geometry { Point }
 import ../rules/measures
 import ../rules/order { Id }
-import ../rules/survey
+import ../rules/survey { Shape }
 import ./work
 
 pub live shapes = survey.shapes(work.labels)
@@ -14,3 +14,5 @@ pub live objects = @shapes.map(shape => measures.measure(work.labels, shape))
 pub fn objects_at(point: Point) -> List<Id> {
   @shapes.filter_map(shape => if shape.whole.has(point.x, point.y) { some(shape.id) } else { none })
 }
+
+pub fn shape_of(id: Id) -> Shape? { @shapes.first_where(shape => shape.id == id) }

@@ -3,6 +3,7 @@ import ../rules/geometry { Point, height, width }
 import ../rules/measures { Measured }
 import ../state/editor
 import ../state/shown
+import ./cutout { Covered }
 import ./parts { hue_of }
 import ./paths
 
@@ -22,6 +23,7 @@ view Traced(object: Measured) {
     data-id={object.id}
     style.--hue={hue_of(object.id)}
   >
+    if editor.selected == object.id { <Covered id={object.id}/> }
     <path class="whole" d={paths.of_outline(object.outline)}/>
     <path class="visible" d={paths.of_visible(object)}/>
   </g>

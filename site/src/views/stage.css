@@ -1,4 +1,4 @@
-.frame { --marker-scale: calc(1 / var(--zoom)); position: relative; overflow: hidden; border-radius: var(--radius); background: #14181d; }
+.frame { --marker-scale: calc(1 / var(--zoom)); position: relative; overflow: hidden; border-radius: var(--radius); background: var(--darkroom); }
 
 #stage { display: block; width: 100%; user-select: none; touch-action: none; }
 [data-tool="outline"] #stage { cursor: crosshair; }

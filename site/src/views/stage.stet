@@ -4,6 +4,7 @@ import ../state/camera
 import ../state/editor
 import ../state/pointer
 import ../state/work
+import ./cutout { Hatching }
 import ./handles { Draft }
 import ./overlay { Overlay }
 import ./picture { Picture }
@@ -22,6 +23,7 @@ pub view Stage() {
       on.pointerleave={pointer.leave()}
       on.wheel={pointer.turn_wheel(event)}
     >
+      <defs><Hatching/></defs>
       <Picture scene={work.scene} number={0}/>
       <Overlay/>
       if editor.tool == :outline { <Draft/> }
