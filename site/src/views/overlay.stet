@@ -24,6 +24,7 @@ view Traced(object: Measured) {
     style.--hue={hue_of(object.id)}
   >
     if editor.selected == object.id { <Covered id={object.id}/> }
+    <path class="casing" d={paths.of_outline(object.outline)}/>
     <path class="whole" d={paths.of_outline(object.outline)}/>
     <path class="visible" d={paths.of_visible(object)}/>
   </g>

@@ -1,5 +1,4 @@
 // The picture with its labels.
-import extra/zoomable/buttons
 import ../state/camera
 import ../state/editor
 import ../state/pointer
@@ -28,10 +27,5 @@ pub view Stage() {
       <Overlay/>
       if editor.tool == :outline { <Draft/> }
     </svg>
-    <buttons.Buttons
-      can_zoom_in={camera.scale < camera.closest}
-      can_zoom_out={camera.scale > 1.0}
-      on.zoom={camera.zoom_by(value)}
-    />
   </div>
 }

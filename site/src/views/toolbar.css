@@ -2,3 +2,5 @@
 
 .hint { display: flex; align-items: center; gap: 0.4rem; min-height: 2rem; }
 .hint p { flex: 1; }
+
+.zoom { position: relative; flex: none; width: 7.5rem; height: 3rem; margin: -0.5rem -0.5rem -0.5rem 0; }

@@ -1,5 +1,7 @@
 // The tools above the picture, and the hint below it.
+import extra/zoomable/buttons
 import icons { Icon }
+import ../state/camera
 import ../state/editor
 import ../state/work
 
@@ -47,6 +49,10 @@ pub view Hint() {
     if editor.tool != :select {
       <button class="small" on.click={editor.use_tool(:select)}>"Cancel"</button>
     }
+    // On the picture, these would cover things that have to be outlined.
+    <div class="zoom">
+      <buttons.Buttons can_zoom_in={camera.scale < camera.closest} can_zoom_out={camera.scale > 1.0} on.zoom={camera.zoom_by(value)}/>
+    </div>
   </div>
 }
 
