@@ -62,7 +62,7 @@ pub fn Order.said_in_front_of(self, back: Id) -> List<Id> {
   @links.filter(link => link.back == back).map(link => link.front).sorted()
 }
 
-fn Order.is_before(self, one: Id, other: Id) -> Bool {
+pub fn Order.is_before(self, one: Id, other: Id) -> Bool {
   @front_to_back.find(one) is some(first)
     and @front_to_back.find(other) is some(second)
     and first < second

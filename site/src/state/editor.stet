@@ -10,7 +10,8 @@ import ./camera
 import ./shown
 import ./work
 
-pub type Tool = select | outline
+// With `behind`, the next click says what the selected object lies behind.
+pub type Tool = select | outline | behind
 
 pub var tool = Tool.select
 

@@ -3,6 +3,7 @@ import extra/gestures
 import ../rules/geometry { Point }
 import ./camera
 import ./editor
+import ./ordering
 
 const middle_button = 1
 
@@ -67,6 +68,7 @@ fn tap(point: Point, reach: F64, is_double: Bool) {
     } else {
       editor.add_corner(point)
     }
+    :behind => ordering.put_behind_object_at(point)
     // The second half of a double click mustn't undo what the first half selected.
     :select => if not is_double { editor.select_at(point) }
   }

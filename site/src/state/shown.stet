@@ -16,3 +16,18 @@ pub fn objects_at(point: Point) -> List<Id> {
 }
 
 pub fn shape_of(id: Id) -> Shape? { @shapes.first_where(shape => shape.id == id) }
+
+// The objects that overlap this one, or that it has been ordered against. Without those, a
+// statement about two objects that are apart could never be taken back.
+pub fn neighbors_of(id: Id) -> List<Id> {
+  own = shape_of(id) else return []
+  said = work.labels.order
+  var found = List<Id>()
+  for other in @shapes {
+    if other.id == id { continue }
+    is_ordered = said.says(id, other.id) or said.says(other.id, id)
+    if is_ordered or own.whole.shared_with(other.whole).area() > 0 { found.push(other.id) }
+  }
+
+  found.sorted()
+}

@@ -5,6 +5,7 @@ import ../rules/product { Product }
 import ../state/editor
 import ../state/shown
 import ./cutout { Cutout }
+import ./neighbors { Neighbors }
 import ./parts { Name }
 
 pub view Inspector() {
@@ -13,6 +14,7 @@ pub view Inspector() {
       <Heading object={object}/>
       <Figures object={object}/>
       <Classes object={object}/>
+      <Neighbors id={object.id}/>
     </div>
   } else {
     <Welcome/>

@@ -1,6 +1,6 @@
 // The tools above the picture, and the hint below it.
-import extra/zoomable/buttons
 import icons { Icon }
+import extra/zoomable/buttons
 import ../state/camera
 import ../state/editor
 import ../state/work
@@ -51,7 +51,11 @@ pub view Hint() {
     }
     // On the picture, these would cover things that have to be outlined.
     <div class="zoom">
-      <buttons.Buttons can_zoom_in={camera.scale < camera.closest} can_zoom_out={camera.scale > 1.0} on.zoom={camera.zoom_by(value)}/>
+      <buttons.Buttons
+        can_zoom_in={camera.scale < camera.closest}
+        can_zoom_out={camera.scale > 1.0}
+        on.zoom={camera.zoom_by(value)}
+      />
     </div>
   </div>
 }
@@ -60,6 +64,7 @@ fn hint() -> Text {
   match editor.tool {
     :outline if editor.can_finish => "To finish, click the first corner, or the last one again."
     :outline => "Click corner by corner, or drag to trace. Go round the hidden part too."
+    :behind => "Click the object that stands in front of this one."
     :select => "Click an outlined object to select it, and again for what's behind it."
   }
 }

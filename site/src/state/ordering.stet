@@ -1,0 +1,35 @@
+// Saying what lies behind what, and explaining a refusal.
+import widgets/toasts
+import ../rules/geometry { Point }
+import ../rules/order { Id, WouldLoop }
+import ./editor
+import ./shown
+import ./work
+
+// This replaces whatever was said of the pair.
+pub fn settle(back: Id, front: Id) {
+  work.change(labels => labels.reorder(back, front)) catch refusal { refuse(refusal) }
+}
+
+pub fn forget(one: Id, other: Id) { work.change(labels => labels.forget_order(one, other)) }
+
+// Puts the selected object behind the one at `point`. This only ever adds a statement, since
+// someone who is pointing at the picture may not remember what they've said.
+pub fn put_behind_object_at(point: Point) {
+  back = editor.selected else return editor.use_tool(:select)
+  here = shown.objects_at(point)
+  if here.is_empty() { return toasts.show("Nothing is outlined there yet.") }
+  front = here.first_where(id => id != back) else back
+  editor.use_tool(:select)
+  work.change(labels => labels.put_behind(back, front)) catch refusal { refuse(refusal) }
+}
+
+fn refuse(refusal: WouldLoop) {
+  names = refusal.chain.map(id => work.labels.name(id))
+  var message = "That would put {names[names.size - 1]} behind itself."
+  if names.size > 1 {
+    message += " {names[0]} is already behind {names[1..].join(", which is behind ")}."
+  }
+
+  toasts.show(message, kind: :error, duration: 12s)
+}
