@@ -13,7 +13,9 @@ import ./work
 // With `behind`, the next click says what the selected object lies behind.
 pub type Tool = select | outline | behind
 
-pub var tool = Tool.select
+pub const too_few_corners = "An outline needs at least three corners."
+
+var wanted_tool = Tool.select
 
 // The corners of an outline that isn't closed yet.
 pub var draft: List<Point> = []
@@ -23,11 +25,17 @@ var chosen: Id? = none
 // The chosen object may have gone since, by Undo or in another tab.
 pub live selected: Id? = if @chosen is some(id) and work.labels.objects.has(id) { id } else { none }
 
+pub live tool: Tool = if @wanted_tool == :behind and @selected is none {
+  :select
+} else {
+  @wanted_tool
+}
+
 pub live can_finish = @draft.size >= fewest_corners
 
 pub fn use_tool(next: Tool) {
-  if next == @tool { return }
-  @tool = next
+  if next == @wanted_tool { return }
+  @wanted_tool = next
   @draft = []
   if next == :outline { @chosen = none }
 }
@@ -64,9 +72,7 @@ pub fn add_corner(point: Point, gap: F64 = 0.0) {
 pub fn keep_corners(count: Size) { @draft.truncate(min(count, @draft.size)) }
 
 pub fn finish_outline() {
-  if not @can_finish {
-    return toasts.show("An outline needs at least three corners.", kind: :warning)
-  }
+  if not @can_finish { return toasts.show(too_few_corners, kind: :warning) }
 
   add(Object { outline: Outline { corners: @draft } })
 }
@@ -74,6 +80,10 @@ pub fn finish_outline() {
 fn add(object: Object) {
   id = work.change(labels => labels.add(object)) catch _ { return warn_of_empty_outline() }
   select(id)
+}
+
+pub fn reshape(id: Id, outline: Outline) {
+  work.change(labels => labels.reshape(id, outline)) catch _ { warn_of_empty_outline() }
 }
 
 fn warn_of_empty_outline() {

@@ -16,7 +16,7 @@ pub fn forget(one: Id, other: Id) { work.change(labels => labels.forget_order(on
 // Puts the selected object behind the one at `point`. This only ever adds a statement, since
 // someone who is pointing at the picture may not remember what they've said.
 pub fn put_behind_object_at(point: Point) {
-  back = editor.selected else return editor.use_tool(:select)
+  back = editor.selected else return
   here = shown.objects_at(point)
   if here.is_empty() { return toasts.show("Nothing is outlined there yet.") }
   front = here.first_where(id => id != back) else back

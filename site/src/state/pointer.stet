@@ -1,18 +1,21 @@
 // What a mouse, a pen or fingers do on the picture.
 import extra/gestures
 import ../rules/geometry { Point }
+import ../rules/grips { Grip }
 import ./camera
 import ./editor
 import ./ordering
+import ./reshaping
 
 const middle_button = 1
 
 // A press is `undecided` until it moves. A trace remembers how many corners there were before it.
-type Gesture = idle | undecided(start: Point) | panning | tracing(corners_before: Size)
+type Gesture = idle | undecided(start: Point) | panning | reshaping | tracing(corners_before: Size)
 
 var pointers = gestures.Pointers()
 var taps = gestures.Taps()
 var gesture = Gesture.idle
+var last_tapped: Grip? = none
 
 // Where the next corner would go.
 pub var cursor: Point? = none
@@ -32,18 +35,21 @@ pub fn move(event: PointerEvent) {
   here = camera.point_under(event)
   @cursor = here
   motion = @pointers.move(event) else return
-  if @gesture is :undecided(start) { begin_drag(start) }
+  if @gesture is :undecided(start) { begin_drag(start, camera.reach(event)) }
   match @gesture {
     :panning => camera.follow(motion, event)
+    :reshaping => reshaping.pull_to(here)
     :tracing(_) => editor.add_corner(here, gap: 1.5 * camera.reach(event))
     :idle | :undecided(_) => {}
   }
 }
 
-fn begin_drag(start: Point) {
+fn begin_drag(start: Point, reach: F64) {
   if editor.tool == :outline {
     @gesture = :tracing(editor.draft.size)
     editor.add_corner(start)
+  } else if editor.tool == :select and reshaping.grab(start, reach) {
+    @gesture = :reshaping
   } else {
     @gesture = :panning
   }
@@ -57,20 +63,23 @@ pub fn lift(event: PointerEvent) {
     :tracing(_) => if closes_draft(camera.point_under(event), 2.0 * camera.reach(event)) {
       editor.finish_outline()
     }
+    :reshaping => reshaping.drop()
     :idle | :panning => {}
   }
 }
 
 fn tap(point: Point, reach: F64, is_double: Bool) {
-  match editor.tool {
-    :outline => if closes_draft(point, reach) or repeats_corner(point, reach / 3.0) {
+  handle = reshaping.handle_near(point, reach)
+  is_same_handle = replace(edit @last_tapped, handle) == handle
+  match (editor.tool, handle) {
+    (:outline, _) if closes_draft(point, reach) or repeats_corner(point, reach / 3.0) =>
       editor.finish_outline()
-    } else {
-      editor.add_corner(point)
-    }
-    :behind => ordering.put_behind_object_at(point)
+    (:outline, _) => editor.add_corner(point)
+    (:behind, _) => ordering.put_behind_object_at(point)
+    (:select, some(:corner(at))) => if is_double and is_same_handle { reshaping.remove_corner(at) }
+    (:select, some(_)) => {}
     // The second half of a double click mustn't undo what the first half selected.
-    :select => if not is_double { editor.select_at(point) }
+    (:select, none) => if not is_double { editor.select_at(point) }
   }
 }
 
@@ -89,6 +98,7 @@ pub fn cancel(event: PointerEvent) {
 
 // Takes back what an interrupted drag had done so far.
 fn abandon() {
+  reshaping.cancel()
   if replace(edit @gesture, :idle) is :tracing(corners_before) {
     editor.keep_corners(corners_before)
   }

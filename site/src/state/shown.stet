@@ -1,14 +1,26 @@
-// What follows from the labels.
+// What follows from the labels, as they would be if the drag that's under way were dropped.
 import ../rules/geometry { Point }
+import ../rules/labels { Labels }
 import ../rules/measures
 import ../rules/order { Id }
 import ../rules/survey { Shape }
+import ./reshaping
 import ./work
 
-pub live shapes = survey.shapes(work.labels)
+live labels = with_preview(work.labels)
+
+fn with_preview(take saved: Labels) -> Labels {
+  (id, outline) = reshaping.preview else return saved
+
+  // An outline that's been dragged flat is refused when it's dropped, so it shows as it was.
+  saved.reshape(id, outline) catch _ {}
+  saved
+}
+
+pub live shapes = survey.shapes(@labels)
 
 // These run from front to back.
-pub live objects = @shapes.map(shape => measures.measure(work.labels, shape))
+pub live objects = @shapes.map(shape => measures.measure(@labels, shape))
 
 // The objects that have this pixel, from front to back.
 pub fn objects_at(point: Point) -> List<Id> {

@@ -6,3 +6,5 @@ circle { scale: var(--marker-scale); transform-box: fill-box; transform-origin: 
 
 .corner { fill: #fff; stroke: #111; stroke-width: 1.5; }
 .closes { fill: #5eead4; cursor: pointer; }
+.middle { fill: #111; stroke: #fff; stroke-width: 1.25; }
+.handle { cursor: grab; }

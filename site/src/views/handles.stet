@@ -1,6 +1,7 @@
 // The corners of the outline that's being worked on.
 import ../state/editor
 import ../state/pointer
+import ../state/reshaping
 import ./paths
 
 pub view Draft() {
@@ -17,6 +18,19 @@ pub view Draft() {
       cx={corner.x}
       cy={corner.y}
       r={if at == 0 { 7.0 } else { 4.0 }}
+    />
+  }
+}
+
+pub view Handles() {
+  // With the position as the key, no element is replaced while a finger is on it.
+  for at, handle in reshaping.handles key at {
+    is_corner = handle.grip is :corner(_)
+    <circle
+      class={if is_corner { "handle corner" } else { "handle middle" }}
+      cx={handle.place.x}
+      cy={handle.place.y}
+      r={if is_corner { 4.5 } else { 3.5 }}
     />
   }
 }

@@ -4,7 +4,7 @@ path { vector-effect: non-scaling-stroke; fill-rule: evenodd; stroke-linejoin: r
 .whole { fill: none; stroke: hsl(var(--hue) 95% 68%); stroke-width: 1.5; stroke-dasharray: 5 4; }
 .visible { fill: hsl(var(--hue) 95% 60% / 0.1); stroke: hsl(var(--hue) 95% 68%); stroke-width: 1.75; }
 .selected .whole { stroke-width: 2.5; }
-.selected .visible { fill: #fff2; stroke-width: 3; }
+.selected .visible { fill: #fff2; cursor: move; stroke-width: 3; }
 
 .tag { scale: var(--marker-scale); }
 .tag rect { fill: hsl(var(--hue) 95% 74%); stroke: #0008; }

@@ -1,7 +1,7 @@
 .frame { --marker-scale: calc(1 / var(--zoom)); position: relative; overflow: hidden; border-radius: var(--radius); background: var(--darkroom); }
 
 #stage { display: block; width: 100%; user-select: none; touch-action: none; }
-[data-tool="outline"] #stage { cursor: crosshair; }
+[data-tool="outline"] #stage, [data-tool="behind"] #stage :global(*) { cursor: crosshair; }
 
 /* Tags and handles would shrink with the picture. */
 @media (width < 40rem) {

@@ -4,7 +4,7 @@ import ../state/editor
 import ../state/pointer
 import ../state/work
 import ./cutout { Hatching }
-import ./handles { Draft }
+import ./handles { Draft, Handles }
 import ./overlay { Overlay }
 import ./picture { Picture }
 
@@ -26,6 +26,7 @@ pub view Stage() {
       <Picture scene={work.scene} number={0}/>
       <Overlay/>
       if editor.tool == :outline { <Draft/> }
+      if editor.tool == :select { <Handles/> }
     </svg>
   </div>
 }

@@ -65,6 +65,7 @@ fn hint() -> Text {
     :outline if editor.can_finish => "To finish, click the first corner, or the last one again."
     :outline => "Click corner by corner, or drag to trace. Go round the hidden part too."
     :behind => "Click the object that stands in front of this one."
+    :select if editor.selected is not none => "Drag the outline or a corner. Drag a dark dot to add a corner, or double-click a corner to remove it."
     :select => "Click an outlined object to select it, and again for what's behind it."
   }
 }

@@ -1,0 +1,39 @@
+// The places by which an outline can be dragged.
+import ./geometry { Point }
+import ./outline { Outline, fewest_corners }
+
+// Dragging the middle of a side makes a new corner there.
+pub type Grip = corner(Size) | side(Size) | body
+
+pub data Handle { grip: Grip, place: Point }
+
+// A side that's shorter than `shortest_side` has no room for a handle.
+pub fn handles(outline: Outline, shortest_side: F64) -> List<Handle> {
+  var found = List<Handle>()
+  for at in 0..outline.corners.size {
+    (from, to) = outline.side(at)
+    found.push(Handle { grip: :corner(at), place: from })
+    if from.distance_to(to) >= shortest_side {
+      middle = Point { x: (from.x + to.x) / 2, y: (from.y + to.y) / 2 }
+      found.push(Handle { grip: :side(at), place: middle })
+    }
+  }
+
+  found
+}
+
+pub fn dragged(outline: Outline, grip: Grip, from: Point, to: Point) -> Outline {
+  var corners = outline.corners
+  match grip {
+    :corner(at) => corners[at] = to
+    :side(at) => corners.insert(at + 1, to)
+    :body => return outline.moved(to.x - from.x, to.y - from.y)
+  }
+
+  Outline { corners }
+}
+
+pub fn without_corner(outline: Outline, at: Size) -> Outline? {
+  if outline.corners.size == fewest_corners { return none }
+  Outline { corners: outline.corners[..at] + outline.corners[at + 1..] }
+}

@@ -1,0 +1,65 @@
+// Changing the selected outline. A drag is only a preview until it's dropped, so it's one step to
+// undo, and there's nothing to put right if it's interrupted.
+import widgets/toasts
+import ../rules/geometry { Point }
+import ../rules/grips { Grip, Handle }
+import ../rules/order { Id }
+import ../rules/outline { Outline }
+import ./camera
+import ./editor
+import ./work
+
+const shortest_side = 40.0
+
+data Drag { id: Id, original: Outline, grip: Grip, from: Point, to: Point }
+
+var drag: Drag? = none
+
+live saved_outline = editor.selected.map(id => work.labels.objects[id].outline)
+
+// A drag lapses if its outline changes under it, as by Undo or in another tab.
+pub live preview: (Id, Outline)? = match @drag {
+  some(held) if editor.selected == held.id and @saved_outline == held.original =>
+    (held.id, grips.dragged(held.original, held.grip, held.from, held.to))
+  else => none
+}
+
+pub live handles: List<Handle> = match (@preview, @saved_outline) {
+  (some((_, outline)), _) | (none, some(outline)) =>
+    grips.handles(outline, shortest_side / camera.scale)
+  else => []
+}
+
+pub fn handle_near(point: Point, reach: F64) -> Grip? {
+  nearest = try @handles.min_by(handle => handle.place.distance_to(point))
+  if nearest.place.distance_to(point) <= reach { nearest.grip } else { none }
+}
+
+// Returns false if there's nothing to take hold of there.
+pub fn grab(point: Point, reach: F64) -> Bool {
+  id = editor.selected else return false
+  original = work.labels.objects[id].outline
+  grip = handle_near(point, reach) else Grip.body
+  if grip == :body and not original.fill().has(point.x, point.y) { return false }
+  @drag = Drag { id, original, grip, from: point, to: point }
+  true
+}
+
+pub fn pull_to(point: Point) {
+  if edit @drag is some(held) { held.to = point }
+}
+
+pub fn drop() {
+  if @preview is some((id, outline)) { editor.reshape(id, outline) }
+  cancel()
+}
+
+pub fn cancel() { @drag = none }
+
+pub fn remove_corner(at: Size) {
+  id = editor.selected else return
+  match grips.without_corner(work.labels.objects[id].outline, at) {
+    some(outline) => editor.reshape(id, outline)
+    none => toasts.show(editor.too_few_corners, kind: :warning)
+  }
+}
