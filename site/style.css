@@ -2,7 +2,7 @@
 
 @palette { color: #0d7a74 }
 
-:root { --spacing: 3.5px; --darkroom: #171c22; }
+:root { --spacing: 3.5px; --darkroom: #171c22; --guess: #f59e0b; }
 
 /* The picture is as large as it can be while it and its hint fit in the window. */
 .app { max-width: max(64rem, (100dvh - 12rem) * 1.6 + 26rem); margin-inline: auto; padding: 0 1.25rem 2rem; }
@@ -28,10 +28,11 @@ main {
 
 .easel { grid-area: easel; display: grid; grid-template-columns: minmax(0, 1fr); gap: 0.6rem; }
 .inventory { grid-area: inventory; --gap: 0.5rem; }
-.panel { grid-area: side; padding: 1rem; }
+aside { grid-area: side; display: grid; grid-template-columns: minmax(0, 1fr); gap: 0.75rem; }
+.panel { padding: 0.9rem 1rem; }
 
 @media (width >= 60rem) {
-  .panel { position: sticky; top: 0.75rem; max-height: calc(100dvh - 5rem); overflow-y: auto; }
+  aside { position: sticky; top: 0.75rem; max-height: calc(100dvh - 5rem); overflow-y: auto; }
 }
 
 @media (width < 60rem) {

@@ -4,6 +4,7 @@ import widgets/toasts
 import ./views/gallery { ScenePicker }
 import ./views/inspector { Inspector }
 import ./views/inventory { Inventory }
+import ./views/second_look { SecondLook }
 import ./views/stage { Stage }
 import ./views/toolbar { Hint, Toolbar }
 
@@ -19,7 +20,10 @@ view Page() {
         <Stage/>
         <Hint/>
       </section>
-      <aside class="panel card"><Inspector/></aside>
+      <aside>
+        <section class="panel card" aria-label="Selected object"><Inspector/></section>
+        <SecondLook/>
+      </aside>
       <Inventory/>
     </main>
     <toasts.ToastList/>

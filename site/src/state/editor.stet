@@ -100,6 +100,8 @@ pub fn remove(id: Id) { work.change(labels => labels.remove(id)) }
 
 pub fn classify(id: Id, product: Product) { work.change(labels => labels.classify(id, product)) }
 
+pub fn keep_both(one: Id, other: Id) { work.change(labels => labels.mark_distinct(one, other)) }
+
 pub live can_undo = work.can_undo or not @draft.is_empty()
 
 // While an outline is being drawn, this takes back its last corner.

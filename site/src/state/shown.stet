@@ -3,6 +3,7 @@ import ../rules/geometry { Point }
 import ../rules/labels { Labels }
 import ../rules/measures
 import ../rules/order { Id }
+import ../rules/review { Review }
 import ../rules/survey { Shape }
 import ./reshaping
 import ./work
@@ -21,6 +22,8 @@ pub live shapes = survey.shapes(@labels)
 
 // These run from front to back.
 pub live objects = @shapes.map(shape => measures.measure(@labels, shape))
+
+pub live flagged = Review(@labels, @shapes)
 
 // The objects that have this pixel, from front to back.
 pub fn objects_at(point: Point) -> List<Id> {

@@ -6,6 +6,9 @@ path { vector-effect: non-scaling-stroke; fill-rule: evenodd; stroke-linejoin: r
 .selected .whole { stroke-width: 2.5; }
 .selected .visible { fill: #fff2; cursor: move; stroke-width: 3; }
 
-.tag { scale: var(--marker-scale); }
+.check { fill: var(--guess); }
+.guess { opacity: 0.55; pointer-events: none; }
+
+.tag { pointer-events: none; scale: var(--marker-scale); }
 .tag rect { fill: hsl(var(--hue) 95% 74%); stroke: #0008; }
 .tag text { fill: #111; font-size: 13px; font-weight: 650; text-anchor: middle; }

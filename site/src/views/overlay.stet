@@ -11,7 +11,14 @@ import ./paths
 const smallest_tagged = 400
 
 pub view Overlay() {
+  <pattern id="checks" width="10" height="10" patternUnits="userSpaceOnUse">
+    <rect width="10" height="10" fill="#0006"/>
+    <path class="check" d="M0 0H5V10H10V5H0Z"/>
+  </pattern>
   for object in shown.objects.reversed() { <Traced object={object}/> }
+  for guess in shown.flagged.guesses key guess.link {
+    <path class="guess" d={paths.of_mask(guess.pixels)} fill="url(#checks)"/>
+  }
   for object in shown.objects { <Tags object={object}/> }
 }
 

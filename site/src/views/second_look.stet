@@ -1,0 +1,65 @@
+// What the review has flagged, each with the buttons that settle it.
+import icons { Icon }
+import ../rules/order { Id, Link }
+import ../rules/review { Duplicate }
+import ../state/editor
+import ../state/ordering
+import ../state/shown
+import ../state/work
+import ./parts { Name }
+
+pub view SecondLook() {
+  live count = shown.flagged.size()
+
+  <section class="second-look panel card stack" aria-label="Second look" tabindex="-1">
+    <div class="row">
+      <h2>"Second look"</h2>
+      if @count > 0 { <span class="badge warning">"{@count} to settle"</span> }
+    </div>
+    if @count == 0 {
+      <p class="muted">
+        <Icon name={icons.check}/>" No likely duplicates, guessed orders or unnamed objects."
+      </p>
+    } else {
+      <ul>
+        for pair in shown.flagged.duplicates key (pair.older, pair.newer) {
+          <LikelyDuplicate pair={pair}/>
+        }
+        for guess in shown.flagged.guesses key guess.link { <GuessedOrder link={guess.link}/> }
+        for id in shown.flagged.unnamed { <Unnamed id={id}/> }
+      </ul>
+    }
+  </section>
+}
+
+view LikelyDuplicate(pair: Duplicate) {
+  <li class="duplicate">
+    <p>
+      <Name id={pair.older}/>
+      " and "
+      <Name id={pair.newer}/>
+      " are {pair.likeness}% alike. Is it one object, outlined twice?"
+    </p>
+    for id in [pair.older, pair.newer] {
+      <button class="small" on.click={editor.remove(id)}>"Delete {work.labels.name(id)}"</button>
+    }
+    <button class="small" on.click={editor.keep_both(pair.older, pair.newer)}>"Keep both"</button>
+  </li>
+}
+
+view GuessedOrder(link: Link) {
+  <li>
+    <p>"Does "<Name id={link.back}/>" lie behind "<Name id={link.front}/>"?"</p>
+    <button class="small" on.click={ordering.settle(link.back, link.front)}>"Yes, behind"</button>
+    <button class="small" on.click={ordering.settle(link.front, link.back)}>"No, in front"</button>
+  </li>
+}
+
+view Unnamed(id: Id) {
+  <li>
+    <p><Name id={id}/>" has no class yet."</p>
+    if editor.selected != id {
+      <button class="small" on.click={editor.select(id)}>"Name it"</button>
+    }
+  </li>
+}
