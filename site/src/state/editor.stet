@@ -13,9 +13,17 @@ import ./work
 // With `behind`, the next click says what the selected object lies behind.
 pub type Tool = select | outline | behind
 
+// The ways of looking at a scene.
+pub table Lens | label: Str {
+  picture | "Picture"
+  masks | "Visible parts"
+  apart | "Pulled apart"
+}
+
 pub const too_few_corners = "An outline needs at least three corners."
 
 var wanted_tool = Tool.select
+pub var lens = Lens.picture
 
 // The corners of an outline that isn't closed yet.
 pub var draft: List<Point> = []
@@ -38,7 +46,11 @@ pub fn use_tool(next: Tool) {
   @wanted_tool = next
   @draft = []
   if next == :outline { @chosen = none }
+  if next != :select { @lens = :picture }
 }
+
+// A half-drawn outline is kept, so that a glance at the other views costs nothing.
+pub fn look_through(next: Lens) { @lens = next }
 
 pub fn select(id: Id?) {
   use_tool(:select)

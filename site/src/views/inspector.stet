@@ -39,7 +39,7 @@ view Welcome() {
       <Icon name={icons.pen_tool}/>"Outline an object"
     </button>
     <p class="muted">
-      "Solid lines go round what can be seen, and dashed lines round what's hidden. Amber checks mark an overlap whose order is only a guess."
+      "Solid lines go round what can be seen, and dashed lines round what's hidden. Amber marks an overlap whose order is only a guess."
     </p>
   </div>
 }

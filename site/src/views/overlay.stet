@@ -11,30 +11,37 @@ import ./paths
 const smallest_tagged = 400
 
 pub view Overlay() {
-  <pattern id="checks" width="10" height="10" patternUnits="userSpaceOnUse">
-    <rect width="10" height="10" fill="#0006"/>
-    <path class="check" d="M0 0H5V10H10V5H0Z"/>
-  </pattern>
   for object in shown.objects.reversed() { <Traced object={object}/> }
-  for guess in shown.flagged.guesses key guess.link {
-    <path class="guess" d={paths.of_mask(guess.pixels)} fill="url(#checks)"/>
+  if editor.selected is some(id) {
+    <g class="hidden-part" style.--hue={hue_of(id)}><Covered id={id}/></g>
   }
-  for object in shown.objects { <Tags object={object}/> }
+  for guess in shown.flagged.guesses key guess.link {
+    <path class="guess" d={paths.of_mask(guess.pixels)}/>
+  }
+  for object in shown.objects {
+    if editor.lens == :masks and editor.selected == object.id { <TightBoxes object={object}/> }
+    <Tags object={object}/>
+  }
 }
 
 // The whole outline is dashed, and the border of what's visible is drawn solid on top of it.
 view Traced(object: Measured) {
   <g
     class="object"
+    class.solid={editor.lens == :masks}
     class.selected={editor.selected == object.id}
     data-id={object.id}
     style.--hue={hue_of(object.id)}
   >
-    if editor.selected == object.id { <Covered id={object.id}/> }
     <path class="casing" d={paths.of_outline(object.outline)}/>
     <path class="whole" d={paths.of_outline(object.outline)}/>
     <path class="visible" d={paths.of_visible(object)}/>
   </g>
+}
+
+view TightBoxes(object: Measured) {
+  if object.whole_box is some(box) { <path class="box whole-box" d={paths.of_box(box)}/> }
+  if object.visible_box is some(box) { <path class="box visible-box" d={paths.of_box(box)}/> }
 }
 
 // The largest piece has the object's name, and the others have its number.

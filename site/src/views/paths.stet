@@ -1,6 +1,6 @@
 // Shapes in the notation of SVG's paths, which a canvas reads too.
 import ../rules/borders
-import ../rules/geometry { Point }
+import ../rules/geometry { Bounds, Point }
 import ../rules/mask { Mask }
 import ../rules/measures { Measured }
 import ../rules/outline { Outline }
@@ -16,3 +16,5 @@ pub fn of_mask(pixels: Mask) -> Text { borders.rings(pixels).map(of_outline).joi
 pub fn of_visible(object: Measured) -> Text {
   object.pieces.flat_map(piece => piece.rings.map(of_outline)).join("")
 }
+
+pub fn of_box(box: Bounds) -> Text { "M{box.left} {box.top}H{box.right}V{box.bottom}H{box.left}Z" }

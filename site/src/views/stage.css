@@ -2,6 +2,8 @@
 
 #stage { display: block; width: 100%; user-select: none; touch-action: none; }
 [data-tool="outline"] #stage, [data-tool="behind"] #stage :global(*) { cursor: crosshair; }
+.backdrop { transition: opacity 0.3s; }
+[data-lens="masks"] .backdrop { opacity: 0.12; }
 
 /* Tags and handles would shrink with the picture. */
 @media (width < 40rem) {

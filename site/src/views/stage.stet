@@ -3,13 +3,14 @@ import ../state/camera
 import ../state/editor
 import ../state/pointer
 import ../state/work
+import ./apart { PulledApart }
 import ./cutout { Hatching }
 import ./handles { Draft, Handles }
 import ./overlay { Overlay }
 import ./picture { Picture }
 
 pub view Stage() {
-  <div class="frame" data-tool={editor.tool.name} style.--zoom={camera.scale}>
+  <div class="frame" data-tool={editor.tool.name} data-lens={editor.lens.name} style.--zoom={camera.scale}>
     <svg
       id="stage"
       viewBox={camera.view_box}
@@ -23,10 +24,11 @@ pub view Stage() {
       on.wheel={pointer.turn_wheel(event)}
     >
       <defs><Hatching/></defs>
-      <Picture scene={work.scene} number={0}/>
+      <g class="backdrop"><Picture scene={work.scene} number={0}/></g>
       <Overlay/>
       if editor.tool == :outline { <Draft/> }
       if editor.tool == :select { <Handles/> }
     </svg>
+    if editor.lens == :apart { <PulledApart/> }
   </div>
 }

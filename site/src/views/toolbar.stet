@@ -31,6 +31,11 @@ pub view Toolbar() {
     >
       <Icon name={icons.redo_2}/>
     </button>
+    <div class="segmented lenses" role="group" aria-label="View">
+      for lens in editor.Lens.all {
+        <button aria-pressed={editor.lens == lens} on.click={editor.look_through(lens)}>{lens.label}</button>
+      }
+    </div>
   </div>
 }
 
@@ -52,8 +57,8 @@ pub view Hint() {
     // On the picture, these would cover things that have to be outlined.
     <div class="zoom">
       <buttons.Buttons
-        can_zoom_in={camera.scale < camera.closest}
-        can_zoom_out={camera.scale > 1.0}
+        can_zoom_in={editor.lens != :apart and camera.scale < camera.closest}
+        can_zoom_out={editor.lens != :apart and camera.scale > 1.0}
         on.zoom={camera.zoom_by(value)}
       />
     </div>
@@ -61,6 +66,14 @@ pub view Hint() {
 }
 
 fn hint() -> Text {
+  match editor.lens {
+    :picture => tool_hint()
+    :masks => "Each pixel has one object's color at most. Select an object to see its tight boxes."
+    :apart => "These run from front to back. Hatching marks what's hidden."
+  }
+}
+
+fn tool_hint() -> Text {
   match editor.tool {
     :outline if editor.can_finish => "To finish, click the first corner, or the last one again."
     :outline => "Click corner by corner, or drag to trace. Go round the hidden part too."
