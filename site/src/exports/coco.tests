@@ -1,0 +1,80 @@
+import ../rules/labels { Labels, Object }
+import ../rules/sketches { Doodle, rectangle, sketch }
+
+expect run_lengths(Mask()) == RunLengths { size: [600, 960], counts: [576_000] }
+expect run_lengths(sketch("#. ##")).counts == [0, 2, 599, 1, 575_398]
+expect run_lengths(rectangle(958, 0, 960, 600).fill()).counts == [574_800, 1200]
+
+test "an object in two pieces is one annotation, with both its shapes" {
+  var labels = Labels()
+  bar = labels.add(Object { outline: rectangle(1, 2, 7, 4), product: :baguette })
+  post = labels.add(Object { outline: rectangle(2, 0, 4, 9), product: :bottle })
+  _ = labels.add(Object { outline: rectangle(6, 0, 8, 9) })
+  labels.put_behind(bar, post)
+  dataset = json.decode<Dataset>(write([Sheet(4, labels), Sheet(12, labels)]))
+  expect dataset.images[1] == Image { id: 12, file_name: "scene-12.png", width: 960, height: 600 }
+  expect dataset.annotations.map(it => (it.id, it.image_id, it.category_id))
+    == [(1, 4, 9), (2, 4, 1), (3, 4, 0), (4, 12, 9), (5, 12, 1), (6, 12, 0)]
+  expect dataset.categories[8..]
+    == [Category { id: 9, name: "baguette" }, Category { id: 0, name: "unnamed" }]
+  expect dataset.annotations[0] == Annotation {
+    id: 1,
+    image_id: 4,
+    category_id: 9,
+    object: 1,
+    hidden_percent: 50.0,
+    behind: [2],
+    order_guessed_with: [3],
+    likely_duplicate_of: [],
+    whole_area: 12,
+    whole_bbox: [1, 2, 6, 2],
+    whole_outline: [1, 2, 7, 2, 7, 4, 1, 4],
+    area: 6,
+    bbox: [1, 2, 5, 2],
+    visible_pieces: [
+      Piece { area: 4, bbox: [4, 2, 2, 2], outlines: [[4, 2, 6, 2, 6, 4, 4, 4]] },
+      Piece { area: 2, bbox: [1, 2, 1, 2], outlines: [[1, 2, 2, 2, 2, 4, 1, 4]] },
+    ],
+    segmentation: RunLengths { size: [600, 960], counts: [602, 2, 1798, 2, 598, 2, 572_996] },
+    whole_segmentation: run_lengths(rectangle(1, 2, 7, 4).fill()),
+  }
+}
+
+// The positions of the pixels that are in.
+fn decoded(runs: RunLengths) -> List<Int> {
+  var inside = List<Int>(), position = 0
+  for at, count in runs.counts {
+    if at % 2 == 1 { inside += List.filled_by(count, offset => position + offset) }
+    position += count
+  }
+
+  inside
+}
+
+test "in the file, each outlined pixel is visible for just one object" (
+  doodles: [Doodle; 4],
+  statements: List<(u8, u8)>,
+) {
+  set_time_limit(120s)
+  var labels = Labels()
+  for doodle in doodles {
+    _ = labels.add(Object { outline: doodle.outline() }) catch _ { continue }
+  }
+
+  ids = labels.objects.keys()
+  if ids.is_empty() { return }
+  for (back, front) in statements {
+    labels.reorder(ids[Int(back) % ids.size], ids[Int(front) % ids.size]) catch _ {}
+  }
+
+  var outlined = Set<Int>(), seen = List<Int>()
+  for annotation in json.decode<Dataset>(write([Sheet(1, labels)])).annotations {
+    (whole, visible) = (decoded(annotation.whole_segmentation), decoded(annotation.segmentation))
+    expect whole.size == annotation.whole_area and visible.size == annotation.area
+    expect annotation.visible_pieces.sum(piece => piece.area) == annotation.area
+    for position in whole { _ = outlined.add(position) }
+    seen += visible
+  }
+
+  expect seen.size == outlined.size and Set.of(seen) == outlined
+}

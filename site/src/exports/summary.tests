@@ -1,0 +1,17 @@
+import ../rules/labels { Labels, Object }
+import ../rules/sketches { rectangle }
+
+test "each object has a line, even one that can't be seen" {
+  var labels = Labels()
+  box = labels.add(Object { outline: rectangle(10, 20, 50, 30), product: :box })
+  jar = labels.add(Object { outline: rectangle(5, 0, 20, 60), product: :jar })
+  labels.put_behind(box, jar)
+  _ = labels.add(Object { outline: rectangle(5, 0, 20, 50) })
+  _ = labels.add(Object { outline: rectangle(30, 25, 40, 45), product: :can })
+  expect write([Sheet(7, labels)]).lines()[1..] == [
+    "scene-07.png,1,box,25.0,1,2,400,10,20,40,10,300,20,20,30,10,4,",
+    "scene-07.png,2,jar,0.0,1,,900,5,0,15,60,900,5,0,15,60,,3",
+    "scene-07.png,3,unnamed,100.0,0,,750,5,0,15,50,0,,,,,,2",
+    "scene-07.png,4,can,25.0,1,,200,30,25,10,20,150,30,30,10,15,1,",
+  ]
+}
