@@ -1,6 +1,7 @@
 // A page for outlining the goods on a shelf, hidden parts and all.
 import icons { Icon }
 import widgets/toasts
+import ./views/export_dialog { ExportDialog }
 import ./views/gallery { ScenePicker }
 import ./views/inspector { Inspector }
 import ./views/inventory { Inventory }
@@ -9,10 +10,15 @@ import ./views/stage { Stage }
 import ./views/toolbar { Hint, Toolbar }
 
 view Page() {
+  var is_exporting = false
+
   <div class="app">
     <header class="top row">
       <h1><Icon name={icons.bring_to_front}/>"Shelf Outliner"</h1>
       <ScenePicker/>
+      <div class="actions row end">
+        <button class="primary" on.click={@is_exporting = true}><Icon name={icons.download}/>"Export"</button>
+      </div>
     </header>
     <main>
       <section class="easel" aria-label="Picture">
@@ -26,6 +32,7 @@ view Page() {
       </aside>
       <Inventory/>
     </main>
+    if @is_exporting { <ExportDialog on.close={@is_exporting = false}/> }
     <toasts.ToastList/>
   </div>
 }

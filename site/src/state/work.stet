@@ -19,7 +19,8 @@ live last_opened = storage.slot("scene", 1)
 pub var scene_number: SceneNumber = SceneNumber.of(@last_opened.value) else 1
 
 pub live scene = stocking.stock(@scene_number)
-pub live labels = @store.value.scenes.get(@scene_number) else Labels()
+pub live labels = labels_of(@scene_number)
+pub live labelled_scenes = @store.value.scenes.keys().filter(number => labels_of(number).objects.size > 0).sorted()
 pub live can_undo = @history.can_undo()
 pub live can_redo = @history.can_redo()
 
@@ -35,9 +36,7 @@ pub fn open(number: SceneNumber) {
   @last_opened.set(number)
 }
 
-pub fn objects_in(number: SceneNumber) -> Int {
-  @store.value.scenes.get(number)?.objects.size else 0
-}
+pub fn labels_of(number: SceneNumber) -> Labels { @store.value.scenes.get(number) else Labels() }
 
 // Changes the open scene's labels, as one step that can be undone. A failure changes nothing.
 pub fn change<R: Owned, E>(make_change: fn(edit Labels) -> R fails E) -> R fails E {

@@ -67,7 +67,7 @@ view Gallery(on.close) {
 
 view Thumbnail(number: SceneNumber, on.choose) {
   live scene = stocking.stock(number)
-  live outlined = work.objects_in(number)
+  live outlined = work.labels_of(number).objects.size
 
   <button class="plain thumbnail" aria-current={number == work.scene_number} on.click={on.choose()}>
     <svg viewBox="0 0 {width} {height}" aria-hidden="true">

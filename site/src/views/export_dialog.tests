@@ -1,0 +1,46 @@
+import json
+import test_tabs { becomes_true }
+import ../steps { click_at, crossed, open_with }
+
+with test_tabs
+
+test "the files have what the page shows" {
+  tab = open_with(crossed())
+  for button in ["Export", "Labels (JSON)", "Summary (CSV)", "Picture (PNG)"] { tab.click(button) }
+  expect becomes_true(10s, () => tab.downloads().size == 3)
+  files = tab.downloads()
+  expect files.map(file => file.name) == ["scene-01.json", "scene-01.csv", "scene-01.png"]
+
+  baguette = json.decode<coco.Dataset>(files[0].body).annotations[0]
+  expect baguette.hidden_percent == 25.0
+  expect baguette.visible_pieces.map(piece => piece.area) == [20_000, 10_000]
+  expect files[1].text().lines()[1]
+    == "scene-01.png,1,baguette,25.0,2,2,40000,100,200,400,100,30000,100,200,400,100,,"
+
+  // A PNG's header has its width and its height.
+  expect files[2].body.be32(16) == 960 and files[2].body.be32(20) == 600
+}
+
+test "every labelled scene can go in one file, with a warning of what's unsettled" {
+  tab = open_with(crossed())
+  tab.click("Next scene")
+  tab.click("Outline")
+  click_at(tab, [(100, 100), (300, 100), (300, 200), (100, 100)])
+  tab.click("Export")
+  expect tab.is_visible("Export 1 object")
+  expect tab.is_visible("1 thing needs a second look. The files mark the objects concerned.")
+  tab.click("Include every labelled scene")
+  expect tab.is_visible("Export 3 objects")
+  tab.click("Labels (JSON)")
+  dataset = json.decode<coco.Dataset>(tab.downloads()[0].body)
+  expect dataset.annotations.map(it => it.image_id) == [1, 1, 2]
+}
+
+test "an unfinished outline is left out, and the dialog says so" {
+  tab = open_with(crossed())
+  tab.click("Outline")
+  click_at(tab, [(600, 100), (800, 100), (800, 200)])
+  tab.click("Export")
+  expect tab.is_visible("Export 2 objects")
+  expect tab.is_visible("The outline that you're drawing is left out until you finish it.")
+}
