@@ -1,5 +1,6 @@
 // The picture with its labels.
 import ../state/camera
+import ../state/checking
 import ../state/editor
 import ../state/pointer
 import ../state/work
@@ -8,6 +9,7 @@ import ./cutout { Hatching }
 import ./handles { Draft, Handles }
 import ./overlay { Overlay }
 import ./picture { Picture }
+import ./report { TrueOutlines }
 
 pub view Stage() {
   <div class="frame" data-tool={editor.tool.name} data-lens={editor.lens.name} style.--zoom={camera.scale}>
@@ -26,6 +28,7 @@ pub view Stage() {
       <defs><Hatching/></defs>
       <g class="backdrop"><Picture scene={work.scene} number={0}/></g>
       <Overlay/>
+      if checking.marks is some(marks) { <TrueOutlines marks={marks}/> }
       if editor.tool == :outline { <Draft/> }
       if editor.tool == :select { <Handles/> }
     </svg>

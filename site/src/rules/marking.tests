@@ -1,0 +1,35 @@
+import ./labels { Object }
+import ./sketches { rectangle }
+
+// Objects that are one pixel high, from front to back.
+fn strips(objects: [(Product, Int, Int)]) -> Labels {
+  var labels = Labels()
+  for (product, left, right) in objects {
+    _ = labels.add(Object { outline: rectangle(left, 0, right, 1), product })
+  }
+
+  labels
+}
+
+fn answer() -> Labels { strips([(:can, 0, 100), (:box, 80, 280)]) }
+
+expect mark(answer(), answer()).score == 100 and mark(answer(), answer()).mistakes.is_empty()
+expect mark(Labels(), answer()) == Marks { matches: [], missed: [1, 2], mistakes: [], score: 0 }
+
+test "outlining only what's visible costs the hidden share" {
+  marks = mark(strips([(:can, 0, 100), (:box, 120, 280)]), answer())
+  expect marks.mistakes == [:poor_fit(2, 80.0)]
+    and marks.score == 90
+    and marks.average_fit() == 90.0
+}
+
+test "a wrong class and a wrong order each cost a quarter of an object" {
+  marks = mark(strips([(:box, 80, 280), (:jar, 0, 100)]), answer())
+  expect marks.mistakes == [:wrong_class(2, :can), :wrong_order(Link { back: 1, front: 2 })]
+  expect marks.score == 75
+}
+
+test "the worse of two outlines of one object is extra, and counts against the score" {
+  marks = mark(strips([(:can, 0, 90), (:can, 0, 100)]), answer())
+  expect marks.mistakes == [:extra(1)] and marks.missed == [2] and marks.score == 33
+}
