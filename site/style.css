@@ -10,6 +10,7 @@
 .top { padding-block: 0.6rem; border-bottom: 1px solid var(--border); }
 .top h1 { display: flex; align-items: center; gap: 0.5rem; margin-inline-end: 0.75rem; font-size: 1.15rem; }
 .top h1 svg { color: var(--primary-text); }
+.actions { margin-inline-start: auto; }
 
 h2 { font-size: 1.05rem; }
 h3 { font-size: 0.9rem; }

@@ -11,7 +11,12 @@ pub data Sheet { number: Int, labels: Labels, entries: List<Entry>, review: Revi
 pub fn Sheet.new(number: Int, labels: Labels) -> Sheet {
   shapes = survey.shapes(labels)
   entries = shapes.map(shape => Entry { shape, figures: measure(labels, shape) })
-  Sheet { number, labels, entries: entries.sorted_by(it => it.shape.id), review: Review(labels, shapes) }
+  Sheet {
+    number,
+    labels,
+    entries: entries.sorted_by(it => it.shape.id),
+    review: Review(labels, shapes),
+  }
 }
 
 pub fn file_stem(number: Int) -> Text { "scene-{number.zero_pad(2)}" }

@@ -9,6 +9,8 @@ var framing = Zoom()
 
 pub live scale = @framing.scale
 
+pub live middle = Point.nearest(@framing.x * F64(width), @framing.y * F64(height))
+
 pub live view_box = {
   (across, down) = (F64(width) / @scale, F64(height) / @scale)
   "{@framing.x * F64(width) - across / 2.0} {@framing.y * F64(height) - down / 2.0} {across} {down}"

@@ -15,9 +15,9 @@ pub type Tool = select | outline | behind
 
 // The ways of looking at a scene.
 pub table Lens | label: Str {
-  picture | "Picture"
-  masks | "Visible parts"
-  apart | "Pulled apart"
+  picture      | "Picture"
+  masks        | "Visible parts"
+  apart        | "Pulled apart"
 }
 
 pub const too_few_corners = "An outline needs at least three corners."
@@ -45,8 +45,11 @@ pub fn use_tool(next: Tool) {
   if next == @wanted_tool { return }
   @wanted_tool = next
   @draft = []
-  if next == :outline { @chosen = none }
   if next != :select { @lens = :picture }
+  if next == :outline {
+    @chosen = none
+    Window.focus("stage")
+  }
 }
 
 // A half-drawn outline is kept, so that a glance at the other views costs nothing.

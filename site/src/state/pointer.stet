@@ -106,6 +106,11 @@ fn abandon() {
 
 pub fn leave() { @cursor = none }
 
+pub fn nudge_cursor(dx: Int, dy: Int) {
+  from = @cursor else camera.middle
+  @cursor = Point.nearest(F64(from.x + dx), F64(from.y + dy))
+}
+
 // The wheel is left to scroll the page while the whole picture shows.
 pub fn turn_wheel(event: PointerEvent) {
   if camera.scale == 1.0 and not (event.ctrl or event.meta) { return }

@@ -20,7 +20,10 @@ pub var scene_number: SceneNumber = SceneNumber.of(@last_opened.value) else 1
 
 pub live scene = stocking.stock(@scene_number)
 pub live labels = labels_of(@scene_number)
-pub live labelled_scenes = @store.value.scenes.keys().filter(number => labels_of(number).objects.size > 0).sorted()
+
+pub live labelled_scenes =
+  @store.value.scenes.keys().filter(number => labels_of(number).objects.size > 0).sorted()
+
 pub live can_undo = @history.can_undo()
 pub live can_redo = @history.can_redo()
 

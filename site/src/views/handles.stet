@@ -11,6 +11,7 @@ pub view Draft() {
     <path class="casing" d={paths.through(@points)}/>
     <path class="draft" d={paths.through(@points)}/>
   }
+  if pointer.cursor is some(next) { <circle class="ring" cx={next.x} cy={next.y} r="6"/> }
   for at, corner in editor.draft key at {
     <circle
       class="corner"

@@ -14,3 +14,8 @@ dd { margin: 0; font-variant-numeric: tabular-nums; }
 .large { font-size: 1.5rem; font-weight: 650; }
 
 .classes { display: grid; grid-template-columns: repeat(3, 1fr); gap: 0.3rem; }
+
+@media (hover: hover) {
+  .classes button { justify-content: space-between; }
+  .classes button::after { content: attr(aria-keyshortcuts) / ""; font-size: 0.8em; opacity: 0.6; }
+}

@@ -85,6 +85,7 @@ view Classes(object: Measured) {
       <button
         class="small"
         aria-pressed={object.product == product}
+        aria-keyshortcuts="{Int(product) + 1}"
         on.click={editor.classify(object.id, product)}
       >
         {product.label}

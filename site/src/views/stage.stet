@@ -1,6 +1,7 @@
 // The picture with its labels.
 import ../state/camera
 import ../state/checking
+import ../state/commands
 import ../state/editor
 import ../state/pointer
 import ../state/work
@@ -12,17 +13,24 @@ import ./picture { Picture }
 import ./report { TrueOutlines }
 
 pub view Stage() {
-  <div class="frame" data-tool={editor.tool.name} data-lens={editor.lens.name} style.--zoom={camera.scale}>
+  <div
+    class="frame"
+    data-tool={editor.tool.name}
+    data-lens={editor.lens.name}
+    style.--zoom={camera.scale}
+  >
     <svg
       id="stage"
       viewBox={camera.view_box}
-      role="img"
+      role="application"
+      tabindex="0"
       aria-label="Scene {work.scene_number}, a shelf of goods"
       on.pointerdown={pointer.press(event)}
       on.pointermove={pointer.move(event)}
       on.pointerup={pointer.lift(event)}
       on.pointercancel={pointer.cancel(event)}
       on.pointerleave={pointer.leave()}
+      on.keydown={commands.press(event, commands.on_picture)}
       on.wheel={pointer.turn_wheel(event)}
     >
       <defs><Hatching/></defs>

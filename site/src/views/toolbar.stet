@@ -11,13 +11,19 @@ pub view Toolbar() {
       <button aria-pressed={editor.tool == :select} on.click={editor.use_tool(:select)}>
         <Icon name={icons.mouse_pointer_2}/>"Select"
       </button>
-      <button aria-pressed={editor.tool == :outline} on.click={editor.use_tool(:outline)}>
+      <button
+        aria-pressed={editor.tool == :outline}
+        data-tip="Outline an object"
+        data-tip-keys="O"
+        on.click={editor.use_tool(:outline)}
+      >
         <Icon name={icons.pen_tool}/>"Outline"
       </button>
     </div>
     <button
       class="icon ghost"
       aria-label="Undo"
+      data-tip="Undo"
       disabled={not editor.can_undo}
       on.click={editor.undo()}
     >
@@ -26,6 +32,7 @@ pub view Toolbar() {
     <button
       class="icon ghost"
       aria-label="Redo"
+      data-tip="Redo"
       disabled={not work.can_redo}
       on.click={work.redo()}
     >
@@ -33,7 +40,9 @@ pub view Toolbar() {
     </button>
     <div class="segmented lenses" role="group" aria-label="View">
       for lens in editor.Lens.all {
-        <button aria-pressed={editor.lens == lens} on.click={editor.look_through(lens)}>{lens.label}</button>
+        <button aria-pressed={editor.lens == lens} on.click={editor.look_through(lens)}>
+          {lens.label}
+        </button>
       }
     </div>
   </div>
@@ -75,7 +84,7 @@ fn hint() -> Text {
 
 fn tool_hint() -> Text {
   match editor.tool {
-    :outline if editor.can_finish => "To finish, click the first corner, or the last one again."
+    :outline if editor.can_finish => "To finish, click the first corner or press Enter."
     :outline => "Click corner by corner, or drag to trace. Go round the hidden part too."
     :behind => "Click the object that stands in front of this one."
     :select if editor.selected is not none => "Drag the outline or a corner. Drag a dark dot to add a corner, or double-click a corner to remove it."

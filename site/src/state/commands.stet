@@ -1,0 +1,90 @@
+// The keyboard. These lists feed both the keys and the help, so the two can't disagree.
+import widgets/shortcuts { Command, Keys }
+import ../rules/product { Product }
+import ./camera
+import ./editor { Tool }
+import ./pointer
+import ./reshaping
+import ./work
+
+pub type Action =
+  | use_tool(Tool)
+  | classify(Product)
+  | nudge(dx: Int, dy: Int)
+  | zoom(F64)
+  | add_corner
+  | finish
+  | back_out
+  | add_copy
+  | delete
+  | undo
+  | redo
+
+fn command(id: Action, label: Str, keys: Keys) -> Command<Action> { Command { id, label, keys } }
+
+pub const general: List<Command<Action>> = [
+  command(:use_tool(:outline), "Outline an object", "o"),
+  command(:use_tool(:behind), "Put it behind what I click", "b"),
+  command(:add_copy, "Copy it", "c"),
+  command(:delete, "Delete it, or the last corner", "backspace"),
+  command(:back_out, "Cancel, or select nothing", "escape"),
+  command(:undo, "Undo", "mod+z"),
+  command(:redo, "Redo", "mod+shift+z"),
+  command(:zoom(2.0), "Zoom in", "plus"),
+  command(:zoom(0.5), "Zoom out", "-"),
+]
+
+pub const classes: List<Command<Action>> =
+  Product.all.map(it => command(:classify(it), it.label, "{Int(it) + 1}"))
+
+// These work only while the picture has the focus, since buttons and scrolling need the same keys.
+pub const on_picture: List<Command<Action>> = [
+  command(:add_corner, "Add a corner at the ring", "space"),
+  command(:finish, "Finish the outline", "enter"),
+  command(:nudge(-1, 0), "Move left", "left"),
+  command(:nudge(1, 0), "Move right", "right"),
+  command(:nudge(0, -1), "Move up", "up"),
+  command(:nudge(0, 1), "Move down", "down"),
+  command(:nudge(-10, 0), "Move left by 10", "shift+left"),
+  command(:nudge(10, 0), "Move right by 10", "shift+right"),
+  command(:nudge(0, -10), "Move up by 10", "shift+up"),
+  command(:nudge(0, 10), "Move down by 10", "shift+down"),
+]
+
+pub const anywhere: List<Command<Action>> =
+  general + classes + [command(:delete, "Delete", "delete")]
+
+var listener = shortcuts.Listener()
+
+pub fn press(event: KeyEvent, commands: [Command<Action>]) {
+  if @listener.press(event, commands) is some(chosen) { run(chosen) }
+}
+
+fn run(chosen: Action) {
+  match (chosen, editor.selected) {
+    (:use_tool(:behind) | :classify(_) | :add_copy, none) => {}
+    (:use_tool(tool), _) => editor.use_tool(tool)
+    (:classify(product), some(id)) => editor.classify(id, product)
+    (:add_copy, some(id)) => editor.add_copy(id)
+    (:delete, some(id)) => editor.remove(id)
+    (:delete, none) => if not editor.draft.is_empty() { editor.undo() }
+    (:nudge(dx, dy), some(id)) => editor.reshape(id, work.labels.objects[id].outline.moved(dx, dy))
+    (:nudge(dx, dy), none) => pointer.nudge_cursor(dx, dy)
+    (:add_corner, _) => if pointer.cursor is some(point) { editor.add_corner(point) }
+    (:finish, _) => if editor.tool == :outline { editor.finish_outline() }
+    (:back_out, _) => back_out()
+    (:zoom(factor), _) => if editor.lens != :apart { camera.zoom_by(factor) }
+    (:undo, _) => editor.undo()
+    (:redo, _) => work.redo()
+  }
+}
+
+fn back_out() {
+  if reshaping.preview is not none {
+    reshaping.cancel()
+  } else if editor.tool != :select {
+    editor.use_tool(:select)
+  } else {
+    editor.select(none)
+  }
+}

@@ -1,0 +1,54 @@
+import test_tabs
+import ../rules/labels { Labels }
+import ../steps {
+  choose, click_at, crossed, crossed_rows, hold_and_move, open_with, outline_of, rows, selected,
+}
+
+with test_tabs
+
+test "an object can be outlined, named, moved and deleted with keys alone" {
+  set_time_limit(120s)
+  tab = open_with(Labels())
+  for key in "o left space shift+right space up space backspace shift+down space enter 3 right".words() {
+    tab.press(key)
+  }
+
+  expect selected(tab) == ["Jar 1"] and outline_of(tab, 1) == "M480 300L490 300L490 309Z"
+  for (key, count) in [
+    ("c", 2), ("delete", 1), ("backspace", 1), ("ctrl+z", 2), ("ctrl+shift+z", 1),
+  ] {
+    tab.press(key)
+    expect rows(tab).size == count
+  }
+}
+
+test "Enter finishes an outline that was clicked" {
+  tab = open_with(Labels())
+  tab.click("Outline an object")
+  click_at(tab, [(100, 100), (300, 100)])
+  tab.press("enter")
+  expect tab.is_visible("An outline needs at least three corners.")
+  click_at(tab, [(300, 200)])
+  tab.press("enter")
+  expect outline_of(tab, 1) == "M100 100L300 100L300 200Z"
+}
+
+test "Escape abandons a drag, and then the selection" {
+  tab = open_with(crossed())
+  choose(tab, "Bottle 2")
+  hold_and_move(tab, [(250, 150), (600, 150)])
+  tab.press("escape")
+  tab.pointer_up()
+  expect rows(tab) == crossed_rows and selected(tab) == ["Bottle 2"]
+  tab.press("escape")
+  expect selected(tab).is_empty()
+}
+
+test "keys do nothing to the scene while a dialog is open" {
+  tab = open_with(crossed())
+  choose(tab, "Bottle 2")
+  tab.click("Keys and tips")
+  expect tab.is_visible("Finish the outline")
+  for key in ["delete", "3", "escape"] { tab.press(key) }
+  expect rows(tab) == crossed_rows
+}

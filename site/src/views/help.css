@@ -1,0 +1,2 @@
+.columns { --column-width: 15rem; --gap: 2rem; }
+h3 { margin-bottom: 0.5rem; }

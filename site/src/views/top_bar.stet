@@ -1,0 +1,33 @@
+// The page's title, and the controls that are about a whole scene.
+import icons { Icon }
+import ../state/checking
+import ./export_dialog { ExportDialog }
+import ./gallery { ScenePicker }
+import ./help { Help }
+
+pub view TopBar() {
+  var is_exporting = false
+  var shows_help = false
+
+  <header class="top row">
+    <h1><Icon name={icons.bring_to_front}/>"Shelf Outliner"</h1>
+    <ScenePicker/>
+    <div class="actions row">
+      <button
+        class="icon ghost"
+        aria-label="Keys and tips"
+        data-tip="Keys and tips"
+        on.click={@shows_help = true}
+      >
+        <Icon name={icons.keyboard}/>
+      </button>
+      <button on.click={checking.toggle()}>
+        <Icon name={icons.list_checks}/>
+        if checking.is_open { "Hide the answer" } else { "Check my work" }
+      </button>
+      <button on.click={@is_exporting = true}><Icon name={icons.download}/>"Export"</button>
+    </div>
+  </header>
+  if @is_exporting { <ExportDialog on.close={@is_exporting = false}/> }
+  if @shows_help { <Help on.close={@shows_help = false}/> }
+}
