@@ -7,7 +7,7 @@
 /* The picture is as large as it can be while it and its hint fit in the window. */
 .app { max-width: max(64rem, (100dvh - 12rem) * 1.6 + 26rem); margin-inline: auto; padding: 0 1.25rem 2rem; }
 
-.top { padding-block: 0.6rem; border-bottom: 1px solid var(--border); }
+.top { row-gap: 0.5rem; padding-block: 0.6rem; border-bottom: 1px solid var(--border); }
 .top h1 { display: flex; align-items: center; gap: 0.5rem; margin-inline-end: 0.75rem; font-size: 1.15rem; }
 .top h1 svg { color: var(--primary-text); }
 .actions { margin-inline-start: auto; }

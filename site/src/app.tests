@@ -1,6 +1,7 @@
 import test_tabs { css, open_tab }
 import ./rules/labels { Labels }
-import ./steps { crossed, crossed_rows, open_with, outline_of, rows }
+import ./scenes/stocking
+import ./steps { choose, drag, crossed, crossed_rows, open_with, outline_of, rows }
 
 with test_tabs
 
@@ -22,4 +23,31 @@ test "an object that's cut in two is drawn as two pieces, and counted once" {
 
 test "a scene with no labels says so" {
   expect open_with(Labels()).is_visible("Nothing is outlined in this scene yet.")
+}
+
+test "the page fits a phone" {
+  tab = open_with(crossed())
+  tab.resize(360, 740)
+  choose(tab, "Baguette 1")
+  expect not tab.overflows_horizontally(css("html"))
+  tab.click("Outline")
+  expect not tab.overflows_horizontally(css("html"))
+  tab.click("Export")
+  expect not tab.overflows_horizontally(css("dialog"))
+}
+
+test "an object can be dragged across a jumbled scene that's fully labelled" {
+  set_time_limit(120s)
+  answer = stocking.stock(30).answer()
+  tab = open_with(answer, scene: 30)
+  before = rows(tab)
+  expect before.size == answer.objects.size and before.size > 20
+
+  box = answer.objects[1].outline.extent()
+  (x, y) = ((box.left + box.right) / 2, box.bottom - 18)
+  choose(tab, answer.name(1))
+  drag(tab, List.filled_by(21, step => (x - 10 * step, y)))
+  expect rows(tab)[0].ends_with("at {box.left - 200}, {box.top}")
+  tab.click("Undo")
+  expect rows(tab) == before
 }

@@ -4,9 +4,10 @@ import test_tabs { BrowserTab, css, open_blank_tab }
 import ./rules/labels { Labels, Object }
 import ./rules/sketches { rectangle }
 
-pub fn open_with(labels: Labels) -> BrowserTab {
+pub fn open_with(labels: Labels, scene: Int = 1) -> BrowserTab {
   tab = open_blank_tab()
-  tab.store(:local, "labels", `{"scenes":[[1,` + json.encode(labels) + "]]}")
+  tab.store(:local, "labels", `{"scenes":[[` + "{scene}," + json.encode(labels) + "]]}")
+  tab.store(:local, "scene", "{scene}")
   tab.visit("/")
   tab
 }

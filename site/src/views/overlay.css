@@ -1,6 +1,7 @@
 path { vector-effect: non-scaling-stroke; fill-rule: evenodd; stroke-linejoin: round; }
 
-.casing { fill: none; stroke: #0009; stroke-width: 3; stroke-dasharray: 5 4; }
+.casing { fill: none; stroke: #111c; stroke-width: 4; }
+.casing.dashed { stroke-width: 2.75; stroke-dasharray: 5 4; }
 .whole { fill: none; stroke: hsl(var(--hue) 95% 68%); stroke-width: 1.5; stroke-dasharray: 5 4; }
 .visible { fill: hsl(var(--hue) 95% 60% / 0.1); stroke: hsl(var(--hue) 95% 68%); stroke-width: 2.25; }
 .selected .whole { stroke-width: 2.5; }

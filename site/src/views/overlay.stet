@@ -1,11 +1,13 @@
 // The labels, drawn over the picture.
 import ../rules/geometry { Point, height, width }
 import ../rules/measures { Measured }
+import ../state/checking
 import ../state/editor
 import ../state/shown
 import ./cutout { Covered }
 import ./parts { hue_of }
 import ./paths
+import ./report { TrueOutlines }
 
 // A tag would cover a piece that's smaller than this many pixels.
 const smallest_tagged = 400
@@ -18,14 +20,19 @@ pub view Overlay() {
   for guess in shown.flagged.guesses key guess.link {
     <path class="guess" d={paths.of_mask(guess.pixels)}/>
   }
+  if checking.marks is some(marks) { <TrueOutlines marks={marks}/> }
   for object in shown.objects {
     if editor.lens == :masks and editor.selected == object.id { <TightBoxes object={object}/> }
-    <Tags object={object}/>
+    // A tag could cover the very edge that someone is tracing.
+    if editor.tool != :outline { <Tags object={object}/> }
   }
 }
 
 // The whole outline is dashed, and the border of what's visible is drawn solid on top of it.
 view Traced(object: Measured) {
+  live whole = paths.of_outline(object.outline)
+  live visible = paths.of_visible(object)
+
   <g
     class="object"
     class.solid={editor.lens == :masks}
@@ -33,9 +40,10 @@ view Traced(object: Measured) {
     data-id={object.id}
     style.--hue={hue_of(object.id)}
   >
-    <path class="casing" d={paths.of_outline(object.outline)}/>
-    <path class="whole" d={paths.of_outline(object.outline)}/>
-    <path class="visible" d={paths.of_visible(object)}/>
+    <path class="casing dashed" d={@whole}/>
+    <path class="whole" d={@whole}/>
+    <path class="casing" d={@visible}/>
+    <path class="visible" d={@visible}/>
   </g>
 }
 

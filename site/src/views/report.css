@@ -1,4 +1,5 @@
 .report { --gap: 0.7rem; }
+.totals { margin-inline-start: 0.5rem; }
 p, ul { margin: 0; }
 ul { padding-inline-start: 1.1rem; }
 

@@ -1,6 +1,5 @@
 // The picture with its labels.
 import ../state/camera
-import ../state/checking
 import ../state/commands
 import ../state/editor
 import ../state/pointer
@@ -10,7 +9,6 @@ import ./cutout { Hatching }
 import ./handles { Draft, Handles }
 import ./overlay { Overlay }
 import ./picture { Picture }
-import ./report { TrueOutlines }
 
 pub view Stage() {
   <div
@@ -36,7 +34,6 @@ pub view Stage() {
       <defs><Hatching/></defs>
       <g class="backdrop"><Picture scene={work.scene} number={0}/></g>
       <Overlay/>
-      if checking.marks is some(marks) { <TrueOutlines marks={marks}/> }
       if editor.tool == :outline { <Draft/> }
       if editor.tool == :select { <Handles/> }
     </svg>
