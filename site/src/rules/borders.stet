@@ -1,26 +1,32 @@
 // Turns a mask back into outlines, which follow the edges of its pixels exactly.
-import ./geometry { Point }
+import ./geometry { Point, X, height }
 import ./mask { Mask }
 import ./outline { Outline }
 import ./row { Row }
 
-// For each point, where the edges that start there end.
-type Edges = Map<Point, List<Point>>
+data Edge { from_x: X, to: Point }
+
+// The edges that start on each horizontal grid line. A line has only a few, so searching it is much
+// quicker than hashing every point.
+type Edges = List<List<Edge>>
 
 // Gives closed rings, which run clockwise round pixels and the other way round holes. A pixel is in
 // the mask just when an odd number of the rings enclose it.
 pub fn rings(shape: Mask) -> List<Outline> {
   var edges = edges_of(shape)
   var found = List<Outline>()
-  for start in edges.keys() {
-    while not edges[start].is_empty() { found.push(only_turns(follow(edit edges, start))) }
+  for y in 0..=height {
+    while not edges[y].is_empty() {
+      start = Point { x: edges[y][0].from_x, y }
+      found.push(only_turns(follow(edit edges, start)))
+    }
   }
 
   found
 }
 
 fn edges_of(shape: Mask) -> Edges {
-  var edges: Edges = Map()
+  var edges = List.filled(height + 1, List<Edge>())
   for y, row in shape.rows {
     if row.is_empty() { continue }
     for span in exposed(shape, y, y - 1).spans { join(edit edges, span.from, y, span.to, y) }
@@ -45,7 +51,7 @@ fn exposed(shape: Mask, y: Int, beside: Int) -> Row {
 }
 
 fn join(edit edges: Edges, x: Int, y: Int, to_x: Int, to_y: Int) {
-  edges.get_or_insert(Point { x, y }, []).push(Point { x: to_x, y: to_y })
+  edges[y].push(Edge { from_x: x, to: Point { x: to_x, y: to_y } })
 }
 
 // Uses up edges until it's back at `start`.
@@ -53,7 +59,9 @@ fn follow(edit edges: Edges, start: Point) -> List<Point> {
   var path = List<Point>(), here = start
   loop {
     path.push(here)
-    here = edges[here].pop() else panic("as many edges leave a point as reach it")
+    at = edges[here.y].find_where(edge => edge.from_x == here.x)
+      else panic("as many edges leave a point as reach it")
+    here = edges[here.y].remove(at).to
     if here == start { return path }
   }
 }

@@ -80,7 +80,7 @@ fn run(chosen: Action) {
 }
 
 fn back_out() {
-  if reshaping.preview is not none {
+  if reshaping.is_dragging {
     reshaping.cancel()
   } else if editor.tool != :select {
     editor.use_tool(:select)

@@ -24,6 +24,8 @@ pub live preview: (Id, Outline)? = match @drag {
   else => none
 }
 
+pub live is_dragging = @preview is not none
+
 pub live handles: List<Handle> = match (@preview, @saved_outline) {
   (some((_, outline)), _) | (none, some(outline)) =>
     grips.handles(outline, shortest_side / camera.scale)

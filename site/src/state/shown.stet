@@ -23,7 +23,8 @@ pub live shapes = survey.shapes(@labels)
 // These run from front to back.
 pub live objects = @shapes.map(shape => measures.measure(@labels, shape))
 
-pub live flagged = Review(@labels, @shapes)
+// This waits for the drop, so that questions don't come and go during a drag, or slow it down.
+pub live flagged = Review(work.labels, survey.shapes(work.labels))
 
 // The objects that have this pixel, from front to back.
 pub fn objects_at(point: Point) -> List<Id> {

@@ -3,6 +3,7 @@ import ../rules/geometry { Point, height, width }
 import ../rules/measures { Measured }
 import ../state/checking
 import ../state/editor
+import ../state/reshaping
 import ../state/shown
 import ./cutout { Covered }
 import ./parts { hue_of }
@@ -17,9 +18,7 @@ pub view Overlay() {
   if editor.selected is some(id) {
     <g class="hidden-part" style.--hue={hue_of(id)}><Covered id={id}/></g>
   }
-  for guess in shown.flagged.guesses key guess.link {
-    <path class="guess" d={paths.of_mask(guess.pixels)}/>
-  }
+  if not reshaping.is_dragging { <Guesses/> }
   if checking.marks is some(marks) { <TrueOutlines marks={marks}/> }
   for object in shown.objects {
     if editor.lens == :masks and editor.selected == object.id { <TightBoxes object={object}/> }
@@ -45,6 +44,12 @@ view Traced(object: Measured) {
     <path class="casing" d={@visible}/>
     <path class="visible" d={@visible}/>
   </g>
+}
+
+view Guesses() {
+  for guess in shown.flagged.guesses key guess.link {
+    <path class="guess" d={paths.of_mask(guess.pixels)}/>
+  }
 }
 
 view TightBoxes(object: Measured) {
