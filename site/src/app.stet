@@ -3,6 +3,7 @@ import widgets/toasts
 import widgets/tooltips
 import ./state/checking
 import ./state/commands
+import ./state/work
 import ./views/inspector { Inspector }
 import ./views/inventory { Inventory }
 import ./views/report { Report }
@@ -14,6 +15,11 @@ import ./views/top_bar { TopBar }
 view Page() {
   <div class="app" on.keydown={commands.press(event, commands.anywhere)}>
     <TopBar/>
+    if work.is_unreadable {
+      <p class="alert danger" role="alert">
+        "Your saved labels couldn't be read, so the page has started afresh."
+      </p>
+    }
     <main>
       <section class="easel" aria-label="Picture">
         <Toolbar/>

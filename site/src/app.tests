@@ -51,3 +51,27 @@ test "an object can be dragged across a jumbled scene that's fully labelled" {
   tab.click("Undo")
   expect rows(tab) == before
 }
+
+test "saved labels that have a loop in them aren't used, and the page says so" {
+  tab = open_with(crossed())
+  saved = tab.stored(:local, "labels") else panic("they were just stored")
+  tab.store(:local, "labels", saved.replace(`"links":[`, `"links":[{"back":2,"front":1},`))
+  tab.reload()
+  expect tab.is_visible("Your saved labels couldn't be read, so the page has started afresh.")
+}
+
+test "work goes on while the browser's storage is full" {
+  tab = open_with(crossed())
+  tab.set_storage_full(true)
+  choose(tab, "Bottle 2")
+  tab.click("Copy")
+  tab.click("Jar")
+  expect rows(tab)[2].starts_with("Jar 3")
+}
+
+test "clicking about at random breaks nothing" {
+  set_time_limit(3m)
+  tab = open_with(crossed())
+  choose(tab, "Bottle 2")
+  tab.run_random_steps(60)
+}

@@ -21,7 +21,8 @@ var last_tapped: Grip? = none
 pub var cursor: Point? = none
 
 pub fn press(event: PointerEvent) {
-  if event.button > middle_button { return }
+  // Ctrl and a click opens a menu on a Mac, and the page never hears that press end.
+  if event.button > middle_button or event.ctrl { return }
   @pointers.press(event)
   if @pointers.count() == 1 and event.button != middle_button {
     @gesture = :undecided(camera.point_under(event))

@@ -24,6 +24,7 @@ pub live labels = labels_of(@scene_number)
 pub live labelled_scenes =
   @store.value.scenes.keys().filter(number => labels_of(number).objects.size > 0).sorted()
 
+pub live is_unreadable = @store.is_unreadable
 pub live can_undo = @history.can_undo()
 pub live can_redo = @history.can_redo()
 
