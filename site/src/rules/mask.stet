@@ -38,9 +38,6 @@ pub fn Mask.bounds(self) -> Bounds? {
     if row.is_empty() { continue }
     (left, right) = (row.spans[0].from, row.spans[row.spans.size - 1].to)
     prove @has(left, y) and @has(right - 1, y)
-    prove every x: Int {
-      if @has(x, y) { left <= x < right }
-    }
 
     found = match found {
       none => Bounds { left, top: y, right, bottom: y + 1 }

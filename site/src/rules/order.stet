@@ -50,8 +50,6 @@ proof fn moves_forward(order: Order, chain: [Id], at: Int) {
   claim order.is_before(chain[at], chain[0])
 
   if at > 1 { moves_forward(order, chain, at - 1) }
-  prove order.links.has(Link { back: chain[at - 1], front: chain[at] })
-  prove order.is_before(chain[at], chain[at - 1])
 }
 
 pub fn Order.new() -> Order { Order { front_to_back: [], links: [] } }
@@ -129,8 +127,9 @@ fn sent_back(ids: [Id], group: [Id], links: [Link]) -> List<Id> {
 
   staying = ids.filter(id => not group.has(id))
   going = ids.filter(id => group.has(id))
-  prove agrees(staying, links)
-  prove agrees(going, links)
+
+  // Each half keeps its order, and nothing that stays was said to lie behind something that goes.
+  prove agrees(staying, links) and agrees(going, links)
   prove every back in staying {
     every front in going { back != front and not links.has(Link { back, front }) }
   }

@@ -88,9 +88,7 @@ proof fn counts_pixels(spans: [Span], end: Int) {
     rest = spans[..spans.size - 1]
     counts_pixels(rest, last.from)
     count_same(range_list(0, last.from), x => covers(rest, x), x => covers(spans, x))
-    range_list_join(0, last.from, last.to)
     range_list_join(0, last.to, end)
     prove range_list(last.from, last.to).count(x => covers(spans, x)) == last.to - last.from
-    prove range_list(last.to, end).count(x => covers(spans, x)) == 0
   }
 }

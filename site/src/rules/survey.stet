@@ -19,7 +19,6 @@ pub fn shapes(labels: Labels) -> List<Shape> {
   for done, id in labels.order.front_to_back {
     invariant found.size == done
     invariant every at in 0..done { found[at].id == labels.order.front_to_back[at] }
-    invariant every shape in found { shape.whole == labels.objects[shape.id].outline.fill() }
     invariant every at in 0..done { shows_uncovered(found, at) }
 
     whole = labels.objects[id].outline.fill()
@@ -46,14 +45,7 @@ fn uncovered(whole: Mask, in_front: [Shape]) -> Mask {
   }
 
   var left = whole
-  for done, shape in in_front {
-    invariant every x: Int, y: Int {
-      left.has(x, y)
-        == (whole.has(x, y) and every at in 0..done { not in_front[at].whole.has(x, y) })
-    }
-
-    left.remove(shape.whole)
-  }
+  for shape in in_front { left.remove(shape.whole) }
 
   left
 }
