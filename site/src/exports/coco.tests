@@ -40,6 +40,17 @@ test "an object in two pieces is one annotation, with both its shapes" {
   }
 }
 
+test "a duplicate that can't be seen is still written, and both of the pair are flagged" {
+  var labels = Labels()
+  for _ in 0..2 {
+    _ = labels.add(Object { outline: rectangle(1, 2, 7, 4), product: :can })
+  }
+
+  annotations = json.decode<Dataset>(write([Sheet(1, labels)])).annotations
+  expect annotations[0].likely_duplicate_of == [2] and annotations[1].likely_duplicate_of == [1]
+  expect annotations[1].bbox == [0, 0, 0, 0] and annotations[1].hidden_percent == 100.0
+}
+
 // The positions of the pixels that are in.
 fn decoded(runs: RunLengths) -> List<Int> {
   var inside = List<Int>(), position = 0

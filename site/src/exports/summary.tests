@@ -15,3 +15,11 @@ test "each object has a line, even one that can't be seen" {
     "scene-07.png,4,can,25.0,1,,200,30,25,10,20,150,30,30,10,15,1,",
   ]
 }
+
+test "a scene with no labels has just the headings" {
+  expect write([Sheet(7, Labels())])
+    == "picture,object,class,hidden_percent,pieces,behind,"
+      + "whole_area,whole_x,whole_y,whole_width,whole_height,"
+      + "visible_area,visible_x,visible_y,visible_width,visible_height,"
+      + "order_guessed_with,likely_duplicate_of\n"
+}
