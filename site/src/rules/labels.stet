@@ -1,6 +1,6 @@
 // All that a labeller has said about one picture.
 import json { Json }
-import ./order { Id, Link, Order }
+import ./order { Id, Link, Order, WouldLoop, leads }
 import ./outline { Outline }
 import ./product { Product }
 
@@ -19,6 +19,23 @@ pub type Labels {
   // allow(slow-guard): This is tested as labels are loaded, and a scene has a few dozen objects.
   claim every id, _ in @objects { id < @next_id and @order.front_to_back.has(id) }
   claim every id in @order.front_to_back { @objects.has(id) }
+  claim every method { spares_statements(old self, self) }
+
+// No change, including one that's added later, costs more than one statement about the objects that
+// are still there.
+spec fn spares_statements(before: Labels, after: Labels) -> Bool {
+  every one in before.order.links {
+    every other in before.order.links {
+      if is_lost(one, after) and is_lost(other, after) { one.is_of(other.back, other.front) }
+    }
+  }
+}
+
+spec fn is_lost(link: Link, labels: Labels) -> Bool {
+  labels.objects.has(link.back)
+    and labels.objects.has(link.front)
+    and not labels.order.links.has(link)
+}
 
 pub Labels is Json
 
@@ -33,6 +50,16 @@ pub fn Labels.name(self, id: Id) -> Text {
 }
 
 pub fn Labels.add(edit self, object: Object) -> Id {
+  claim fails == (object.outline.fill().area() == 0)
+  claim if fails { identical(self, old self) }
+  claim if succeeds {
+    not (old @objects).has(result)
+      and @objects.get(result) == object
+      and keeps_others(result, old self, self)
+  }
+
+  claim @order.links == old @order.links
+
   if object.outline.fill().area() == 0 { fail EnclosesNothing {} }
   id = @next_id
   @order.add(id)
@@ -41,23 +68,51 @@ pub fn Labels.add(edit self, object: Object) -> Id {
   id
 }
 
+spec fn keeps_others(id: Id, before: Labels, after: Labels) -> Bool {
+  every other: Id {
+    other == id or after.objects.get(other) == before.objects.get(other)
+  }
+}
+
 pub fn Labels.remove(edit self, id: Id) {
+  claim not @objects.has(id) and keeps_others(id, old self, self)
+  claim @order.links == (old @order.links).filter(link => link.back != id and link.front != id)
+
   @order.remove(id)
   @objects.retain((other, _) => other != id)
   @reopen_pairs(id)
 }
 
 pub fn Labels.reshape(edit self, id: Id, outline: Outline) {
+  require @objects.has(id)
+  claim if fails { outline.fill().area() == 0 and identical(self, old self) }
+  claim if succeeds { @objects.get(id) == Object { ..(old @objects)[id], outline } }
+  claim keeps_others(id, old self, self) and @order == old @order
+
   if outline == @objects[id].outline { return }
   if outline.fill().area() == 0 { fail EnclosesNothing {} }
   @objects[id].outline = outline
   @reopen_pairs(id)
 }
 
-pub fn Labels.classify(edit self, id: Id, product: Product) { @objects[id].product = product }
+pub fn Labels.classify(edit self, id: Id, product: Product) {
+  require @objects.has(id)
+  claim @objects.get(id) == Object { ..(old @objects)[id], product }
+  claim keeps_others(id, old self, self) and @order == old @order
+
+  @objects[id].product = product
+}
 
 pub fn Labels.put_behind(edit self, back: Id, front: Id) {
   require @objects.has(back) and @objects.has(front)
+  claim if fails { identical(self, old self) } else { changes_only_order(old self, self) }
+  claim if succeeds {
+    every link: Link {
+      @order.links.has(link) == (link == Link { back, front } or (old @order.links).has(link))
+    }
+  }
+
+  claim if fails WouldLoop { chain } { leads(chain, front, back, @order.links) }
 
   @order.put_behind(back, front)
 }
@@ -65,7 +120,19 @@ pub fn Labels.put_behind(edit self, back: Id, front: Id) {
 // Says that `back` lies behind `front`, in place of whatever was said of the two before.
 pub fn Labels.reorder(edit self, back: Id, front: Id) {
   require @objects.has(back) and @objects.has(front)
+  spec others = (old @order.links).filter(link => link != Link { back: front, front: back })
   claim if fails { identical(self, old self) } else { @order.says(back, front) }
+  claim changes_only_order(old self, self)
+
+  // Every other statement stays, and no other is made up.
+  claim if succeeds {
+    every link: Link {
+      @order.links.has(link) == (link == Link { back, front } or others.has(link))
+    }
+  }
+
+  // It's refused only for a real loop, which the statement that it replaces is no part of.
+  claim if fails WouldLoop { chain } { leads(chain, front, back, others) }
 
   var changed = @order
   if changed.says(front, back) { changed.forget(back, front) }
@@ -73,7 +140,18 @@ pub fn Labels.reorder(edit self, back: Id, front: Id) {
   @order = changed
 }
 
-pub fn Labels.forget_order(edit self, one: Id, other: Id) { @order.forget(one, other) }
+pub fn Labels.forget_order(edit self, one: Id, other: Id) {
+  claim changes_only_order(old self, self) and @order.front_to_back == old @order.front_to_back
+  claim every link: Link {
+    @order.links.has(link) == ((old @order.links).has(link) and not link.is_of(one, other))
+  }
+
+  @order.forget(one, other)
+}
+
+spec fn changes_only_order(before: Labels, after: Labels) -> Bool {
+  identical(after.objects, before.objects) and after.distinct == before.distinct
+}
 
 pub fn Labels.are_distinct(self, one: Id, other: Id) -> Bool {
   @distinct.has((min(one, other), max(one, other)))

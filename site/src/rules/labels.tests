@@ -1,4 +1,3 @@
-import ./order { WouldLoop }
 import ./sketches { polygon, rectangle }
 
 fn three_objects() -> Labels {
@@ -49,4 +48,46 @@ test "saved labels read back, but not if a loop or a stranger was written into t
   expect json.try_decode<Labels>(saved) == labels
   link = each(`{"back":1,"front":2}`, `{"back":3,"front":3}`, `{"back":7,"front":1}`)
   expect json.try_decode<Labels>(saved.replace(`"links":[`, `"links":[` + link + ",")) is none
+}
+
+type Few = Int where 1 <= it <= 4
+type Step = say(Few, Few) | replace(Few, Few) | take_back(Few, Few)
+
+// Whether a chain of `said` leads from `back` to `front`. Each pair is (back, front).
+fn lies_behind(said: [(Id, Id)], back: Id, front: Id) -> Bool {
+  back == front or said.any(pair => pair.0 == back and lies_behind(said, pair.1, front))
+}
+
+test "the statements agree with a plain list of pairs" (steps: List<Step>) {
+  var labels = three_objects(), said = List<(Id, Id)>()
+  _ = labels.add(Object { outline: rectangle(3, 0, 9, 9) })
+  for step in steps {
+    match step {
+      :say(back, front) | :replace(back, front) => {
+        kept = said.filter(pair => step is :say(_, _) or pair != (front, back))
+        var is_refused = false
+        {
+          if step is :say(_, _) {
+            labels.put_behind(back, front)
+          } else {
+            labels.reorder(back, front)
+          }
+        } catch _ {
+          is_refused = true
+        }
+
+        expect is_refused == lies_behind(kept, front, back)
+        if not is_refused and not said.has((back, front)) { said = kept + [(back, front)] }
+      }
+      :take_back(one, other) => {
+        labels.forget_order(one, other)
+        said.retain(pair => pair != (one, other) and pair != (other, one))
+      }
+    }
+
+    expect labels.order.links.map(link => (link.back, link.front)).sorted() == said.sorted()
+    expect said.all(((back, front)) => labels.order.is_before(front, back))
+  }
+
+  expect json.try_decode<Labels>(json.encode(labels)) == labels
 }

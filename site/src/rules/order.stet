@@ -7,6 +7,11 @@ pub type Id = Size
 // One statement: `back` lies behind `front`.
 pub data Link { back: Id, front: Id }
 
+// Whether a statement is about this pair, either way round.
+pub spec fn Link.is_of(self, one: Id, other: Id) -> Bool {
+  (@back == one and @front == other) or (@back == other and @front == one)
+}
+
 // Each object of `chain` is already said to lie behind the next.
 pub data WouldLoop { chain: List<Id> }
 
@@ -57,6 +62,8 @@ pub fn Order.new() -> Order { Order { front_to_back: [], links: [] } }
 pub fn Order.says(self, back: Id, front: Id) -> Bool { @links.has(Link { back, front }) }
 
 pub fn Order.said_in_front_of(self, back: Id) -> List<Id> {
+  claim every front: Id { result.has(front) == @links.has(Link { back, front }) }
+
   @links.filter(link => link.back == back).map(link => link.front).sorted()
 }
 
@@ -140,6 +147,7 @@ fn sent_back(ids: [Id], group: [Id], links: [Link]) -> List<Id> {
 // Takes back whatever was said of this pair, either way round.
 pub fn Order.forget(edit self, one: Id, other: Id) {
   claim @front_to_back == old @front_to_back
+  claim every link: Link { @links.has(link) == ((old @links).has(link) and not link.is_of(one, other)) }
 
   @links.retain(
     link => link != Link { back: one, front: other } and link != Link { back: other, front: one }

@@ -23,6 +23,19 @@ test "turning a pair round cuts the other one in two" {
   ]
 }
 
+test "the buttons put an object behind two things, and change one statement at a time" {
+  tab = open_with(three_deep())
+  choose(tab, "Box 3")
+  tab.click("Behind Bottle 2")
+  expect rows(tab)[2].starts_with("Box 3 Baguette 1, Bottle 2 37.5%")
+  tab.click("In front of Baguette 1")
+  expect rows(tab)[0].starts_with("Baguette 1 Bottle 2, Box 3 43.8%")
+  expect rows(tab)[2].starts_with("Box 3 Bottle 2 18.8%")
+  tab.click("Behind Bottle 2")
+  expect rows(tab)[0].starts_with("Baguette 1 Bottle 2, Box 3 43.8%")
+  expect rows(tab)[2].starts_with("Box 3 18.8%")
+}
+
 test "a loop is refused and explained, and is allowed once a statement is taken back" {
   tab = open_with(three_deep())
   before = rows(tab)
