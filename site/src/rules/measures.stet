@@ -1,13 +1,13 @@
 // The figures for one object. The page shows these and the exports write them, so the two agree.
 import ./borders
 import ./geometry { Bounds, Point }
-import ./labels { Labels }
+import ./labels { Labels, Object }
 import ./mask { Mask, is_tight }
 import ./order { Id }
 import ./outline { Outline }
 import ./pieces { split }
 import ./product { Product }
-import ./survey { Percent, Shape }
+import ./survey { Percent, Shape, is_rounded }
 
 // `middle` is a pixel that's well inside the piece, where a tag can go.
 pub data Piece { area: Int, box: Bounds, rings: List<Outline>, middle: Point }
@@ -28,6 +28,9 @@ pub data Measured {
 pub fn measure(labels: Labels, shape: Shape) -> Measured {
   claim is_tight(result.whole_box, shape.whole) and is_tight(result.visible_box, shape.visible)
   claim result.whole_area == shape.whole.area() and result.visible_area == shape.visible.area()
+  claim is_rounded(result.hidden, result.whole_area - result.visible_area, result.whole_area)
+  claim result.id == shape.id
+  claim labels.objects.get(shape.id) == Object { outline: result.outline, product: result.product }
 
   object = labels.objects[shape.id]
   Measured {

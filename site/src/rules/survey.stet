@@ -75,6 +75,10 @@ pub proof fn each_pixel_is_seen_once(labels: Labels, x: Int, y: Int) {
 }
 
 pub fn Shape.covered(self) -> Mask {
+  claim every x: Int, y: Int {
+    result.has(x, y) == (@whole.has(x, y) and not @visible.has(x, y))
+  }
+
   var covered = @whole
   covered.remove(@visible)
   covered
@@ -83,6 +87,8 @@ pub fn Shape.covered(self) -> Mask {
 pub type Percent = Decimal(1)
 
 pub fn Shape.hidden(self) -> Percent {
+  claim is_rounded(result, @whole.area() - @visible.area(), @whole.area())
+
   area = @whole.area()
   percent(area - @visible.area(), area)
 }
@@ -90,21 +96,28 @@ pub fn Shape.hidden(self) -> Percent {
 // The pixels that both have, out of those that either has. It's also called intersection over
 // union.
 pub fn likeness(one: Mask, other: Mask) -> Percent {
+  spec both = one.shared_with(other).area()
+  claim is_rounded(result, both, one.area() + other.area() - both)
+
   shared = one.shared_with(other).area()
   percent(shared, one.area() + other.area() - shared)
 }
 
-fn percent(part: Int, all: Int) -> Percent { Percent.units(thousandths(part, all)) }
+// Whether `share` is `part` out of `all` to the nearest tenth, except that 0% and 100% are kept for
+// none and for all. So an object that's 100% hidden really can't be seen.
+pub spec fn is_rounded(share: Percent, part: Int, all: Int) -> Bool {
+  error = (share.units * all - 1000 * part).abs()
+  0 <= share.units <= 1000
+    and (share.units == 0) == (part == 0)
+    and (share.units == 1000) == (0 < part and part == all)
+    and (if all <= 2000 * part < 1999 * all { 2 * error <= all } else { error <= all })
+}
 
-// Rounds to the nearest, except that 0 and 1000 are kept for none and for all. So an object that's
-// 100% hidden really can't be seen.
-fn thousandths(part: Int, all: Int) -> Int {
+fn percent(part: Int, all: Int) -> Percent {
   require 0 <= part <= all
-  claim (result == 0) == (part == 0) and (result == 1000) == (0 < part and part == all)
-  claim if all <= 2000 * part < 1999 * all { 2 * (result * all - 1000 * part).abs() <= all }
-  claim (result * all - 1000 * part).abs() <= all
+  claim is_rounded(result, part, all)
 
-  if part == 0 { return 0 }
-  if part == all { return 1000 }
-  ((2000 * part + all) / (2 * all)).clamp(1, 999)
+  if part == 0 { return 0.0 }
+  if part == all { return 100.0 }
+  Percent.units(((2000 * part + all) / (2 * all)).clamp(1, 999))
 }
