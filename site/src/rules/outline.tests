@@ -30,6 +30,19 @@ test "filling agrees with asking each pixel" (doodle: Doodle) {
   }
 }
 
+data Scrawl { corners: List<Point> } where 3 <= corners.size <= 8
+
+test "so does filling an outline that runs all over the picture" (scrawl: Scrawl, y: u16) {
+  outline = Outline { corners: scrawl.corners }
+  (filled, line) = (outline.fill(), Int(y) % height)
+  for x in 0..width { expect filled.has(x, line) == is_inside(outline, x, line) }
+}
+
+test "what an outline goes round twice is outside" {
+  looped = polygon([(0, 0), (3, 0), (3, 2), (1, 2), (1, 1), (4, 1), (4, 3), (0, 3)])
+  expect looped.fill() == sketch("###. #..# ####")
+}
+
 test "an outline that's moved stops at the edge, and keeps its shape" {
   expect rectangle(10, 10, 30, 50).moved(5, -4) == rectangle(15, 6, 35, 46)
   expect rectangle(10, 10, 30, 50).moved(-99, 9999) == rectangle(0, 560, 20, 600)
