@@ -1,14 +1,37 @@
 // One labelled picture, with all that's been worked out from it, ready to be written.
-import ../rules/labels { Labels }
+import ../rules/labels { Labels, Object }
 import ../rules/measures { Measured, measure }
+import ../rules/order { Id }
 import ../rules/review { Review }
 import ../rules/survey { Shape }
 
 pub data Entry { shape: Shape, figures: Measured }
 
-pub data Sheet { number: Int, labels: Labels, entries: List<Entry>, review: Review }
+pub type Sheet {
+  pub readonly number: Int,
+  pub readonly labels: Labels,
+  pub readonly entries: List<Entry>,
+  pub readonly review: Review,
+}
+  // Each object has exactly one entry, and they're in order of their numbers.
+  claim every id: Id {
+    @labels.objects.has(id) == any entry in @entries { entry.shape.id == id }
+  }
+  claim every later in 0..@entries.size {
+    every earlier in 0..later { @entries[earlier].shape.id < @entries[later].shape.id }
+  }
+  claim every entry in @entries { entry.is_true_to(@labels) }
+
+spec fn Entry.is_true_to(self, labels: Labels) -> Bool {
+  @shape.is_true_to(labels)
+    and @figures.describes(@shape)
+    and labels.objects.get(@shape.id)
+      == Object { outline: @figures.outline, product: @figures.product }
+}
 
 pub fn Sheet.new(number: Int, labels: Labels) -> Sheet {
+  claim result.number == number and identical(result.labels, labels)
+
   shapes = survey.shapes(labels)
   entries = shapes.map(shape => Entry { shape, figures: measure(labels, shape) })
   Sheet {

@@ -8,8 +8,14 @@ pub fn Mask.new() -> Mask { Mask { rows: List.filled(height, Row()) } }
 
 pub fn Mask.has(self, x: Int, y: Int) -> Bool { 0 <= y < height and @rows[y].has(x) }
 
+pub spec fn Mask.pixel_count(self) -> Int {
+  opaque
+
+  range_list(0, height).sum(y => range_list(0, width).count(x => @has(x, y)))
+}
+
 pub fn Mask.area(self) -> Int {
-  claim result == range_list(0, height).sum(y => range_list(0, width).count(x => @has(x, y)))
+  claim result == @pixel_count()
 
   @rows.sum(row => row.area())
 }

@@ -5,7 +5,7 @@ import ./labels { Labels, Object }
 import ./mask { Mask, is_tight }
 import ./order { Id }
 import ./outline { Outline }
-import ./pieces { split }
+import ./pieces { are_pieces, split }
 import ./product { Product }
 import ./survey { Percent, Shape, is_rounded }
 
@@ -25,11 +25,35 @@ pub data Measured {
   pieces: List<Piece>,  // The largest comes first.
 }
 
+pub spec fn Measured.describes(self, shape: Shape) -> Bool {
+  @id == shape.id
+    and is_tight(@whole_box, shape.whole)
+    and is_tight(@visible_box, shape.visible)
+    and @whole_area == shape.whole.pixel_count()
+    and @visible_area == shape.visible.pixel_count()
+    and is_rounded(@hidden, @whole_area - @visible_area, @whole_area)
+    and any masks: List<Mask> {
+      are_pieces(masks, shape.visible) and match_up(@pieces, masks)
+    }
+}
+
+spec fn match_up(pieces: [Piece], masks: [Mask]) -> Bool {
+  pieces.size == masks.size
+    and (every piece in pieces {
+      any mask in masks { piece.describes(mask) }
+    })
+    and every mask in masks {
+      any piece in pieces { piece.describes(mask) }
+    }
+}
+
+// This leaves out the rings and the middle, which are only tested.
+spec fn Piece.describes(self, pixels: Mask) -> Bool {
+  @area == pixels.pixel_count() and is_tight(@box, pixels)
+}
+
 pub fn measure(labels: Labels, shape: Shape) -> Measured {
-  claim is_tight(result.whole_box, shape.whole) and is_tight(result.visible_box, shape.visible)
-  claim result.whole_area == shape.whole.area() and result.visible_area == shape.visible.area()
-  claim is_rounded(result.hidden, result.whole_area - result.visible_area, result.whole_area)
-  claim result.id == shape.id
+  claim result.describes(shape)
   claim labels.objects.get(shape.id) == Object { outline: result.outline, product: result.product }
 
   object = labels.objects[shape.id]
@@ -48,6 +72,8 @@ pub fn measure(labels: Labels, shape: Shape) -> Measured {
 }
 
 fn measure_piece(pixels: Mask) -> Piece {
+  claim result.describes(pixels)
+
   box = pixels.bounds() else panic("a piece has at least one pixel")
   Piece { area: pixels.area(), box, rings: borders.rings(pixels), middle: middle_of(pixels, box) }
 }

@@ -68,6 +68,12 @@ pub fn Order.said_in_front_of(self, back: Id) -> List<Id> {
 }
 
 pub fn Order.is_before(self, one: Id, other: Id) -> Bool {
+  claim result == any later in 0..@front_to_back.size {
+    any earlier in 0..later {
+      @front_to_back[earlier] == one and @front_to_back[later] == other
+    }
+  }
+
   @front_to_back.find(one) is some(first)
     and @front_to_back.find(other) is some(second)
     and first < second
@@ -147,7 +153,9 @@ fn sent_back(ids: [Id], group: [Id], links: [Link]) -> List<Id> {
 // Takes back whatever was said of this pair, either way round.
 pub fn Order.forget(edit self, one: Id, other: Id) {
   claim @front_to_back == old @front_to_back
-  claim every link: Link { @links.has(link) == ((old @links).has(link) and not link.is_of(one, other)) }
+  claim every link: Link {
+    @links.has(link) == ((old @links).has(link) and not link.is_of(one, other))
+  }
 
   @links.retain(
     link => link != Link { back: one, front: other } and link != Link { back: other, front: one }

@@ -6,6 +6,26 @@ import ./order { Id }
 // An object's pixels. However many pieces `visible` falls into, they're all in this one mask.
 pub data Shape { key id: Id, whole: Mask, visible: Mask }
 
+spec fn has_pixel(labels: Labels, id: Id, x: Int, y: Int) -> Bool {
+  labels.objects.get(id) is some(object) and object.outline.encloses(x, y)
+}
+
+pub spec fn shows_pixel(labels: Labels, id: Id, x: Int, y: Int) -> Bool {
+  has_pixel(labels, id, x, y) and every other: Id {
+    if labels.order.is_before(other, id) { not has_pixel(labels, other, x, y) }
+  }
+}
+
+// What a shape has to be, in terms of the labels alone.
+pub spec fn Shape.is_true_to(self, labels: Labels) -> Bool {
+  opaque
+
+  every x: Int, y: Int {
+    @whole.has(x, y) == has_pixel(labels, @id, x, y)
+      and @visible.has(x, y) == shows_pixel(labels, @id, x, y)
+  }
+}
+
 // Gives a shape for each object, from front to back.
 pub fn shapes(labels: Labels) -> List<Shape> {
   // Each object counts exactly once, and its whole shape is what its outline encloses.
@@ -14,6 +34,7 @@ pub fn shapes(labels: Labels) -> List<Shape> {
 
   // A pixel of an object is visible just when nothing earlier in the order has it too.
   claim every at in 0..result.size { shows_uncovered(result, at) }
+  claim every shape in result { shape.is_true_to(labels) }
 
   var found = List<Shape>()
   for done, id in labels.order.front_to_back {
@@ -26,7 +47,25 @@ pub fn shapes(labels: Labels) -> List<Shape> {
     found.push(Shape { id, whole, visible })
   }
 
+  prove every at in 0..found.size { found[at].is_true_to(labels) } by {
+    places_follow_order(labels, found, at)
+  }
+
   found
+}
+
+proof fn places_follow_order(labels: Labels, all: [Shape], at: Int) {
+  require 0 <= at < all.size, shows_uncovered(all, at)
+  require all.map(shape => shape.id) == labels.order.front_to_back
+  require every shape in all {
+    every x: Int, y: Int { shape.whole.has(x, y) == has_pixel(labels, shape.id, x, y) }
+  }
+
+  claim all[at].is_true_to(labels)
+
+  prove every other: Id {
+    labels.order.is_before(other, all[at].id) == any earlier in 0..at { all[earlier].id == other }
+  }
 }
 
 spec fn shows_uncovered(all: [Shape], at: Int) -> Bool {
