@@ -2,12 +2,12 @@
 // an object, and the others are this page's. README.md lists them.
 import json { Json }
 import ../rules/geometry { Bounds, height, width }
-import ../rules/mask { Mask }
+import ../rules/mask { Mask, is_tight }
 import ../rules/measures
-import ../rules/order { Id }
+import ../rules/order { Id, Link }
 import ../rules/outline { Outline }
 import ../rules/product { Product }
-import ../rules/survey { Percent }
+import ../rules/survey { Percent, is_rounded, shown_by_one, shows_pixel }
 import ./sheet { Entry, Sheet, no_class, picture_name }
 
 pub data Dataset { images: List<Image>, categories: List<Category>, annotations: List<Annotation> }
@@ -39,15 +39,15 @@ pub data Annotation {
 }
 
 pub fn write(sheets: [Sheet]) -> Text {
-  images =
-    sheets.map(it => Image { id: it.number, file_name: picture_name(it.number), width, height })
-  var annotations = List<Annotation>()
-  for sheet in sheets {
-    for entry in sheet.entries {
-      annotations.push(annotate(annotations.size + 1, sheet, entry))
-    }
+  claim any dataset: Dataset {
+    json.spells(result, dataset)
+      and dataset.images.map(image => image.id) == sheets.map(sheet => sheet.number)
+      and are_annotations_of(dataset.annotations, sheets)
   }
 
+  images =
+    sheets.map(it => Image { id: it.number, file_name: picture_name(it.number), width, height })
+  annotations = annotate_all(sheets)
   var categories =
     Product.all.map(product => Category { id: category_of(product), name: product.name })
   if annotations.any(it => it.category_id == 0) {
@@ -57,7 +57,113 @@ pub fn write(sheets: [Sheet]) -> Text {
   json.encode(Dataset { images, categories, annotations })
 }
 
+// There's one annotation for each object of each sheet, and no two have the same id.
+spec fn are_annotations_of(annotations: [Annotation], sheets: [Sheet]) -> Bool {
+  annotations.map(it => (it.image_id, it.object))
+      == sheets.flat_map(sheet => objects_of(sheet.number, sheet.entries))
+    and are_all_true(annotations, sheets)
+}
+
+spec fn objects_of(number: Int, entries: [Entry]) -> [(Int, Id)] {
+  entries.map(entry => (number, entry.shape.id))
+}
+
+spec fn are_all_true(annotations: [Annotation], sheets: [Sheet]) -> Bool {
+  every at, annotation in annotations {
+    annotation.id == at + 1 and any sheet in sheets {
+      any entry in sheet.entries { annotation.describes(sheet, entry) }
+    }
+  }
+}
+
+spec fn Annotation.describes(self, sheet: Sheet, entry: Entry) -> Bool {
+  opaque
+
+  (whole, visible) = (entry.shape.whole, entry.shape.visible)
+  @image_id == sheet.number
+    and @object == entry.shape.id
+    and sheet.labels.objects.get(@object) is some(object)
+    and @category_id == (if object.product is some(product) { Int(product) + 1 } else { 0 })
+    and lists_corners(@whole_outline, object.outline)
+    and gives_back(@whole_segmentation, whole)
+    and gives_back(@segmentation, visible)
+    and @whole_area == whole.pixel_count()
+    and @area == visible.pixel_count()
+    and is_rounded(@hidden_percent, @whole_area - @area, @whole_area)
+    and is_box_of(@whole_bbox, whole)
+    and is_box_of(@bbox, visible)
+    and @visible_pieces.map(it => it.area) == entry.figures.pieces.map(it => it.area)
+    and every front: Id {
+      @behind.has(front) == sheet.labels.order.links.has(Link { back: @object, front })
+    }
+}
+
+spec fn lists_corners(numbers: [Int], outline: Outline) -> Bool {
+  numbers == outline.corners.flat_map(corner => [Int(corner.x), Int(corner.y)])
+}
+
+spec fn is_box_of(numbers: [Int], pixels: Mask) -> Bool {
+  (numbers == [0, 0, 0, 0] and is_tight(none, pixels)) or any box: Bounds {
+    is_tight(box, pixels)
+      and numbers == [box.left, box.top, box.right - box.left, box.bottom - box.top]
+  }
+}
+
+// What the team must never find in a file: a pixel of one picture that's visible for two objects.
+pub proof fn no_pixel_is_exported_twice(
+  sheet: Sheet,
+  one: Annotation,
+  other: Annotation,
+  x: Int,
+  y: Int,
+) {
+  require any entry in sheet.entries { one.describes(sheet, entry) }
+  require any entry in sheet.entries { other.describes(sheet, entry) }
+  require 0 <= x < width, 0 <= y < height
+  claim if is_in(one.segmentation.counts, x * height + y)
+      and is_in(other.segmentation.counts, x * height + y) {
+    one.object == other.object
+  }
+
+  reads_as_labelled(sheet, one, x, y)
+  reads_as_labelled(sheet, other, x, y)
+  shown_by_one(sheet.labels, one.object, other.object, x, y)
+}
+
+// The visible mask in a file has just the pixels that the labels leave showing.
+proof fn reads_as_labelled(sheet: Sheet, annotation: Annotation, x: Int, y: Int) {
+  require any entry in sheet.entries { annotation.describes(sheet, entry) }
+  require 0 <= x < width, 0 <= y < height
+  claim is_in(annotation.segmentation.counts, x * height + y)
+    == shows_pixel(sheet.labels, annotation.object, x, y)
+}
+
+fn annotate_all(sheets: [Sheet]) -> List<Annotation> {
+  claim are_annotations_of(result, sheets)
+
+  var annotations = List<Annotation>()
+  for done, sheet in sheets {
+    invariant annotations.map(it => (it.image_id, it.object))
+      == sheets[..done].flat_map(it => objects_of(it.number, it.entries))
+    invariant are_all_true(annotations, sheets)
+
+    spec earlier = annotations.map(it => (it.image_id, it.object))
+    for at, entry in sheet.entries {
+      invariant annotations.map(it => (it.image_id, it.object))
+        == earlier + objects_of(sheet.number, sheet.entries[..at])
+      invariant are_all_true(annotations, sheets)
+
+      annotations.push(annotate(annotations.size + 1, sheet, entry))
+    }
+  }
+
+  annotations
+}
+
 fn annotate(id: Int, sheet: Sheet, entry: Entry) -> Annotation {
+  proved require entry.is_true_to(sheet.labels)
+  claim result.id == id and result.describes(sheet, entry)
+
   figures = entry.figures
   Annotation {
     id,

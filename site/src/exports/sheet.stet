@@ -22,7 +22,7 @@ pub type Sheet {
   }
   claim every entry in @entries { entry.is_true_to(@labels) }
 
-spec fn Entry.is_true_to(self, labels: Labels) -> Bool {
+pub spec fn Entry.is_true_to(self, labels: Labels) -> Bool {
   @shape.is_true_to(labels)
     and @figures.describes(@shape)
     and labels.objects.get(@shape.id)

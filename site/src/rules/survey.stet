@@ -16,6 +16,14 @@ pub spec fn shows_pixel(labels: Labels, id: Id, x: Int, y: Int) -> Bool {
   }
 }
 
+pub proof fn shown_by_one(labels: Labels, one: Id, other: Id, x: Int, y: Int) {
+  claim if shows_pixel(labels, one, x, y) and shows_pixel(labels, other, x, y) { one == other }
+
+  prove if labels.objects.has(one) and labels.objects.has(other) and one != other {
+    labels.order.is_before(one, other) or labels.order.is_before(other, one)
+  }
+}
+
 // What a shape has to be, in terms of the labels alone.
 pub spec fn Shape.is_true_to(self, labels: Labels) -> Bool {
   opaque
