@@ -1,6 +1,7 @@
 // Labels as CSV, with a line for each object and no outlines.
 import csv
 import ../rules/geometry { Bounds }
+import ../rules/measures { Measured }
 import ../rules/order { Id }
 import ./sheet { Entry, Sheet, no_class, picture_name }
 
@@ -12,16 +13,66 @@ const headings: List<Text> = [
 ]
 
 pub fn write(sheets: [Sheet]) -> Text {
+  claim any rows: List<List<Text>> {
+    csv.is_written_table(result, rows, ',', false) and sum_up(rows, sheets)
+  }
+
+  rows = rows_for(sheets)
   var out = csv.Writer.for_programs(',', line_ending: :lf)
-  out.write_row(headings)
-  for sheet in sheets {
-    for entry in sheet.entries { out.write_row(cells(sheet, entry)) }
+  for done, row in rows {
+    invariant csv.is_written_table(out.pending_text(), rows[..done], ',', false)
+    invariant out.separator_byte() == ',' and not out.escapes_formulas()
+
+    spec before = out.pending_text()
+    out.write_row(row)
+    proof csv.written_table_grows(out.pending_text(), before, rows, done, out)
   }
 
   out.take_text()
 }
 
+// Below the headings, each object has a row, and there are no others.
+spec fn sum_up(rows: [List<Text>], sheets: [Sheet]) -> Bool {
+  rows.first() == headings
+    and rows.size == 1 + sheets.sum(sheet => sheet.entries.size)
+    and rows.all(row => row.size == headings.size)
+    and every sheet in sheets { have_rows(sheet.entries, rows) }
+}
+
+spec fn have_rows(entries: [Entry], rows: [List<Text>]) -> Bool {
+  every entry in entries {
+    any row in rows { gives_figures(row, entry.figures) }
+  }
+}
+
+spec fn gives_figures(row: [Text], figures: Measured) -> Bool {
+  opaque
+
+  cell(row, "object") == "{figures.id}"
+    and cell(row, "hidden_percent") == "{figures.hidden}"
+    and cell(row, "pieces") == "{figures.pieces.size}"
+    and cell(row, "whole_area") == "{figures.whole_area}"
+    and cell(row, "visible_area") == "{figures.visible_area}"
+}
+
+spec fn cell(row: [Text], heading: Text) -> Text? { row.get(try headings.find(heading)) }
+
+fn rows_for(sheets: [Sheet]) -> List<List<Text>> {
+  claim sum_up(result, sheets)
+
+  var rows: List<List<Text>> = [headings]
+  for done, sheet in sheets {
+    invariant sum_up(rows, sheets[..done])
+
+    rows += sheet.entries.map(entry => cells(sheet, entry))
+  }
+
+  rows
+}
+
 fn cells(sheet: Sheet, entry: Entry) -> List<Text> {
+  claim result.size == headings.size and gives_figures(result, entry.figures)
+
   figures = entry.figures
   var row: List<Text> = [
     picture_name(sheet.number),

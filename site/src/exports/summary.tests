@@ -16,6 +16,22 @@ test "each object has a line, even one that can't be seen" {
   ]
 }
 
+test "each scene's objects are under its own picture, with all that they lie behind" {
+  var labels = Labels()
+  for left in [0, 20, 40] {
+    _ = labels.add(Object { outline: rectangle(left, 0, left + 9, 5) })
+  }
+
+  unordered = Sheet(12, labels)
+  labels.put_behind(1, 3)
+  labels.put_behind(1, 2)
+  rows = csv.rows(write([Sheet(7, labels), Sheet(8, Labels()), unordered]), ',')
+  expect rows[1..].map(row => "{row[0]} {row[1]}: {row[5]}") == [
+    "scene-07.png 1: 2 3", "scene-07.png 2: ", "scene-07.png 3: ",
+    "scene-12.png 1: ", "scene-12.png 2: ", "scene-12.png 3: ",
+  ]
+}
+
 test "a scene with no labels has just the headings" {
   expect write([Sheet(7, Labels())])
     == "picture,object,class,hidden_percent,pieces,behind,"
