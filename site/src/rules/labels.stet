@@ -89,6 +89,14 @@ pub fn Labels.reshape(edit self, id: Id, outline: Outline) {
   claim if succeeds { @objects.get(id) == Object { ..(old @objects)[id], outline } }
   claim keeps_others(id, old self, self) and @order == old @order
 
+  // A check that two outlines aren't duplicates lasts just until one of them changes.
+  claim every a: Id, b: Id {
+    @are_distinct(a, b)
+      == ((old self).are_distinct(a, b)
+        and @objects.get(a) == (old @objects).get(a)
+        and @objects.get(b) == (old @objects).get(b))
+  }
+
   if outline == @objects[id].outline { return }
   if outline.fill().area() == 0 { fail EnclosesNothing {} }
   @objects[id].outline = outline
@@ -158,6 +166,12 @@ pub fn Labels.are_distinct(self, one: Id, other: Id) -> Bool {
 }
 
 pub fn Labels.mark_distinct(edit self, one: Id, other: Id) {
+  claim identical(@objects, old @objects) and @order == old @order
+  claim every a: Id, b: Id {
+    @are_distinct(a, b)
+      == ((old self).are_distinct(a, b) or (a, b) == (one, other) or (b, a) == (one, other))
+  }
+
   if not @are_distinct(one, other) { @distinct.push((min(one, other), max(one, other))) }
 }
 

@@ -26,7 +26,18 @@ pub fn Mask.remove(edit self, other: Mask) {
   for y in 0..height { @rows[y].remove(other.rows[y]) }
 }
 
+pub spec fn Mask.shared_count(self, other: Mask) -> Int {
+  opaque
+
+  claim if result > 0 {
+    any x: Int, y: Int { @has(x, y) and other.has(x, y) }
+  }
+
+  range_list(0, height).sum(y => range_list(0, width).count(x => @has(x, y) and other.has(x, y)))
+}
+
 pub fn Mask.shared_with(self, other: Mask) -> Mask {
+  claim result.pixel_count() == @shared_count(other)
   claim every x: Int, y: Int { result.has(x, y) == (@has(x, y) and other.has(x, y)) }
 
   Mask { rows: List.filled_by(height, y => @rows[y].shared_with(other.rows[y])) }

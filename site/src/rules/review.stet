@@ -23,14 +23,33 @@ pub fn Review.size(self) -> Int { @duplicates.size + @guesses.size + @unnamed.si
 
 // `shapes` are those of `labels`, from front to back.
 pub fn Review.new(labels: Labels, shapes: [Shape]) -> Review {
+  proved require shapes.map(shape => shape.id) == labels.order.front_to_back
+  proved require every shape in shapes { shape.is_true_to(labels) }
+
+  // Every likely duplicate is flagged as one, and nothing else is.
+  claim misses_none_before(shapes.size, 0, result.duplicates, labels, shapes)
+  claim every pair in result.duplicates { is_deserved(pair, labels, shapes) }
+
   var review = Review {
     unnamed: labels.objects.keys().filter(id => labels.objects[id].product is none),
   }
 
   extents = shapes.map(shape => labels.objects[shape.id].outline.extent())
   for at, front in shapes {
+    invariant misses_none_before(at, 0, review.duplicates, labels, shapes)
+    invariant every pair in review.duplicates { is_deserved(pair, labels, shapes) }
+
     said_behind = labels.order.chains_to(front.id)
     for later in at + 1..shapes.size {
+      invariant misses_none_before(at, later, review.duplicates, labels, shapes)
+      invariant every pair in review.duplicates { is_deserved(pair, labels, shapes) }
+
+      prove if not extents[at].overlaps(extents[later]) {
+        every x: Int, y: Int {
+          not (front.whole.has(x, y) and shapes[later].whole.has(x, y))
+        }
+      }
+
       if not extents[at].overlaps(extents[later]) { continue }
       back = shapes[later]
 
@@ -49,7 +68,52 @@ pub fn Review.new(labels: Labels, shapes: [Shape]) -> Review {
   review
 }
 
+spec fn look_alike(labels: Labels, one: Shape, other: Shape) -> Bool {
+  not labels.are_distinct(one.id, other.id) and mostly_overlap(one.whole, other.whole)
+}
+
+// They share 70% of the pixels that either has, once that's rounded to a tenth.
+spec fn mostly_overlap(one: Mask, other: Mask) -> Bool {
+  opaque
+
+  both = one.shared_count(other)
+  both > 0 and 10_000 * both >= 6995 * (one.pixel_count() + other.pixel_count() - both)
+}
+
+spec fn Duplicate.is_of(self, one: Shape, other: Shape) -> Bool {
+  @older == min(one.id, other.id) and @newer == max(one.id, other.id)
+}
+
+// This covers the pairs of places that come before (`end_at`, `end_later`).
+spec fn misses_none_before(
+  end_at: Int,
+  end_later: Int,
+  flagged: [Duplicate],
+  labels: Labels,
+  shapes: [Shape],
+) -> Bool {
+  every later in 0..shapes.size {
+    every at in 0..later {
+      if at < end_at or (at == end_at and later < end_later) {
+        not look_alike(labels, shapes[at], shapes[later])
+          or any pair in flagged { pair.is_of(shapes[at], shapes[later]) }
+      }
+    }
+  }
+}
+
+spec fn is_deserved(pair: Duplicate, labels: Labels, shapes: [Shape]) -> Bool {
+  any later in 0..shapes.size {
+    any at in 0..later {
+      pair.is_of(shapes[at], shapes[later]) and look_alike(labels, shapes[at], shapes[later])
+    }
+  }
+}
+
 fn as_duplicate(one: Shape, other: Shape) -> Duplicate? {
+  claim (result is not none) == mostly_overlap(one.whole, other.whole)
+  claim if result is some(pair) { pair.is_of(one, other) }
+
   alike = likeness(one.whole, other.whole)
   if alike < duplicate_likeness { return none }
   Duplicate { older: min(one.id, other.id), newer: max(one.id, other.id), likeness: alike }

@@ -1,5 +1,5 @@
 import ./labels { Object }
-import ./sketches { rectangle }
+import ./sketches { Small, rectangle, small }
 
 // Objects that are one pixel high, so that their areas are their lengths.
 fn strips(ends: [(Int, Int)]) -> Labels {
@@ -47,4 +47,50 @@ test "nor is one that decides just a sliver, or only pixels that a third object 
   expect guessed(strips([(0, 200), (199, 500)])).is_empty()
   expect guessed(strips([(0, 200), (198, 500)])) == [(2, 1)]
   expect guessed(strips([(90, 130), (0, 120), (100, 220)])) == [(2, 1), (3, 1)]
+}
+
+test "a likeness counts as it's shown, to a tenth" {
+  // These pairs are 69.951% and 69.948% alike.
+  labels = strips([(0, 203), (0, 142), (300, 493), (300, 435)])
+  expect review_of(labels).duplicates == [Duplicate { older: 1, newer: 2, likeness: 70.0 }]
+}
+
+type Side = Int where 1 <= it <= small
+data Block { left: Small, top: Small, across: Side, down: Side }
+
+fn Block.has(self, pixel: (Int, Int)) -> Bool {
+  0 <= pixel.0 - @left < @across and 0 <= pixel.1 - @top < @down
+}
+
+test "the flags agree with asking each pixel" (blocks: [Block; 5], statements: [(u8, u8); 3]) {
+  var labels = Labels()
+  for it in blocks {
+    _ = labels.add(Object {
+      outline: rectangle(it.left, it.top, it.left + it.across, it.top + it.down),
+    })
+  }
+
+  for (back, front) in statements {
+    labels.reorder(Int(back) % 5 + 1, Int(front) % 5 + 1) catch _ {}
+  }
+
+  ids = labels.order.front_to_back
+  pixels = List.filled_by(4 * small * small, at => (at % (2 * small), at / (2 * small)))
+  var duplicates = List<(Id, Id)>(), guesses = List<(Int, Int)>()
+  for at, front in ids {
+    for back in ids[at + 1..] {
+      (one, other) = (blocks[front - 1], blocks[back - 1])
+      both = pixels.filter(it => one.has(it) and other.has(it))
+      decided = both.count(it => not ids[..at].any(id => blocks[id - 1].has(it)))
+      if 10 * both.size >= 7 * pixels.count(it => one.has(it) or other.has(it)) {
+        duplicates.push((min(front, back), max(front, back)))
+      } else if [one, other].any(it => 100 * decided >= it.across * it.down)
+          and not labels.order.chains_to(front).has(back) {
+        guesses.push((back, front))
+      }
+    }
+  }
+
+  expect review_of(labels).duplicates.map(it => (it.older, it.newer)) == duplicates.sorted()
+  expect guessed(labels).sorted() == guesses.sorted()
 }

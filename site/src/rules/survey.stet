@@ -134,7 +134,7 @@ pub fn Shape.covered(self) -> Mask {
 pub type Percent = Decimal(1)
 
 pub fn Shape.hidden(self) -> Percent {
-  claim is_rounded(result, @whole.area() - @visible.area(), @whole.area())
+  claim is_rounded(result, @whole.pixel_count() - @visible.pixel_count(), @whole.pixel_count())
 
   area = @whole.area()
   percent(area - @visible.area(), area)
@@ -143,8 +143,8 @@ pub fn Shape.hidden(self) -> Percent {
 // The pixels that both have, out of those that either has. It's also called intersection over
 // union.
 pub fn likeness(one: Mask, other: Mask) -> Percent {
-  spec both = one.shared_with(other).area()
-  claim is_rounded(result, both, one.area() + other.area() - both)
+  spec both = one.shared_count(other)
+  claim is_rounded(result, both, one.pixel_count() + other.pixel_count() - both)
 
   shared = one.shared_with(other).area()
   percent(shared, one.area() + other.area() - shared)

@@ -24,7 +24,10 @@ pub live shapes = survey.shapes(@labels)
 pub live objects = @shapes.map(shape => measures.measure(@labels, shape))
 
 // This waits for the drop, so that questions don't come and go during a drag, or slow it down.
-pub live flagged = Review(work.labels, survey.shapes(work.labels))
+pub live flagged = {
+  saved = work.labels
+  Review(saved, survey.shapes(saved))
+}
 
 // The objects that have this pixel, from front to back.
 pub fn objects_at(point: Point) -> List<Id> {
