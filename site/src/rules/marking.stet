@@ -51,9 +51,21 @@ pub fn mark(given: Labels, answer: Labels) -> Marks {
 
 // The best fits go first, and nothing is matched twice, so a duplicate is left over.
 fn pair_off(given: [Shape], actual: [Shape]) -> List<Match> {
+  claim all_fit(result)
+  claim every later in 0..result.size {
+    every earlier in 0..later {
+      result[earlier].given != result[later].given
+        and result[earlier].actual != result[later].actual
+    }
+  }
+
   var candidates = List<Match>()
   for one in given {
+    invariant all_fit(candidates)
+
     for other in actual {
+      invariant all_fit(candidates)
+
       fit = likeness(one.whole, other.whole)
       if fit >= least_fit {
         candidates.push(Match { given: one.id, actual: other.id, fit })
@@ -63,6 +75,8 @@ fn pair_off(given: [Shape], actual: [Shape]) -> List<Match> {
 
   var matches = List<Match>()
   for next in candidates.sorted_by(it => -it.fit.units) {
+    invariant all_fit(matches)
+
     if not matches.any(it => it.given == next.given or it.actual == next.actual) {
       matches.push(next)
     }
@@ -70,6 +84,8 @@ fn pair_off(given: [Shape], actual: [Shape]) -> List<Match> {
 
   matches.sorted_by(it => it.given)
 }
+
+spec fn all_fit(matches: [Match]) -> Bool { matches.all(it => 40.0 <= it.fit <= 100.0) }
 
 // An object earns its fit, in thousandths. It loses a quarter of that for the wrong class, and
 // another for standing in front of anything that it really lies behind.

@@ -33,3 +33,20 @@ test "the worse of two outlines of one object is extra, and counts against the s
   marks = mark(strips([(:can, 0, 90), (:can, 0, 100)]), answer())
   expect marks.mistakes == [:extra(1)] and marks.missed == [2] and marks.score == 33
 }
+
+test "an outline counts from a fit of 40%, and gets a remark below 85%" {
+  marks = [39, 40, 84, 85].map(right => mark(strips([(:can, 0, right)]), answer()))
+  expect marks.map(it => it.mistakes)
+    == [[:extra(1)], [:poor_fit(1, 40.0)], [:poor_fit(1, 84.0)], []]
+  expect marks.map(it => it.score) == [0, 20, 42, 42]
+}
+
+test "one outline round two objects finds only one of them" {
+  marks = mark(strips([(:can, 0, 200)]), strips([(:can, 0, 90), (:can, 90, 200)]))
+  expect marks.matches == [Match { given: 1, actual: 2, fit: 55.0 }] and marks.missed == [1]
+}
+
+test "a wrong order costs the object that's wrongly in front" {
+  // The box earns three quarters of 50, and the can all of 100.
+  expect mark(strips([(:box, 80, 180), (:can, 0, 100)]), answer()).score == 68
+}
