@@ -40,6 +40,42 @@ test "an object in two pieces is one annotation, with both its shapes" {
   }
 }
 
+// The other tests and the claims read the file through its own types, so they'd miss a renamed
+// field.
+test "the file is spelled as the team's tools expect" {
+  var labels = Labels()
+  _ = labels.add(Object { outline: rectangle(1, 2, 2, 5), product: :jar })
+  classes = "bottle can jar box carton bag apple banana baguette".words().list()
+  categories = List.filled_by(9, at => `{"id":` + "{at + 1}" + `,"name":"` + classes[at] + `"}`)
+  mask_text = `{"size":[600,960],"counts":[602,3,575395]}`
+  expect write([Sheet(4, labels)])
+    == `{"images":[{"id":4,"file_name":"scene-04.png","width":960,"height":600}],`
+      + `"categories":[`
+      + categories.join(",")
+      + "],"
+      + `"annotations":[{"id":1,"image_id":4,"category_id":3,"object":1,"hidden_percent":0.0,`
+      + `"behind":[],"order_guessed_with":[],"likely_duplicate_of":[],`
+      + `"whole_area":3,"whole_bbox":[1,2,1,3],"whole_outline":[1,2,2,2,2,5,1,5],`
+      + `"area":3,"bbox":[1,2,1,3],"iscrowd":0,`
+      + `"visible_pieces":[{"area":3,"bbox":[1,2,1,3],"outlines":[[1,2,2,2,2,5,1,5]]}],`
+      + `"segmentation":`
+      + mask_text
+      + `,"whole_segmentation":`
+      + mask_text
+      + "}]}"
+}
+
+test "a piece with a hole in it has both its outlines" {
+  var labels = Labels()
+  for outline in [rectangle(1, 1, 2, 2), rectangle(0, 0, 3, 3)] {
+    _ = labels.add(Object { outline })
+  }
+
+  frame = json.decode<Dataset>(write([Sheet(1, labels)])).annotations[1]
+  expect frame.visible_pieces.map(piece => piece.outlines)
+    == [[[0, 0, 3, 0, 3, 3, 0, 3], [2, 1, 1, 1, 1, 2, 2, 2]]]
+}
+
 test "a duplicate that can't be seen is still written, and both of the pair are flagged" {
   var labels = Labels()
   for _ in 0..2 {

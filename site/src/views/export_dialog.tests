@@ -34,6 +34,19 @@ test "every labelled scene can go in one file, with a warning of what's unsettle
   tab.click("Labels (JSON)")
   dataset = json.decode<coco.Dataset>(tab.downloads()[0].body)
   expect dataset.annotations.map(it => it.image_id) == [1, 1, 2]
+
+  for button in ["Summary (CSV)", "Pictures (PNG)"] { tab.click(button) }
+  expect becomes_true(10s, () => tab.downloads().size == 4)
+  files = tab.downloads()
+  expect files.map(file => file.name)
+    == ["all-scenes.json", "all-scenes.csv", "scene-01.png", "scene-02.png"]
+  expect files[1].text().lines()[1..].map(line => line[..14])
+    == ["scene-01.png,1", "scene-01.png,2", "scene-02.png,1"]
+
+  // Each picture is of its own scene, and not of the one that's open.
+  for button in ["Include every labelled scene", "Picture (PNG)"] { tab.click(button) }
+  expect becomes_true(10s, () => tab.downloads().size == 5)
+  expect tab.downloads()[4].body == files[3].body and files[2].body != files[3].body
 }
 
 test "an unfinished outline is left out, and the dialog says so" {
