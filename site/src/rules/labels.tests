@@ -91,3 +91,14 @@ test "the statements agree with a plain list of pairs" (steps: List<Step>) {
 
   expect json.try_decode<Labels>(json.encode(labels)) == labels
 }
+
+test "nor if an object is listed twice or not at all, or its number could be given out again" {
+  saved = json.encode(three_objects())
+  (right, wrong) = each(
+    ("[1,2,3]", "[1,2,3,2]"),
+    ("[1,2,3]", "[1,3]"),
+    ("[1,2,3]", "[1,2,3,0]"),
+    (`"next_id":4`, `"next_id":3`),
+  )
+  expect json.try_decode<Labels>(saved.replace(right, wrong)) is none
+}

@@ -54,6 +54,16 @@ test "a loop is refused and explained, and is allowed once a statement is taken 
   expect rows(tab)[1] == "Bottle 2 Box 3 50.0% 2 100 × 300 at 200, 100 100 × 300 at 200, 100"
 }
 
+test "a statement can be taken back from either object after the two have parted" {
+  (name, button) = each(("Baguette 1", "Behind Bottle 2"), ("Bottle 2", "In front of Baguette 1"))
+  var labels = crossed()
+  labels.reshape(2, rectangle(700, 100, 800, 400))
+  tab = open_with(labels)
+  choose(tab, name)
+  tab.click(button)
+  expect rows(tab)[0].starts_with("Baguette 1 0.0%")
+}
+
 test "pointing at an object puts the selected one behind it" {
   var labels = crossed()
   labels.forget_order(1, 2)

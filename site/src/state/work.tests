@@ -1,0 +1,42 @@
+import test_tabs { open_tab }
+import ../steps { choose, click_at, crossed, crossed_rows, open_with, rows }
+
+with test_tabs
+
+const triangle: List<(Int, Int)> = [(100, 100), (300, 100), (300, 200), (100, 100)]
+
+test "two tabs that work on different scenes each save to their own" {
+  first = open_with(crossed())
+  second = open_tab("/")
+  second.click("Next scene")
+  second.click("Outline")
+  choose(first, "Bottle 2")
+  click_at(second, triangle)
+  first.click("Jar")
+
+  second.reload()
+  expect rows(second).map(row => row[..8]) == ["Object 1"]
+  second.click("Previous scene")
+  expect rows(second) == crossed_rows.map(row => row.replace("Bottle", "Jar"))
+}
+
+test "what's undone or redone is saved, and Undo starts afresh after a reload" {
+  (buttons, count) = each(("Copy Undo", 2), ("Copy Undo Redo", 3))
+  tab = open_with(crossed())
+  choose(tab, "Bottle 2")
+  for button in buttons.words() { tab.click(button) }
+  tab.reload()
+  expect rows(tab).size == count and tab.is_disabled("Undo") and tab.is_disabled("Redo")
+}
+
+test "a scene whose objects have all gone isn't offered for export" {
+  tab = open_with(crossed())
+  other = open_tab("/")
+  tab.click("Export")
+  other.click("Next scene")
+  other.click("Outline")
+  click_at(other, triangle)
+  expect tab.is_visible("Include every labelled scene")
+  other.click("Delete")
+  expect not tab.is_visible("Include every labelled scene")
+}
