@@ -151,7 +151,6 @@ fn annotate_all(sheets: [Sheet]) -> List<Annotation> {
     for at, entry in sheet.entries {
       invariant annotations.map(it => (it.image_id, it.object))
         == earlier + objects_of(sheet.number, sheet.entries[..at])
-      invariant are_all_true(annotations, sheets)
 
       annotations.push(annotate(annotations.size + 1, sheet, entry))
     }

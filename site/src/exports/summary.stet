@@ -20,8 +20,8 @@ pub fn write(sheets: [Sheet]) -> Text {
   rows = rows_for(sheets)
   var out = csv.Writer.for_programs(',', line_ending: :lf)
   for done, row in rows {
+    // What's been written reads back as the rows so far.
     invariant csv.is_written_table(out.pending_text(), rows[..done], ',', false)
-    invariant out.separator_byte() == ',' and not out.escapes_formulas()
 
     spec before = out.pending_text()
     out.write_row(row)

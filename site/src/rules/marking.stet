@@ -64,8 +64,6 @@ fn pair_off(given: [Shape], actual: [Shape]) -> List<Match> {
     invariant all_fit(candidates)
 
     for other in actual {
-      invariant all_fit(candidates)
-
       fit = likeness(one.whole, other.whole)
       if fit >= least_fit {
         candidates.push(Match { given: one.id, actual: other.id, fit })
@@ -75,8 +73,6 @@ fn pair_off(given: [Shape], actual: [Shape]) -> List<Match> {
 
   var matches = List<Match>()
   for next in candidates.sorted_by(it => -it.fit.units) {
-    invariant all_fit(matches)
-
     if not matches.any(it => it.given == next.given or it.actual == next.actual) {
       matches.push(next)
     }

@@ -141,8 +141,10 @@ fn sent_back(ids: [Id], group: [Id], links: [Link]) -> List<Id> {
   staying = ids.filter(id => not group.has(id))
   going = ids.filter(id => group.has(id))
 
-  // Each half keeps its order, and nothing that stays was said to lie behind something that goes.
+  // Each half keeps its order.
   prove agrees(staying, links) and agrees(going, links)
+
+  // Nothing that stays was said to lie behind something that goes.
   prove every back in staying {
     every front in going { back != front and not links.has(Link { back, front }) }
   }

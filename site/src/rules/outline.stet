@@ -48,7 +48,6 @@ pub fn Outline.fill(self) -> Mask {
 
   var crossings = List.filled(height, List<X>())
   for corner in 0..@corners.size {
-    invariant crossings.size == height
     invariant every y in 0..height {
       every x: Int { up_to(x, crossings[y]) == @sides_to_left(corner, x, y) }
     }
@@ -72,18 +71,7 @@ fn add_side(edit crossings: List<List<X>>, from: Point, to: Point) {
   claim every y in 0..height { gains_side(from, to, y, (old crossings)[y], crossings[y]) }
 
   (upper, lower) = if from.y < to.y { (from, to) } else { (to, from) }
-  for y in upper.y..lower.y {
-    invariant crossings.size == height
-    invariant every row in 0..height {
-      if upper.y <= row < y {
-        gains_side(from, to, row, (old crossings)[row], crossings[row])
-      } else {
-        crossings[row] == (old crossings)[row]
-      }
-    }
-
-    crossings[y].push(first_pixel_past(upper, lower, y))
-  }
+  for y in upper.y..lower.y { crossings[y].push(first_pixel_past(upper, lower, y)) }
 }
 
 // The first pixel of row `y` whose center is on the side, or to its right. Everything is doubled,
@@ -104,7 +92,6 @@ fn between_pairs(crossings: [X]) -> Row {
   var inside = Row()
   if crossings.is_empty() { return inside }
   sorted = crossings.sorted()
-  prove every x: Int { up_to(x, sorted) == up_to(x, crossings) }
   for pair in 0..sorted.size / 2 {
     invariant if inside.spans.last() is some(last) { pair > 0 and last.to <= sorted[2 * pair - 1] }
     invariant every x: Int {
@@ -131,9 +118,6 @@ pub fn Outline.extent(self) -> Bounds {
 
   (xs, ys) = (@corners.map(it => it.x).sorted(), @corners.map(it => it.y).sorted())
   box = Bounds { left: xs[0], top: ys[0], right: xs[xs.size - 1], bottom: ys[ys.size - 1] }
-  prove every corner in @corners {
-    box.left <= corner.x <= box.right and box.top <= corner.y <= box.bottom
-  }
 
   prove every x: Int, y: Int {
     if not box.has(x, y) { not @encloses(x, y) }

@@ -81,10 +81,8 @@ fn number_spans(whole: Mask) -> (Numbers, Size) {
   var piece_of = whole.rows.map(row => List<Int?>.filled(row.spans.size, none)), count: Size = 0
   for y, row in whole.rows {
     invariant is_numbering(whole, piece_of, count)
-    invariant are_numbered_before(whole, piece_of, y, 0)
 
     for at in 0..row.spans.size {
-      invariant is_numbering(whole, piece_of, count)
       invariant are_numbered_before(whole, piece_of, y, at)
 
       if piece_of[y][at] is none {
@@ -149,8 +147,6 @@ fn gather(whole: Mask, piece_of: Numbers, count: Size) -> List<Mask> {
 
   var pieces = List.filled_by(count, _ => Mask())
   for y, row in whole.rows {
-    invariant pieces.size == count and are_gathered_before(whole, piece_of, pieces, y, 0)
-
     for at, span in row.spans {
       invariant pieces.size == count and are_gathered_before(whole, piece_of, pieces, y, at)
 

@@ -36,13 +36,11 @@ pub fn Review.new(labels: Labels, shapes: [Shape]) -> Review {
 
   extents = shapes.map(shape => labels.objects[shape.id].outline.extent())
   for at, front in shapes {
-    invariant misses_none_before(at, 0, review.duplicates, labels, shapes)
     invariant every pair in review.duplicates { is_deserved(pair, labels, shapes) }
 
     said_behind = labels.order.chains_to(front.id)
     for later in at + 1..shapes.size {
       invariant misses_none_before(at, later, review.duplicates, labels, shapes)
-      invariant every pair in review.duplicates { is_deserved(pair, labels, shapes) }
 
       prove if not extents[at].overlaps(extents[later]) {
         every x: Int, y: Int {

@@ -18,10 +18,6 @@ pub spec fn shows_pixel(labels: Labels, id: Id, x: Int, y: Int) -> Bool {
 
 pub proof fn shown_by_one(labels: Labels, one: Id, other: Id, x: Int, y: Int) {
   claim if shows_pixel(labels, one, x, y) and shows_pixel(labels, other, x, y) { one == other }
-
-  prove if labels.objects.has(one) and labels.objects.has(other) and one != other {
-    labels.order.is_before(one, other) or labels.order.is_before(other, one)
-  }
 }
 
 // What a shape has to be, in terms of the labels alone.
@@ -47,7 +43,8 @@ pub fn shapes(labels: Labels) -> List<Shape> {
   var found = List<Shape>()
   for done, id in labels.order.front_to_back {
     invariant found.size == done
-    invariant every at in 0..done { found[at].id == labels.order.front_to_back[at] }
+
+    // A shape that's added behind the others changes nothing that they show.
     invariant every at in 0..done { shows_uncovered(found, at) }
 
     whole = labels.objects[id].outline.fill()

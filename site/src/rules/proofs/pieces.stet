@@ -198,10 +198,15 @@ proof fn pixels_follow_spans(whole: Mask, numbers: Numbers, count: Int, a: Pixel
   claim are_numbered_rightly(whole, numbers, a, b)
 
   (one, other) = (span_at(whole, a.x, a.y), span_at(whole, b.x, b.y))
+
+  // The spans of a row have gaps between them, so neighbors in one row are in one span.
   prove if are_near(a, b) {
     (a.y == b.y and one == other) or spans_touch(whole, a.y, one, b.y, other)
   }
 
+  // One pixel is joined to the start of its span,
   span_is_joined(whole, a.y, one, a.x)
+
+  // and so is the other.
   span_is_joined(whole, b.y, other, b.x)
 }
