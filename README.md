@@ -28,14 +28,26 @@ show what the labels add up to. The keyboard button lists the keys.
 
 | Rule | Proved | Only tested |
 |-|-|-|
-| Each pixel is visible for at most one object. | A pixel that's in any object is visible for exactly one that has it, and never shows through an object that was said to be in front. | Which pixels an outline encloses. |
-| An object that's cut into pieces counts as one. | Each object has exactly one whole shape and one visible shape. | Splitting that shape into pieces, tracing their borders, and the counts on the page. |
-| An ordering that would put an object behind itself is refused. | No chain of statements leads from an object back to itself. Adding a statement is refused only for a real loop, and then changes nothing. | The message, which statements are left when a pair is turned round or taken back, and loading saved labels. |
-| Boxes are tight. | A box holds every pixel of its shape, and each side touches one. | |
-| The hidden percentage is right. | An area is its number of pixels. A percentage is rounded to the nearest tenth, except that 0% and 100% are kept for none and all. | That it's taken from the right two areas. |
+| Each pixel is visible for at most one object. | An object has just the pixels whose centers its outline encloses. A pixel that's in any object is visible for exactly one that has it, and never shows through an object that was said to be in front. | What the page draws. |
+| An object that's cut into pieces counts as one. | Each object has exactly one whole shape and one visible shape. Its pieces add up to the visible one, no two of them touch, and none is empty or has parts that aren't joined. | The outlines round the pieces, the order of the pieces, and the counts on the page. |
+| An ordering that would put an object behind itself is refused. | No chain of statements leads from an object back to itself. Adding a statement or turning a pair round is refused only for a real loop, and then changes nothing. | The message. |
+| A change doesn't cost other work. | Ordering a pair, or taking that back, changes no other statement and no object. Adding, reshaping or naming an object changes no other object and no statement. Deleting one takes only its own statements with it. | Which change a button makes, Undo, saving, and working in two tabs. |
+| Boxes are tight. | A box holds every pixel of its shape, and each side touches one. | The boxes that the page shows. |
+| The hidden percentage is right. | It's the whole area less the visible area, out of the whole area, each counted in pixels. It's rounded to the nearest tenth, except that 0% and 100% are kept for none and all. | The figures that the page shows. |
+| Likely duplicates are flagged. | A pair is flagged just when it's at least 70% alike and hasn't been kept as two. Changing an outline takes back **Keep both** for its own pairs, and no others. | The flags for guessed orders and unnamed objects, and that flags reach the page and the files. |
+| The JSON is true to the labels. | Its text has exactly one annotation for each object of each scene that's exported, each with its own id. That has the object's class, its outline and what it was said to lie behind. Its run lengths give back the whole and the visible shape, so no pixel is visible twice. Its two areas, two boxes, hidden percentage and the areas of its pieces are those of the shapes. | The names of the fields, the list of classes, the pictures' names and sizes, and each piece's box and outlines. |
+| So is the CSV. | It has as many rows as objects. Each object's number, hidden percentage, count of pieces and two areas are together in a row, under the right headings. | The other columns, including the picture's name. |
+| The PNG shows the scene's true shapes. | Nothing. | In three scenes, every third pixel each way, away from the objects' edges, has a color that fits what the true labels say is visible there. Where the lettering and the curved marks go isn't tested. |
 
-The proofs end at the rules in site/src/rules. Flagging, marking, the scenes, the exported files,
-and all that the page shows and does are only tested. Of an exported picture, only the size is.
+**Where the proofs stop.** They go from a scene's labels to the text of the JSON and the CSV. That
+the page hands over the right scenes, and downloads that text, is only tested, like the scenes
+themselves and all else that the page shows and does. Of marking, it's only proved that nothing is
+matched twice, and that no match has a fit below 40%. The proofs take Stet's JSON and CSV libraries
+at their word, and are about calls that return. Filling an outline is also proved never to panic.
+
+**Checked as it runs.** Saved labels are checked as they're loaded, and aren't used if they have a
+loop, or if their order doesn't list each object once. Indexes and ranges that the compiler hasn't
+proved, such as that a moved corner is in the picture, are checked on every call.
 
 Where the brief is silent, the page goes by these:
 
@@ -46,7 +58,8 @@ Where the brief is silent, the page goes by these:
 - Until you order an overlap, the page guesses, and starts with a new object at the back. It flags
   each guess that decides at least 1% of either object.
 - Two outlines are likely duplicates if they share at least 70% of the pixels that either has,
-  whatever their classes. **Keep both** lasts until one of them changes.
+  whatever their classes. That share is rounded to a tenth first, as the page shows it.
+  **Keep both** lasts until one of them changes.
 - Flags don't stop an export. They go in the files.
 - In marking, each object earns its fit (the same share as for duplicates, from 40% up), less a
   quarter for the wrong class and a quarter for being wrongly in front. A missed or an extra object
@@ -75,7 +88,8 @@ The CSV has the figures without the shapes, and the PNG is the picture without l
 
 In site/src, rules/ has the pixels and the order, scenes/ draws the shelves, and exports/ writes the
 files. None of those has a var or a view. state/ has the vars, and views/ has the markup. To follow
-the main rules, read rules/order.stet and then rules/survey.stet.
+the main rules, read rules/order.stet and then rules/survey.stet. The longer proofs are in
+rules/proofs/.
 
 The page uses Stet's look, icons, data table, code view, dialogs, tabs, toasts, tooltips, shortcuts,
 gestures and undo. It leaves these:

@@ -31,7 +31,7 @@ pub fn write(sheets: [Sheet]) -> Text {
   out.take_text()
 }
 
-// Below the headings, each object has a row, and there are no others.
+// Below the headings are as many rows as objects, and each object's figures are in one of them.
 spec fn sum_up(rows: [List<Text>], sheets: [Sheet]) -> Bool {
   rows.first() == headings
     and rows.size == 1 + sheets.sum(sheet => sheet.entries.size)
