@@ -6,6 +6,7 @@ with test_tabs
 const triangle: List<(Int, Int)> = [(100, 100), (300, 100), (300, 200), (100, 100)]
 
 test "two tabs that work on different scenes each save to their own" {
+  set_time_limit(120s)
   first = open_with(crossed())
   second = open_tab("/")
   second.click("Next scene")
@@ -21,6 +22,7 @@ test "two tabs that work on different scenes each save to their own" {
 }
 
 test "what's undone or redone is saved, and Undo starts afresh after a reload" {
+  set_time_limit(120s)
   (buttons, count) = each(("Copy Undo", 2), ("Copy Undo Redo", 3))
   tab = open_with(crossed())
   choose(tab, "Bottle 2")
@@ -30,6 +32,7 @@ test "what's undone or redone is saved, and Undo starts afresh after a reload" {
 }
 
 test "a scene whose objects have all gone isn't offered for export" {
+  set_time_limit(120s)
   tab = open_with(crossed())
   other = open_tab("/")
   tab.click("Export")

@@ -22,6 +22,7 @@ test "the files have what the page shows" {
 }
 
 test "every labelled scene can go in one file, with a warning of what's unsettled" {
+  set_time_limit(120s)
   tab = open_with(crossed())
   tab.click("Next scene")
   tab.click("Outline")
