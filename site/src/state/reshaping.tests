@@ -1,5 +1,6 @@
 import test_tabs { open_tab, wait }
 import ../rules/labels { Labels }
+import ../rules/sketches { rectangle }
 import ../steps {
   choose, click_at, crossed, crossed_rows, drag, hold_and_move, open_with, outline_of, rows, stage,
 }
@@ -68,4 +69,14 @@ test "an object that another tab deletes during a drag stays deleted" {
   other.click("Delete")
   tab.pointer_up()
   expect rows(tab).size == 1
+}
+
+test "a double click on what's in front doesn't remove the corner that's hidden there" {
+  var labels = crossed()
+  labels.reshape(1, rectangle(250, 200, 500, 300))
+  tab = open_with(labels)
+  choose(tab, "Baguette 1")
+  tab.click("Behind what I click")
+  click_at(tab, [(253, 203), (253, 203)])
+  expect outline_of(tab, 1) == "M250 200L500 200L500 300L250 300Z"
 }
