@@ -1,4 +1,4 @@
-import test_tabs { open_tab, wait }
+import test_tabs { css, open_tab, wait }
 import ../rules/labels { Labels }
 import ../rules/sketches { rectangle }
 import ../steps {
@@ -79,4 +79,22 @@ test "a double click on what's in front doesn't remove the corner that's hidden 
   tab.click("Behind what I click")
   click_at(tab, [(253, 203), (253, 203)])
   expect outline_of(tab, 1) == "M250 200L500 200L500 300L250 300Z"
+}
+
+test "clicks that begin while no handle shows leave every outline as it was" {
+  set_time_limit(120s)
+  (key, count) = (each("b", "o"), each(1..=3))
+  tab = open_with(crossed())
+  before = [1, 2].map(id => outline_of(tab, id))
+  for handle in grips.handles(crossed().objects[1].outline, shortest_side) {
+    choose(tab, "Baguette 1")
+    tab.press(key)
+    expect tab.count(css(".handle")) == 0
+
+    // This is just inside the baguette.
+    place = (Int(handle.place.x).clamp(102, 498), Int(handle.place.y).clamp(202, 298))
+    click_at(tab, List.filled(count, place))
+    expect [1, 2].map(id => outline_of(tab, id)) == before
+    tab.press("escape")
+  }
 }
