@@ -26,8 +26,9 @@ pub live preview: (Id, Outline)? = match @drag {
 
 pub live is_dragging = @preview is not none
 
+// These are both what's drawn and what can be pressed.
 pub live handles: List<Handle> = match (@preview, @saved_outline) {
-  (some((_, outline)), _) | (none, some(outline)) =>
+  (some((_, outline)), _) | (none, some(outline)) if editor.tool == :select =>
     grips.handles(outline, shortest_side / camera.scale)
   else => []
 }

@@ -35,7 +35,7 @@ pub view Stage() {
       <g class="backdrop"><Picture scene={work.scene} number={0}/></g>
       <Overlay/>
       if editor.tool == :outline { <Draft/> }
-      if editor.tool == :select { <Handles/> }
+      <Handles/>
     </svg>
     if editor.lens == :apart { <PulledApart/> }
   </div>
