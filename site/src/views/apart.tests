@@ -37,3 +37,9 @@ test "the view of visible parts has the selected object's two boxes" with test_t
   expect tab.attribute(css(".whole-box"), "d") == "M250 200H650V300H250Z"
   expect tab.attribute(css(".visible-box"), "d") == "M300 200H650V300H300Z"
 }
+
+test "pressing Outline again goes back to the picture too" with test_tabs {
+  tab = open_with(crossed())
+  for button in ["Outline", "Pulled apart", "Outline"] { tab.click(button) }
+  expect tab.attribute("Picture", "aria-pressed") == "true"
+}
