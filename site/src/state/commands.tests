@@ -2,6 +2,7 @@ import test_tabs
 import ../rules/labels { Labels }
 import ../steps {
   choose, click_at, crossed, crossed_rows, hold_and_move, open_with, outline_of, rows, selected,
+  stage,
 }
 
 with test_tabs
@@ -51,4 +52,19 @@ test "keys do nothing to the scene while a dialog is open" {
   expect tab.is_visible("Finish the outline")
   for key in ["delete", "3", "escape"] { tab.press(key) }
   expect rows(tab) == crossed_rows
+}
+
+test "a tool's key does the same whether or not that tool is already in hand" {
+  set_time_limit(120s)
+  key = each("o", "b")
+  tab = open_with(crossed())
+  for lens in editor.Lens.all {
+    choose(tab, "Bottle 2")
+    for _ in 0..2 {
+      tab.click(lens.label)
+      tab.press(key)
+      expect tab.attribute("Picture", "aria-pressed") == "true"
+      if key == "o" { expect tab.is_focused(stage()) }
+    }
+  }
 }
