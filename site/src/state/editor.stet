@@ -42,9 +42,8 @@ pub live tool: Tool = if @wanted_tool == :behind and @selected is none {
 pub live can_finish = @draft.size >= fewest_corners
 
 pub fn use_tool(next: Tool) {
-  if next == @wanted_tool { return }
+  if next != @wanted_tool { @draft = [] }
   @wanted_tool = next
-  @draft = []
   if next != :select { @lens = :picture }
   if next == :outline {
     @chosen = none
