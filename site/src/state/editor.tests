@@ -1,5 +1,6 @@
 import test_tabs { BrowserTab, css }
-import ../steps { choose, click_at, crossed, open_with }
+import ../steps { choose, click_at, crossed, open_with, outline_of, stage }
+import ./commands
 
 with test_tabs
 
@@ -21,4 +22,33 @@ test "the browser asks before a half-drawn outline is left" {
   tab = half_drawn()
   tab.reload()
   expect tab.browser_messages() == ["Leave site?"]
+}
+
+test "a half-drawn outline can be finished after any detour" {
+  set_time_limit(120s)
+  tab = half_drawn()
+  detours: List<List<Text>> = [
+    ["Select"],
+    ["Next scene", "Outline", "Cancel", "Previous scene"],
+    ["Next scene", "Outline", stage(), "Undo", "Previous scene"],
+    ["Pulled apart", css(".exhibit:first-of-type")],
+    [css(".row-link", text: "Bottle 2"), "Behind what I click", "Cancel"],
+    [css(".row-link", text: "Bottle 2"), "Copy", "Undo"],
+    ["Check my work", "Export", "Close"],
+  ]
+  for target in detours[each(0..detours.size)] { tab.click(target) }
+  for button in ["Outline", "Finish"] { tab.click(button) }
+  expect outline_of(tab, 3) == "M600 100L800 100L800 200Z"
+}
+
+test "no key touches a half-drawn outline while another tool is in hand" {
+  set_time_limit(120s)
+  tab = half_drawn()
+  for command in commands.anywhere + commands.on_picture {
+    tab.click("Select")
+    tab.press_in(stage(), command.keys.replace("mod", "ctrl").replace("plus", "+"))
+  }
+
+  for button in ["Outline", "Finish"] { tab.click(button) }
+  expect outline_of(tab, 3) == "M600 100L800 100L800 200Z"
 }
