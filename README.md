@@ -64,6 +64,8 @@ Where the brief is silent, the page goes by these:
 - In marking, each object earns its fit (the same share as for duplicates, from 40% up), less a
   quarter for the wrong class and a quarter for being wrongly in front. A missed or an extra object
   earns nothing, and the score is the average.
+- An unfinished outline stays with its scene until you finish it, or press **Cancel** or Escape
+  while drawing it. It isn't saved, so the browser asks before you leave.
 - Undo starts afresh when you change scenes or reload, or when another tab saves.
 
 ## Exports

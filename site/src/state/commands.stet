@@ -67,7 +67,7 @@ fn run(chosen: Action) {
     (:classify(product), some(id)) => editor.classify(id, product)
     (:add_copy, some(id)) => editor.add_copy(id)
     (:delete, some(id)) => editor.remove(id)
-    (:delete, none) => if not editor.draft.is_empty() { editor.undo() }
+    (:delete, none) => if editor.is_drawing { editor.undo() }
     (:nudge(dx, dy), some(id)) => editor.reshape(id, work.labels.objects[id].outline.moved(dx, dy))
     (:nudge(dx, dy), none) => pointer.nudge_cursor(dx, dy)
     (:add_corner, _) => if pointer.cursor is some(point) { editor.add_corner(point) }
@@ -83,7 +83,7 @@ fn back_out() {
   if reshaping.is_dragging {
     reshaping.cancel()
   } else if editor.tool != :select {
-    editor.use_tool(:select)
+    editor.cancel_tool()
   } else {
     editor.select(none)
   }

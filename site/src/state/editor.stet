@@ -1,4 +1,5 @@
 // The tool in hand, the object that's selected, and the changes that can be made.
+import router
 import widgets/toasts
 import ../rules/geometry { Point }
 import ../rules/labels { Object }
@@ -25,8 +26,18 @@ pub const too_few_corners = "An outline needs at least three corners."
 var wanted_tool = Tool.select
 pub var lens = Lens.picture
 
-// The corners of an outline that isn't closed yet.
-pub var draft: List<Point> = []
+// The corners of each scene's outline that isn't closed yet. They're kept until it's finished or
+// canceled, so that a look at another object, view or scene costs nothing.
+var drafts = Map<SceneNumber, List<Point>>()
+
+pub live draft: List<Point> = @drafts.get(work.scene_number) else []
+pub live unfinished_scenes = @drafts.keys().filter(number => not @drafts[number].is_empty())
+
+task guard_drafts {
+  run while not @unfinished_scenes.is_empty()
+
+  await router.ask_before_leaving("Leave without finishing your outline?")
+}
 
 var chosen: Id? = none
 
@@ -39,10 +50,10 @@ pub live tool: Tool = if @wanted_tool == :behind and @selected is none {
   @wanted_tool
 }
 
-pub live can_finish = @draft.size >= fewest_corners
+pub live is_drawing = @tool == :outline and not @draft.is_empty()
+pub live can_finish = @is_drawing and @draft.size >= fewest_corners
 
 pub fn use_tool(next: Tool) {
-  if next != @wanted_tool { @draft = [] }
   @wanted_tool = next
   if next != :select { @lens = :picture }
   if next == :outline {
@@ -51,7 +62,11 @@ pub fn use_tool(next: Tool) {
   }
 }
 
-// A half-drawn outline is kept, so that a glance at the other views costs nothing.
+pub fn cancel_tool() {
+  keep_corners(0)
+  use_tool(:select)
+}
+
 pub fn look_through(next: Lens) { @lens = next }
 
 pub fn select(id: Id?) {
@@ -80,10 +95,13 @@ pub fn add_corner(point: Point, gap: F64 = 0.0) {
     return
   }
 
-  @draft.push(point)
+  @drafts.get_or_insert(work.scene_number, []).push(point)
 }
 
-pub fn keep_corners(count: Size) { @draft.truncate(min(count, @draft.size)) }
+// Nothing else takes corners away, so an outline that's been put aside can't lose any.
+pub fn keep_corners(count: Size) {
+  if @is_drawing and count < @draft.size { @drafts[work.scene_number].truncate(count) }
+}
 
 pub fn finish_outline() {
   if not @can_finish { return toasts.show(too_few_corners, kind: :warning) }
@@ -93,6 +111,7 @@ pub fn finish_outline() {
 
 fn add(object: Object) {
   id = work.change(labels => labels.add(object)) catch _ { return warn_of_empty_outline() }
+  keep_corners(0)  // If it was drawn, its corners are now used up.
   select(id)
 }
 
@@ -116,9 +135,9 @@ pub fn classify(id: Id, product: Product) { work.change(labels => labels.classif
 
 pub fn keep_both(one: Id, other: Id) { work.change(labels => labels.mark_distinct(one, other)) }
 
-pub live can_undo = work.can_undo or not @draft.is_empty()
+pub live can_undo = work.can_undo or @is_drawing
 
 // While an outline is being drawn, this takes back its last corner.
 pub fn undo() {
-  if @draft.pop() is none { work.undo() }
+  if @is_drawing { keep_corners(@draft.size - 1) } else { work.undo() }
 }

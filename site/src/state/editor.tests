@@ -52,3 +52,26 @@ test "no key touches a half-drawn outline while another tool is in hand" {
   for button in ["Outline", "Finish"] { tab.click(button) }
   expect outline_of(tab, 3) == "M600 100L800 100L800 200Z"
 }
+
+test "an outline that's put aside still shows, and an export of its scene warns of it" {
+  tab = half_drawn()
+  tab.click("Select")
+  expect tab.attribute(css(".draft"), "d") == "M600 100L800 100L800 200"
+  expect tab.is_visible("Press Outline to go on with your unfinished outline.")
+
+  warning = "The outline that you're drawing is left out until you finish it."
+  for button in ["Next scene", "Export"] { tab.click(button) }
+  expect not tab.is_visible(warning)
+  tab.click("Include every labelled scene")
+  expect tab.is_visible(warning)
+}
+
+test "nothing is left of an outline that's been finished or canceled" {
+  tab = half_drawn()
+  ending = each("Finish", "Cancel", "escape")
+  if ending == "escape" { tab.press(ending) } else { tab.click(ending) }
+  tab.click("Outline")
+  expect tab.count(css(".corner")) == 0
+  tab.reload()
+  expect tab.browser_messages().is_empty()
+}

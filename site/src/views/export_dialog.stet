@@ -40,7 +40,7 @@ pub view ExportDialog(on.close) {
         "{@unsettled.with_noun("thing needs", "things need")} a second look. The files mark the objects concerned."
       </p>
     }
-    if not editor.draft.is_empty() {
+    if editor.unfinished_scenes.any(number => @wants_all or number == work.scene_number) {
       <p class="alert warning">
         "The outline that you're drawing is left out until you finish it."
       </p>

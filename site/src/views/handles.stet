@@ -5,12 +5,13 @@ import ../state/reshaping
 import ./paths
 
 pub view Draft() {
-  live points = if pointer.cursor is some(next) { editor.draft + [next] } else { editor.draft }
+  live points = if editor.is_drawing and pointer.cursor is some(next) { editor.draft + [next] } else { editor.draft }
 
   if not editor.draft.is_empty() {
     <path class="casing" d={paths.through(@points)}/>
     <path class="draft" d={paths.through(@points)}/>
   }
+  if editor.tool != :outline { return }
   if pointer.cursor is some(next) { <circle class="ring" cx={next.x} cy={next.y} r="6"/> }
   for at, corner in editor.draft key at {
     <circle

@@ -34,7 +34,7 @@ pub view Stage() {
       <defs><Hatching/></defs>
       <g class="backdrop"><Picture scene={work.scene} number={0}/></g>
       <Overlay/>
-      if editor.tool == :outline { <Draft/> }
+      <Draft/>
       <Handles/>
     </svg>
     if editor.lens == :apart { <PulledApart/> }

@@ -61,7 +61,7 @@ pub view Hint() {
       </button>
     }
     if editor.tool != :select {
-      <button class="small" on.click={editor.use_tool(:select)}>"Cancel"</button>
+      <button class="small" on.click={editor.cancel_tool()}>"Cancel"</button>
     }
     // On the picture, these would cover things that have to be outlined.
     <div class="zoom">
@@ -88,6 +88,7 @@ fn tool_hint() -> Text {
     :outline => "Click corner by corner, or drag to trace. Go round the hidden part too."
     :behind => "Click the object that stands in front of this one."
     :select if editor.selected is not none => "Drag the outline or a corner. Drag a dark dot to add a corner, or double-click a corner to remove it."
+    :select if not editor.draft.is_empty() => "Press Outline to go on with your unfinished outline."
     :select => "Click an outlined object to select it, and again for what's behind it."
   }
 }
