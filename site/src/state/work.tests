@@ -1,4 +1,4 @@
-import test_tabs { open_tab }
+import test_tabs { BrowserTab, open_blank_tab, open_tab }
 import ../steps { choose, click_at, crossed, crossed_rows, open_with, rows }
 
 with test_tabs
@@ -42,4 +42,27 @@ test "a scene whose objects have all gone isn't offered for export" {
   expect tab.is_visible("Include every labelled scene")
   other.click("Delete")
   expect not tab.is_visible("Include every labelled scene")
+}
+
+// A browser that's killed can lose the last minute of its local storage, so this takes back all
+// that `steps` wrote there.
+fn reopened_after_crash(tab: BrowserTab, steps: fn()) -> BrowserTab {
+  on_disk = Map.of(tab.stored_keys(:local), key => (key, tab.stored(:local, key)))
+  steps()
+  tab.close()
+  reopened = open_blank_tab()
+  for key in reopened.stored_keys(:local) { reopened.store(:local, key, none) }
+  for key, text in on_disk { reopened.store(:local, key, text) }
+  reopened.visit("/")
+  reopened
+}
+
+test "a new object outlasts a crash of the browser" {
+  tab = open_with(crossed())
+  reopened = reopened_after_crash(tab, () => {
+    tab.click("Outline")
+    click_at(tab, triangle)
+  })
+
+  expect rows(reopened).size == 3
 }
