@@ -1,4 +1,4 @@
-import test_tabs { BrowserTab, open_blank_tab, open_tab }
+import test_tabs { BrowserTab, css, open_blank_tab, open_tab }
 import ../steps { choose, click_at, crossed, crossed_rows, open_with, rows }
 
 with test_tabs
@@ -65,4 +65,28 @@ test "a new object outlasts a crash of the browser" {
   })
 
   expect rows(reopened).size == 3
+}
+
+test "so does every kind of change" {
+  set_time_limit(120s)
+  var doubled = crossed()
+  _ = doubled.add(copy doubled.objects[2])
+  tab = open_with(doubled)
+  choose(tab, "Bottle 2")
+  var seen = List<Text>()
+  reopened = reopened_after_crash(tab, () => {
+    buttons = each(
+      "Jar",
+      "Delete",
+      "Behind Baguette 1",
+      "In front of Baguette 1",
+      "Keep both",
+      "Jar,Copy,Undo",
+      "Copy,Undo,Redo",
+    )
+    for button in buttons.split(',') { tab.click(button) }
+    seen = rows(tab) + tab.texts(css(".second-look li p"))
+  })
+
+  expect rows(reopened) + reopened.texts(css(".second-look li p")) == seen
 }
