@@ -45,8 +45,9 @@ themselves and all else that the page shows and does. Of marking, it's only prov
 matched twice, and that no match has a fit below 40%. The proofs take Stet's JSON and CSV libraries
 at their word, and are about calls that return. Filling an outline is also proved never to panic.
 
-**Checked as it runs.** Saved labels are checked as they're loaded, and aren't used if they have a
-loop, or if their order doesn't list each object once. Indexes and ranges that the compiler hasn't
+**Checked as it runs.** A scene's saved labels are checked as they're loaded, and aren't used if they
+have a loop, or if their order doesn't list each object once. That scene then starts afresh, and a
+copy is kept in the browser's storage, under `unread/`. Indexes and ranges that the compiler hasn't
 proved, such as that a moved corner is in the picture, are checked on every call.
 
 Where the brief is silent, the page goes by these:

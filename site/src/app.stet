@@ -13,11 +13,16 @@ import ./views/toolbar { Hint, Toolbar }
 import ./views/top_bar { TopBar }
 
 view Page() {
+  // A change that was made any sooner would replace labels that haven't been read yet.
+  if work.is_loading { <p role="status">"Reading your labels…"</p> } else { <Workbench/> }
+}
+
+view Workbench() {
   <div class="app" on.keydown={commands.press(event, commands.anywhere)}>
     <TopBar/>
     if work.is_unreadable {
       <p class="alert danger" role="alert">
-        "Your saved labels couldn't be read, so the page has started afresh."
+        "Your saved labels couldn't be read, so this scene has started afresh."
       </p>
     }
     <main>

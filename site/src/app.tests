@@ -57,16 +57,19 @@ test "saved labels that have a loop in them aren't used, and the page says so" {
   saved = tab.stored(:local, "labels") else panic("they were just stored")
   tab.store(:local, "labels", saved.replace(`"links":[`, `"links":[{"back":2,"front":1},`))
   tab.reload()
-  expect tab.is_visible("Your saved labels couldn't be read, so the page has started afresh.")
+  expect tab.is_visible("Your saved labels couldn't be read, so this scene has started afresh.")
 }
 
-test "work goes on while the browser's storage is full" {
+test "work goes on while the browser's storage is full, and the browser asks before it's left" {
   tab = open_with(crossed())
   tab.set_storage_full(true)
   choose(tab, "Bottle 2")
   tab.click("Copy")
   tab.click("Jar")
   expect rows(tab)[2].starts_with("Jar 3")
+  expect tab.is_visible("Your changes couldn't be saved on this device.")
+  tab.reload()
+  expect tab.browser_messages() == ["Leave site?"]
 }
 
 test "clicking about at random breaks nothing" {

@@ -4,15 +4,21 @@ import storage
 import extra/undo { History }
 import ../rules/labels { Labels }
 import ../scenes/example
-import ../scenes/stocking { SceneNumber }
+import ../scenes/stocking { Clutter, SceneNumber }
 
 data Saved { scenes: Map<SceneNumber, Labels> }
 Saved is Json
 
 var history = History<Labels>()
 
-// The history is dropped when another tab saves, or Undo would erase that tab's work.
-live store = storage.slot("labels", first_visit(), on.outside_change: @history.clear())
+// Each scene is a record, since a slot can lose its last minute in a crash. The history is dropped
+// when another tab saves, or Undo would erase that tab's work.
+live store = storage.records<Labels>("scenes", on.outside_change: @history.clear())
+
+// What a scene has until it has a record. Earlier versions of the page saved here, and this one
+// only reads it.
+live starting = storage.slot("labels", first_visit())
+
 live last_opened = storage.slot("scene", 1)
 
 // Each tab has its own scene, and a new one starts where the last left off.
@@ -22,9 +28,13 @@ pub live scene = stocking.stock(@scene_number)
 pub live labels = labels_of(@scene_number)
 
 pub live labelled_scenes =
-  @store.value.scenes.keys().filter(number => labels_of(number).objects.size > 0).sorted()
+  Clutter.all.flat_map(it => it.scenes()).filter(number => labels_of(number).objects.size > 0)
 
-pub live is_unreadable = @store.is_unreadable
+pub live is_loading = @store.is_loading
+
+pub live is_unreadable = not @store.all.has("{@scene_number}")
+  and (@store.unreadable.has("{@scene_number}") or @store.is_unavailable or @starting.is_unreadable)
+
 pub live can_undo = @history.can_undo()
 pub live can_redo = @history.can_redo()
 
@@ -40,7 +50,10 @@ pub fn open(number: SceneNumber) {
   @last_opened.set(number)
 }
 
-pub fn labels_of(number: SceneNumber) -> Labels { @store.value.scenes.get(number) else Labels() }
+pub fn labels_of(number: SceneNumber) -> Labels {
+  if @store.unreadable.has("{number}") { return Labels() }
+  @store.all.get("{number}") else @starting.value.scenes.get(number) else Labels()
+}
 
 // Changes the open scene's labels, as one step that can be undone. A failure changes nothing.
 pub fn change<R: Owned, E>(make_change: fn(edit Labels) -> R fails E) -> R fails E {
@@ -65,6 +78,16 @@ pub fn redo() {
 }
 
 fn save(changed: Labels) {
-  number = @scene_number
-  @store.change(saved => saved.scenes[number] = changed)
+  key = "{@scene_number}"
+  if not @store.all.has(key) { keep_unread(key) }
+  @store.set(key, changed)
+}
+
+// Copies a record that's about to be replaced unread, so that someone could still mend it.
+action keep_unread(key: Text) {
+  overlap if running
+
+  if await Storage.get_file("scenes/{key}") is :found(file) {
+    _ = await Storage.set_file("unread/{key}", file)
+  }
 }

@@ -90,3 +90,24 @@ test "so does every kind of change" {
 
   expect rows(reopened) + reopened.texts(css(".second-look li p")) == seen
 }
+
+test "a scene that can't be read costs no other, and a copy is kept when it's replaced" {
+  set_time_limit(120s)
+  tab = open_with(crossed(), scene: 2)
+  choose(tab, "Bottle 2")
+  tab.click("Copy")
+  looped = json.encode(crossed()).replace(`"links":[`, `"links":[{"back":2,"front":1},`)
+  tab.store_file("scenes/1", looped.bytes)
+  tab.reload()
+  notice = "Your saved labels couldn't be read, so this scene has started afresh."
+  expect rows(tab).size == 3 and not tab.is_visible(notice)
+
+  tab.click("Previous scene")
+  expect rows(tab).is_empty() and tab.is_visible(notice)
+  tab.click("Outline")
+  click_at(tab, triangle)
+  tab.click("Jar")
+  tab.reload()
+  expect rows(tab).size == 1 and not tab.is_visible(notice)
+  expect tab.stored_file("unread/1")?.text() == looped
+}

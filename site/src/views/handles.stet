@@ -5,7 +5,11 @@ import ../state/reshaping
 import ./paths
 
 pub view Draft() {
-  live points = if editor.is_drawing and pointer.cursor is some(next) { editor.draft + [next] } else { editor.draft }
+  live points = if editor.is_drawing and pointer.cursor is some(next) {
+    editor.draft + [next]
+  } else {
+    editor.draft
+  }
 
   if not editor.draft.is_empty() {
     <path class="casing" d={paths.through(@points)}/>
