@@ -1,5 +1,6 @@
 // The keyboard. These lists feed both the keys and the help, so the two can't disagree.
 import widgets/shortcuts { Command, Keys }
+import ../rules/geometry { Point }
 import ../rules/product { Product }
 import ./camera
 import ./editor { Tool }
@@ -69,14 +70,22 @@ fn run(chosen: Action) {
     (:delete, some(id)) => editor.remove(id)
     (:delete, none) => if editor.is_drawing { editor.undo() }
     (:nudge(dx, dy), some(id)) => editor.reshape(id, work.labels.objects[id].outline.moved(dx, dy))
-    (:nudge(dx, dy), none) => pointer.nudge_cursor(dx, dy)
+    (:nudge(dx, dy), none) if editor.tool == :outline => pointer.nudge_cursor(dx, dy)
+    (:nudge(dx, dy), none) => camera.pan_by(10.0 * F64(dx), 10.0 * F64(dy))
     (:add_corner, _) => if pointer.cursor is some(point) { editor.add_corner(point) }
     (:finish, _) => if editor.tool == :outline { editor.finish_outline() }
     (:back_out, _) => back_out()
-    (:zoom(factor), _) => if editor.lens != :apart { camera.zoom_by(factor) }
+    (:zoom(factor), _) => if editor.lens != :apart { zoom_by(factor) }
     (:undo, _) => editor.undo()
     (:redo, _) => work.redo()
   }
+}
+
+// This keeps sight of the place that's being worked on.
+pub fn zoom_by(factor: F64) {
+  place: Point? = if editor.tool == :outline { pointer.cursor } else { none }
+  camera.zoom_by(factor)
+  if place is some(point) { camera.bring_into_frame(point) }
 }
 
 fn back_out() {

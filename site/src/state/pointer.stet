@@ -16,9 +16,10 @@ var pointers = gestures.Pointers()
 var taps = gestures.Taps()
 var gesture = Gesture.idle
 var last_tapped: Grip? = none
+var aim: Point? = none
 
-// Where the next corner would go.
-pub var cursor: Point? = none
+// Where the next corner would go, which is never out of sight.
+pub live cursor: Point? = if @aim is some(point) and camera.shows(point) { point } else { none }
 
 pub fn press(event: PointerEvent) {
   // Ctrl and a click opens a menu on a Mac, and the page never hears that press end.
@@ -34,7 +35,7 @@ pub fn press(event: PointerEvent) {
 
 pub fn move(event: PointerEvent) {
   here = camera.point_under(event)
-  @cursor = here
+  @aim = here
   motion = @pointers.move(event) else return
   if @gesture is :undecided(start) { begin_drag(start, camera.reach(event)) }
   match @gesture {
@@ -105,11 +106,13 @@ fn abandon() {
   }
 }
 
-pub fn leave() { @cursor = none }
+pub fn leave() { @aim = none }
 
 pub fn nudge_cursor(dx: Int, dy: Int) {
   from = @cursor else camera.middle
-  @cursor = Point.nearest(F64(from.x + dx), F64(from.y + dy))
+  to = Point.nearest(F64(from.x + dx), F64(from.y + dy))
+  @aim = to
+  camera.bring_into_frame(to)
 }
 
 // The wheel is left to scroll the page while the whole picture shows.

@@ -2,6 +2,7 @@
 import icons { Icon }
 import extra/zoomable/buttons
 import ../state/camera
+import ../state/commands
 import ../state/editor
 import ../state/work
 
@@ -68,7 +69,7 @@ pub view Hint() {
       <buttons.Buttons
         can_zoom_in={editor.lens != :apart and camera.scale < camera.closest}
         can_zoom_out={editor.lens != :apart and camera.scale > 1.0}
-        on.zoom={camera.zoom_by(value)}
+        on.zoom={commands.zoom_by(value)}
       />
     </div>
   </div>
