@@ -1,4 +1,4 @@
-import test_tabs
+import test_tabs { css }
 import ../rules/labels { Labels }
 import ../steps {
   choose, click_at, crossed, crossed_rows, hold_and_move, open_with, outline_of, rows, selected,
@@ -67,4 +67,11 @@ test "a tool's key does the same whether or not that tool is already in hand" {
       if key == "o" { expect tab.is_focused(stage()) }
     }
   }
+}
+
+test "one corner can be put right with keys alone" {
+  tab = open_with(crossed())
+  tab.press_in(css(".row-link", text: "Bottle 2"), "enter")
+  for key in ["n", "shift+left", "up"] { tab.press_in(stage(), key) }
+  expect outline_of(tab, 2) == "M190 99L300 100L300 400L200 400Z"
 }
