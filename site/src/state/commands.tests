@@ -1,8 +1,9 @@
 import test_tabs { css }
+import ../rules/grips
 import ../rules/labels { Labels }
 import ../steps {
-  choose, click_at, crossed, crossed_rows, hold_and_move, open_with, outline_of, rows, selected,
-  stage,
+  choose, click_at, crossed, crossed_rows, drag, hold_and_move, open_with, outline_of, rows,
+  selected, stage,
 }
 
 with test_tabs
@@ -74,4 +75,29 @@ test "one corner can be put right with keys alone" {
   tab.press_in(css(".row-link", text: "Bottle 2"), "enter")
   for key in ["n", "shift+left", "up"] { tab.press_in(stage(), key) }
   expect outline_of(tab, 2) == "M190 99L300 100L300 400L200 400Z"
+}
+
+test "whatever a mouse can do with a handle, keys can do too" {
+  set_time_limit(120s)
+  tab = open_with(crossed())
+  handles = grips.handles(crossed().objects[2].outline, 0.0)
+  handle = handles[each(0..handles.size)]
+  (x, y) = (Int(handle.place.x), Int(handle.place.y))
+  (keys, removes) = match handle.grip {
+    :corner(at) => each(("n ".repeat(at + 1), false), ("p ".repeat(4 - at), true))
+    :side(at) => ("n ".repeat(at + 1) + "space ", false)
+    :body => panic("the body has no handle")
+  }
+
+  choose(tab, "Bottle 2")
+  if removes { click_at(tab, [(x, y), (x, y)]) } else { drag(tab, [(x, y), (x + 20, y - 10)]) }
+  by_mouse = outline_of(tab, 2)
+  tab.click("Undo")
+  for key in (
+    keys + if removes { "backspace" } else { "shift+right shift+right shift+up" }
+  ).words() {
+    tab.press_in(stage(), key)
+  }
+
+  expect outline_of(tab, 2) == by_mouse
 }
