@@ -21,8 +21,9 @@ server, and labels are saved in the browser. It doesn't open photos of your own.
    that pair round, and the same one takes it back.
 4. Settle what's listed under **Second look**, and then **Check my work** or **Export**.
 
-A selected outline can be dragged, whole or by its corners. **Visible parts** and **Pulled apart**
-show what the labels add up to. The keyboard button lists the keys.
+A selected outline can be dragged, whole or by its corners. While the picture has the focus, the
+arrow keys move it too, and N and P pick one corner. The keyboard button lists all the keys.
+**Visible parts** and **Pulled apart** show what the labels add up to.
 
 ## The rules
 

@@ -14,6 +14,9 @@ pub fn Point.nearest(x: F64, y: F64) -> Point {
   Point { x: x.round().to_int_clamped(0, width), y: y.round().to_int_clamped(0, height) }
 }
 
+// This stops at the picture's edges.
+pub fn Point.moved(self, dx: Int, dy: Int) -> Point { Point.nearest(F64(@x + dx), F64(@y + dy)) }
+
 pub fn Point.distance_to(self, other: Point) -> F64 { F64(@x - other.x).hypot(F64(@y - other.y)) }
 
 // The pixels from `left` up to but not including `right`, and likewise from `top` to `bottom`.

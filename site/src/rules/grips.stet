@@ -14,12 +14,16 @@ pub fn handles(outline: Outline, shortest_side: F64) -> List<Handle> {
     (from, to) = outline.side(at)
     found.push(Handle { grip: :corner(at), place: from })
     if from.distance_to(to) >= shortest_side {
-      middle = Point { x: (from.x + to.x) / 2, y: (from.y + to.y) / 2 }
-      found.push(Handle { grip: :side(at), place: middle })
+      found.push(Handle { grip: :side(at), place: middle_of_side(outline, at) })
     }
   }
 
   found
+}
+
+pub fn middle_of_side(outline: Outline, at: Size) -> Point {
+  (from, to) = outline.side(at)
+  Point { x: (from.x + to.x) / 2, y: (from.y + to.y) / 2 }
 }
 
 pub fn dragged(outline: Outline, grip: Grip, from: Point, to: Point) -> Outline {

@@ -1,6 +1,5 @@
 // The keyboard. These lists feed both the keys and the help, so the two can't disagree.
 import widgets/shortcuts { Command, Keys }
-import ../rules/geometry { Point }
 import ../rules/product { Product }
 import ./camera
 import ./editor { Tool }
@@ -13,6 +12,7 @@ pub type Action =
   | classify(Product)
   | nudge(dx: Int, dy: Int)
   | zoom(F64)
+  | pick_corner(step: Int)
   | add_corner
   | finish
   | back_out
@@ -27,7 +27,7 @@ pub const general: List<Command<Action>> = [
   command(:use_tool(:outline), "Outline an object", "o"),
   command(:use_tool(:behind), "Put it behind what I click", "b"),
   command(:add_copy, "Copy it", "c"),
-  command(:delete, "Delete it, or the last corner", "backspace"),
+  command(:delete, "Delete it, or a corner", "backspace"),
   command(:back_out, "Cancel, or select nothing", "escape"),
   command(:undo, "Undo", "mod+z"),
   command(:redo, "Redo", "mod+shift+z"),
@@ -40,7 +40,9 @@ pub const classes: List<Command<Action>> =
 
 // These work only while the picture has the focus, since buttons and scrolling need the same keys.
 pub const on_picture: List<Command<Action>> = [
-  command(:add_corner, "Add a corner at the ring", "space"),
+  command(:pick_corner(1), "Pick the next corner", "n"),
+  command(:pick_corner(-1), "Pick the previous corner", "p"),
+  command(:add_corner, "Add a corner at the ring, or after the picked one", "space"),
   command(:finish, "Finish the outline", "enter"),
   command(:nudge(-1, 0), "Move left", "left"),
   command(:nudge(1, 0), "Move right", "right"),
@@ -67,12 +69,17 @@ fn run(chosen: Action) {
     (:use_tool(tool), _) => editor.use_tool(tool)
     (:classify(product), some(id)) => editor.classify(id, product)
     (:add_copy, some(id)) => editor.add_copy(id)
+    (:delete, some(_)) if editor.picked_corner is some(at) => reshaping.remove_corner(at)
     (:delete, some(id)) => editor.remove(id)
     (:delete, none) => if editor.is_drawing { editor.undo() }
-    (:nudge(dx, dy), some(id)) => editor.reshape(id, work.labels.objects[id].outline.moved(dx, dy))
+    (:nudge(dx, dy), some(id)) => reshaping.nudge(id, dx, dy)
     (:nudge(dx, dy), none) if editor.tool == :outline => pointer.nudge_cursor(dx, dy)
     (:nudge(dx, dy), none) => camera.pan_by(10.0 * F64(dx), 10.0 * F64(dy))
-    (:add_corner, _) => if pointer.cursor is some(point) { editor.add_corner(point) }
+    (:pick_corner(step), _) => if editor.lens != :apart and not reshaping.handles.is_empty() {
+      reshaping.pick_next(step)
+    }
+    (:add_corner, some(id)) => reshaping.add_corner_after_picked(id)
+    (:add_corner, none) => if pointer.cursor is some(point) { editor.add_corner(point) }
     (:finish, _) => if editor.tool == :outline { editor.finish_outline() }
     (:back_out, _) => back_out()
     (:zoom(factor), _) => if editor.lens != :apart { zoom_by(factor) }
@@ -83,7 +90,7 @@ fn run(chosen: Action) {
 
 // This keeps sight of the place that's being worked on.
 pub fn zoom_by(factor: F64) {
-  place: Point? = if editor.tool == :outline { pointer.cursor } else { none }
+  place = if editor.tool == :outline { pointer.cursor } else { reshaping.picked_place }
   camera.zoom_by(factor)
   if place is some(point) { camera.bring_into_frame(point) }
 }
@@ -91,6 +98,8 @@ pub fn zoom_by(factor: F64) {
 fn back_out() {
   if reshaping.is_dragging {
     reshaping.cancel()
+  } else if editor.picked_corner is not none {
+    editor.pick_corner(none)
   } else if editor.tool != :select {
     editor.cancel_tool()
   } else {

@@ -85,7 +85,7 @@ test "whatever a mouse can do with a handle, keys can do too" {
   (x, y) = (Int(handle.place.x), Int(handle.place.y))
   (keys, removes) = match handle.grip {
     :corner(at) => each(("n ".repeat(at + 1), false), ("p ".repeat(4 - at), true))
-    :side(at) => ("n ".repeat(at + 1) + "space ", false)
+    :side(at) => ("n ".repeat(at + 5) + "space ", false)  // This goes once round first.
     :body => panic("the body has no handle")
   }
 
@@ -100,4 +100,21 @@ test "whatever a mouse can do with a handle, keys can do too" {
   }
 
   expect outline_of(tab, 2) == by_mouse
+}
+
+test "a picked corner is marked and brought into the frame, until it's let go" {
+  set_time_limit(120s)
+  tab = open_with(crossed())
+  tab.click("Zoom in")
+  choose(tab, "Bottle 2")
+  for _ in 0..5 { tab.press_in(stage(), "n") }
+  expect ["cx", "cy"].map(it => tab.attribute(css(".picked"), it)) == ["200", "100"]
+  frame = (tab.attribute(stage(), "viewBox") else "").words().list()
+  expect frame.map(it => it.to_float()?.round()) == [170.0, 70.0, 480.0, 300.0]
+
+  way_out = each("escape", "Pulled apart", css(".row-link", text: "Baguette 1"))
+  if way_out == "escape" { tab.press(way_out) } else { tab.click(way_out) }
+  expect tab.count(css(".picked")) == 0
+  tab.press("delete")
+  expect rows(tab).size == 1
 }

@@ -40,9 +40,16 @@ task guard_drafts {
 }
 
 var chosen: Id? = none
+var chosen_corner: Int? = none
 
 // The chosen object may have gone since, by Undo or in another tab.
 pub live selected: Id? = if @chosen is some(id) and work.labels.objects.has(id) { id } else { none }
+
+// The corner of the selected outline that keys act on. Counting goes on round the outline.
+pub live picked_corner: Size? = match (@selected, @chosen_corner) {
+  (some(id), some(at)) => at.floor_mod(work.labels.objects[id].outline.corners.size)
+  else => none
+}
 
 pub live tool: Tool = if @wanted_tool == :behind and @selected is none {
   :select
@@ -55,6 +62,7 @@ pub live can_finish = @is_drawing and @draft.size >= fewest_corners
 
 pub fn use_tool(next: Tool) {
   @wanted_tool = next
+  @chosen_corner = none
   if next != :select { @lens = :picture }
   if next == :outline {
     @chosen = none
@@ -67,12 +75,17 @@ pub fn cancel_tool() {
   use_tool(:select)
 }
 
-pub fn look_through(next: Lens) { @lens = next }
+pub fn look_through(next: Lens) {
+  @lens = next
+  @chosen_corner = none
+}
 
 pub fn select(id: Id?) {
   use_tool(:select)
   @chosen = id
 }
+
+pub fn pick_corner(at: Int?) { @chosen_corner = at }
 
 // Selects what's visible at a point. Doing it again goes on to what's behind that.
 pub fn select_at(point: Point) {

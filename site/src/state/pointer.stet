@@ -24,6 +24,7 @@ pub live cursor: Point? = if @aim is some(point) and camera.shows(point) { point
 pub fn press(event: PointerEvent) {
   // Ctrl and a click opens a menu on a Mac, and the page never hears that press end.
   if event.button > middle_button or event.ctrl { return }
+  editor.pick_corner(none)
   @pointers.press(event)
   if @pointers.count() == 1 and event.button != middle_button {
     @gesture = :undecided(camera.point_under(event))
@@ -109,8 +110,7 @@ fn abandon() {
 pub fn leave() { @aim = none }
 
 pub fn nudge_cursor(dx: Int, dy: Int) {
-  from = @cursor else camera.middle
-  to = Point.nearest(F64(from.x + dx), F64(from.y + dy))
+  to = (@cursor else camera.middle).moved(dx, dy)
   @aim = to
   camera.bring_into_frame(to)
 }

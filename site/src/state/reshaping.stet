@@ -59,10 +59,46 @@ pub fn drop() {
 
 pub fn cancel() { @drag = none }
 
+pub live picked_place: Point? = @handles.first_where(handle => is_picked(handle))?.place
+
+pub fn is_picked(handle: Handle) -> Bool {
+  handle.grip is :corner(at) and editor.picked_corner == at
+}
+
+// `step` is 1 for the next corner, and -1 for the one before.
+pub fn pick_next(step: Int) {
+  editor.pick_corner(if editor.picked_corner is some(at) { at + step } else { min(step, 0) })
+  show_picked()
+}
+
+// Moves the picked corner, or else the whole outline.
+pub fn nudge(id: Id, dx: Int, dy: Int) {
+  original = work.labels.objects[id].outline
+  at = editor.picked_corner else return editor.reshape(id, original.moved(dx, dy))
+  from = original.corners[at]
+  editor.reshape(id, grips.dragged(original, :corner(at), from, from.moved(dx, dy)))
+  show_picked()
+}
+
+pub fn add_corner_after_picked(id: Id) {
+  at = editor.picked_corner else return
+  original = work.labels.objects[id].outline
+  middle = grips.middle_of_side(original, at)
+  editor.reshape(id, grips.dragged(original, :side(at), middle, middle))
+  editor.pick_corner(at + 1)
+  show_picked()
+}
+
+fn show_picked() {
+  if @picked_place is some(place) { camera.bring_into_frame(place) }
+}
+
 pub fn remove_corner(at: Size) {
   id = editor.selected else return
   match grips.without_corner(work.labels.objects[id].outline, at) {
     some(outline) => editor.reshape(id, outline)
     none => toasts.show(editor.too_few_corners, kind: :warning)
   }
+
+  show_picked()
 }

@@ -7,5 +7,6 @@ circle { scale: var(--marker-scale); transform-box: fill-box; transform-origin: 
 .ring { fill: #0004; stroke: #fff; stroke-width: 1.5; pointer-events: none; }
 .corner { fill: #fff; stroke: #111; stroke-width: 1.5; }
 .closes { fill: #5eead4; cursor: pointer; }
+.picked { fill: #5eead4; }
 .middle { fill: #111; stroke: #fff; stroke-width: 1.25; }
 .handle { cursor: grab; }

@@ -34,9 +34,10 @@ pub view Handles() {
     is_corner = handle.grip is :corner(_)
     <circle
       class={if is_corner { "handle corner" } else { "handle middle" }}
+      class.picked={reshaping.is_picked(handle)}
       cx={handle.place.x}
       cy={handle.place.y}
-      r={if is_corner { 4.5 } else { 3.5 }}
+      r={if reshaping.is_picked(handle) { 7.0 } else if is_corner { 4.5 } else { 3.5 }}
     />
   }
 }
