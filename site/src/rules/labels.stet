@@ -58,7 +58,7 @@ pub fn Labels.add(edit self, object: Object) -> Id {
       and keeps_others(result, old self, self)
   }
 
-  claim @order.links == old @order.links
+  claim @order.links == old @order.links and @distinct == old @distinct
 
   if object.outline.fill().area() == 0 { fail EnclosesNothing {} }
   id = @next_id
@@ -77,6 +77,9 @@ spec fn keeps_others(id: Id, before: Labels, after: Labels) -> Bool {
 pub fn Labels.remove(edit self, id: Id) {
   claim not @objects.has(id) and keeps_others(id, old self, self)
   claim @order.links == (old @order.links).filter(link => link.back != id and link.front != id)
+  claim every a: Id, b: Id {
+    @are_distinct(a, b) == ((old self).are_distinct(a, b) and a != id and b != id)
+  }
 
   @order.remove(id)
   @objects.retain((other, _) => other != id)
@@ -85,7 +88,8 @@ pub fn Labels.remove(edit self, id: Id) {
 
 pub fn Labels.reshape(edit self, id: Id, outline: Outline) {
   require @objects.has(id)
-  claim if fails { outline.fill().area() == 0 and identical(self, old self) }
+  claim fails == (outline != (old @objects)[id].outline and outline.fill().area() == 0)
+  claim if fails { identical(self, old self) }
   claim if succeeds { @objects.get(id) == Object { ..(old @objects)[id], outline } }
   claim keeps_others(id, old self, self) and @order == old @order
 
@@ -106,7 +110,7 @@ pub fn Labels.reshape(edit self, id: Id, outline: Outline) {
 pub fn Labels.classify(edit self, id: Id, product: Product) {
   require @objects.has(id)
   claim @objects.get(id) == Object { ..(old @objects)[id], product }
-  claim keeps_others(id, old self, self) and @order == old @order
+  claim keeps_others(id, old self, self) and @order == old @order and @distinct == old @distinct
 
   @objects[id].product = product
 }

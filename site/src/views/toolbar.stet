@@ -88,7 +88,8 @@ fn tool_hint() -> Text {
     :outline if editor.can_finish => "To finish, click the first corner or press Enter."
     :outline => "Click corner by corner, or drag to trace. Go round the hidden part too."
     :behind => "Click the object that stands in front of this one."
-    :select if editor.picked_corner is not none => "The arrows move this corner, Delete removes it, and Space adds one after it. Escape lets go."
+    :select if editor.picked_corner is not none =>
+      "The arrows move this corner, Delete removes it, and Space adds one after it. Escape lets go."
     :select if editor.selected is not none => "Drag the outline or a corner. Drag a dark dot to add a corner, or double-click a corner to remove it."
     :select if not editor.draft.is_empty() => "Press Outline to go on with your unfinished outline."
     :select => "Click an outlined object to select it, and again for what's behind it."
