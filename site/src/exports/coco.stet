@@ -93,6 +93,9 @@ spec fn Annotation.describes(self, sheet: Sheet, entry: Entry) -> Bool {
     and is_box_of(@whole_bbox, whole)
     and is_box_of(@bbox, visible)
     and @visible_pieces.map(it => it.area) == entry.figures.pieces.map(it => it.area)
+    and (every other: Id {
+      @likely_duplicate_of.has(other) == sheet.review.pairs_up(@object, other)
+    })
     and every front: Id {
       @behind.has(front) == sheet.labels.order.links.has(Link { back: @object, front })
     }

@@ -21,6 +21,7 @@ pub type Sheet {
     every earlier in 0..later { @entries[earlier].shape.id < @entries[later].shape.id }
   }
   claim every entry in @entries { entry.is_true_to(@labels) }
+  claim @review.has_just_the_duplicates(@labels, survey.shapes(@labels))
 
 pub spec fn Entry.is_true_to(self, labels: Labels) -> Bool {
   @shape.is_true_to(labels)

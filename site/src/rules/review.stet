@@ -26,9 +26,7 @@ pub fn Review.new(labels: Labels, shapes: [Shape]) -> Review {
   proved require shapes.map(shape => shape.id) == labels.order.front_to_back
   proved require every shape in shapes { shape.is_true_to(labels) }
 
-  // Every likely duplicate is flagged as one, and nothing else is.
-  claim misses_none_before(shapes.size, 0, result.duplicates, labels, shapes)
-  claim every pair in result.duplicates { is_deserved(pair, labels, shapes) }
+  claim result.has_just_the_duplicates(labels, shapes)
 
   var review = Review {
     unnamed: labels.objects.keys().filter(id => labels.objects[id].product is none),
@@ -64,6 +62,20 @@ pub fn Review.new(labels: Labels, shapes: [Shape]) -> Review {
   review.duplicates.sort_by(pair => (pair.older, pair.newer))
   review.guesses.sort_by(it => (min(it.link.back, it.link.front), max(it.link.back, it.link.front)))
   review
+}
+
+// Every likely duplicate is flagged as one, and nothing else is.
+pub spec fn Review.has_just_the_duplicates(self, labels: Labels, shapes: [Shape]) -> Bool {
+  opaque
+
+  misses_none_before(shapes.size, 0, @duplicates, labels, shapes)
+    and every pair in @duplicates { is_deserved(pair, labels, shapes) }
+}
+
+pub spec fn Review.pairs_up(self, one: Id, other: Id) -> Bool {
+  any pair in @duplicates {
+    (pair.older == one and pair.newer == other) or (pair.older == other and pair.newer == one)
+  }
 }
 
 spec fn look_alike(labels: Labels, one: Shape, other: Shape) -> Bool {
@@ -126,6 +138,8 @@ fn as_guess(front: Shape, back: Shape) -> Guess? {
 }
 
 pub fn Review.duplicates_of(self, id: Id) -> List<Id> {
+  claim every other: Id { result.has(other) == @pairs_up(id, other) }
+
   @duplicates.filter_map(pair => partner(id, pair.older, pair.newer))
 }
 
