@@ -13,6 +13,23 @@ server, and labels are saved in the browser. It doesn't open photos of your own.
     stet test           # runs the tests, which need Chromium
     stet release        # writes the site to site/dist
 
+## Questions for the owner
+
+The brief doesn't settle these. Each says what the page does today.
+
+- **Should a wholly hidden object be exported?** It is, with an area of 0, so a tool that counts
+  annotations would expect the camera to find it. It could be left out.
+- **Is 70% alike the right test for a duplicate?** It misses a second outline round just the visible
+  part of an object that's a third hidden. Flagging an outline that lies inside another of its class
+  would catch that, but would also flag a can that's behind a larger one. And since the share is
+  rounded first, 69.95% is flagged.
+- **Should what an outline goes round twice be inside it?** It's outside, so a trace that goes round
+  an object twice leaves only slivers.
+- **Should Undo reach further?** It can't bring back a canceled outline, or an object that was
+  deleted before a change of scene, a reload or a save in another tab.
+- **Should marking charge for an order that the page never asked about?** It does, if two objects
+  really overlap but their outlines don't. The score then depends on which was drawn first.
+
 ## How to use it
 
 1. Press **Outline**, and click round an object or drag to trace it. Click the first corner to finish.
@@ -58,7 +75,8 @@ Where the brief is silent, the page goes by these:
   twice is outside.
 - Pixels that touch, even at a corner, are in one piece.
 - Until you order an overlap, the page guesses, and starts with a new object at the back. It flags
-  each guess that decides at least 1% of either object.
+  each guess that decides at least 1% of either object, unless the pair is flagged as a likely
+  duplicate.
 - Two outlines are likely duplicates if they share at least 70% of the pixels that either has,
   whatever their classes. That share is rounded to a tenth first, as the page shows it.
   **Keep both** lasts until one of them changes.

@@ -4,6 +4,7 @@ import test_tabs { BrowserTab, css, open_blank_tab }
 import ./rules/labels { Labels, Object }
 import ./rules/sketches { rectangle }
 
+// A tab can't be given a record before it opens, so this stores labels as earlier versions did.
 pub fn open_with(labels: Labels, scene: Int = 1) -> BrowserTab {
   tab = open_blank_tab()
   tab.store(:local, "labels", `{"scenes":[[` + "{scene}," + json.encode(labels) + "]]}")
