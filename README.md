@@ -17,16 +17,10 @@ server, and labels are saved in the browser. It doesn't open photos of your own.
 
 The brief doesn't settle these. Each says what the page does today.
 
-- **Should a wholly hidden object be exported?** It is, with an area of 0, so a tool that counts
-  annotations would expect the camera to find it. It could be left out.
 - **Is 70% alike the right test for a duplicate?** It misses a second outline round just the visible
   part of an object that's a third hidden. Flagging an outline that lies inside another of its class
   would catch that, but would also flag a can that's behind a larger one. And since the share is
   rounded first, 69.95% is flagged.
-- **Should what an outline goes round twice be inside it?** It's outside, so a trace that goes round
-  an object twice leaves only slivers.
-- **Should Undo reach further?** It can't bring back a canceled outline, or an object that was
-  deleted before a change of scene, a reload or a save in another tab.
 - **Should marking charge for an order that the page never asked about?** It does, if two objects
   really overlap but their outlines don't. The score then depends on which was drawn first.
 
@@ -72,7 +66,7 @@ Where the brief is silent, the page goes by these:
 
 - A pixel is in an object if its center is inside the outline. Corners stay inside the picture, and
   an outline with no pixel in it is refused. If an outline loops over itself, what it goes round
-  twice is outside.
+  twice is outside, so a trace that goes round an object twice leaves only slivers.
 - Pixels that touch, even at a corner, are in one piece.
 - Until you order an overlap, the page guesses, and starts with a new object at the back. It flags
   each guess that decides at least 1% of either object, unless the pair is flagged as a likely
@@ -81,12 +75,15 @@ Where the brief is silent, the page goes by these:
   whatever their classes. That share is rounded to a tenth first, as the page shows it.
   **Keep both** lasts until one of them changes.
 - Flags don't stop an export. They go in the files.
+- A wholly hidden object is exported too, with an area of 0. So the count to expect of the camera is
+  that of the annotations whose `area` is above 0.
 - In marking, each object earns its fit (the same share as for duplicates, from 40% up), less a
   quarter for the wrong class and a quarter for being wrongly in front. A missed or an extra object
   earns nothing, and the score is the average.
 - An unfinished outline stays with its scene until you finish it, or press **Cancel** or Escape
   while drawing it. It isn't saved, so the browser asks before you leave.
-- Undo starts afresh when you change scenes or reload, or when another tab saves.
+- Undo starts afresh when you change scenes or reload, or when another tab saves. It doesn't bring
+  back a canceled outline.
 
 ## Exports
 
