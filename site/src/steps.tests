@@ -22,6 +22,13 @@ pub fn crossed() -> Labels {
   labels
 }
 
+// The baguette's right piece is outlined again, as Baguette 3.
+pub fn piece_twice() -> Labels {
+  var labels = crossed()
+  _ = labels.add(Object { outline: rectangle(300, 200, 500, 300), product: :baguette })
+  labels
+}
+
 pub const crossed_rows: List<Text> = [
   "Baguette 1 Bottle 2 25.0% 2 400 × 100 at 100, 200 400 × 100 at 100, 200",
   "Bottle 2 0.0% 1 100 × 300 at 200, 100 100 × 300 at 200, 100",

@@ -1,7 +1,7 @@
 import test_tabs { css }
 import ../rules/labels { Labels, Object }
 import ../rules/sketches { rectangle }
-import ../steps { choose, crossed, crossed_rows, drag, open_with, rows }
+import ../steps { choose, crossed, crossed_rows, drag, open_with, piece_twice, rows }
 
 with test_tabs
 
@@ -19,6 +19,16 @@ test "a likely duplicate is flagged, and can be deleted from there" {
     == ["Bottle 2 and Jar 3 are 80.0% alike. Is it one object, outlined twice?"]
   expect tab.is_visible("1 to settle")
   tab.click("Delete Jar 3")
+  expect rows(tab) == crossed_rows and tab.is_visible(all_clear)
+}
+
+test "a piece that's outlined again is flagged, and its order isn't asked for" {
+  tab = open_with(piece_twice())
+  expect tab.texts(css(".second-look li p"))
+    == ["100.0% of Baguette 3 lies inside Baguette 1. Is it one object, outlined twice?"]
+  expect tab.texts(css(".second-look button"))
+    == ["Delete Baguette 1", "Delete Baguette 3", "Keep both"]
+  tab.click("Delete Baguette 3")
   expect rows(tab) == crossed_rows and tab.is_visible(all_clear)
 }
 
