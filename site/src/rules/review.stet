@@ -78,8 +78,17 @@ pub spec fn Review.pairs_up(self, one: Id, other: Id) -> Bool {
   }
 }
 
-spec fn look_alike(labels: Labels, one: Shape, other: Shape) -> Bool {
-  not labels.are_distinct(one.id, other.id) and mostly_overlap(one.whole, other.whole)
+spec fn may_be_one(labels: Labels, one: Shape, other: Shape) -> Bool {
+  not labels.are_distinct(one.id, other.id)
+    and (mostly_overlap(one.whole, other.whole)
+      or is_part_of(labels, one, other)
+      or is_part_of(labels, other, one))
+}
+
+spec fn is_part_of(labels: Labels, inner: Shape, outer: Shape) -> Bool {
+  labels.objects.get(inner.id)?.product is some(product)
+    and labels.objects.get(outer.id)?.product == product
+    and mostly_inside(inner.whole, outer.whole)
 }
 
 // They share 70% of the pixels that either has, once that's rounded to a tenth.
@@ -88,6 +97,14 @@ spec fn mostly_overlap(one: Mask, other: Mask) -> Bool {
 
   both = one.shared_count(other)
   both > 0 and 10_000 * both >= 6995 * (one.pixel_count() + other.pixel_count() - both)
+}
+
+// 90% of the pixels of `inner` are in `outer`, once that's rounded to a tenth.
+spec fn mostly_inside(inner: Mask, outer: Mask) -> Bool {
+  opaque
+
+  both = inner.shared_count(outer)
+  both > 0 and 10_000 * both >= 8995 * inner.pixel_count()
 }
 
 spec fn Duplicate.is_of(self, one: Shape, other: Shape) -> Bool {
@@ -105,7 +122,7 @@ spec fn misses_none_before(
   every later in 0..shapes.size {
     every at in 0..later {
       if at < end_at or (at == end_at and later < end_later) {
-        not look_alike(labels, shapes[at], shapes[later])
+        not may_be_one(labels, shapes[at], shapes[later])
           or any pair in flagged { pair.is_of(shapes[at], shapes[later]) }
       }
     }
@@ -115,7 +132,7 @@ spec fn misses_none_before(
 spec fn is_deserved(pair: Duplicate, labels: Labels, shapes: [Shape]) -> Bool {
   any later in 0..shapes.size {
     any at in 0..later {
-      pair.is_of(shapes[at], shapes[later]) and look_alike(labels, shapes[at], shapes[later])
+      pair.is_of(shapes[at], shapes[later]) and may_be_one(labels, shapes[at], shapes[later])
     }
   }
 }

@@ -1,4 +1,5 @@
 import ./labels { Object }
+import ./product { Product }
 import ./sketches { Small, rectangle, small }
 
 // Objects that are one pixel high, so that their areas are their lengths.
@@ -56,23 +57,37 @@ test "a likeness counts as it's shown, to a tenth" {
 }
 
 type Side = Int where 1 <= it <= small
-data Block { left: Small, top: Small, across: Side, down: Side }
+
+// With just two classes, a pair often has the same one.
+type Class = Product where it is :can | :jar
+
+data Block { left: Small, top: Small, across: Side, down: Side, product: Class? }
+
+fn Block.area(self) -> Int { @across * @down }
 
 fn Block.has(self, pixel: (Int, Int)) -> Bool {
   0 <= pixel.0 - @left < @across and 0 <= pixel.1 - @top < @down
 }
 
-test "the flags agree with asking each pixel" (blocks: [Block; 5], statements: [(u8, u8); 3]) {
+test "the flags agree with asking each pixel" (
+  blocks: [Block; 5],
+  statements: [(u8, u8); 3],
+  kept: (u8, u8),
+) {
   var labels = Labels()
   for it in blocks {
     _ = labels.add(Object {
       outline: rectangle(it.left, it.top, it.left + it.across, it.top + it.down),
+      product: it.product,
     })
   }
 
   for (back, front) in statements {
     labels.reorder(Int(back) % 5 + 1, Int(front) % 5 + 1) catch _ {}
   }
+
+  kept_ids = [Int(kept.0) % 5 + 1, Int(kept.1) % 5 + 1]
+  labels.mark_distinct(kept_ids[0], kept_ids[1])
 
   ids = labels.order.front_to_back
   pixels = List.filled_by(4 * small * small, at => (at % (2 * small), at / (2 * small)))
@@ -82,9 +97,13 @@ test "the flags agree with asking each pixel" (blocks: [Block; 5], statements: [
       (one, other) = (blocks[front - 1], blocks[back - 1])
       both = pixels.filter(it => one.has(it) and other.has(it))
       decided = both.count(it => not ids[..at].any(id => blocks[id - 1].has(it)))
-      if 10 * both.size >= 7 * pixels.count(it => one.has(it) or other.has(it)) {
+      are_alike = 10 * both.size >= 7 * pixels.count(it => one.has(it) or other.has(it))
+      is_inside = one.product is not none
+        and one.product == other.product
+        and 10 * both.size >= 9 * min(one.area(), other.area())
+      if (are_alike or is_inside) and not (kept_ids.has(front) and kept_ids.has(back)) {
         duplicates.push((min(front, back), max(front, back)))
-      } else if [one, other].any(it => 100 * decided >= it.across * it.down)
+      } else if [one, other].any(it => 100 * decided >= it.area())
           and not labels.order.chains_to(front).has(back) {
         guesses.push((back, front))
       }

@@ -1,3 +1,5 @@
+import ../rules/labels { Labels, Object }
+import ../rules/measures { measure }
 import ../rules/pieces
 import ../rules/review { Review }
 
@@ -12,6 +14,20 @@ test "every scene is fair, and has something that's cut into pieces" {
 
   // Nothing runs off the top of the picture, where it couldn't be outlined.
   expect answer.objects.all((_, object) => object.outline.extent().top > 0)
+}
+
+test "in every scene, a second outline round any visible piece is flagged" {
+  set_time_limit(120s)
+  answer = stock(each(1..=last_scene)).answer()
+  for shape in survey.shapes(answer) {
+    object = answer.objects[shape.id]
+    for piece in measure(answer, shape).pieces {
+      var twice = Labels()
+      whole = twice.add(object)
+      again = twice.add(Object { ..object, outline: piece.rings[0] })
+      expect Review(twice, survey.shapes(twice)).duplicates_of(again) == [whole]
+    }
+  }
 }
 
 test "the scenes haven't moved from under people's saved labels" {
