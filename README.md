@@ -17,10 +17,6 @@ server, and labels are saved in the browser. It doesn't open photos of your own.
 
 The brief doesn't settle these. Each says what the page does today.
 
-- **Is 70% alike the right test for a duplicate?** It misses a second outline round just the visible
-  part of an object that's a third hidden. Flagging an outline that lies inside another of its class
-  would catch that, but would also flag a can that's behind a larger one. And since the share is
-  rounded first, 69.95% is flagged.
 - **Should marking charge for an order that the page never asked about?** It does, if two objects
   really overlap but their outlines don't. The score then depends on which was drawn first.
 
@@ -46,7 +42,7 @@ arrow keys move it too, and N and P pick one corner. The keyboard button lists a
 | A change doesn't cost other work. | Ordering a pair, or taking that back, changes no other statement and no object. Adding, reshaping or naming an object changes no other object and no statement. Deleting one takes only its own statements with it. | Which change a button makes, Undo, saving, and working in two tabs. |
 | Boxes are tight. | A box holds every pixel of its shape, and each side touches one. | The boxes that the page shows. |
 | The hidden percentage is right. | It's the whole area less the visible area, out of the whole area, each counted in pixels. It's rounded to the nearest tenth, except that 0% and 100% are kept for none and all. | The figures that the page shows. |
-| Likely duplicates are flagged. | A pair is flagged just when it's at least 70% alike and hasn't been kept as two. Changing or deleting an outline takes back **Keep both** for its own pairs, and no others. Adding, naming and ordering neither take it back nor make one up. | The flags for guessed orders and unnamed objects, the likeness that's shown, and that flags reach the page and the CSV. |
+| Likely duplicates are flagged. | A pair is flagged just when it hasn't been kept as two, and either it's at least 70% alike, or both have the same class and at least 90% of one lies inside the other. Changing or deleting an outline takes back **Keep both** for its own pairs, and no others. Adding, naming and ordering neither take it back nor make one up. | The flags for guessed orders and unnamed objects, that a pair is listed once, the reason and the share that are shown, and that flags reach the page and the CSV. |
 | The JSON is true to the labels. | Its text has exactly one annotation for each object of each scene that's exported, each with its own id. That has the object's class, its outline, its likely duplicates and what it was said to lie behind. Its run lengths give back the whole and the visible shape, so no pixel is visible twice. Its two areas, two boxes, hidden percentage and the areas of its pieces are those of the shapes. | The names of the fields, the list of classes, the pictures' names and sizes, the guessed orders, and each piece's box and outlines. |
 | So is the CSV. | It has as many rows as objects. Each object's number, hidden percentage, count of pieces and two areas are together in a row, under the right headings. | The other columns, including the picture's name. |
 | The PNG shows the scene's true shapes. | Nothing. | In three scenes, every third pixel each way, away from the objects' edges, has a color that fits what the true labels say is visible there. Where the lettering and the curved marks go isn't tested. |
@@ -72,8 +68,12 @@ Where the brief is silent, the page goes by these:
   each guess that decides at least 1% of either object, unless the pair is flagged as a likely
   duplicate.
 - Two outlines are likely duplicates if they share at least 70% of the pixels that either has,
-  whatever their classes. That share is rounded to a tenth first, as the page shows it.
-  **Keep both** lasts until one of them changes.
+  whatever their classes. So are two of the same class if at least 90% of the smaller's pixels are
+  in the other, whichever is in front. An unnamed object has the same class as nothing. Each share
+  is rounded to a tenth first, as the page shows it, and a pair that meets both rules is listed
+  once, as alike.
+- **Keep both** lasts until one of the two outlines changes. Naming can raise or drop a flag, but
+  never takes back **Keep both**.
 - Flags don't stop an export. They go in the files.
 - A wholly hidden object is exported too, with an area of 0. So the count to expect of the camera is
   that of the annotations whose `area` is above 0.

@@ -49,6 +49,11 @@ pub fn Labels.name(self, id: Id) -> Text {
   "{label} {id}"
 }
 
+// An unnamed object has the same class as nothing, not even another unnamed one.
+pub fn Labels.have_same_class(self, one: Id, other: Id) -> Bool {
+  @objects[one].product is some(product) and @objects[other].product == product
+}
+
 pub fn Labels.add(edit self, object: Object) -> Id {
   claim fails == (object.outline.fill().area() == 0)
   claim if fails { identical(self, old self) }

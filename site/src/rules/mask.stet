@@ -36,6 +36,10 @@ pub spec fn Mask.shared_count(self, other: Mask) -> Int {
   range_list(0, height).sum(y => range_list(0, width).count(x => @has(x, y) and other.has(x, y)))
 }
 
+pub proof fn sharing_is_mutual(one: Mask, other: Mask) {
+  claim one.shared_count(other) == other.shared_count(one)
+}
+
 pub fn Mask.shared_with(self, other: Mask) -> Mask {
   claim result.pixel_count() == @shared_count(other)
   claim every x: Int, y: Int { result.has(x, y) == (@has(x, y) and other.has(x, y)) }

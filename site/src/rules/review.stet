@@ -1,14 +1,20 @@
 // Finds what deserves a second look. None of it stops an export, or changes a label.
 import ./labels { Labels }
-import ./mask { Mask }
+import ./mask { Mask, sharing_is_mutual }
 import ./order { Id, Link }
-import ./survey { Percent, Shape, likeness }
+import ./survey { Percent, Shape, likeness, share_inside }
 
 // Two outlines that are at least this alike may be of one object. Their classes don't matter, since
 // an object that was outlined twice may have been named differently each time.
 pub const duplicate_likeness: Percent = 70.0
 
-pub data Duplicate { older: Id, newer: Id, likeness: Percent }
+// An outline that has this much of it inside another of its class may be of a piece of that object.
+const duplicate_share_inside: Percent = 90.0
+
+// Why a pair is flagged. One that meets both rules is called alike.
+pub type Evidence = alike(Percent) | inside(share: Percent, inner: Id, outer: Id)
+
+pub data Duplicate { older: Id, newer: Id, evidence: Evidence }
 
 // An order that nobody has confirmed, and the pixels that go to its front object because of it.
 pub data Guess { link: Link, pixels: Mask }
@@ -50,7 +56,8 @@ pub fn Review.new(labels: Labels, shapes: [Shape]) -> Review {
       back = shapes[later]
 
       // There's no use in ordering a pair until it's known to be two objects.
-      if not labels.are_distinct(front.id, back.id) and as_duplicate(front, back) is some(pair) {
+      if not labels.are_distinct(front.id, back.id)
+          and as_duplicate(labels, front, back) is some(pair) {
         review.duplicates.push(pair)
       } else if not said_behind.has(back.id) and as_guess(front, back) is some(guess) {
         review.guesses.push(guess)
@@ -79,10 +86,19 @@ pub spec fn Review.pairs_up(self, one: Id, other: Id) -> Bool {
 }
 
 spec fn may_be_one(labels: Labels, one: Shape, other: Shape) -> Bool {
-  not labels.are_distinct(one.id, other.id)
-    and (mostly_overlap(one.whole, other.whole)
-      or is_part_of(labels, one, other)
-      or is_part_of(labels, other, one))
+  not labels.are_distinct(one.id, other.id) and meet_a_rule(labels, one, other)
+}
+
+spec fn meet_a_rule(labels: Labels, one: Shape, other: Shape) -> Bool {
+  opaque
+
+  claim if result {
+    any x: Int, y: Int { one.whole.has(x, y) and other.whole.has(x, y) }
+  }
+
+  mostly_overlap(one.whole, other.whole)
+    or is_part_of(labels, one, other)
+    or is_part_of(labels, other, one)
 }
 
 spec fn is_part_of(labels: Labels, inner: Shape, outer: Shape) -> Bool {
@@ -137,13 +153,33 @@ spec fn is_deserved(pair: Duplicate, labels: Labels, shapes: [Shape]) -> Bool {
   }
 }
 
-fn as_duplicate(one: Shape, other: Shape) -> Duplicate? {
-  claim (result is not none) == mostly_overlap(one.whole, other.whole)
+fn as_duplicate(labels: Labels, one: Shape, other: Shape) -> Duplicate? {
+  claim (result is not none) == meet_a_rule(labels, one, other)
   claim if result is some(pair) { pair.is_of(one, other) }
 
+  // Both shares inside count the same pixels, so only the smaller shape's has to be tried.
+  proof sharing_is_mutual(one.whole, other.whole)
+
   alike = likeness(one.whole, other.whole)
-  if alike < duplicate_likeness { return none }
-  Duplicate { older: min(one.id, other.id), newer: max(one.id, other.id), likeness: alike }
+  evidence = if alike >= duplicate_likeness {
+    Evidence.alike(alike)
+  } else if not labels.have_same_class(one.id, other.id) {
+    return none
+  } else if one.whole.area() < other.whole.area() {
+    try as_inside(one, other)
+  } else {
+    try as_inside(other, one)
+  }
+
+  Duplicate { older: min(one.id, other.id), newer: max(one.id, other.id), evidence }
+}
+
+fn as_inside(inner: Shape, outer: Shape) -> Evidence? {
+  claim (result is not none) == mostly_inside(inner.whole, outer.whole)
+
+  share = share_inside(inner.whole, outer.whole)
+  if share < duplicate_share_inside { return none }
+  Evidence.inside(share, inner.id, outer.id)
 }
 
 // Neighbors that are outlined by hand nearly always share a sliver. So the order is only asked for

@@ -1,6 +1,7 @@
 import ./labels { Object }
+import ./outline { Outline }
 import ./product { Product }
-import ./sketches { Small, rectangle, small }
+import ./sketches { Small, polygon, rectangle, small }
 
 // Objects that are one pixel high, so that their areas are their lengths.
 fn strips(ends: [(Int, Int)]) -> Labels {
@@ -24,7 +25,7 @@ test "outlines are likely duplicates from 70% alike, whatever their classes" {
   labels.classify(2, :jar)
   labels.put_behind(1, 2)
   review = review_of(labels)
-  expect review.duplicates == [Duplicate { older: 1, newer: 2, likeness: 70.0 }]
+  expect review.duplicates == [Duplicate { older: 1, newer: 2, evidence: :alike(70.0) }]
   expect review.duplicates_of(2) == [1] and review.duplicates_of(3).is_empty()
   expect review.unnamed == [3, 4]
 }
@@ -53,7 +54,42 @@ test "nor is one that decides just a sliver, or only pixels that a third object 
 test "a likeness counts as it's shown, to a tenth" {
   // These pairs are 69.951% and 69.948% alike.
   labels = strips([(0, 203), (0, 142), (300, 493), (300, 435)])
-  expect review_of(labels).duplicates == [Duplicate { older: 1, newer: 2, likeness: 70.0 }]
+  expect review_of(labels).duplicates == [Duplicate { older: 1, newer: 2, evidence: :alike(70.0) }]
+}
+
+// The first object is in front.
+fn evidence_for(first: (Product?, Outline), second: (Product?, Outline)) -> List<Evidence> {
+  var labels = Labels()
+  for (product, outline) in [first, second] { _ = labels.add(Object { outline, product }) }
+  review_of(labels).duplicates.map(pair => pair.evidence)
+}
+
+test "an outline is a likely duplicate from 90% inside another of its class, in either order" {
+  (large, little) = (rectangle(100, 100, 400, 400), rectangle(310, 100, 410, 200))
+  expect evidence_for((:box, large), (:box, little)) == [:inside(90.0, 2, 1)]
+  expect evidence_for((:box, little), (:box, large)) == [:inside(90.0, 1, 2)]
+  expect evidence_for((:box, large), (:box, little.moved(1, 0))).is_empty()
+}
+
+test "lying inside doesn't count if the classes differ, or if either is unnamed" {
+  (large, little) = (rectangle(100, 100, 400, 400), rectangle(310, 100, 410, 200))
+  expect evidence_for((:box, large), (:can, little)).is_empty()
+  expect evidence_for((:box, large), (none, little)).is_empty()
+  expect evidence_for((none, large), (:box, little)).is_empty()
+  expect evidence_for((none, large), (none, little)).is_empty()
+}
+
+test "a share inside counts as it's shown, to a tenth" {
+  // Of these, 1799 pixels in 2000 are inside, which is 89.95%, and 170 in 189, which is 89.947%.
+  notched = polygon([(0, 0), (180, 0), (180, 9), (179, 9), (179, 99), (0, 99)])
+  expect evidence_for((:box, notched), (:box, rectangle(0, 0, 200, 10))) == [:inside(90.0, 2, 1)]
+  expect evidence_for((:box, notched), (:box, rectangle(10, 0, 199, 1))).is_empty()
+}
+
+test "a pair that meets both rules is listed once, as alike" {
+  outline = rectangle(100, 100, 200, 300)
+  expect evidence_for((:can, outline), (:can, outline)) == [:alike(100.0)]
+  expect evidence_for((:can, outline), (:jar, outline)) == [:alike(100.0)]
 }
 
 type Side = Int where 1 <= it <= small

@@ -147,6 +147,13 @@ pub fn likeness(one: Mask, other: Mask) -> Percent {
   percent(shared, one.area() + other.area() - shared)
 }
 
+// The pixels that both have, out of those that `inner` has.
+pub fn share_inside(inner: Mask, outer: Mask) -> Percent {
+  claim is_rounded(result, inner.shared_count(outer), inner.pixel_count())
+
+  percent(inner.shared_with(outer).area(), inner.area())
+}
+
 // Whether `share` is `part` out of `all` to the nearest tenth, except that 0% and 100% are kept for
 // none and for all. So an object that's 100% hidden really can't be seen.
 pub spec fn is_rounded(share: Percent, part: Int, all: Int) -> Bool {

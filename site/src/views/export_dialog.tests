@@ -1,6 +1,7 @@
+import csv
 import json
 import test_tabs { becomes_true }
-import ../steps { click_at, crossed, open_with }
+import ../steps { click_at, crossed, open_with, piece_twice }
 
 with test_tabs
 
@@ -19,6 +20,26 @@ test "the files have what the page shows" {
 
   // A PNG's header has its width and its height.
   expect files[2].body.be32(16) == 960 and files[2].body.be32(20) == 600
+}
+
+test "both files flag a piece that's outlined again, just while the page does" {
+  set_time_limit(120s)
+  tab = open_with(piece_twice())
+  is_kept = each(false, true)
+  if is_kept { tab.click("Keep both") }
+  for button in ["Export", "Labels (JSON)", "Summary (CSV)"] { tab.click(button) }
+  expect becomes_true(10s, () => tab.downloads().size == 2)
+  files = tab.downloads()
+
+  // Each object has its guessed orders, and then its likely duplicates.
+  in_json = json.decode<coco.Dataset>(files[0].body).annotations
+    .map(it => (it.order_guessed_with, it.likely_duplicate_of))
+  in_csv = csv.rows(files[1].text(), ',')[1..].map(row => row[16..].join(","))
+  if is_kept {
+    expect in_json == [([3], []), ([], []), ([1], [])] and in_csv == ["3,", ",", "1,"]
+  } else {
+    expect in_json == [([], [3]), ([], []), ([], [1])] and in_csv == [",3", ",", ",1"]
+  }
 }
 
 test "every labelled scene can go in one file, with a warning of what's unsettled" {

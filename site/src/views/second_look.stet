@@ -35,10 +35,15 @@ pub view SecondLook() {
 view LikelyDuplicate(pair: Duplicate) {
   <li class="duplicate">
     <p>
-      <Name id={pair.older}/>
-      " and "
-      <Name id={pair.newer}/>
-      " are {pair.likeness}% alike. Is it one object, outlined twice?"
+      match pair.evidence {
+        :alike(share) => {
+          <Name id={pair.older}/>" and "<Name id={pair.newer}/>" are {share}% alike."
+        }
+        :inside(share, inner, outer) => {
+          "{share}% of "<Name id={inner}/>" lies inside "<Name id={outer}/>"."
+        }
+      }
+      " Is it one object, outlined twice?"
     </p>
     for id in [pair.older, pair.newer] {
       <button class="small" on.click={editor.remove(id)}>"Delete {work.labels.name(id)}"</button>

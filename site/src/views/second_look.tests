@@ -1,7 +1,9 @@
 import test_tabs { css }
 import ../rules/labels { Labels, Object }
 import ../rules/sketches { rectangle }
-import ../steps { choose, crossed, crossed_rows, drag, open_with, piece_twice, rows }
+import ../steps {
+  choose, crossed, crossed_rows, drag, open_with, outline_of, piece_twice, rows, stage,
+}
 
 with test_tabs
 
@@ -22,14 +24,32 @@ test "a likely duplicate is flagged, and can be deleted from there" {
   expect rows(tab) == crossed_rows and tab.is_visible(all_clear)
 }
 
+const piece_flag = "100.0% of Baguette 3 lies inside Baguette 1. Is it one object, outlined twice?"
+
 test "a piece that's outlined again is flagged, and its order isn't asked for" {
   tab = open_with(piece_twice())
-  expect tab.texts(css(".second-look li p"))
-    == ["100.0% of Baguette 3 lies inside Baguette 1. Is it one object, outlined twice?"]
+  expect tab.texts(css(".second-look li p")) == [piece_flag]
   expect tab.texts(css(".second-look button"))
     == ["Delete Baguette 1", "Delete Baguette 3", "Keep both"]
   tab.click("Delete Baguette 3")
   expect rows(tab) == crossed_rows and tab.is_visible(all_clear)
+}
+
+test "naming a piece raises or drops its flag, but never takes back Keep both" {
+  set_time_limit(120s)
+  tab = open_with(piece_twice())
+  items = css(".second-look li p")
+  choose(tab, "Baguette 3")
+  tab.click("Banana")
+  expect tab.texts(items) == ["Does Banana 3 lie behind Baguette 1?"]
+  tab.click("Baguette")
+  expect tab.texts(items) == [piece_flag]
+
+  for button in ["Keep both", "Banana", "Baguette"] { tab.click(button) }
+  expect tab.texts(items) == ["Does Baguette 3 lie behind Baguette 1?"]
+  tab.press_in(stage(), "left")
+  expect outline_of(tab, 3) == "M299 200L499 200L499 300L299 300Z"
+  expect tab.texts(items) == [piece_flag]
 }
 
 test "keeping both lasts until one of them is changed" {
