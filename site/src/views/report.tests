@@ -1,4 +1,6 @@
-import test_tabs { css, open_tab }
+import test_tabs { BrowserTab, css, open_tab }
+import ../rules/labels { Labels, Object }
+import ../rules/sketches { rectangle }
 import ../scenes/example
 import ../steps { choose, open_with }
 
@@ -26,4 +28,31 @@ test "perfect labels get full marks" {
   tab.click("Check my work")
   expect tab.texts(css(".score span")) == ["100"]
   expect tab.is_visible("Everything is found, named and in the right order.")
+}
+
+// In scene 7, a box really lies behind this can.
+fn can() -> Object {
+  Object { outline: rectangle(654, 345, 775, 530), product: :can }
+}
+
+fn box_from(left: Int) -> Object {
+  Object { outline: rectangle(left, 135, 944, 500), product: :box }
+}
+
+fn check_scene_7(drawn: [Object]) -> BrowserTab {
+  var labels = Labels()
+  for object in drawn { _ = labels.add(object) }
+  tab = open_with(labels, scene: 7)
+  tab.click("Check my work")
+  tab
+}
+
+fn score_and_orders(tab: BrowserTab) -> List<Text> {
+  tab.texts(css(".score span")) + tab.texts(css(".report li")).filter(it => it.contains("behind"))
+}
+
+test "an order that was never asked for costs nothing, whichever object is drawn first" {
+  tab = check_scene_7(each([can(), box_from(780)], [box_from(780), can()]))
+  expect tab.is_visible("No likely duplicates, guessed orders or unnamed objects.")
+  expect score_and_orders(tab) == ["27"]
 }
