@@ -1,6 +1,6 @@
 // Marks someone's labels against the true ones.
 import ./labels { Labels }
-import ./order { Id, Link }
+import ./order { Id, Link, leads }
 import ./product { Product }
 import ./review { Review }
 import ./survey { Percent, Shape, likeness }
@@ -20,6 +20,20 @@ pub type Mistake = wrong_class(Id, Product) | wrong_order(Link) | poor_fit(Id, P
 pub data Marks { matches: List<Match>, missed: List<Id>, mistakes: List<Mistake>, score: Int }
 
 pub fn mark(given: Labels, answer: Labels) -> Marks {
+  spec second_look = Review(given, survey.shapes(given))
+
+  // A wrong order is only charged for if it was given, or if Second look lists the pair.
+  claim every mistake in result.mistakes {
+    if mistake is :wrong_order(link) {
+      is_contradicted(link, given) or is_listed(link, second_look)
+    }
+  }
+
+  // With nothing left to settle, nobody pays for the order in which they happened to draw.
+  claim every mistake in result.mistakes {
+    if second_look.size() == 0 and mistake is :wrong_order(link) { is_contradicted(link, given) }
+  }
+
   true_shapes = survey.shapes(answer)
   matches = pair_off(survey.shapes(given), true_shapes)
   missed = answer.objects.keys().filter(id => not matches.any(it => it.actual == id))
@@ -47,6 +61,16 @@ pub fn mark(given: Labels, answer: Labels) -> Marks {
   possible = 1000 * (answer.objects.size + extras.size)
   score = if possible == 0 { 100 } else { 100 * matches.sum(it => credit(it, mistakes)) / possible }
   Marks { matches, missed, mistakes, score }
+}
+
+// The statements put this pair the other way round, directly or through a chain.
+spec fn is_contradicted(link: Link, labels: Labels) -> Bool {
+  any chain: List<Id> { leads(chain, link.front, link.back, labels.order.links) }
+}
+
+spec fn is_listed(link: Link, review: Review) -> Bool {
+  review.pairs_up(link.back, link.front)
+    or any guess in review.guesses { guess.link.is_of(link.back, link.front) }
 }
 
 // The best fits go first, and nothing is matched twice, so a duplicate is left over.

@@ -50,3 +50,40 @@ test "a wrong order costs the object that's wrongly in front" {
   // The box earns three quarters of 50, and the can all of 100.
   expect mark(strips([(:box, 80, 180), (:can, 0, 100)]), answer()).score == 68
 }
+
+type Place = Int where 0 <= it <= 3
+
+// Objects are drawn in order of `turn`, and two narrow outlines don't overlap.
+data Attempt { turn: u8, is_narrow: Bool }
+
+test "just the wrong orders that were given or asked for are charged, however they're drawn" (
+  attempts: [Attempt; 4],
+  statements: [(Place, Place); 3],
+) {
+  // In a row of four cans, each really lies behind the one on its left, and shares 40 pixels.
+  places = [0, 1, 2, 3]
+  row = strips(places.map(at => (Product.can, 60 * at, 60 * at + 100)))
+  var given = Labels(), ids: List<Id> = [0, 0, 0, 0]
+  for at in places.sorted_by(it => attempts[it].turn) {
+    short = if attempts[at].is_narrow { 25 } else { 0 }
+    outline = rectangle(60 * at + short, 0, 60 * at + 100 - short, 1)
+    ids[at] = given.add(Object { outline, product: :can })
+  }
+
+  // This has each pair that the statements order, as (back, front).
+  var said = places.map(at => (at, at))
+  for (back, front) in statements {
+    given.put_behind(ids[back], ids[front]) catch _ { continue }
+    ahead = places.filter(at => said.has((front, at)))
+    for behind in places.filter(at => said.has((at, back))) {
+      said += ahead.map(at => (behind, at))
+    }
+  }
+
+  asked = Review(given, survey.shapes(given)).guesses.map(guess => guess.link)
+  wrong = [1, 2, 3].filter(
+    at => said.has((at - 1, at)) or asked.has(Link { back: ids[at - 1], front: ids[at] })
+  )
+  expect mark(given, row).mistakes.filter(it => it is :wrong_order(_))
+    == wrong.map(at => Mistake.wrong_order(Link { back: ids[at], front: ids[at - 1] }))
+}
