@@ -13,12 +13,12 @@ server, and labels are saved in the browser. It doesn't open photos of your own.
     stet test           # runs the tests, which need Chromium
     stet release        # writes the site to site/dist
 
-## Questions for the owner
+## A question for the owner
 
-The brief doesn't settle these. Each says what the page does today.
-
-- **Should marking charge for an order that the page never asked about?** It does, if two objects
-  really overlap but their outlines don't. The score then depends on which was drawn first.
+**Which outline should be marked when two fit one object equally, to a tenth?** Today it's the one
+in front, which may just be the one that was drawn first, and the other is extra. So a wrong
+statement about one of them is charged for only if that one is marked, even with Second look empty.
+Breaking the tie in another way would change the rest of marking.
 
 ## How to use it
 
@@ -43,15 +43,17 @@ arrow keys move it too, and N and P pick one corner. The keyboard button lists a
 | Boxes are tight. | A box holds every pixel of its shape, and each side touches one. | The boxes that the page shows. |
 | The hidden percentage is right. | It's the whole area less the visible area, out of the whole area, each counted in pixels. It's rounded to the nearest tenth, except that 0% and 100% are kept for none and all. | The figures that the page shows. |
 | Likely duplicates are flagged. | A pair is flagged just when it hasn't been kept as two, and either it's at least 70% alike, or both have the same class and at least 90% of one lies inside the other. Changing or deleting an outline takes back **Keep both** for its own pairs, and no others. Adding, naming and ordering neither take it back nor make one up. | The flags for guessed orders and unnamed objects, that a pair is listed once, the reason and the share that are shown, and that flags reach the page and the CSV. |
+| Only orders that were given or asked for are marked. | A pair gets a remark on its order only if statements put it the other way round, directly or through a chain, or if Second look lists it. So when Second look is empty, each such remark is about your own statements. | That each such wrong order does get its remark, what that costs, and that marking is given the list that the page shows. |
 | The JSON is true to the labels. | Its text has exactly one annotation for each object of each scene that's exported, each with its own id. That has the object's class, its outline, its likely duplicates and what it was said to lie behind. Its run lengths give back the whole and the visible shape, so no pixel is visible twice. Its two areas, two boxes, hidden percentage and the areas of its pieces are those of the shapes. | The names of the fields, the list of classes, the pictures' names and sizes, the guessed orders, and each piece's box and outlines. |
 | So is the CSV. | It has as many rows as objects. Each object's number, hidden percentage, count of pieces and two areas are together in a row, under the right headings. | The other columns, including the picture's name. |
 | The PNG shows the scene's true shapes. | Nothing. | In three scenes, every third pixel each way, away from the objects' edges, has a color that fits what the true labels say is visible there. Where the lettering and the curved marks go isn't tested. |
 
 **Where the proofs stop.** They go from a scene's labels to the text of the JSON and the CSV. That
 the page hands over the right scenes, and downloads that text, is only tested, like the scenes
-themselves and all else that the page shows and does. Of marking, it's only proved that nothing is
-matched twice, and that no match has a fit below 40%. The proofs take Stet's JSON and CSV libraries
-at their word, and are about calls that return. Filling an outline is also proved never to panic.
+themselves and all else that the page shows and does. Of the rest of marking, it's only proved that
+nothing is matched twice, and that no match has a fit below 40%. The proofs take Stet's JSON and CSV
+libraries at their word, and are about calls that return. Filling an outline is also proved never to
+panic.
 
 **Checked as it runs.** A scene's saved labels are checked as they're loaded, and aren't used if they
 have a loop, or if their order doesn't list each object once. That scene then starts afresh, and a
@@ -80,6 +82,9 @@ Where the brief is silent, the page goes by these:
 - In marking, each object earns its fit (the same share as for duplicates, from 40% up), less a
   quarter for the wrong class and a quarter for being wrongly in front. A missed or an extra object
   earns nothing, and the score is the average.
+- A pair that's the wrong way round is charged for, and gets its remark, only if your statements put
+  it that way, directly or through a chain, or if Second look lists it, as a question of order or as
+  a likely duplicate.
 - An unfinished outline stays with its scene until you finish it, or press **Cancel** or Escape
   while drawing it. It isn't saved, so the browser asks before you leave.
 - Undo starts afresh when you change scenes or reload, or when another tab saves. It doesn't bring

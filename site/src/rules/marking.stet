@@ -19,9 +19,8 @@ pub type Mistake = wrong_class(Id, Product) | wrong_order(Link) | poor_fit(Id, P
 // `missed` has the answer's ids, and `score` is out of 100.
 pub data Marks { matches: List<Match>, missed: List<Id>, mistakes: List<Mistake>, score: Int }
 
-pub fn mark(given: Labels, answer: Labels) -> Marks {
-  spec second_look = Review(given, survey.shapes(given))
-
+// `second_look` is the review of `given` that the labeller is shown.
+pub fn mark(given: Labels, second_look: Review, answer: Labels) -> Marks {
   // A wrong order is only charged for if it was given, or if Second look lists the pair.
   claim every mistake in result.mistakes {
     if mistake is :wrong_order(link) {
@@ -53,7 +52,12 @@ pub fn mark(given: Labels, answer: Labels) -> Marks {
   for seen in Review(answer, true_shapes).guesses {
     back = matches.first_where(it => it.actual == seen.link.back)?.given else continue
     front = matches.first_where(it => it.actual == seen.link.front)?.given else continue
-    if given.order.is_before(back, front) { mistakes.push(:wrong_order(Link { back, front })) }
+    if not given.order.is_before(back, front) { continue }
+
+    // The page has a guess for every pair, and the labeller only answers for those that it lists.
+    if given.order.chains_to(back).has(front) or second_look.lists(back, front) {
+      mistakes.push(:wrong_order(Link { back, front }))
+    }
   }
 
   for id in extras { mistakes.push(:extra(id)) }

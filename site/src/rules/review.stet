@@ -200,6 +200,10 @@ pub fn Review.guessed_with(self, id: Id) -> List<Id> {
   @guesses.filter_map(guess => partner(id, guess.link.back, guess.link.front))
 }
 
+pub fn Review.lists(self, one: Id, other: Id) -> Bool {
+  @duplicates_of(one).has(other) or @guessed_with(one).has(other)
+}
+
 fn partner(id: Id, one: Id, other: Id) -> Id? {
   if id == one { other } else if id == other { one } else { none }
 }

@@ -56,3 +56,15 @@ test "an order that was never asked for costs nothing, whichever object is drawn
   expect tab.is_visible("No likely duplicates, guessed orders or unnamed objects.")
   expect score_and_orders(tab) == ["27"]
 }
+
+test "an order that's asked for is charged until it's put right" {
+  tab = check_scene_7([box_from(695), can()])
+  charged: List<Text> = ["28", "Box 1 really lies behind Can 2."]
+  expect tab.texts(css(".second-look li p")) == ["Does Can 2 lie behind Box 1?"]
+  expect score_and_orders(tab) == charged
+  tab.click("Yes, behind")
+  expect score_and_orders(tab) == charged
+  tab.click("Undo")
+  tab.click("No, in front")
+  expect score_and_orders(tab) == ["32"]
+}
