@@ -42,10 +42,10 @@ arrow keys move it too, and N and P pick one corner. The keyboard button lists a
 | A change doesn't cost other work. | Ordering a pair, or taking that back, changes no other statement and no object. Adding, reshaping or naming an object changes no other object and no statement. Deleting one takes only its own statements with it. | Which change a button makes, Undo, saving, and working in two tabs. |
 | Boxes are tight. | A box holds every pixel of its shape, and each side touches one. | The boxes that the page shows. |
 | The hidden percentage is right. | It's the whole area less the visible area, out of the whole area, each counted in pixels. It's rounded to the nearest tenth, except that 0% and 100% are kept for none and all. | The figures that the page shows. |
-| Likely duplicates are flagged. | A pair is flagged just when it hasn't been kept as two, and either it's at least 70% alike, or both have the same class and at least 90% of one lies inside the other. Changing or deleting an outline takes back **Keep both** for its own pairs, and no others. Adding, naming and ordering neither take it back nor make one up. | The flags for guessed orders and unnamed objects, that a pair is listed once, the reason and the share that are shown, and that flags reach the page and the CSV. |
+| Likely duplicates are flagged. | A pair is flagged just when it hasn't been kept as two, and either it's at least 70% alike, or both have the same class and at least 90% of one lies inside the other. Changing or deleting an outline takes back **Keep both** for its own pairs, and no others. Adding, naming and ordering neither take it back nor make one up. | The flags for guessed orders and unnamed objects, that a pair is listed once, the reason and the share that are shown, and that flags reach the page. |
 | Only orders that were given or asked for are marked. | A pair gets a remark on its order only if statements put it the other way round, directly or through a chain, or if Second look lists it. So when Second look is empty, each such remark is about your own statements. | That each such wrong order does get its remark, what that costs, and that marking is given the list that the page shows. |
 | The JSON is true to the labels. | Its text has exactly one annotation for each object of each scene that's exported, each with its own id. That has the object's class, its outline, its likely duplicates and what it was said to lie behind. Its run lengths give back the whole and the visible shape, so no pixel is visible twice. Its two areas, two boxes, hidden percentage and the areas of its pieces are those of the shapes. | The names of the fields, the list of classes, the pictures' names and sizes, the guessed orders, and each piece's box and outlines. |
-| So is the CSV. | It has as many rows as objects. Each object's number, hidden percentage, count of pieces and two areas are together in a row, under the right headings. | The other columns, including the picture's name. |
+| So is the CSV. | It has as many rows as objects. Each object's number, hidden percentage, count of pieces, two areas and likely duplicates are together in a row, under the right headings. | The other columns, including the picture's name. |
 | The PNG shows the scene's true shapes. | Nothing. | In three scenes, every third pixel each way, away from the objects' edges, has a color that fits what the true labels say is visible there. Where the lettering and the curved marks go isn't tested. |
 
 **Where the proofs stop.** They go from a scene's labels to the text of the JSON and the CSV. That

@@ -3,6 +3,7 @@ import csv
 import ../rules/geometry { Bounds }
 import ../rules/measures { Measured }
 import ../rules/order { Id }
+import ../rules/review { Review }
 import ./sheet { Entry, Sheet, no_class, picture_name }
 
 const headings: List<Text> = [
@@ -36,16 +37,16 @@ spec fn sum_up(rows: [List<Text>], sheets: [Sheet]) -> Bool {
   rows.first() == headings
     and rows.size == 1 + sheets.sum(sheet => sheet.entries.size)
     and rows.all(row => row.size == headings.size)
-    and every sheet in sheets { have_rows(sheet.entries, rows) }
+    and every sheet in sheets { have_rows(sheet.entries, sheet.review, rows) }
 }
 
-spec fn have_rows(entries: [Entry], rows: [List<Text>]) -> Bool {
+spec fn have_rows(entries: [Entry], review: Review, rows: [List<Text>]) -> Bool {
   every entry in entries {
-    any row in rows { gives_figures(row, entry.figures) }
+    any row in rows { gives_figures(row, entry.figures, review) }
   }
 }
 
-spec fn gives_figures(row: [Text], figures: Measured) -> Bool {
+spec fn gives_figures(row: [Text], figures: Measured, review: Review) -> Bool {
   opaque
 
   cell(row, "object") == "{figures.id}"
@@ -53,6 +54,8 @@ spec fn gives_figures(row: [Text], figures: Measured) -> Bool {
     and cell(row, "pieces") == "{figures.pieces.size}"
     and cell(row, "whole_area") == "{figures.whole_area}"
     and cell(row, "visible_area") == "{figures.visible_area}"
+    and cell(row, "likely_duplicate_of")
+      == review.duplicates_of(figures.id).map(id => "{id}").join(" ")
 }
 
 spec fn cell(row: [Text], heading: Text) -> Text? { row.get(try headings.find(heading)) }
@@ -71,7 +74,7 @@ fn rows_for(sheets: [Sheet]) -> List<List<Text>> {
 }
 
 fn cells(sheet: Sheet, entry: Entry) -> List<Text> {
-  claim result.size == headings.size and gives_figures(result, entry.figures)
+  claim result.size == headings.size and gives_figures(result, entry.figures, sheet.review)
 
   figures = entry.figures
   var row: List<Text> = [

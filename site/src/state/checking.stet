@@ -9,7 +9,12 @@ var checked_scene: SceneNumber? = none
 
 pub live is_open = @checked_scene == work.scene_number
 pub live answer = work.scene.answer()
-pub live marks: marking.Marks? = if @is_open { marking.mark(work.labels, shown.flagged, @answer) } else { none }
+
+pub live marks: marking.Marks? = if @is_open {
+  marking.mark(work.labels, shown.flagged, @answer)
+} else {
+  none
+}
 
 pub fn toggle() {
   @checked_scene = if @is_open { none } else { work.scene_number }
