@@ -157,12 +157,8 @@ fn as_duplicate(labels: Labels, one: Shape, other: Shape) -> Duplicate? {
   claim (result is not none) == meet_a_rule(labels, one, other)
   claim if result is some(pair) { pair.is_of(one, other) }
 
-  // Both shares inside count the same pixels, so only the smaller shape's has to be tried.
-  proof sharing_is_mutual(one.whole, other.whole)
-
-  alike = likeness(one.whole, other.whole)
-  evidence = if alike >= duplicate_likeness {
-    Evidence.alike(alike)
+  evidence = if as_alike(one, other) is some(alike) {
+    alike
   } else if not labels.have_same_class(one.id, other.id) {
     return none
   } else if one.whole.area() < other.whole.area() {
@@ -174,8 +170,21 @@ fn as_duplicate(labels: Labels, one: Shape, other: Shape) -> Duplicate? {
   Duplicate { older: min(one.id, other.id), newer: max(one.id, other.id), evidence }
 }
 
+fn as_alike(one: Shape, other: Shape) -> Evidence? {
+  claim (result is not none) == mostly_overlap(one.whole, other.whole)
+
+  share = likeness(one.whole, other.whole)
+  if share < duplicate_likeness { return none }
+  Evidence.alike(share)
+}
+
 fn as_inside(inner: Shape, outer: Shape) -> Evidence? {
-  claim (result is not none) == mostly_inside(inner.whole, outer.whole)
+  proved require inner.whole.pixel_count() <= outer.whole.pixel_count()
+  claim (result is not none)
+    == (mostly_inside(inner.whole, outer.whole) or mostly_inside(outer.whole, inner.whole))
+
+  // Both shares count the same pixels, so only the smaller shape's has to be tried.
+  proof sharing_is_mutual(inner.whole, outer.whole)
 
   share = share_inside(inner.whole, outer.whole)
   if share < duplicate_share_inside { return none }
