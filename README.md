@@ -13,13 +13,6 @@ server, and labels are saved in the browser. It doesn't open photos of your own.
     stet test           # runs the tests, which need Chromium
     stet release        # writes the site to site/dist
 
-## A question for the owner
-
-**Which outline should be marked when two fit one object equally, to a tenth?** Today it's the one
-in front, which may just be the one that was drawn first, and the other is extra. So a wrong
-statement about one of them is charged for only if that one is marked, even with Second look empty.
-Breaking the tie in another way would change the rest of marking.
-
 ## How to use it
 
 1. Press **Outline**, and click round an object or drag to trace it. Click the first corner to finish.
@@ -82,13 +75,47 @@ Where the brief is silent, the page goes by these:
 - In marking, each object earns its fit (the same share as for duplicates, from 40% up), less a
   quarter for the wrong class and a quarter for being wrongly in front. A missed or an extra object
   earns nothing, and the score is the average.
+- When two outlines fit one object equally, to a tenth, the one in front is marked, and the other is
+  extra.
 - A pair that's the wrong way round is charged for, and gets its remark, only if your statements put
   it that way, directly or through a chain, or if Second look lists it, as a question of order or as
   a likely duplicate.
-- An unfinished outline stays with its scene until you finish it, or press **Cancel** or Escape
+- An unfinished outline stays with its picture until you finish it, or press **Cancel** or Escape
   while drawing it. It isn't saved, so the browser asks before you leave.
-- Undo starts afresh when you change scenes or reload, or when another tab saves. It doesn't bring
+- Undo starts afresh when you change pictures or reload, or when another tab saves. It doesn't bring
   back a canceled outline.
+
+### Photos
+
+- **Add photos** takes PNG and JPEG files, chosen or dropped, and opens the first that it accepts.
+  They stay in the browser, and are listed apart from the scenes.
+- A photo is labelled in its own pixels, and a JPEG that's marked as turned is labelled upright.
+  Every rule of the scenes holds on it, and no corner, box or mask reaches outside it. Only **Check
+  my work** is missing.
+- A file is refused, by name and with the reason, if it isn't a readable PNG or JPEG, has a side over
+  4096 pixels, or can't be stored. The others are still added.
+- A photo is known by its file name. The same name and bytes open it again, and the same name with
+  other bytes is refused.
+- **Remove** asks first, and then deletes the photo and its labels for good.
+- Labels are only ever shown or exported with the picture that they were drawn on, even with two tabs
+  open. A photo keeps one image id, which no other picture in this browser has ever had.
+- Photos and scenes never share an export.
+
+### Classes
+
+- You can add classes, and rename those that you added. They take ids from 10 up, are offered on
+  every picture, and are never deleted. The first nine keep their names, ids and keys.
+- A name is trimmed, and has 1 to 40 characters. It's refused if, ignoring case, it's another class's
+  or "unnamed".
+- Adding or renaming a class never changes which class an object has, or any class's id. Undo covers
+  neither.
+
+### Crowded pictures
+
+- Pointing at an item in Second look, or focusing one of its buttons, makes just its objects stand
+  out, with no other overlap amber.
+- No tag covers another. One that would shrinks to its number, or else is left out. The selected
+  object's name comes first.
 
 ## Exports
 
