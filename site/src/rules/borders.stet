@@ -1,5 +1,5 @@
 // Turns a mask back into outlines, which follow the edges of its pixels exactly.
-import ./geometry { Point, X, height }
+import ./geometry { Point, X }
 import ./mask { Mask }
 import ./outline { Outline }
 import ./row { Row }
@@ -15,7 +15,7 @@ type Edges = List<List<Edge>>
 pub fn rings(shape: Mask) -> List<Outline> {
   var edges = edges_of(shape)
   var found = List<Outline>()
-  for y in 0..=height {
+  for y in 0..edges.size {
     while not edges[y].is_empty() {
       start = Point { x: edges[y][0].from_x, y }
       found.push(only_turns(follow(edit edges, start)))
@@ -26,7 +26,7 @@ pub fn rings(shape: Mask) -> List<Outline> {
 }
 
 fn edges_of(shape: Mask) -> Edges {
-  var edges = List.filled(height + 1, List<Edge>())
+  var edges = List.filled(shape.rows.size + 1, List<Edge>())
   for y, row in shape.rows {
     if row.is_empty() { continue }
     for span in exposed(shape, y, y - 1).spans { join(edit edges, span.from, y, span.to, y) }

@@ -1,17 +1,18 @@
 // A set of pixels, such as the whole of an object or the part of it that can be seen.
-import ./geometry { Bounds, height, width }
+import ./geometry { Bounds, Y, height, width }
 import ./row { Row }
 
-pub data Mask { rows: List<Row> } where rows.size == height
+// The rows begin at the top of the picture, and needn't go on below the last pixel.
+pub data Mask { rows: List<Row> } where rows.size <= height
 
-pub fn Mask.new() -> Mask { Mask { rows: List.filled(height, Row()) } }
+pub fn Mask.new(rows: Y = 0) -> Mask { Mask { rows: List.filled(rows, Row()) } }
 
-pub fn Mask.has(self, x: Int, y: Int) -> Bool { 0 <= y < height and @rows[y].has(x) }
+pub fn Mask.has(self, x: Int, y: Int) -> Bool { 0 <= y < @rows.size and @rows[y].has(x) }
 
 pub spec fn Mask.pixel_count(self) -> Int {
   opaque
 
-  range_list(0, height).sum(y => range_list(0, width).count(x => @has(x, y)))
+  range_list(0, @rows.size).sum(y => range_list(0, width).count(x => @has(x, y)))
 }
 
 pub fn Mask.area(self) -> Int {
@@ -23,7 +24,7 @@ pub fn Mask.area(self) -> Int {
 pub fn Mask.remove(edit self, other: Mask) {
   claim every x: Int, y: Int { @has(x, y) == ((old self).has(x, y) and not other.has(x, y)) }
 
-  for y in 0..height { @rows[y].remove(other.rows[y]) }
+  for y in 0..min(@rows.size, other.rows.size) { @rows[y].remove(other.rows[y]) }
 }
 
 pub spec fn Mask.shared_count(self, other: Mask) -> Int {
@@ -33,7 +34,8 @@ pub spec fn Mask.shared_count(self, other: Mask) -> Int {
     any x: Int, y: Int { @has(x, y) and other.has(x, y) }
   }
 
-  range_list(0, height).sum(y => range_list(0, width).count(x => @has(x, y) and other.has(x, y)))
+  range_list(0, min(@rows.size, other.rows.size))
+    .sum(y => range_list(0, width).count(x => @has(x, y) and other.has(x, y)))
 }
 
 pub proof fn sharing_is_mutual(one: Mask, other: Mask) {
@@ -44,7 +46,8 @@ pub fn Mask.shared_with(self, other: Mask) -> Mask {
   claim result.pixel_count() == @shared_count(other)
   claim every x: Int, y: Int { result.has(x, y) == (@has(x, y) and other.has(x, y)) }
 
-  Mask { rows: List.filled_by(height, y => @rows[y].shared_with(other.rows[y])) }
+  count = min(@rows.size, other.rows.size)
+  Mask { rows: List.filled_by(count, y => @rows[y].shared_with(other.rows[y])) }
 }
 
 // The tight box: it holds every pixel, and each of its four sides touches one.

@@ -15,3 +15,12 @@ test "a tight box reaches the farthest pixel on each side" {
 test "an empty mask has no area and no box" {
   expect Mask().area() == 0 and Mask().bounds() is none
 }
+
+test "masks of different heights meet only in the rows that both have" {
+  (short, tall) = (sketch("##"), sketch(".## .## .##"))
+  expect short.shared_with(tall) == sketch(".#") and tall.shared_with(short) == sketch(".#")
+  var top = copy short, rest = copy tall
+  top.remove(tall)
+  rest.remove(short)
+  expect top == sketch("#") and rest == sketch("..# .## .##")
+}

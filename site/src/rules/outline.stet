@@ -46,14 +46,15 @@ pub fn Outline.fill(self) -> Mask {
   claim every x: Int, y: Int { result.has(x, y) == @encloses(x, y) }
   claim never panics
 
-  var crossings = List.filled(height, List<X>())
+  bottom = @extent().bottom
+  var crossings = List.filled(bottom, List<X>())
   for corner in 0..@corners.size {
-    invariant every y in 0..height {
+    invariant every y in 0..bottom {
       every x: Int { up_to(x, crossings[y]) == @sides_to_left(corner, x, y) }
     }
 
     // An outline that began above a row is above it again after an even number of crossings.
-    invariant every y in 0..height {
+    invariant every y in 0..bottom {
       (crossings[y].size % 2 == 0)
         == ((@corners[0].y <= y) == (@corners[corner % @corners.size].y <= y))
     }
@@ -66,9 +67,9 @@ pub fn Outline.fill(self) -> Mask {
 }
 
 fn add_side(edit crossings: List<List<X>>, from: Point, to: Point) {
-  proved require crossings.size == height
-  claim crossings.size == height
-  claim every y in 0..height { gains_side(from, to, y, (old crossings)[y], crossings[y]) }
+  proved require from.y <= crossings.size and to.y <= crossings.size
+  claim crossings.size == (old crossings).size
+  claim every y in 0..crossings.size { gains_side(from, to, y, (old crossings)[y], crossings[y]) }
 
   (upper, lower) = if from.y < to.y { (from, to) } else { (to, from) }
   for y in upper.y..lower.y { crossings[y].push(first_pixel_past(upper, lower, y)) }
@@ -112,6 +113,10 @@ fn between_pairs(crossings: [X]) -> Row {
 
 // The box round the corners. At a sharp tip it can be larger than the tight box of the pixels.
 pub fn Outline.extent(self) -> Bounds {
+  claim every corner in @corners {
+    result.left <= corner.x <= result.right and result.top <= corner.y <= result.bottom
+  }
+
   claim every x: Int, y: Int {
     if @encloses(x, y) { result.has(x, y) }
   }

@@ -1,7 +1,7 @@
 import ./sketches { Doodle, polygon, rectangle, sketch, small }
 
 expect rectangle(1, 1, 4, 3).fill() == sketch(".... .### .###")
-expect polygon([(0, 0), (3, 3), (6, 6)]).fill() == Mask()
+expect polygon([(0, 0), (3, 3), (6, 6)]).fill() == Mask(6)
 expect rectangle(0, 0, width, height).fill().area() == 576_000
 
 test "two triangles that share a side share no pixel, and leave no gap" {

@@ -1,5 +1,4 @@
 // Splits a mask into the pieces that don't touch.
-import ./geometry { height }
 import ./mask { Mask }
 
 part proofs/pieces
@@ -128,7 +127,7 @@ fn add_neighbors(whole: Mask, y: Int, at: Int, beside: Int, edit waiting: List<(
         or (row == beside and spans_touch(whole, y, at, row, other)))
   }
 
-  if not 0 <= beside < height { return }
+  if not 0 <= beside < whole.rows.size { return }
   span = whole.rows[y].spans[at]
   for other_at, other in whole.rows[beside].spans {
     invariant every row: Int, done: Int {
@@ -143,11 +142,12 @@ fn add_neighbors(whole: Mask, y: Int, at: Int, beside: Int, edit waiting: List<(
 
 fn gather(whole: Mask, piece_of: Numbers, count: Size) -> List<Mask> {
   proved require fits(whole, piece_of)
-  claim result.size == count and are_gathered_before(whole, piece_of, result, height, 0)
+  claim result.size == count and are_gathered_before(whole, piece_of, result, whole.rows.size, 0)
 
-  var pieces = List.filled_by(count, _ => Mask())
+  var pieces = List.filled_by(count, _ => Mask(whole.rows.size))
   for y, row in whole.rows {
     for at, span in row.spans {
+      invariant pieces.all(piece => piece.rows.size == whole.rows.size)
       invariant pieces.size == count and are_gathered_before(whole, piece_of, pieces, y, at)
 
       piece = piece_of[y][at] else panic("every span has been numbered")

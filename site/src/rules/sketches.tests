@@ -6,8 +6,9 @@ import ./row { Span }
 
 // A mask drawn in text, where "#" is a pixel and a space ends a row.
 pub fn sketch(drawing: Str) -> Mask {
-  var drawn = Mask()
-  for y, line in drawing.words().list() {
+  lines = drawing.words().list()
+  var drawn = Mask(lines.size)
+  for y, line in lines {
     for x in 0..line.size {
       if line[x] == '#' { drawn.rows[y].append(Span { from: x, to: x + 1 }) }
     }
@@ -36,7 +37,7 @@ pub fn Doodle.outline(self) -> Outline {
 
 // Any pattern of eight pixels by eight.
 pub fn speckles(bits: u64) -> Mask {
-  var drawn = Mask()
+  var drawn = Mask(8)
   for at in 0..64 {
     if (bits >> at) & 1 == 1 {
       drawn.rows[at / 8].append(Span { from: at % 8, to: at % 8 + 1 })

@@ -3,7 +3,7 @@
 part of pieces
 
 spec fn is_span(whole: Mask, y: Int, at: Int) -> Bool {
-  0 <= y < height and 0 <= at < whole.rows[y].spans.size
+  0 <= y < whole.rows.size and 0 <= at < whole.rows[y].spans.size
 }
 
 spec fn span_has(whole: Mask, y: Int, at: Int, x: Int) -> Bool {
@@ -25,7 +25,8 @@ spec fn spans_are_joined(whole: Mask, y: Int, at: Int, row: Int, other: Int) -> 
 }
 
 spec fn fits(whole: Mask, numbers: Numbers) -> Bool {
-  numbers.size == height and every y in 0..height { numbers[y].size == whole.rows[y].spans.size }
+  numbers.size == whole.rows.size
+    and every y in 0..whole.rows.size { numbers[y].size == whole.rows[y].spans.size }
 }
 
 spec fn number(numbers: Numbers, y: Int, at: Int) -> Int? {
@@ -111,7 +112,7 @@ spec fn span_at(whole: Mask, x: Int, y: Int) -> Int {
     if span_has(whole, y, at, x) { result == at }
   }
 
-  if not 0 <= y < height { return -1 }
+  if not 0 <= y < whole.rows.size { return -1 }
   whole.rows[y].spans.find_where(span => span.from <= x < span.to) else -1
 }
 
@@ -160,8 +161,9 @@ proof fn flood_adds_a_piece(
 }
 
 proof fn numbers_give_pieces(whole: Mask, numbers: Numbers, pieces: [Mask]) {
-  require is_numbering(whole, numbers, pieces.size), are_numbered_before(whole, numbers, height, 0)
-  require are_gathered_before(whole, numbers, pieces, height, 0)
+  require is_numbering(whole, numbers, pieces.size),
+    are_numbered_before(whole, numbers, whole.rows.size, 0)
+  require are_gathered_before(whole, numbers, pieces, whole.rows.size, 0)
   claim add_up(pieces, whole)
   claim are_apart(pieces)
   claim every piece in pieces { is_one_piece(piece, whole) }
@@ -193,7 +195,8 @@ spec fn are_numbered_rightly(whole: Mask, numbers: Numbers, a: Pixel, b: Pixel) 
 }
 
 proof fn pixels_follow_spans(whole: Mask, numbers: Numbers, count: Int, a: Pixel, b: Pixel) {
-  require is_numbering(whole, numbers, count), are_numbered_before(whole, numbers, height, 0)
+  require is_numbering(whole, numbers, count),
+    are_numbered_before(whole, numbers, whole.rows.size, 0)
   require whole.has(a.x, a.y), whole.has(b.x, b.y)
   claim are_numbered_rightly(whole, numbers, a, b)
 
