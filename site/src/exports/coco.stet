@@ -1,13 +1,15 @@
 // Labels as JSON, laid out as in the COCO dataset. COCO's own fields describe the visible part of
 // an object, and the others are this page's. README.md lists them.
 import json { Json }
-import ../rules/geometry { Bounds, height, width }
+import ../rules/geometry { Bounds, Dimensions }
 import ../rules/mask { Mask, is_tight }
 import ../rules/measures
 import ../rules/order { Id, Link }
 import ../rules/outline { Outline }
 import ../rules/product { Product }
-import ../rules/survey { Percent, is_rounded, shown_by_one, shows_pixel }
+import ../rules/survey {
+  Percent, is_rounded, shape_stays_inside, shown_by_one, shows_pixel, stays_inside,
+}
 import ./sheet { Entry, Sheet, no_class, picture_name }
 
 pub data Dataset { images: List<Image>, categories: List<Category>, annotations: List<Annotation> }
@@ -45,8 +47,7 @@ pub fn write(sheets: [Sheet]) -> Text {
       and are_annotations_of(dataset.annotations, sheets)
   }
 
-  images =
-    sheets.map(it => Image { id: it.number, file_name: picture_name(it.number), width, height })
+  images = sheets.map(image_of)
   annotations = annotate_all(sheets)
   var categories =
     Product.all.map(product => Category { id: category_of(product), name: product.name })
@@ -55,6 +56,11 @@ pub fn write(sheets: [Sheet]) -> Text {
   }
 
   json.encode(Dataset { images, categories, annotations })
+}
+
+fn image_of(sheet: Sheet) -> Image {
+  Dimensions { width, height } = sheet.labels.size
+  Image { id: sheet.number, file_name: picture_name(sheet.number), width, height }
 }
 
 // There's one annotation for each object of each sheet, and no two have the same id.
@@ -85,8 +91,8 @@ spec fn Annotation.describes(self, sheet: Sheet, entry: Entry) -> Bool {
     and sheet.labels.objects.get(@object) is some(object)
     and @category_id == (if object.product is some(product) { Int(product) + 1 } else { 0 })
     and lists_corners(@whole_outline, object.outline)
-    and gives_back(@whole_segmentation, whole)
-    and gives_back(@segmentation, visible)
+    and gives_back(@whole_segmentation, whole, sheet.labels.size)
+    and gives_back(@segmentation, visible, sheet.labels.size)
     and @whole_area == whole.pixel_count()
     and @area == visible.pixel_count()
     and is_rounded(@hidden_percent, @whole_area - @area, @whole_area)
@@ -122,9 +128,10 @@ pub proof fn no_pixel_is_exported_twice(
 ) {
   require any entry in sheet.entries { one.describes(sheet, entry) }
   require any entry in sheet.entries { other.describes(sheet, entry) }
-  require 0 <= x < width, 0 <= y < height
-  claim if is_in(one.segmentation.counts, x * height + y)
-      and is_in(other.segmentation.counts, x * height + y) {
+  require 0 <= x < sheet.labels.size.width, 0 <= y < sheet.labels.size.height
+
+  spec position = x * sheet.labels.size.height + y
+  claim if is_in(one.segmentation.counts, position) and is_in(other.segmentation.counts, position) {
     one.object == other.object
   }
 
@@ -136,8 +143,8 @@ pub proof fn no_pixel_is_exported_twice(
 // The visible mask in a file has just the pixels that the labels leave showing.
 proof fn reads_as_labelled(sheet: Sheet, annotation: Annotation, x: Int, y: Int) {
   require any entry in sheet.entries { annotation.describes(sheet, entry) }
-  require 0 <= x < width, 0 <= y < height
-  claim is_in(annotation.segmentation.counts, x * height + y)
+  require 0 <= x < sheet.labels.size.width, 0 <= y < sheet.labels.size.height
+  claim is_in(annotation.segmentation.counts, x * sheet.labels.size.height + y)
     == shows_pixel(sheet.labels, annotation.object, x, y)
 }
 
@@ -166,6 +173,7 @@ fn annotate(id: Int, sheet: Sheet, entry: Entry) -> Annotation {
   proved require entry.is_true_to(sheet.labels)
   claim result.id == id and result.describes(sheet, entry)
 
+  proof shape_stays_inside(entry.shape, sheet.labels)
   figures = entry.figures
   Annotation {
     id,
@@ -182,8 +190,8 @@ fn annotate(id: Int, sheet: Sheet, entry: Entry) -> Annotation {
     area: figures.visible_area,
     bbox: bbox(figures.visible_box),
     visible_pieces: figures.pieces.map(describe_piece),
-    segmentation: run_lengths(entry.shape.visible),
-    whole_segmentation: run_lengths(entry.shape.whole),
+    segmentation: run_lengths(entry.shape.visible, sheet.labels.size),
+    whole_segmentation: run_lengths(entry.shape.whole, sheet.labels.size),
   }
 }
 
@@ -204,7 +212,8 @@ fn flat(outline: Outline) -> List<Int> {
 }
 
 // COCO goes down each column in turn, and counts the pixels that are out, then in, then out again.
-spec fn gives_back(runs: RunLengths, pixels: Mask) -> Bool {
+spec fn gives_back(runs: RunLengths, pixels: Mask, size: Dimensions) -> Bool {
+  (width, height) = (Int(size.width), Int(size.height))
   runs.size == [height, width]
     and runs.counts.all(count => count >= 0)
     and runs.counts.sum() == width * height
@@ -221,16 +230,18 @@ spec fn is_in(counts: [Int], position: Int) -> Bool {
   position < counts.sum() and counts.size % 2 == 0
 }
 
-fn run_lengths(pixels: Mask) -> RunLengths {
-  claim gives_back(result, pixels)
+fn run_lengths(pixels: Mask, size: Dimensions) -> RunLengths {
+  proved require stays_inside(pixels, size)
+  claim gives_back(result, pixels, size)
 
+  (width, height) = (Int(size.width), Int(size.height))
   var counts = List<Int>(), counted = 0
   box = pixels.bounds() else Bounds { left: 0, top: 0, right: 0, bottom: 0 }
   for x in box.left..box.right {
-    invariant is_counted_to(x * height, counts, counted, pixels)
+    invariant is_counted_to(x * height, counts, counted, pixels, size)
 
     for y in box.top..box.bottom {
-      invariant is_counted_to(x * height + y, counts, counted, pixels)
+      invariant is_counted_to(x * height + y, counts, counted, pixels, size)
 
       if not pixels.has(x, y) { continue }
       position = x * height + y
@@ -260,7 +271,14 @@ fn add_pixel(edit counts: List<Int>, gap: Int) {
   }
 }
 
-spec fn is_counted_to(end: Int, counts: [Int], counted: Int, pixels: Mask) -> Bool {
+spec fn is_counted_to(
+  end: Int,
+  counts: [Int],
+  counted: Int,
+  pixels: Mask,
+  size: Dimensions,
+) -> Bool {
+  (width, height) = (Int(size.width), Int(size.height))
   counts.size % 2 == 0
     and counts.all(count => count >= 0)
     and counts.sum() == counted

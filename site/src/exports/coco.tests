@@ -1,9 +1,10 @@
+import ../rules/geometry { scene_size }
 import ../rules/labels { Labels, Object }
 import ../rules/sketches { Doodle, rectangle, sketch }
 
-expect run_lengths(Mask()) == RunLengths { size: [600, 960], counts: [576_000] }
-expect run_lengths(sketch("#. ##")).counts == [0, 2, 599, 1, 575_398]
-expect run_lengths(rectangle(958, 0, 960, 600).fill()).counts == [574_800, 1200]
+expect run_lengths(Mask(), scene_size) == RunLengths { size: [600, 960], counts: [576_000] }
+expect run_lengths(sketch("#. ##"), scene_size).counts == [0, 2, 599, 1, 575_398]
+expect run_lengths(rectangle(958, 0, 960, 600).fill(), scene_size).counts == [574_800, 1200]
 
 test "an object in two pieces is one annotation, with both its shapes" {
   var labels = Labels()
@@ -36,7 +37,7 @@ test "an object in two pieces is one annotation, with both its shapes" {
       Piece { area: 2, bbox: [1, 2, 1, 2], outlines: [[1, 2, 2, 2, 2, 4, 1, 4]] },
     ],
     segmentation: RunLengths { size: [600, 960], counts: [602, 2, 1798, 2, 598, 2, 572_996] },
-    whole_segmentation: run_lengths(rectangle(1, 2, 7, 4).fill()),
+    whole_segmentation: run_lengths(rectangle(1, 2, 7, 4).fill(), scene_size),
   }
 }
 
@@ -124,4 +125,38 @@ test "in the file, each outlined pixel is visible for just one object" (
   }
 
   expect seen.size == outlined.size and Set.of(seen) == outlined
+}
+
+type Few = Int where 1 <= it <= 12
+
+test "run lengths give back each pixel of a picture of any shape" (
+  doodle: Doodle,
+  width: Few,
+  height: Few,
+) {
+  size = Dimensions { width, height }
+  corners = doodle.corners.map(((x, y)) => size.nearest(F64(x), F64(y)))
+  pixels = Outline { corners }.fill()
+  runs = run_lengths(pixels, size)
+  expect runs.size == [height, width] and runs.counts.sum() == width * height
+  expect decoded(runs)
+    == List.filled_by(width * height, at => at).filter(at => pixels.has(at / height, at % height))
+}
+
+test "a large picture is written at its own size" {
+  var labels = Labels(Dimensions { width: 4000, height: 3000 })
+  baguette = labels.add(Object { outline: rectangle(1000, 2000, 3800, 2400), product: :baguette })
+  bottle = labels.add(Object { outline: rectangle(2000, 1500, 2400, 3000), product: :bottle })
+  labels.put_behind(baguette, bottle)
+  dataset = json.decode<Dataset>(write([Sheet(1, labels)]))
+  expect (dataset.images[0].width, dataset.images[0].height) == (4000, 3000)
+
+  [back, front] = dataset.annotations else panic("there are two objects")
+  expect back.whole_area == 1_120_000 and back.hidden_percent == 14.3
+  expect back.visible_pieces.map(piece => piece.area) == [560_000, 400_000]
+  for runs in [back.segmentation, back.whole_segmentation] {
+    expect runs.size == [3000, 4000] and runs.counts[..3] == [3_002_000, 400, 2600]
+  }
+
+  expect front.bbox == [2000, 1500, 400, 1500]
 }

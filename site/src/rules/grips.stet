@@ -1,5 +1,5 @@
 // The places by which an outline can be dragged.
-import ./geometry { Point }
+import ./geometry { Dimensions, Point }
 import ./outline { Outline, fewest_corners }
 
 // Dragging the middle of a side makes a new corner there.
@@ -26,12 +26,14 @@ pub fn middle_of_side(outline: Outline, at: Size) -> Point {
   Point { x: (from.x + to.x) / 2, y: (from.y + to.y) / 2 }
 }
 
-pub fn dragged(outline: Outline, grip: Grip, from: Point, to: Point) -> Outline {
+pub fn dragged(outline: Outline, grip: Grip, from: Point, to: Point, size: Dimensions) -> Outline {
+  claim if outline.fits(size) and size.holds(to) { result.fits(size) }
+
   var corners = outline.corners
   match grip {
     :corner(at) => corners[at] = to
     :side(at) => corners.insert(at + 1, to)
-    :body => return outline.moved(to.x - from.x, to.y - from.y)
+    :body => return outline.moved(to.x - from.x, to.y - from.y, size)
   }
 
   Outline { corners }

@@ -1,5 +1,6 @@
 // All that a labeller has said about one picture.
 import json { Json }
+import ./geometry { Dimensions, scene_size }
 import ./order { Id, Link, Order, WouldLoop, leads }
 import ./outline { Outline }
 import ./product { Product }
@@ -15,11 +16,14 @@ pub type Labels {
   // Pairs that look like duplicates, but that someone has checked.
   distinct: List<(Id, Id)>,
   next_id: Id,
+  // Labels that were saved before there were photos are all of scenes.
+  pub readonly size: Dimensions = scene_size,
 }
   // allow(slow-guard): This is tested as labels are loaded, and a scene has a few dozen objects.
   claim every id, _ in @objects { id < @next_id and @order.front_to_back.has(id) }
   claim every id in @order.front_to_back { @objects.has(id) }
-  claim every method { spares_statements(old self, self) }
+  claim every _, object in @objects { object.outline.fits(@size) }
+  claim every method { spares_statements(old self, self) and @size == old @size }
 
 // No change, including one that's added later, costs more than one statement about the objects that
 // are still there.
@@ -39,8 +43,8 @@ spec fn is_lost(link: Link, labels: Labels) -> Bool {
 
 pub Labels is Json
 
-pub fn Labels.new() -> Labels {
-  Labels { objects: Map(), order: Order(), distinct: [], next_id: 1 }
+pub fn Labels.new(size: Dimensions = scene_size) -> Labels {
+  Labels { objects: Map(), order: Order(), distinct: [], next_id: 1, size }
 }
 
 // What the page calls an object, such as "Can 3".
@@ -55,6 +59,7 @@ pub fn Labels.have_same_class(self, one: Id, other: Id) -> Bool {
 }
 
 pub fn Labels.add(edit self, object: Object) -> Id {
+  require object.outline.fits(@size)
   claim fails == (object.outline.fill().area() == 0)
   claim if fails { identical(self, old self) }
   claim if succeeds {
@@ -92,7 +97,7 @@ pub fn Labels.remove(edit self, id: Id) {
 }
 
 pub fn Labels.reshape(edit self, id: Id, outline: Outline) {
-  require @objects.has(id)
+  require @objects.has(id), outline.fits(@size)
   claim fails == (outline != (old @objects)[id].outline and outline.fill().area() == 0)
   claim if fails { identical(self, old self) }
   claim if succeeds { @objects.get(id) == Object { ..(old @objects)[id], outline } }

@@ -102,3 +102,21 @@ test "nor if an object is listed twice or not at all, or its number could be giv
   )
   expect json.try_decode<Labels>(saved.replace(right, wrong)) is none
 }
+
+test "nor if a corner is outside their own picture" {
+  var labels = Labels(Dimensions { width: 300, height: 500 })
+  _ = labels.add(Object { outline: rectangle(200, 400, 300, 500) })
+  saved = json.encode(labels)
+  expect json.try_decode<Labels>(saved) == labels
+  (right, wrong) = each((`"x":300`, `"x":301`), (`"y":500`, `"y":501`))
+  expect json.try_decode<Labels>(saved.replace(right, wrong)) is none
+}
+
+test "labels that were saved before there were photos have a scene's size" {
+  saved = `{"objects":[[1,{"outline":{"corners":[{"x":0,"y":0},{"x":960,"y":0},{"x":960,"y":600}]},`
+    + `"product":"jar"}]],"order":{"front_to_back":[1],"links":[]},"distinct":[],"next_id":2}`
+  var labels = Labels(Dimensions { width: 960, height: 600 })
+  _ = labels.add(Object { outline: polygon([(0, 0), (960, 0), (960, 600)]), product: :jar })
+  expect json.try_decode<Labels>(saved) == labels
+  expect json.try_decode<Labels>(saved.replace("600", "601")) is none
+}

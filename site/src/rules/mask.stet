@@ -1,9 +1,9 @@
 // A set of pixels, such as the whole of an object or the part of it that can be seen.
-import ./geometry { Bounds, Y, height, width }
+import ./geometry { Bounds, Y, longest_side }
 import ./row { Row }
 
 // The rows begin at the top of the picture, and needn't go on below the last pixel.
-pub data Mask { rows: List<Row> } where rows.size <= height
+pub data Mask { rows: List<Row> } where rows.size <= longest_side
 
 pub fn Mask.new(rows: Y = 0) -> Mask { Mask { rows: List.filled(rows, Row()) } }
 
@@ -12,7 +12,7 @@ pub fn Mask.has(self, x: Int, y: Int) -> Bool { 0 <= y < @rows.size and @rows[y]
 pub spec fn Mask.pixel_count(self) -> Int {
   opaque
 
-  range_list(0, @rows.size).sum(y => range_list(0, width).count(x => @has(x, y)))
+  range_list(0, @rows.size).sum(y => range_list(0, longest_side).count(x => @has(x, y)))
 }
 
 pub fn Mask.area(self) -> Int {
@@ -35,7 +35,7 @@ pub spec fn Mask.shared_count(self, other: Mask) -> Int {
   }
 
   range_list(0, min(@rows.size, other.rows.size))
-    .sum(y => range_list(0, width).count(x => @has(x, y) and other.has(x, y)))
+    .sum(y => range_list(0, longest_side).count(x => @has(x, y) and other.has(x, y)))
 }
 
 pub proof fn sharing_is_mutual(one: Mask, other: Mask) {
@@ -77,15 +77,17 @@ pub fn Mask.bounds(self) -> Bounds? {
   found
 }
 
-pub spec fn is_tight(bounds: Bounds?, mask: Mask) -> Bool { is_tight_above(height, bounds, mask) }
+pub spec fn is_tight(bounds: Bounds?, mask: Mask) -> Bool {
+  is_tight_above(longest_side, bounds, mask)
+}
 
 spec fn is_tight_above(end: Int, bounds: Bounds?, mask: Mask) -> Bool {
   box = bounds else return every x: Int, y: Int { y >= end or not mask.has(x, y) }
   (every x: Int, y: Int {
     if y < end and mask.has(x, y) { box.has(x, y) }
   })
-    and (any y in 0..height { mask.has(box.left, y) })
-    and (any y in 0..height { mask.has(box.right - 1, y) })
-    and (any x in 0..width { mask.has(x, box.top) })
-    and (any x in 0..width { mask.has(x, box.bottom - 1) })
+    and (any y in 0..longest_side { mask.has(box.left, y) })
+    and (any y in 0..longest_side { mask.has(box.right - 1, y) })
+    and (any x in 0..longest_side { mask.has(x, box.top) })
+    and (any x in 0..longest_side { mask.has(x, box.bottom - 1) })
 }

@@ -1,5 +1,5 @@
 // The polygon that's drawn round an object, and the pixels that it encloses.
-import ./geometry { Bounds, Point, X, height, width }
+import ./geometry { Bounds, Dimensions, Point, X }
 import ./mask { Mask }
 import ./row { Row, Span }
 
@@ -133,10 +133,15 @@ pub fn Outline.extent(self) -> Bounds {
   box
 }
 
+pub fn Outline.fits(self, size: Dimensions) -> Bool { @corners.all(corner => size.holds(corner)) }
+
 // Slides the outline as far as the picture's edges allow.
-pub fn Outline.moved(self, dx: Int, dy: Int) -> Outline {
+pub fn Outline.moved(self, dx: Int, dy: Int, size: Dimensions) -> Outline {
+  require @fits(size)
+  claim result.fits(size)
+
   box = @extent()
-  across = dx.clamp(-box.left, width - box.right)
-  down = dy.clamp(-box.top, height - box.bottom)
+  across = dx.clamp(-box.left, size.width - box.right)
+  down = dy.clamp(-box.top, size.height - box.bottom)
   Outline { corners: @corners.map(corner => Point { x: corner.x + across, y: corner.y + down }) }
 }

@@ -1,3 +1,4 @@
+import ./geometry { scene_size }
 import ./labels { Object }
 import ./outline { Outline }
 import ./product { Product }
@@ -68,7 +69,7 @@ test "an outline is a likely duplicate from 90% inside another of its class, in 
   (large, little) = (rectangle(100, 100, 400, 400), rectangle(310, 100, 410, 200))
   expect evidence_for((:box, large), (:box, little)) == [:inside(90.0, 2, 1)]
   expect evidence_for((:box, little), (:box, large)) == [:inside(90.0, 1, 2)]
-  expect evidence_for((:box, large), (:box, little.moved(1, 0))).is_empty()
+  expect evidence_for((:box, large), (:box, little.moved(1, 0, scene_size))).is_empty()
 }
 
 test "lying inside doesn't count if the classes differ, or if either is unnamed" {

@@ -1,6 +1,6 @@
 // A set of pixels in one row of a picture. It's kept as runs, so that what's visible can be worked
 // out again at every move of a drag.
-import ./geometry { X, width }
+import ./geometry { X, longest_side }
 
 // The pixels from `from` up to but not including `to`.
 pub data Span { from: X, to: X } where from < to
@@ -73,15 +73,15 @@ fn cut(spans: [Span], hole: Span) -> List<Span> {
 }
 
 pub fn Row.area(self) -> Int {
-  claim result == range_list(0, width).count(x => @has(x))
+  claim result == range_list(0, longest_side).count(x => @has(x))
 
-  proof counts_pixels(@spans, width)
+  proof counts_pixels(@spans, longest_side)
   @spans.sum(span => span.to - span.from)
 }
 
 // Spans that are in order share no pixel, so adding up their lengths counts each pixel once.
 proof fn counts_pixels(spans: [Span], end: Int) {
-  require are_in_order(spans), 0 <= end <= width, spans.all(span => span.to <= end)
+  require are_in_order(spans), 0 <= end <= longest_side, spans.all(span => span.to <= end)
   claim spans.sum(span => span.to - span.from) == range_list(0, end).count(x => covers(spans, x))
 
   if spans.last() is some(last) {

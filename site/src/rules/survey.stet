@@ -1,4 +1,5 @@
 // Works out what can be seen of each object.
+import ./geometry { Dimensions }
 import ./labels { Labels }
 import ./mask { Mask }
 import ./order { Id }
@@ -27,6 +28,23 @@ pub spec fn Shape.is_true_to(self, labels: Labels) -> Bool {
   every x: Int, y: Int {
     @whole.has(x, y) == has_pixel(labels, @id, x, y)
       and @visible.has(x, y) == shows_pixel(labels, @id, x, y)
+  }
+}
+
+pub spec fn stays_inside(pixels: Mask, size: Dimensions) -> Bool {
+  every x: Int, y: Int {
+    if pixels.has(x, y) { 0 <= x < size.width and 0 <= y < size.height }
+  }
+}
+
+// No mask reaches outside its own picture.
+pub proof fn shape_stays_inside(shape: Shape, labels: Labels) {
+  require shape.is_true_to(labels)
+  claim stays_inside(shape.whole, labels.size) and stays_inside(shape.visible, labels.size)
+
+  if labels.objects.get(shape.id) is some(object) {
+    box = object.outline.extent()
+    prove box.right <= labels.size.width and box.bottom <= labels.size.height
   }
 }
 

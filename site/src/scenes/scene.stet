@@ -1,11 +1,14 @@
 // A picture of shelves. The page draws it, and so knows the true shape of everything in it.
 import math { tau }
-import ../rules/geometry { Point, height, width }
+import ../rules/geometry { scene_size }
 import ../rules/labels { Labels, Object }
 import ../rules/outline { Outline }
 import ../rules/product { Product }
 import ./goods
 import ./paint { Mark, block, cream, hsl, oval, shade }
+
+pub const width: Int = scene_size.width
+pub const height: Int = scene_size.height
 
 // `x` and `y` are where the middle of its base is, and it's turned about there by `degrees`.
 pub data Item { product: Product, hue: Int, x: F64, y: F64, scale: F64, degrees: F64 = 0.0 }
@@ -21,7 +24,7 @@ fn Item.offsets(self) -> List<(F64, F64)> {
 
 // An item is painted inside exactly this outline.
 pub fn Item.outline(self) -> Outline {
-  Outline { corners: @offsets().map(((dx, dy)) => Point.nearest(@x + dx, @y + dy)) }
+  Outline { corners: @offsets().map(((dx, dy)) => scene_size.nearest(@x + dx, @y + dy)) }
 }
 
 // Lifts a tilted item until its lowest corner rests on the shelf, and keeps it off the side walls.

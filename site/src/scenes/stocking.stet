@@ -1,12 +1,11 @@
 // Fills shelves at random, in the same way each time for a scene's number. Saved labels belong to
 // these pictures, so a change here or to a silhouette would leave people's outlines out of place.
 import random { Rng }
-import ../rules/geometry { width }
 import ../rules/mask { Mask }
 import ../rules/product { Product }
 import ../rules/survey { likeness }
 import ./example
-import ./scene { Item, Scene }
+import ./scene { Item, Scene, width }
 
 // `per_row` is how many items stand side by side, and `tilt` is the most that one leans, in
 // degrees.

@@ -1,7 +1,8 @@
 // Which part of the picture is in its frame.
 import extra/gestures { Motion }
 import extra/zoomable/zoom { Extent, Zoom, drawn_at, point_at }
-import ../rules/geometry { Point, height, width }
+import ../rules/geometry { Point, scene_size }
+import ../scenes/scene { height, width }
 
 pub const closest = 8.0
 const margin = 60.0
@@ -10,7 +11,7 @@ var framing = Zoom()
 
 pub live scale = @framing.scale
 
-pub live middle = Point.nearest(@framing.x * F64(width), @framing.y * F64(height))
+pub live middle = scene_size.nearest(@framing.x * F64(width), @framing.y * F64(height))
 
 pub live view_box = {
   (across, down) = (F64(width) / @scale, F64(height) / @scale)
@@ -23,7 +24,7 @@ fn filled(pixels: F64) -> Extent { Extent(pixels, pixels) }
 pub fn point_under(event: PointerEvent) -> Point {
   x = point_at(event.x, @framing.x, @scale, filled(event.width))
   y = point_at(event.y, @framing.y, @scale, filled(event.height))
-  Point.nearest(x * F64(width), y * F64(height))
+  scene_size.nearest(x * F64(width), y * F64(height))
 }
 
 // How near a press has to be to hit a corner, in the picture's pixels.

@@ -139,7 +139,7 @@ fn warn_of_empty_outline() {
 // A shelf has many of the same thing, and a copy of one in plain view gives a hidden one its shape.
 pub fn add_copy(id: Id) {
   original = work.labels.objects[id]
-  add(Object { ..original, outline: original.outline.moved(24, -12) })
+  add(Object { ..original, outline: original.outline.moved(24, -12, work.size) })
 }
 
 pub fn remove(id: Id) { work.change(labels => labels.remove(id)) }

@@ -6,6 +6,7 @@ import ./camera
 import ./editor
 import ./ordering
 import ./reshaping
+import ./work
 
 const middle_button = 1
 
@@ -110,7 +111,7 @@ fn abandon() {
 pub fn leave() { @aim = none }
 
 pub fn nudge_cursor(dx: Int, dy: Int) {
-  to = (@cursor else camera.middle).moved(dx, dy)
+  to = (@cursor else camera.middle).moved(dx, dy, work.size)
   @aim = to
   camera.bring_into_frame(to)
 }

@@ -20,7 +20,7 @@ live saved_outline = editor.selected.map(id => work.labels.objects[id].outline)
 // A drag lapses if its outline changes under it, as by Undo or in another tab.
 pub live preview: (Id, Outline)? = match @drag {
   some(held) if editor.selected == held.id and @saved_outline == held.original =>
-    (held.id, grips.dragged(held.original, held.grip, held.from, held.to))
+    (held.id, grips.dragged(held.original, held.grip, held.from, held.to, work.size))
   else => none
 }
 
@@ -74,9 +74,12 @@ pub fn pick_next(step: Int) {
 // Moves the picked corner, or else the whole outline.
 pub fn nudge(id: Id, dx: Int, dy: Int) {
   original = work.labels.objects[id].outline
-  at = editor.picked_corner else return editor.reshape(id, original.moved(dx, dy))
+  at = editor.picked_corner else return editor.reshape(id, original.moved(dx, dy, work.size))
   from = original.corners[at]
-  editor.reshape(id, grips.dragged(original, :corner(at), from, from.moved(dx, dy)))
+  editor.reshape(
+    id,
+    grips.dragged(original, :corner(at), from, from.moved(dx, dy, work.size), work.size),
+  )
   show_picked()
 }
 
@@ -84,7 +87,7 @@ pub fn add_corner_after_picked(id: Id) {
   at = editor.picked_corner else return
   original = work.labels.objects[id].outline
   middle = grips.middle_of_side(original, at)
-  editor.reshape(id, grips.dragged(original, :side(at), middle, middle))
+  editor.reshape(id, grips.dragged(original, :side(at), middle, middle, work.size))
   editor.pick_corner(at + 1)
   show_picked()
 }

@@ -26,6 +26,7 @@ pub var scene_number: SceneNumber = SceneNumber.of(@last_opened.value) else 1
 
 pub live scene = stocking.stock(@scene_number)
 pub live labels = labels_of(@scene_number)
+pub live size = @labels.size
 
 pub live labelled_scenes =
   Clutter.all.flat_map(it => it.scenes()).filter(number => labels_of(number).objects.size > 0)

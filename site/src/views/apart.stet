@@ -1,6 +1,7 @@
 // The objects lifted out of the picture, and laid out from front to back.
-import ../rules/geometry { Bounds, height, width }
+import ../rules/geometry { Bounds }
 import ../rules/measures { Measured }
+import ../scenes/scene { height, width }
 import ../state/editor
 import ../state/shown
 import ./cutout { Cutout }

@@ -2,7 +2,7 @@
 import icons { Icon }
 import widgets/dialog
 import widgets/tabs
-import ../rules/geometry { height, width }
+import ../scenes/scene { height, width }
 import ../scenes/stocking { Clutter, SceneNumber, clutter_of, last_scene }
 import ../state/editor
 import ../state/work
@@ -66,12 +66,12 @@ view Gallery(on.close) {
 }
 
 view Thumbnail(number: SceneNumber, on.choose) {
-  live scene = stocking.stock(number)
+  live stocked = stocking.stock(number)
   live outlined = work.labels_of(number).objects.size
 
   <button class="plain thumbnail" aria-current={number == work.scene_number} on.click={on.choose()}>
     <svg viewBox="0 0 {width} {height}" aria-hidden="true">
-      <Picture scene={@scene} number={number}/>
+      <Picture scene={@stocked} number={number}/>
     </svg>
     <span class="row">
       <b>"Scene {number}"</b>

@@ -1,6 +1,7 @@
 // The labels, drawn over the picture.
-import ../rules/geometry { Point, height, width }
+import ../rules/geometry { Point }
 import ../rules/measures { Measured }
+import ../scenes/scene { height, width }
 import ../state/checking
 import ../state/editor
 import ../state/reshaping

@@ -1,9 +1,8 @@
 // A scene as a PNG, with no labels on it. This paints the same marks that picture.stet shows.
 import browser
-import ../rules/geometry { height, width }
 import ../scenes/goods
 import ../scenes/paint { Color, Mark }
-import ../scenes/scene { Item, Scene }
+import ../scenes/scene { Item, Scene, height, width }
 import ./paths
 
 pub fn png(scene: Scene, name: Str) -> File? {
