@@ -1,69 +1,76 @@
-// Which part of the picture is in its frame.
+// Zooming and panning the open picture, and finding where on it the pointer is.
 import extra/gestures { Motion }
-import extra/zoomable/zoom { Extent, Zoom, drawn_at, point_at }
-import ../rules/geometry { Point, scene_size }
-import ../scenes/scene { height, width }
+import extra/zoomable/zoom { Zoom }
+import ../rules/geometry { Point }
+import ../rules/viewport { Viewport, frame_height, frame_width }
+import ./work
 
-pub const closest = 8.0
 const margin = 60.0
 
 var framing = Zoom()
 
+live framed = Viewport { size: work.size, zoom: @framing }
+
 pub live scale = @framing.scale
+pub live closest = viewport.closest(work.size)
 
-pub live middle = scene_size.nearest(@framing.x * F64(width), @framing.y * F64(height))
+// The frame's units across one of the picture's pixels, before any zoom.
+pub live fit = viewport.fit(work.size)
 
-pub live view_box = {
-  (across, down) = (F64(width) / @scale, F64(height) / @scale)
-  "{@framing.x * F64(width) - across / 2.0} {@framing.y * F64(height) - down / 2.0} {across} {down}"
+// The picture's pixels across one of the frame's units, as it's zoomed now.
+pub live unit = @framed.unit()
+
+pub live middle = {
+  (x, y) = @framed.place_at(0.5, 0.5)
+  work.size.nearest(x, y)
 }
 
-// The picture fills its frame when it isn't zoomed.
-fn filled(pixels: F64) -> Extent { Extent(pixels, pixels) }
+pub live view_box = {
+  (left, top) = @framed.place_at(0.0, 0.0)
+  "{left} {top} {frame_width * @unit} {frame_height * @unit}"
+}
 
-pub fn point_under(event: PointerEvent) -> Point {
-  x = point_at(event.x, @framing.x, @scale, filled(event.width))
-  y = point_at(event.y, @framing.y, @scale, filled(event.height))
-  scene_size.nearest(x * F64(width), y * F64(height))
+// The corner that's nearest to the pointer, and the pixel that it's on, which may be outside the
+// picture. They differ by a lot where the pixels are large.
+pub data Spot { corner: Point, x: Int, y: Int }
+
+pub fn spot_under(event: PointerEvent) -> Spot {
+  (x, y) = @framed.place_at(event.x / event.width, event.y / event.height)
+  Spot {
+    corner: work.size.nearest(x, y),
+    x: x.floor().to_int_clamped(-1, work.size.width),
+    y: y.floor().to_int_clamped(-1, work.size.height),
+  }
 }
 
 // How near a press has to be to hit a corner, in the picture's pixels.
 pub fn reach(event: PointerEvent) -> F64 {
   on_screen = if event.touch { 16.0 } else { 9.0 }
-  on_screen * F64(width) / (event.width * @scale)
+  on_screen * frame_width * @unit / event.width
 }
 
 pub fn follow(motion: Motion, event: PointerEvent) {
-  @framing.follow(motion, filled(event.width), filled(event.height), closest)
+  @framing = @framed.followed(motion, event.width, event.height)
 }
 
-pub fn shows(point: Point) -> Bool { past_edges(point, 0.0) == (0.0, 0.0) }
+pub fn shows(point: Point) -> Bool {
+  work.size.holds(point) and @framed.past_edges(point, 0.0) == (0.0, 0.0)
+}
 
 // Pans just far enough to show a point, and a little of what's round it.
 pub fn bring_into_frame(point: Point) {
-  (dx, dy) = past_edges(point, margin)
+  (dx, dy) = @framed.past_edges(point, margin)
   pan_by(dx, dy)
-}
-
-// How far the frame would have to go for a point to be `inset` inside it.
-fn past_edges(point: Point, inset: F64) -> (F64, F64) {
-  (past_edge(point.x, @framing.x, width, inset), past_edge(point.y, @framing.y, height, inset))
-}
-
-fn past_edge(place: Int, center: F64, size: Int, inset: F64) -> F64 {
-  drawn = drawn_at(F64(place) / F64(size), center, @scale, filled(F64(size))).round()
-  drawn - drawn.clamp(inset, F64(size) - inset)
 }
 
 pub fn pan_by(dx: F64, dy: F64) { move_frame(dx, dy, 1.0) }
 
 pub fn zoom_by(factor: F64) { move_frame(0.0, 0.0, factor) }
 
-// Distances are as if the frame were `width` by `height` on the screen.
+// Distances are in the frame's units.
 fn move_frame(dx: F64, dy: F64, factor: F64) {
-  (across, down) = (F64(width), F64(height))
-  motion = Motion { x: across / 2.0, y: down / 2.0, dx: -dx, dy: -dy, scale: factor }
-  @framing.follow(motion, filled(across), filled(down), closest)
+  motion = Motion { x: frame_width / 2.0, y: frame_height / 2.0, dx: -dx, dy: -dy, scale: factor }
+  @framing = @framed.followed(motion, frame_width, frame_height)
 }
 
 pub fn show_all() { @framing = Zoom() }

@@ -7,7 +7,7 @@ import ../rules/order { Id }
 import ../rules/outline { Outline, fewest_corners }
 import ../rules/product { Product }
 import ../scenes/stocking { SceneNumber }
-import ./camera
+import ./camera { Spot }
 import ./shown
 import ./work
 
@@ -87,9 +87,9 @@ pub fn select(id: Id?) {
 
 pub fn pick_corner(at: Int?) { @chosen_corner = at }
 
-// Selects what's visible at a point. Doing it again goes on to what's behind that.
-pub fn select_at(point: Point) {
-  here = shown.objects_at(point)
+// Selects what's visible at a spot. Doing it again goes on to what's behind that.
+pub fn select_at(spot: Spot) {
+  here = shown.objects_at(spot)
   if here.is_empty() { return select(none) }
   next = if @selected is some(id) and here.find(id) is some(at) { at + 1 } else { 0 }
   select(here[next % here.size])

@@ -1,7 +1,7 @@
 // Saying what lies behind what, and explaining a refusal.
 import widgets/toasts
-import ../rules/geometry { Point }
 import ../rules/order { Id, WouldLoop }
+import ./camera { Spot }
 import ./editor
 import ./shown
 import ./work
@@ -13,11 +13,11 @@ pub fn settle(back: Id, front: Id) {
 
 pub fn forget(one: Id, other: Id) { work.change(labels => labels.forget_order(one, other)) }
 
-// Puts the selected object behind the one at `point`. This only ever adds a statement, since
+// Puts the selected object behind the one at `spot`. This only ever adds a statement, since
 // someone who is pointing at the picture may not remember what they've said.
-pub fn put_behind_object_at(point: Point) {
+pub fn put_behind_object_at(spot: Spot) {
   back = editor.selected else return
-  here = shown.objects_at(point)
+  here = shown.objects_at(spot)
   if here.is_empty() { return toasts.show("Nothing is outlined there yet.") }
   front = here.first_where(id => id != back) else back
   editor.use_tool(:select)

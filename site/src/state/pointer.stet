@@ -2,7 +2,7 @@
 import extra/gestures
 import ../rules/geometry { Point }
 import ../rules/grips { Grip }
-import ./camera
+import ./camera { Spot }
 import ./editor
 import ./ordering
 import ./reshaping
@@ -11,7 +11,7 @@ import ./work
 const middle_button = 1
 
 // A press is `undecided` until it moves. A trace remembers how many corners there were before it.
-type Gesture = idle | undecided(start: Point) | panning | reshaping | tracing(corners_before: Size)
+type Gesture = idle | undecided(start: Spot) | panning | reshaping | tracing(corners_before: Size)
 
 var pointers = gestures.Pointers()
 var taps = gestures.Taps()
@@ -28,7 +28,7 @@ pub fn press(event: PointerEvent) {
   editor.pick_corner(none)
   @pointers.press(event)
   if @pointers.count() == 1 and event.button != middle_button {
-    @gesture = :undecided(camera.point_under(event))
+    @gesture = :undecided(camera.spot_under(event))
   } else {
     abandon()
     @gesture = :panning
@@ -36,7 +36,7 @@ pub fn press(event: PointerEvent) {
 }
 
 pub fn move(event: PointerEvent) {
-  here = camera.point_under(event)
+  here = camera.spot_under(event).corner
   @aim = here
   motion = @pointers.move(event) else return
   if @gesture is :undecided(start) { begin_drag(start, camera.reach(event)) }
@@ -48,10 +48,10 @@ pub fn move(event: PointerEvent) {
   }
 }
 
-fn begin_drag(start: Point, reach: F64) {
+fn begin_drag(start: Spot, reach: F64) {
   if editor.tool == :outline {
     @gesture = :tracing(editor.draft.size)
-    editor.add_corner(start)
+    editor.add_corner(start.corner)
   } else if editor.tool == :select and reshaping.grab(start, reach) {
     @gesture = :reshaping
   } else {
@@ -64,7 +64,7 @@ pub fn lift(event: PointerEvent) {
   if @pointers.count() > 0 { return }
   match replace(edit @gesture, :idle) {
     :undecided(start) => tap(start, camera.reach(event), @taps.is_double(event))
-    :tracing(_) => if closes_draft(camera.point_under(event), 2.0 * camera.reach(event)) {
+    :tracing(_) => if closes_draft(camera.spot_under(event).corner, 2.0 * camera.reach(event)) {
       editor.finish_outline()
     }
     :reshaping => reshaping.drop()
@@ -72,18 +72,19 @@ pub fn lift(event: PointerEvent) {
   }
 }
 
-fn tap(point: Point, reach: F64, is_double: Bool) {
+fn tap(spot: Spot, reach: F64, is_double: Bool) {
+  point = spot.corner
   handle = reshaping.handle_near(point, reach)
   is_same_handle = replace(edit @last_tapped, handle) == handle
   match (editor.tool, handle) {
     (:outline, _) if closes_draft(point, reach) or repeats_corner(point, reach / 3.0) =>
       editor.finish_outline()
     (:outline, _) => editor.add_corner(point)
-    (:behind, _) => ordering.put_behind_object_at(point)
+    (:behind, _) => ordering.put_behind_object_at(spot)
     (:select, some(:corner(at))) => if is_double and is_same_handle { reshaping.remove_corner(at) }
     (:select, some(_)) => {}
     // The second half of a double click mustn't undo what the first half selected.
-    (:select, none) => if not is_double { editor.select_at(point) }
+    (:select, none) => if not is_double { editor.select_at(spot) }
   }
 }
 

@@ -5,10 +5,11 @@ import ../rules/geometry { Point }
 import ../rules/grips { Grip, Handle }
 import ../rules/order { Id }
 import ../rules/outline { Outline }
-import ./camera
+import ./camera { Spot }
 import ./editor
 import ./work
 
+// A side needs this many of the frame's units for a handle, and two pixels to have a middle.
 const shortest_side = 40.0
 
 data Drag { id: Id, original: Outline, grip: Grip, from: Point, to: Point }
@@ -29,7 +30,7 @@ pub live is_dragging = @preview is not none
 // These are both what's drawn and what can be pressed.
 pub live handles: List<Handle> = match (@preview, @saved_outline) {
   (some((_, outline)), _) | (none, some(outline)) if editor.tool == :select =>
-    grips.handles(outline, shortest_side / camera.scale)
+    grips.handles(outline, max(2.0, shortest_side * camera.unit))
   else => []
 }
 
@@ -39,12 +40,12 @@ pub fn handle_near(point: Point, reach: F64) -> Grip? {
 }
 
 // Returns false if there's nothing to take hold of there.
-pub fn grab(point: Point, reach: F64) -> Bool {
+pub fn grab(spot: Spot, reach: F64) -> Bool {
   id = editor.selected else return false
   original = work.labels.objects[id].outline
-  grip = handle_near(point, reach) else Grip.body
-  if grip == :body and not original.fill().has(point.x, point.y) { return false }
-  @drag = Drag { id, original, grip, from: point, to: point }
+  grip = handle_near(spot.corner, reach) else Grip.body
+  if grip == :body and not original.fill().has(spot.x, spot.y) { return false }
+  @drag = Drag { id, original, grip, from: spot.corner, to: spot.corner }
   true
 }
 

@@ -1,10 +1,10 @@
 // What follows from the labels, as they would be if the drag that's under way were dropped.
-import ../rules/geometry { Point }
 import ../rules/labels { Labels }
 import ../rules/measures
 import ../rules/order { Id }
 import ../rules/review { Review }
 import ../rules/survey { Shape }
+import ./camera { Spot }
 import ./reshaping
 import ./work
 
@@ -30,8 +30,8 @@ pub live flagged = {
 }
 
 // The objects that have this pixel, from front to back.
-pub fn objects_at(point: Point) -> List<Id> {
-  @shapes.filter_map(shape => if shape.whole.has(point.x, point.y) { some(shape.id) } else { none })
+pub fn objects_at(spot: Spot) -> List<Id> {
+  @shapes.filter_map(shape => if shape.whole.has(spot.x, spot.y) { some(shape.id) } else { none })
 }
 
 pub fn shape_of(id: Id) -> Shape? { @shapes.first_where(shape => shape.id == id) }

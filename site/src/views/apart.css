@@ -15,5 +15,5 @@ text { fill: #fff; font-size: 14px; text-anchor: middle; }
 }
 
 @keyframes darken { from { background: transparent; } }
-@keyframes lift { from { transform: translate(0, 0) scale(1); } }
+@keyframes lift { from { transform: translate(var(--left), var(--top)) scale(var(--fit)); } }
 @keyframes appear { from { opacity: 0; } }

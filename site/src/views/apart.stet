@@ -1,9 +1,11 @@
 // The objects lifted out of the picture, and laid out from front to back.
 import ../rules/geometry { Bounds }
 import ../rules/measures { Measured }
-import ../scenes/scene { height, width }
+import ../rules/viewport { frame_height, frame_width }
+import ../state/camera
 import ../state/editor
 import ../state/shown
+import ../state/work
 import ./cutout { Cutout }
 
 const caption_height = 46.0
@@ -14,7 +16,7 @@ data Cell { left: F64, top: F64, width: F64, height: F64 }
 fn cell_for(at: Int, count: Int) -> Cell {
   rows = (F64(count) / 1.8).sqrt().round().to_int_clamped(1, count)
   columns = count.ceil_div(rows)
-  (across, down) = (F64(width) / F64(columns), F64(height) / F64(rows))
+  (across, down) = (frame_width / F64(columns), frame_height / F64(rows))
   Cell {
     left: F64(at % columns) * across,
     top: F64(at / columns) * down,
@@ -23,10 +25,11 @@ fn cell_for(at: Int, count: Int) -> Cell {
   }
 }
 
-// The move and the scale that center a box above the cell's caption. Nothing is enlarged.
-fn Cell.fit(self, box: Bounds) -> (F64, F64, F64) {
+// The move and the scale that center a box above the cell's caption. `largest` is the picture's
+// own.
+fn Cell.fit(self, box: Bounds, largest: F64) -> (F64, F64, F64) {
   (across, down) = (@width - 2.0 * margin, @height - caption_height - margin)
-  scale = min(1.0, min(across / F64(box.width()), down / F64(box.height())))
+  scale = min(largest, min(across / F64(box.width()), down / F64(box.height())))
   x = @left + @width / 2.0 - scale * F64(box.left + box.right) / 2.0
   y = @top + margin + down / 2.0 - scale * F64(box.top + box.bottom) / 2.0
   (x, y, scale)
@@ -35,15 +38,20 @@ fn Cell.fit(self, box: Bounds) -> (F64, F64, F64) {
 pub view PulledApart() {
   <svg
     class="apart"
-    viewBox="0 0 {width} {height}"
+    viewBox="0 0 {frame_width} {frame_height}"
     role="group"
     aria-label="The objects, pulled apart"
+    style.--fit={camera.fit}
+    style.--left="{(frame_width - camera.fit * F64(work.size.width)) / 2.0}px"
+    style.--top="{(frame_height - camera.fit * F64(work.size.height)) / 2.0}px"
   >
     for at, object in shown.objects {
       <Exhibit object={object} cell={cell_for(at, shown.objects.size)}/>
     }
     if shown.objects.is_empty() {
-      <text x={width / 2} y={height / 2}>"Outline something, and it will show here."</text>
+      <text x={frame_width / 2.0} y={frame_height / 2.0}>
+        "Outline something, and it will show here."
+      </text>
     }
   </svg>
 }
@@ -58,7 +66,7 @@ view Exhibit(object: Measured, cell: Cell) {
     on.click={editor.select(object.id)}
     on.keydown.enter={editor.select(object.id)}
   >
-    (x, y, scale) = cell.fit(object.outline.extent())
+    (x, y, scale) = cell.fit(object.outline.extent(), camera.fit)
     <rect
       x={cell.left + 3.0}
       y={cell.top + 3.0}

@@ -6,7 +6,7 @@ test "every object gets a cell inside the picture, and a large one shrinks to fi
   last = cell_for(count - 1, count)
   expect last.left + last.width < 960.001 and last.top + last.height < 600.001
   cell = Cell { left: 100.0, top: 0.0, width: 224.0, height: 258.0 }
-  expect cell.fit(Bounds { left: 0, top: 0, right: 400, bottom: 100 }) == (112.0, 87.0, 0.5)
+  expect cell.fit(Bounds { left: 0, top: 0, right: 400, bottom: 100 }, 1.0) == (112.0, 87.0, 0.5)
 }
 
 test "objects are pulled apart from front to back, and can be selected there" with test_tabs {

@@ -1,6 +1,7 @@
 // An object lifted out of the picture: its visible pixels, with hatching where the rest would be.
 import ../rules/measures { Measured }
 import ../rules/order { Id }
+import ../state/camera
 import ../state/shown
 import ./parts { hue_of }
 import ./paths
@@ -34,7 +35,7 @@ pub view Hatching() {
     width="9"
     height="9"
     patternUnits="userSpaceOnUse"
-    patternTransform="rotate(45)"
+    patternTransform="rotate(45) scale({1.0 / camera.fit})"
   >
     <rect width="2.5" height="9" fill="#fff8"/>
   </pattern>

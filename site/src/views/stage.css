@@ -1,4 +1,4 @@
-.frame { --marker-scale: calc(1 / var(--zoom)); position: relative; overflow: hidden; border-radius: var(--radius); background: var(--darkroom); }
+.frame { --marker-scale: var(--unit); position: relative; overflow: hidden; border-radius: var(--radius); background: var(--darkroom); }
 
 #stage { display: block; width: 100%; user-select: none; touch-action: none; outline: none; }
 .frame:has(#stage:focus-visible) { outline: 2px solid var(--ring); outline-offset: 2px; }
@@ -8,5 +8,5 @@
 
 /* Tags and handles would shrink with the picture. */
 @media (width < 40rem) {
-  .frame { --marker-scale: calc(1.9 / var(--zoom)); }
+  .frame { --marker-scale: calc(1.9 * var(--unit)); }
 }

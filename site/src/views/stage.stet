@@ -15,7 +15,7 @@ pub view Stage() {
     class="frame"
     data-tool={editor.tool.name}
     data-lens={editor.lens.name}
-    style.--zoom={camera.scale}
+    style.--unit={camera.unit}
   >
     <svg
       id="stage"
