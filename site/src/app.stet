@@ -22,7 +22,7 @@ view Workbench() {
     <TopBar/>
     if work.is_unreadable {
       <p class="alert danger" role="alert">
-        "Your saved labels couldn't be read, so this scene has started afresh."
+        "Your saved labels couldn't be read, so this {work.picture.noun()} has started afresh."
       </p>
     }
     <main>

@@ -10,7 +10,7 @@ import ../rules/product { Product }
 import ../rules/survey {
   Percent, is_rounded, shape_stays_inside, shown_by_one, shows_pixel, stays_inside,
 }
-import ./sheet { Entry, Sheet, no_class, picture_name }
+import ./sheet { Entry, Sheet, no_class }
 
 pub data Dataset { images: List<Image>, categories: List<Category>, annotations: List<Annotation> }
 pub Dataset is Json
@@ -43,7 +43,8 @@ pub data Annotation {
 pub fn write(sheets: [Sheet]) -> Text {
   claim any dataset: Dataset {
     json.spells(result, dataset)
-      and dataset.images.map(image => image.id) == sheets.map(sheet => sheet.number)
+      and dataset.images.map(it => (it.id, it.file_name, it.width, it.height))
+        == sheets.map(identity)
       and are_annotations_of(dataset.annotations, sheets)
   }
 
@@ -58,20 +59,25 @@ pub fn write(sheets: [Sheet]) -> Text {
   json.encode(Dataset { images, categories, annotations })
 }
 
+spec fn identity(sheet: Sheet) -> (Int, Text, Int, Int) {
+  picture = sheet.picture
+  (picture.id(), picture.file_name(), picture.size().width, picture.size().height)
+}
+
 fn image_of(sheet: Sheet) -> Image {
   Dimensions { width, height } = sheet.labels.size
-  Image { id: sheet.number, file_name: picture_name(sheet.number), width, height }
+  Image { id: sheet.picture.id(), file_name: sheet.picture.file_name(), width, height }
 }
 
 // There's one annotation for each object of each sheet, and no two have the same id.
 spec fn are_annotations_of(annotations: [Annotation], sheets: [Sheet]) -> Bool {
   annotations.map(it => (it.image_id, it.object))
-      == sheets.flat_map(sheet => objects_of(sheet.number, sheet.entries))
+      == sheets.flat_map(sheet => objects_of(sheet.picture.id(), sheet.entries))
     and are_all_true(annotations, sheets)
 }
 
-spec fn objects_of(number: Int, entries: [Entry]) -> [(Int, Id)] {
-  entries.map(entry => (number, entry.shape.id))
+spec fn objects_of(image: Int, entries: [Entry]) -> [(Int, Id)] {
+  entries.map(entry => (image, entry.shape.id))
 }
 
 spec fn are_all_true(annotations: [Annotation], sheets: [Sheet]) -> Bool {
@@ -86,7 +92,7 @@ spec fn Annotation.describes(self, sheet: Sheet, entry: Entry) -> Bool {
   opaque
 
   (whole, visible) = (entry.shape.whole, entry.shape.visible)
-  @image_id == sheet.number
+  @image_id == sheet.picture.id()
     and @object == entry.shape.id
     and sheet.labels.objects.get(@object) is some(object)
     and @category_id == (if object.product is some(product) { Int(product) + 1 } else { 0 })
@@ -154,13 +160,13 @@ fn annotate_all(sheets: [Sheet]) -> List<Annotation> {
   var annotations = List<Annotation>()
   for done, sheet in sheets {
     invariant annotations.map(it => (it.image_id, it.object))
-      == sheets[..done].flat_map(it => objects_of(it.number, it.entries))
+      == sheets[..done].flat_map(it => objects_of(it.picture.id(), it.entries))
     invariant are_all_true(annotations, sheets)
 
     spec earlier = annotations.map(it => (it.image_id, it.object))
     for at, entry in sheet.entries {
       invariant annotations.map(it => (it.image_id, it.object))
-        == earlier + objects_of(sheet.number, sheet.entries[..at])
+        == earlier + objects_of(sheet.picture.id(), sheet.entries[..at])
 
       annotations.push(annotate(annotations.size + 1, sheet, entry))
     }
@@ -177,7 +183,7 @@ fn annotate(id: Int, sheet: Sheet, entry: Entry) -> Annotation {
   figures = entry.figures
   Annotation {
     id,
-    image_id: sheet.number,
+    image_id: sheet.picture.id(),
     category_id: category_of(figures.product),
     object: figures.id,
     hidden_percent: figures.hidden,

@@ -1,3 +1,4 @@
+import ../rules/album { Photo }
 import ../rules/geometry { scene_size }
 import ../rules/labels { Labels, Object }
 import ../rules/sketches { Doodle, rectangle, sketch }
@@ -12,7 +13,7 @@ test "an object in two pieces is one annotation, with both its shapes" {
   post = labels.add(Object { outline: rectangle(2, 0, 4, 9), product: :bottle })
   _ = labels.add(Object { outline: rectangle(6, 0, 8, 9) })
   labels.put_behind(bar, post)
-  dataset = json.decode<Dataset>(write([Sheet(4, labels), Sheet(12, labels)]))
+  dataset = json.decode<Dataset>(write([Sheet(:scene(4), labels), Sheet(:scene(12), labels)]))
   expect dataset.images[1] == Image { id: 12, file_name: "scene-12.png", width: 960, height: 600 }
   expect dataset.annotations.map(it => (it.id, it.image_id, it.category_id))
     == [(1, 4, 9), (2, 4, 1), (3, 4, 0), (4, 12, 9), (5, 12, 1), (6, 12, 0)]
@@ -49,7 +50,7 @@ test "the file is spelled as the team's tools expect" {
   classes = "bottle can jar box carton bag apple banana baguette".words().list()
   categories = List.filled_by(9, at => `{"id":` + "{at + 1}" + `,"name":"` + classes[at] + `"}`)
   mask_text = `{"size":[600,960],"counts":[602,3,575395]}`
-  expect write([Sheet(4, labels)])
+  expect write([Sheet(:scene(4), labels)])
     == `{"images":[{"id":4,"file_name":"scene-04.png","width":960,"height":600}],`
       + `"categories":[`
       + categories.join(",")
@@ -72,7 +73,7 @@ test "a piece with a hole in it has both its outlines" {
     _ = labels.add(Object { outline })
   }
 
-  frame = json.decode<Dataset>(write([Sheet(1, labels)])).annotations[1]
+  frame = json.decode<Dataset>(write([Sheet(:scene(1), labels)])).annotations[1]
   expect frame.visible_pieces.map(piece => piece.outlines)
     == [[[0, 0, 3, 0, 3, 3, 0, 3], [2, 1, 1, 1, 1, 2, 2, 2]]]
 }
@@ -83,7 +84,7 @@ test "a duplicate that can't be seen is still written, and both of the pair are 
     _ = labels.add(Object { outline: rectangle(1, 2, 7, 4), product: :can })
   }
 
-  annotations = json.decode<Dataset>(write([Sheet(1, labels)])).annotations
+  annotations = json.decode<Dataset>(write([Sheet(:scene(1), labels)])).annotations
   expect annotations[0].likely_duplicate_of == [2] and annotations[1].likely_duplicate_of == [1]
   expect annotations[1].bbox == [0, 0, 0, 0] and annotations[1].hidden_percent == 100.0
 }
@@ -116,7 +117,7 @@ test "in the file, each outlined pixel is visible for just one object" (
   }
 
   var outlined = Set<Int>(), seen = List<Int>()
-  for annotation in json.decode<Dataset>(write([Sheet(1, labels)])).annotations {
+  for annotation in json.decode<Dataset>(write([Sheet(:scene(1), labels)])).annotations {
     (whole, visible) = (decoded(annotation.whole_segmentation), decoded(annotation.segmentation))
     expect whole.size == annotation.whole_area and visible.size == annotation.area
     expect annotation.visible_pieces.sum(piece => piece.area) == annotation.area
@@ -143,13 +144,15 @@ test "run lengths give back each pixel of a picture of any shape" (
     == List.filled_by(width * height, at => at).filter(at => pixels.has(at / height, at % height))
 }
 
-test "a large picture is written at its own size" {
+test "a photo is written under its own name and id, at its own size" {
   var labels = Labels(Dimensions { width: 4000, height: 3000 })
   baguette = labels.add(Object { outline: rectangle(1000, 2000, 3800, 2400), product: :baguette })
   bottle = labels.add(Object { outline: rectangle(2000, 1500, 2400, 3000), product: :bottle })
   labels.put_behind(baguette, bottle)
-  dataset = json.decode<Dataset>(write([Sheet(1, labels)]))
-  expect (dataset.images[0].width, dataset.images[0].height) == (4000, 3000)
+  photo = Photo { id: 1007, name: "aisle.png", size: labels.size }
+  dataset = json.decode<Dataset>(write([Sheet(:photo(photo), labels)]))
+  expect dataset.images == [Image { id: 1007, file_name: "aisle.png", width: 4000, height: 3000 }]
+  expect dataset.annotations.map(it => it.image_id) == [1007, 1007]
 
   [back, front] = dataset.annotations else panic("there are two objects")
   expect back.whole_area == 1_120_000 and back.hidden_percent == 14.3

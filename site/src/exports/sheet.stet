@@ -1,4 +1,5 @@
 // One labelled picture, with all that's been worked out from it, ready to be written.
+import ../pictures { Picture }
 import ../rules/labels { Labels, Object }
 import ../rules/measures { Measured, measure }
 import ../rules/order { Id }
@@ -8,11 +9,12 @@ import ../rules/survey { Shape }
 pub data Entry { shape: Shape, figures: Measured }
 
 pub type Sheet {
-  pub readonly number: Int,
+  pub readonly picture: Picture,
   pub readonly labels: Labels,
   pub readonly entries: List<Entry>,
   pub readonly review: Review,
 }
+  claim @labels.size == @picture.size()
   // Each object has exactly one entry, and they're in order of their numbers.
   claim every id: Id {
     @labels.objects.has(id) == any entry in @entries { entry.shape.id == id }
@@ -30,21 +32,18 @@ pub spec fn Entry.is_true_to(self, labels: Labels) -> Bool {
       == Object { outline: @figures.outline, product: @figures.product }
 }
 
-pub fn Sheet.new(number: Int, labels: Labels) -> Sheet {
-  claim result.number == number and identical(result.labels, labels)
+pub fn Sheet.new(picture: Picture, labels: Labels) -> Sheet {
+  require labels.size == picture.size()
+  claim result.picture == picture and identical(result.labels, labels)
 
   shapes = survey.shapes(labels)
   entries = shapes.map(shape => Entry { shape, figures: measure(labels, shape) })
   Sheet {
-    number,
+    picture,
     labels,
     entries: entries.sorted_by(it => it.shape.id),
     review: Review(labels, shapes),
   }
 }
-
-pub fn file_stem(number: Int) -> Text { "scene-{number.zero_pad(2)}" }
-
-pub fn picture_name(number: Int) -> Text { "{file_stem(number)}.png" }
 
 pub const no_class = "unnamed"

@@ -4,7 +4,7 @@ import ../rules/geometry { Bounds }
 import ../rules/measures { Measured }
 import ../rules/order { Id }
 import ../rules/review { Review }
-import ./sheet { Entry, Sheet, no_class, picture_name }
+import ./sheet { Entry, Sheet, no_class }
 
 const headings: List<Text> = [
   "picture", "object", "class", "hidden_percent", "pieces", "behind",
@@ -78,7 +78,7 @@ fn cells(sheet: Sheet, entry: Entry) -> List<Text> {
 
   figures = entry.figures
   var row: List<Text> = [
-    picture_name(sheet.number),
+    sheet.picture.file_name(),
     "{figures.id}",
     figures.product?.name else no_class,
     "{figures.hidden}",

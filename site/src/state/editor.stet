@@ -1,12 +1,12 @@
 // The tool in hand, the object that's selected, and the changes that can be made.
 import router
 import widgets/toasts
+import ../pictures { Picture }
 import ../rules/geometry { Point }
 import ../rules/labels { Object }
 import ../rules/order { Id }
 import ../rules/outline { Outline, fewest_corners }
 import ../rules/product { Product }
-import ../scenes/stocking { SceneNumber }
 import ./camera { Spot }
 import ./shown
 import ./work
@@ -14,7 +14,7 @@ import ./work
 // With `behind`, the next click says what the selected object lies behind.
 pub type Tool = select | outline | behind
 
-// The ways of looking at a scene.
+// The ways of looking at a picture.
 pub table Lens | label: Str {
   picture      | "Picture"
   masks        | "Visible parts"
@@ -26,15 +26,15 @@ pub const too_few_corners = "An outline needs at least three corners."
 var wanted_tool = Tool.select
 pub var lens = Lens.picture
 
-// The corners of each scene's outline that isn't closed yet. They're kept until it's finished or
-// canceled, so that a look at another object, view or scene costs nothing.
-var drafts = Map<SceneNumber, List<Point>>()
+// The corners of each picture's outline that isn't closed yet, by its id. They're kept until it's
+// finished or canceled, so that a look at another object, view or picture costs nothing.
+var drafts = Map<Int, List<Point>>()
 
-pub live draft: List<Point> = @drafts.get(work.scene_number) else []
-pub live unfinished_scenes = @drafts.keys().filter(number => not @drafts[number].is_empty())
+pub live draft: List<Point> = @drafts.get(work.picture.id()) else []
+pub live unfinished = @drafts.keys().filter(id => not @drafts[id].is_empty())
 
 task guard_drafts {
-  run while not @unfinished_scenes.is_empty()
+  run while not @unfinished.is_empty()
 
   await router.ask_before_leaving("Leave without finishing your outline?")
 }
@@ -95,11 +95,11 @@ pub fn select_at(spot: Spot) {
   select(here[next % here.size])
 }
 
-pub fn open_scene(number: SceneNumber) {
-  if number == work.scene_number { return }
+pub fn open(picture: Picture) {
+  if picture == work.picture { return }
   select(none)
   camera.show_all()
-  work.open(number)
+  work.open(picture)
 }
 
 // A corner that's within `gap` of the last one is left out.
@@ -108,12 +108,12 @@ pub fn add_corner(point: Point, gap: F64 = 0.0) {
     return
   }
 
-  @drafts.get_or_insert(work.scene_number, []).push(point)
+  @drafts.get_or_insert(work.picture.id(), []).push(point)
 }
 
 // Nothing else takes corners away, so an outline that's been put aside can't lose any.
 pub fn keep_corners(count: Size) {
-  if @is_drawing and count < @draft.size { @drafts[work.scene_number].truncate(count) }
+  if @is_drawing and count < @draft.size { @drafts[work.picture.id()].truncate(count) }
 }
 
 pub fn finish_outline() {

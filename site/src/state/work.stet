@@ -1,7 +1,8 @@
-// The scene that's open, and every scene's labels, which are saved in the browser.
+// The picture that's open, and every picture's labels, which are saved in the browser.
 import json { Json }
 import storage
 import extra/undo { History }
+import ../pictures { Picture }
 import ../rules/labels { Labels }
 import ../scenes/example
 import ../scenes/stocking { Clutter, SceneNumber }
@@ -11,30 +12,33 @@ Saved is Json
 
 var history = History<Labels>()
 
-// Each scene is a record, since a slot can lose its last minute in a crash. The history is dropped
-// when another tab saves, or Undo would erase that tab's work.
+// Each picture has a record under its id, since a slot can lose its last minute in a crash. The
+// history is dropped when another tab saves, or Undo would erase that tab's work.
 live store = storage.records<Labels>("scenes", on.outside_change: @history.clear())
 
 // What a scene has until it has a record. Earlier versions of the page saved here, and this one
 // only reads it.
 live starting = storage.slot("labels", first_visit())
 
-live last_opened = storage.slot("scene", 1)
+live last_scene = storage.slot("scene", 1)
 
-// Each tab has its own scene, and a new one starts where the last left off.
-pub var scene_number: SceneNumber = SceneNumber.of(@last_opened.value) else 1
+// Each tab has its own picture, and a new one starts where the last left off.
+pub var picture = Picture.scene(SceneNumber.of(@last_scene.value) else 1)
 
-pub live scene = stocking.stock(@scene_number)
-pub live labels = labels_of(@scene_number)
-pub live size = @labels.size
+pub live scene = if @picture is :scene(number) { some(stocking.stock(number)) } else { none }
+pub live labels = labels_of(@picture)
+pub live size = @picture.size()
 
-pub live labelled_scenes =
-  Clutter.all.flat_map(it => it.scenes()).filter(number => labels_of(number).objects.size > 0)
+// The open picture, and all the others of its kind.
+pub live series = Clutter.all.flat_map(it => it.scenes()).map(number => Picture.scene(number))
+pub live labelled = @series.filter(it => labels_of(it).objects.size > 0)
 
 pub live is_loading = @store.is_loading
 
-pub live is_unreadable = not @store.all.has("{@scene_number}")
-  and (@store.unreadable.has("{@scene_number}") or @store.is_unavailable or @starting.is_unreadable)
+pub live is_unreadable = record_of(@picture) is none
+  and (has_record(@picture)
+    or @store.is_unavailable
+    or (@picture is :scene(_) and @starting.is_unreadable))
 
 pub live can_undo = @history.can_undo()
 pub live can_redo = @history.can_redo()
@@ -45,18 +49,31 @@ fn first_visit() -> Saved {
   saved
 }
 
-pub fn open(number: SceneNumber) {
-  @scene_number = number
+pub fn open(next: Picture) {
+  @picture = next
   @history.clear()
-  @last_opened.set(number)
+  if next is :scene(number) { @last_scene.set(number) }
 }
 
-pub fn labels_of(number: SceneNumber) -> Labels {
-  if @store.unreadable.has("{number}") { return Labels() }
-  @store.all.get("{number}") else @starting.value.scenes.get(number) else Labels()
+pub fn labels_of(wanted: Picture) -> Labels {
+  if wanted is :scene(number) and not has_record(wanted) {
+    return @starting.value.scenes.get(number) else Labels()
+  }
+
+  record_of(wanted) else Labels(wanted.size())
 }
 
-// Changes the open scene's labels, as one step that can be undone. A failure changes nothing.
+fn has_record(wanted: Picture) -> Bool {
+  @store.all.has("{wanted.id()}") or @store.unreadable.has("{wanted.id()}")
+}
+
+// A record of another size can't be of this picture.
+fn record_of(wanted: Picture) -> Labels? {
+  found = try @store.all.get("{wanted.id()}")
+  if found.size == wanted.size() { found } else { none }
+}
+
+// Changes the open picture's labels, as one step that can be undone. A failure changes nothing.
 pub fn change<R: Owned, E>(make_change: fn(edit Labels) -> R fails E) -> R fails E {
   var changed = copy @labels
   outcome = make_change(edit changed)
@@ -79,8 +96,8 @@ pub fn redo() {
 }
 
 fn save(changed: Labels) {
-  key = "{@scene_number}"
-  if not @store.all.has(key) { keep_unread(key) }
+  key = "{@picture.id()}"
+  if record_of(@picture) is none { keep_unread(key) }
   @store.set(key, changed)
 }
 

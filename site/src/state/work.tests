@@ -111,3 +111,12 @@ test "a scene that can't be read costs no other, and a copy is kept when it's re
   expect rows(tab).size == 1 and not tab.is_visible(notice)
   expect tab.stored_file("unread/1")?.text() == looped
 }
+
+test "labels of another size are never shown on a scene" {
+  tab = open_with(crossed())
+  other = json.encode(crossed()).replace(`"width":960`, `"width":4000`)
+  tab.store_file("scenes/1", other.bytes)
+  tab.reload()
+  expect rows(tab).is_empty()
+  expect tab.is_visible("Your saved labels couldn't be read, so this scene has started afresh.")
+}

@@ -5,9 +5,10 @@ import extra/code_view
 import widgets/dialog
 import widgets/toasts
 import ../exports/coco
-import ../exports/sheet { Sheet, file_stem, picture_name }
+import ../exports/sheet { Sheet }
 import ../exports/summary
-import ../scenes/stocking { SceneNumber }
+import ../pictures { Picture }
+import ../scenes/stocking
 import ../state/editor
 import ../state/work
 import ./parts { DialogTitle }
@@ -16,23 +17,19 @@ import ./snapshot
 pub view ExportDialog(on.close) {
   var wants_all = false
 
-  live numbers: List<SceneNumber> = if @wants_all {
-    work.labelled_scenes
-  } else {
-    [work.scene_number]
-  }
-
-  live sheets = @numbers.map(number => Sheet(number, work.labels_of(number)))
+  live noun: Text = work.picture.noun()
+  live included: List<Picture> = if @wants_all { work.labelled } else { [work.picture] }
+  live sheets = @included.map(picture => Sheet(picture, work.labels_of(picture)))
   live unsettled = @sheets.sum(it => it.review.size())
-  live stem = if @wants_all { "all-scenes" } else { file_stem(work.scene_number) }
+  live stem = if @wants_all { "all-{@noun}s" } else { work.picture.file_stem() }
 
   <dialog.Dialog class="roomy" aria-label="Export" on.close={on.close()}>
     <DialogTitle on.close={on.close()}>
       "Export {@sheets.sum(it => it.entries.size).with_noun("object", "objects")}"
     </DialogTitle>
-    if work.labelled_scenes.any(number => number != work.scene_number) {
+    if work.labelled.any(picture => picture != work.picture) {
       <label>
-        <input type="checkbox" checked={edit @wants_all}/>"Include every labelled scene"
+        <input type="checkbox" checked={edit @wants_all}/>"Include every labelled {@noun}"
       </label>
     }
     if @unsettled > 0 {
@@ -40,7 +37,9 @@ pub view ExportDialog(on.close) {
         "{@unsettled.with_noun("thing needs", "things need")} a second look. The files mark the objects concerned."
       </p>
     }
-    if editor.unfinished_scenes.any(number => @wants_all or number == work.scene_number) {
+    if work.series.any(
+      it => editor.unfinished.has(it.id()) and (@wants_all or it == work.picture)
+    ) {
       <p class="alert warning">
         "The outline that you're drawing is left out until you finish it."
       </p>
@@ -64,9 +63,9 @@ pub view ExportDialog(on.close) {
         <p>"A line for each object, with its boxes and how much is hidden. It's shown below."</p>
       </div>
       <div>
-        <button on.click={download_pictures(@numbers)}>
+        <button on.click={download_pictures(@included)}>
           <Icon name={icons.download}/>
-          if @numbers.size == 1 { "Picture (PNG)" } else { "Pictures (PNG)" }
+          if @included.size == 1 { "Picture (PNG)" } else { "Pictures (PNG)" }
         </button>
         <p>"What the camera would see, at 960 × 600, with nothing drawn over it."</p>
       </div>
@@ -77,11 +76,12 @@ pub view ExportDialog(on.close) {
   </dialog.Dialog>
 }
 
-action download_pictures(numbers: List<SceneNumber>) {
+action download_pictures(wanted: List<Picture>) {
   skip if running
 
-  for number in numbers {
-    match await snapshot.png(stocking.stock(number), picture_name(number)) {
+  for picture in wanted {
+    :scene(number) = picture else continue
+    match await snapshot.png(stocking.stock(number), picture.file_name()) {
       some(file) => Files.download(file)
       none => return toasts.show("This browser couldn't make the picture.", kind: :error)
     }

@@ -3,7 +3,7 @@ import icons { Icon }
 import widgets/dialog
 import widgets/tabs
 import ../scenes/scene { height, width }
-import ../scenes/stocking { Clutter, SceneNumber, clutter_of, last_scene }
+import ../scenes/stocking { Clutter, SceneNumber, clutter_of }
 import ../state/editor
 import ../state/work
 import ./parts { DialogTitle }
@@ -11,25 +11,31 @@ import ./picture { Picture }
 
 pub view ScenePicker() {
   var is_browsing = false
-  live number = work.scene_number
+  live place = work.series.find(work.picture)
+  live previous = @place.map(at => work.series.get(at - 1)) else none
+  live next = @place.map(at => work.series.get(at + 1)) else none
 
   <nav class="row" aria-label="Scenes">
     <button
       class="icon ghost"
-      aria-label="Previous scene"
-      disabled={@number == 1}
-      on.click={editor.open_scene(@number - 1)}
+      aria-label="Previous {work.picture.noun()}"
+      disabled={@previous is none}
+      on.click={if @previous is some(picture) { editor.open(picture) }}
     >
       <Icon name={icons.chevron_left}/>
     </button>
     <button id="scenes" aria-haspopup="dialog" on.click={@is_browsing = true}>
-      <Icon name={icons.images}/>"Scene {@number} · {clutter_of(@number).label}"
+      <Icon name={icons.images}/>
+      match work.picture {
+        :scene(number) => "Scene {number} · {clutter_of(number).label}"
+        :photo(photo) => "{photo.name}"
+      }
     </button>
     <button
       class="icon ghost"
-      aria-label="Next scene"
-      disabled={@number == last_scene}
-      on.click={editor.open_scene(@number + 1)}
+      aria-label="Next {work.picture.noun()}"
+      disabled={@next is none}
+      on.click={if @next is some(picture) { editor.open(picture) }}
     >
       <Icon name={icons.chevron_right}/>
     </button>
@@ -38,7 +44,7 @@ pub view ScenePicker() {
 }
 
 view Gallery(on.close) {
-  var clutter = clutter_of(work.scene_number)
+  var clutter = if work.picture is :scene(number) { clutter_of(number) } else { Clutter.tidy }
 
   <dialog.Dialog class="roomy" aria-label="Choose a scene" on.close={on.close()}>
     <DialogTitle on.close={on.close()}>"Choose a scene"</DialogTitle>
@@ -56,7 +62,7 @@ view Gallery(on.close) {
         <Thumbnail
           number={number}
           on.choose={
-            editor.open_scene(number)
+            editor.open(:scene(number))
             on.close()
           }
         />
@@ -67,9 +73,13 @@ view Gallery(on.close) {
 
 view Thumbnail(number: SceneNumber, on.choose) {
   live stocked = stocking.stock(number)
-  live outlined = work.labels_of(number).objects.size
+  live outlined = work.labels_of(:scene(number)).objects.size
 
-  <button class="plain thumbnail" aria-current={number == work.scene_number} on.click={on.choose()}>
+  <button
+    class="plain thumbnail"
+    aria-current={work.picture == :scene(number)}
+    on.click={on.choose()}
+  >
     <svg viewBox="0 0 {width} {height}" aria-hidden="true">
       <Picture scene={@stocked} number={number}/>
     </svg>

@@ -22,7 +22,10 @@ pub view Stage() {
       viewBox={camera.view_box}
       role="application"
       tabindex="0"
-      aria-label="Scene {work.scene_number}, a shelf of goods"
+      aria-label={match work.picture {
+        :scene(number) => "Scene {number}, a shelf of goods"
+        :photo(photo) => "Your photo {photo.name}"
+      }}
       on.pointerdown={pointer.press(event)}
       on.pointermove={pointer.move(event)}
       on.pointerup={pointer.lift(event)}
@@ -32,7 +35,9 @@ pub view Stage() {
       on.wheel={pointer.turn_wheel(event)}
     >
       <defs><Hatching/></defs>
-      <g class="backdrop"><Picture scene={work.scene} number={0}/></g>
+      <g class="backdrop">
+        if work.scene is some(scene) { <Picture scene={scene} number={0}/> }
+      </g>
       <Overlay/>
       <Draft/>
       <Handles/>
