@@ -1,11 +1,14 @@
 // A page for outlining the goods on a shelf, hidden parts and all.
+import uploads
 import widgets/toasts
 import widgets/tooltips
 import ./state/checking
 import ./state/commands
+import ./state/photos
 import ./state/work
 import ./views/inspector { Inspector }
 import ./views/inventory { Inventory }
+import ./views/photo { PhotoNotices }
 import ./views/report { Report }
 import ./views/second_look { SecondLook }
 import ./views/stage { Stage }
@@ -18,8 +21,13 @@ view Page() {
 }
 
 view Workbench() {
-  <div class="app" on.keydown={commands.press(event, commands.anywhere)}>
+  <uploads.DropZone
+    class="app"
+    on.files={photos.add(value)}
+    on.keydown={commands.press(event, commands.anywhere)}
+  >
     <TopBar/>
+    <PhotoNotices/>
     if work.is_unreadable {
       <p class="alert danger" role="alert">
         "Your saved labels couldn't be read, so this {work.picture.noun()} has started afresh."
@@ -40,5 +48,5 @@ view Workbench() {
     </main>
     <tooltips.Tooltips/>
     <toasts.ToastList/>
-  </div>
+  </uploads.DropZone>
 }

@@ -1,6 +1,6 @@
 // What the page tests share.
 import json
-import test_tabs { BrowserTab, css, open_blank_tab }
+import test_tabs { BrowserTab, becomes_true, css, open_blank_tab }
 import ./rules/labels { Labels, Object }
 import ./rules/sketches { rectangle }
 
@@ -62,3 +62,24 @@ pub fn click_at(tab: BrowserTab, points: [(Int, Int)]) {
 pub fn selected(tab: BrowserTab) -> List<Text> { tab.texts(css(".inventory [aria-current]")) }
 
 pub fn choose(tab: BrowserTab, name: Str) { tab.click(css(".inventory .row-link", text: name)) }
+
+// Drops these files on the page together, and waits until each has been added or refused.
+pub fn add_photos(tab: BrowserTab, files: [(Str, [u8])]) {
+  for (name, bytes) in files { tab.add_file(name, "image/png", bytes) }
+  tab.drop_files(css(".top"), files.map(file => file.0))
+  settle(tab)
+}
+
+pub fn settle(tab: BrowserTab) {
+  if not becomes_true(60s, () => not tab.is_visible("Adding photos…")) {
+    panic("it's still adding")
+  }
+}
+
+pub fn open_picture(tab: BrowserTab) -> Text { tab.texts(css("#scenes")).join("") }
+
+pub fn draw_rectangle(tab: BrowserTab, left: Int, top: Int, right: Int, bottom: Int) {
+  tab.click("Outline")
+  click_at(tab, [(left, top), (right, top), (right, bottom), (left, bottom)])
+  tab.click("Finish")
+}

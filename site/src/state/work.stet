@@ -6,6 +6,7 @@ import ../pictures { Picture }
 import ../rules/labels { Labels }
 import ../scenes/example
 import ../scenes/stocking { Clutter, SceneNumber }
+import ./library
 
 data Saved { scenes: Map<SceneNumber, Labels> }
 Saved is Json
@@ -21,19 +22,35 @@ live store = storage.records<Labels>("scenes", on.outside_change: @history.clear
 live starting = storage.slot("labels", first_visit())
 
 live last_scene = storage.slot("scene", 1)
+live last_photo = storage.slot<Int?>("photo", none)
 
 // Each tab has its own picture, and a new one starts where the last left off.
 pub var picture = Picture.scene(SceneNumber.of(@last_scene.value) else 1)
+
+var is_resuming = true
+
+task resume {
+  await until not library.is_loading
+  if @last_photo.value is some(id) and library.stored.get(id) is some(photo) {
+    @picture = :photo(photo)
+  }
+
+  @is_resuming = false
+}
 
 pub live scene = if @picture is :scene(number) { some(stocking.stock(number)) } else { none }
 pub live labels = labels_of(@picture)
 pub live size = @picture.size()
 
 // The open picture, and all the others of its kind.
-pub live series = Clutter.all.flat_map(it => it.scenes()).map(number => Picture.scene(number))
+pub live series: List<Picture> = match @picture {
+  :scene(_) => Clutter.all.flat_map(it => it.scenes()).map(number => Picture.scene(number))
+  :photo(_) => library.stored.photos.map(photo => Picture.photo(photo))
+}
+
 pub live labelled = @series.filter(it => labels_of(it).objects.size > 0)
 
-pub live is_loading = @store.is_loading
+pub live is_loading = @store.is_loading or @is_resuming
 
 pub live is_unreadable = record_of(@picture) is none
   and (has_record(@picture)
@@ -52,6 +69,7 @@ fn first_visit() -> Saved {
 pub fn open(next: Picture) {
   @picture = next
   @history.clear()
+  @last_photo.set(if next is :photo(photo) { photo.id } else { none })
   if next is :scene(number) { @last_scene.set(number) }
 }
 

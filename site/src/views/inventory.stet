@@ -50,7 +50,11 @@ pub view Inventory() {
 
   <section class="inventory stack" aria-label="Objects">
     <Counts/>
-    <data_table.Table table={@table} label="Objects" empty="Nothing is outlined in this {work.picture.noun()} yet.">
+    <data_table.Table
+      table={@table}
+      label="Objects"
+      empty="Nothing is outlined in this {work.picture.noun()} yet."
+    >
       view cell(line, field) {
         match field {
           "name" => <button

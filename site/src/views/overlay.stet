@@ -1,11 +1,11 @@
 // The labels, drawn over the picture.
 import ../rules/geometry { Point }
 import ../rules/measures { Measured }
-import ../scenes/scene { height, width }
 import ../state/checking
 import ../state/editor
 import ../state/reshaping
 import ../state/shown
+import ../state/work
 import ./cutout { Covered }
 import ./parts { hue_of }
 import ./paths
@@ -73,8 +73,10 @@ view Tags(object: Measured) {
 
 view Tag(text: Str, place: Point) {
   live half = text.size * 4 + 7
+  live x = max(@half, min(Int(place.x), work.size.width - @half))
+  live y = max(11, min(Int(place.y), work.size.height - 11))
 
-  <g transform="translate({place.x.clamp(@half, width - @half)} {place.y.clamp(11, height - 11)})">
+  <g transform="translate({@x} {@y})">
     <g class="tag">
       <rect x={-@half} y="-11" width={2 * @half} height="22" rx="11"/>
       <text y="4.5">{text}</text>

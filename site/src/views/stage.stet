@@ -8,6 +8,7 @@ import ./apart { PulledApart }
 import ./cutout { Hatching }
 import ./handles { Draft, Handles }
 import ./overlay { Overlay }
+import ./photo { Original }
 import ./picture { Picture }
 
 pub view Stage() {
@@ -37,6 +38,7 @@ pub view Stage() {
       <defs><Hatching/></defs>
       <g class="backdrop">
         if work.scene is some(scene) { <Picture scene={scene} number={0}/> }
+        if work.picture is :photo(photo) { <Original key={photo.id} photo={photo}/> }
       </g>
       <Overlay/>
       <Draft/>

@@ -1,9 +1,12 @@
-// The page's title, and the controls that are about a whole scene.
+// The page's title, and the controls that are about a whole picture.
 import icons { Icon }
 import ../state/checking
+import ../state/photos
+import ../state/work
 import ./export_dialog { ExportDialog }
 import ./gallery { ScenePicker }
 import ./help { Help }
+import ./photo { AddPhotos }
 
 pub view TopBar() {
   var is_exporting = false
@@ -12,6 +15,8 @@ pub view TopBar() {
   <header class="top row">
     <h1><Icon name={icons.bring_to_front}/>"Shelf Outliner"</h1>
     <ScenePicker/>
+    <AddPhotos/>
+    if photos.add.running { <span class="muted" role="status">"Adding photos…"</span> }
     <div class="actions row">
       <button
         class="icon ghost"
@@ -21,10 +26,12 @@ pub view TopBar() {
       >
         <Icon name={icons.keyboard}/>
       </button>
-      <button on.click={checking.toggle()}>
-        <Icon name={icons.list_checks}/>
-        if checking.is_open { "Hide the answer" } else { "Check my work" }
-      </button>
+      if work.picture is :scene(_) {
+        <button on.click={checking.toggle()}>
+          <Icon name={icons.list_checks}/>
+          if checking.is_open { "Hide the answer" } else { "Check my work" }
+        </button>
+      }
       <button on.click={@is_exporting = true}><Icon name={icons.download}/>"Export"</button>
     </div>
   </header>
