@@ -1,9 +1,11 @@
 // A page for outlining the goods on a shelf, hidden parts and all.
 import uploads
+import widgets/dialog
 import widgets/toasts
 import widgets/tooltips
 import ./state/checking
 import ./state/commands
+import ./state/library
 import ./state/photos
 import ./state/work
 import ./views/inspector { Inspector }
@@ -14,6 +16,9 @@ import ./views/second_look { SecondLook }
 import ./views/stage { Stage }
 import ./views/toolbar { Hint, Toolbar }
 import ./views/top_bar { TopBar }
+
+// No photo is removed unasked.
+claim before library.remove(_) { last dialog.confirm returned true }
 
 view Page() {
   // A change that was made any sooner would replace labels that haven't been read yet.
@@ -46,6 +51,7 @@ view Workbench() {
       </aside>
       <Inventory/>
     </main>
+    <dialog.ConfirmDialog/>
     <tooltips.Tooltips/>
     <toasts.ToastList/>
   </uploads.DropZone>

@@ -1,6 +1,6 @@
 // What the page tests share.
 import json
-import test_tabs { BrowserTab, becomes_true, css, open_blank_tab }
+import test_tabs { BrowserTab, becomes_true, css, in_row, open_blank_tab }
 import ./rules/labels { Labels, Object }
 import ./rules/sketches { rectangle }
 
@@ -82,4 +82,23 @@ pub fn draw_rectangle(tab: BrowserTab, left: Int, top: Int, right: Int, bottom: 
   tab.click("Outline")
   click_at(tab, [(left, top), (right, top), (right, bottom), (left, bottom)])
   tab.click("Finish")
+}
+
+// A drag can reach the frame's very edge, which a click can't.
+pub fn trace_rectangle(tab: BrowserTab, left: Int, top: Int, right: Int, bottom: Int) {
+  tab.click("Outline")
+  drag(tab, [(left, top), (right, top), (right, bottom), (left, bottom)])
+  tab.click("Finish")
+}
+
+pub fn remove_photo(tab: BrowserTab, name: Str) {
+  for target in [css("#scenes"), "Photos", in_row(name, "Remove"), css(".confirm .danger")] {
+    tab.click(target)
+  }
+
+  if not becomes_true(10s, () => tab.count(css(".photo b", text: name)) == 0) {
+    panic("it's still listed")
+  }
+
+  tab.click("Close")
 }

@@ -8,6 +8,7 @@ import ../rules/order { Id }
 import ../rules/outline { Outline, fewest_corners }
 import ../rules/product { Product }
 import ./camera { Spot }
+import ./library
 import ./shown
 import ./work
 
@@ -31,7 +32,8 @@ pub var lens = Lens.picture
 var drafts = Map<Int, List<Point>>()
 
 pub live draft: List<Point> = @drafts.get(work.picture.id()) else []
-pub live unfinished = @drafts.keys().filter(id => not @drafts[id].is_empty())
+pub live unfinished = 
+  @drafts.keys().filter(id => not @drafts[id].is_empty() and not library.stored.has_lost(id))
 
 task guard_drafts {
   run while not @unfinished.is_empty()
@@ -102,12 +104,11 @@ pub fn open(picture: Picture) {
   work.open(picture)
 }
 
-// A corner that's within `gap` of the last one is left out.
+// A corner that's within `gap` of the last one is left out, and so is one from a press that began
+// on a larger picture.
 pub fn add_corner(point: Point, gap: F64 = 0.0) {
-  if @tool != :outline or (@draft.last() is some(last) and last.distance_to(point) <= gap) {
-    return
-  }
-
+  if @tool != :outline or not work.size.holds(point) { return }
+  if @draft.last() is some(last) and last.distance_to(point) <= gap { return }
   @drafts.get_or_insert(work.picture.id(), []).push(point)
 }
 

@@ -14,8 +14,8 @@ live store = folder("photos", Album())
 pub live is_loading = @store.is_loading
 pub live is_unreadable = @store.is_unreadable
 
-// A photo is there just while its original is. That's stored last and deleted first, so a crash
-// leaves no half of a photo, and removing one needs no room.
+// A photo is there just while its original is. That's one file, so a crash can't leave half a photo,
+// and removing one needs no room.
 pub live stored = {
   var listed = @store.index
   for photo in @store.index.photos {
@@ -27,7 +27,10 @@ pub live stored = {
 
 pub fn original(photo: Photo) -> File? { @store.get("{photo.id}") }
 
-pub fn thumbnail(photo: Photo) -> File? { @store.get("{photo.id}.small") }
+pub fn thumbnail(photo: Photo) -> File? { @store.get("{photo.id}.small") else original(photo) }
+
+// Returns false if the photos couldn't be read.
+pub fn read_again() -> Bool { await @store.read() }
 
 // Gives the new photo, or the one that already has this name and these bytes.
 pub fn add(chosen: File) -> Photo {
@@ -71,6 +74,19 @@ fn keep_if_new(file: File, size: Dimensions, small: File) {
   var changed = copy @stored
   photo = changed.add(file.name, size)
   await @store.put_index(changed)
-  await @store.put("{photo.id}.small", small)
   await @store.put("{photo.id}", file)
+  await @store.put("{photo.id}.small", small) catch _ {}  // The original can stand in for this.
+}
+
+// Its labels follow, in work.stet.
+pub fn remove(photo: Photo) {
+  await @store.change(() => {
+    await @store.put("{photo.id}.small", none)
+    await @store.put("{photo.id}", none)
+
+    // This only forgets its name. If there's no room for that, the next change does it.
+    var rest = copy @stored
+    rest.remove(photo.id)
+    await @store.put_index(rest) catch _ {}
+  })
 }

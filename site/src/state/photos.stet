@@ -1,7 +1,11 @@
-// Adding photos, and saying why a file was refused.
+// Adding and removing photos, and saying why a file was refused.
+import widgets/dialog
+import widgets/toasts
+import ../rules/album { Photo }
 import ../rules/geometry { longest_side }
 import ./editor
 import ./library { Refusal }
+import ./work
 
 // These stay until they're dismissed, or more files are chosen.
 pub var refusals = List<Text>()
@@ -30,3 +34,31 @@ pub action add(files: List<File>) {
 }
 
 pub fn dismiss_refusals() { @refusals.clear() }
+
+pub action ask_to_remove(photo: Photo) {
+  skip if running
+
+  // Another tab may outline more while the question is up, and a yes isn't for those.
+  loop {
+    count = work.labels_of(:photo(photo)).objects.size
+    is_wanted = await dialog.confirm(
+      "Remove {photo.name}?",
+      detail: "{count.with_noun("object", "objects")} would go with it. This can't be undone.",
+      accept: "Remove",
+      is_destructive: true,
+    )
+    if not is_wanted { return }
+    if work.labels_of(:photo(photo)).objects.size <= count { break }
+  }
+
+  await library.remove(photo) catch _ {
+    toasts.show("This browser couldn't remove {photo.name}.", kind: :error)
+  }
+}
+
+task leave_removed_photo {
+  run while library.stored.has_lost(work.picture.id())
+
+  toasts.show("{work.picture.file_name()} has been removed.")
+  editor.open(work.latest_scene())
+}

@@ -1,6 +1,8 @@
-import test_tabs { BrowserTab, css, open_tab }
+import test_tabs { BrowserTab, becomes_true, css, in_row, open_tab }
 import ../samples/samples
-import ../steps { add_photos, draw_rectangle, open_picture, rows, settle }
+import ../steps {
+  add_photos, click_at, draw_rectangle, open_picture, remove_photo, rows, settle, trace_rectangle,
+}
 
 with test_tabs
 
@@ -64,4 +66,89 @@ test "a photo that can't be stored is refused" {
   expect open_picture(tab) == "Scene 1 · Tidy"
   tab.click("Dismiss")
   expect refused(tab).is_empty()
+}
+
+fn with_labelled_door() -> BrowserTab {
+  tab = open_tab("/")
+  add_photos(tab, [("door.png", samples.door)])
+  trace_rectangle(tab, 200, 400, 300, 500)
+  tab.click("Copy")
+  tab
+}
+
+const two_would_go = "2 objects would go with it. This can't be undone."
+
+test "Remove asks first, and then deletes one photo and its labels for good" {
+  set_time_limit(120s)
+  tab = with_labelled_door()
+  add_photos(tab, [("turned.jpg", samples.turned)])
+  draw_rectangle(tab, 10, 10, 50, 50)
+  for target in [css("#scenes"), in_row("door.png", "Remove")] { tab.click(target) }
+  expect tab.is_visible("Remove door.png?") and tab.is_visible(two_would_go)
+  tab.click("Cancel")
+  expect tab.texts(css(".photo small")) == ["2 objects", "1 object"]
+  keys = ["photos/1001", "photos/1001.small", "scenes/1001"]
+  expect keys.all(key => tab.stored_file(key) is not none)
+
+  tab.click("Close")
+  remove_photo(tab, "door.png")
+  expect becomes_true(10s, () => keys.all(key => tab.stored_file(key) is none))
+  tab.reload()
+  expect rows(tab).size == 1 and tab.is_disabled("Previous photo")
+}
+
+test "a tab that had a removed photo open can't put its labels on one of the same name" {
+  set_time_limit(120s)
+  stale = with_labelled_door()
+  old_labels = stale.stored_file("scenes/1001") else panic("they were just saved")
+  stale.click("Outline")
+  click_at(stale, [(10, 10), (90, 10), (90, 90)])
+  tab = open_tab("/")
+  remove_photo(tab, "door.png")
+  add_photos(tab, [("door.png", samples.other_door)])
+
+  expect becomes_true(10s, () => open_picture(stale) == "Scene 1 · Tidy")
+  expect stale.is_disabled("Undo") and stale.count(css(".corner")) == 0 and rows(stale).size == 3
+
+  // This is what it would have saved, had it not heard in time.
+  tab.store_file("scenes/1001", old_labels.body)
+  expect becomes_true(10s, () => tab.stored_file("scenes/1001") is none)
+  stale.reload()
+  expect stale.browser_messages().is_empty()
+  for it in [tab, stale] {
+    expect open_picture(it) == "door.png" and rows(it).is_empty()
+  }
+}
+
+test "Remove asks again if another tab has outlined more meanwhile" {
+  set_time_limit(120s)
+  other = with_labelled_door()
+  tab = open_tab("/")
+  for target in [css("#scenes"), "Remove"] { tab.click(target) }
+  other.click("Copy")
+  expect becomes_true(10s, () => tab.texts(css(".photo small")) == ["3 objects"])
+  tab.click(css(".confirm .danger"))
+  expect tab.is_visible("3 objects would go with it. This can't be undone.")
+}
+
+test "a photo can be removed while the storage is full, and its id isn't used again" {
+  set_time_limit(120s)
+  tab = with_labelled_door()
+  tab.set_storage_full(true)
+  remove_photo(tab, "door.png")
+  tab.set_storage_full(false)
+  add_photos(tab, [("door.png", samples.door)])
+  expect rows(tab).is_empty() and tab.stored_file("photos/1002")?.body == samples.door
+}
+
+test "photos whose list can't be read are left alone, and none is added over them" {
+  set_time_limit(120s)
+  tab = with_labelled_door()
+  tab.store_file("photos/index", "damaged".bytes)
+  tab.reload()
+  expect tab.is_visible("Your saved photos couldn't be read.")
+  add_photos(tab, [("tiny.png", samples.tiny)])
+  expect refused(tab) == ["tiny.png wasn't added: this browser couldn't store it."]
+  expect tab.stored_file("photos/1001")?.body == samples.door
+  expect tab.stored_file("scenes/1001") is not none
 }

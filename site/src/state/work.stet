@@ -25,7 +25,9 @@ live last_scene = storage.slot("scene", 1)
 live last_photo = storage.slot<Int?>("photo", none)
 
 // Each tab has its own picture, and a new one starts where the last left off.
-pub var picture = Picture.scene(SceneNumber.of(@last_scene.value) else 1)
+pub var picture = latest_scene()
+
+pub fn latest_scene() -> Picture { :scene(SceneNumber.of(@last_scene.value) else 1) }
 
 var is_resuming = true
 
@@ -126,4 +128,27 @@ action keep_unread(key: Text) {
   if await Storage.get_file("scenes/{key}") is :found(file) {
     _ = await Storage.set_file("unread/{key}", file)
   }
+}
+
+// Records whose photos have gone. A tab that hasn't heard of a removal yet can still save one.
+live strays = (@store.all.keys() + @store.unreadable)
+  .filter_map(key => key.to_int())
+  .filter(id => library.stored.has_lost(id))
+
+task delete_strays {
+  restart on @strays
+
+  // A photo that another tab has only just stored would look lost too, until it's read.
+  suspects = copy @strays
+  if suspects.is_empty() or not await library.read_again() { return }
+  for id in suspects {
+    if library.stored.has_lost(id) { delete_record("{id}") }
+  }
+}
+
+action delete_record(key: Text) {
+  overlap if running
+
+  @store.remove(key)
+  _ = await Storage.set_file("unread/{key}", none)
 }

@@ -1,12 +1,17 @@
-// Choosing a scene.
+// Choosing a scene or a photo.
 import icons { Icon }
 import widgets/dialog
 import widgets/tabs
+import ../pictures
+import ../rules/album { Photo }
 import ../scenes/scene { height, width }
 import ../scenes/stocking { Clutter, SceneNumber, clutter_of }
 import ../state/editor
+import ../state/library
+import ../state/photos
 import ../state/work
 import ./parts { DialogTitle }
+import ./photo { AddPhotos }
 import ./picture { Picture }
 
 pub view ScenePicker() {
@@ -15,7 +20,7 @@ pub view ScenePicker() {
   live previous = @place.map(at => work.series.get(at - 1)) else none
   live next = @place.map(at => work.series.get(at + 1)) else none
 
-  <nav class="row" aria-label="Scenes">
+  <nav class="row" aria-label="Pictures">
     <button
       class="icon ghost"
       aria-label="Previous {work.picture.noun()}"
@@ -28,7 +33,7 @@ pub view ScenePicker() {
       <Icon name={icons.images}/>
       match work.picture {
         :scene(number) => "Scene {number} · {clutter_of(number).label}"
-        :photo(photo) => "{photo.name}"
+        :photo(photo) => <span class="file">{photo.name}</span>
       }
     </button>
     <button
@@ -43,29 +48,56 @@ pub view ScenePicker() {
   if @is_browsing { <Gallery on.close={@is_browsing = false}/> }
 }
 
-view Gallery(on.close) {
-  var clutter = if work.picture is :scene(number) { clutter_of(number) } else { Clutter.tidy }
+type Group = scenes(Clutter) | photos
 
-  <dialog.Dialog class="roomy" aria-label="Choose a scene" on.close={on.close()}>
-    <DialogTitle on.close={on.close()}>"Choose a scene"</DialogTitle>
+const groups = Clutter.all.map(clutter => Group.scenes(clutter)) + [Group.photos]
+
+view Gallery(on.close) {
+  var group = if work.picture is :scene(number) {
+    Group.scenes(clutter_of(number))
+  } else {
+    :photos
+  }
+
+  fn choose(chosen: pictures.Picture) {
+    editor.open(chosen)
+    on.close()
+  }
+
+  // This would hide the photo that opens, and what's said of the files that don't.
+  task make_way {
+    await until not photos.add.running
+    await until photos.add.running
+    on.close()
+  }
+
+  <dialog.Dialog class="roomy" aria-label="Choose a picture" on.close={on.close()}>
+    <DialogTitle on.close={on.close()}>"Choose a picture"</DialogTitle>
     <tabs.Tabs
-      id="clutter"
-      aria-label="Clutter"
-      items={Clutter.all}
-      selected={@clutter}
-      on.select={@clutter = value}
+      id="groups"
+      aria-label="Pictures"
+      items={groups}
+      selected={@group}
+      on.select={@group = value}
     >
-      view label(choice) { {choice.label} }
+      view label(choice) {
+        if choice is :scenes(clutter) { "{clutter.label}" } else { "Photos" }
+      }
     </tabs.Tabs>
-    <tabs.Panel id="clutter" class="thumbnails">
-      for number in @clutter.scenes() {
-        <Thumbnail
-          number={number}
-          on.choose={
-            editor.open(:scene(number))
-            on.close()
+    <tabs.Panel id="groups" class="thumbnails">
+      match @group {
+        :scenes(clutter) => for number in clutter.scenes() {
+          <Thumbnail number={number} on.choose={choose(:scene(number))}/>
+        }
+        :photos => {
+          for photo in library.stored.photos {
+            <PhotoThumbnail photo={photo} on.choose={choose(:photo(photo))}/>
           }
-        />
+          <div class="more empty">
+            <AddPhotos/>
+            <small>"Or drop PNG and JPEG files anywhere. They stay in this browser."</small>
+          </div>
+        }
       }
     </tabs.Panel>
   </dialog.Dialog>
@@ -88,4 +120,25 @@ view Thumbnail(number: SceneNumber, on.choose) {
       if @outlined > 0 { <small class="end muted">"{@outlined} outlined"</small> }
     </span>
   </button>
+}
+
+view PhotoThumbnail(photo: Photo, on.choose) {
+  live outlined = work.labels_of(:photo(photo)).objects.size
+
+  <div class="photo" role="group" aria-label={photo.name}>
+    <button
+      class="plain thumbnail"
+      aria-current={work.picture == :photo(photo)}
+      on.click={on.choose()}
+    >
+      if library.thumbnail(photo) is some(file) { <img file={file} alt=""/> }
+      <b>{photo.name}</b>
+    </button>
+    <div class="row">
+      <small class="muted">{@outlined.with_noun("object", "objects")}</small>
+      <button class="small ghost end" on.click={photos.ask_to_remove(photo)}>
+        <Icon name={icons.trash}/>"Remove"
+      </button>
+    </div>
+  </div>
 }
