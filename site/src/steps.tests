@@ -1,6 +1,6 @@
 // What the page tests share.
 import json
-import test_tabs { BrowserTab, becomes_true, css, in_row, open_blank_tab }
+import test_tabs { BrowserTab, TestFile, becomes_true, css, in_row, open_blank_tab }
 import ./rules/labels { Labels, Object }
 import ./rules/sketches { rectangle }
 
@@ -101,4 +101,23 @@ pub fn remove_photo(tab: BrowserTab, name: Str) {
   }
 
   tab.click("Close")
+}
+
+// Presses a button of the export dialog, and gives the files that it downloads.
+pub fn exported(
+  tab: BrowserTab,
+  button: Str,
+  wants_all: Bool = false,
+  count: Int = 1,
+) -> List<TestFile> {
+  before = tab.downloads().size
+  tab.click("Export")
+  if wants_all { tab.click(css("dialog input[type=checkbox]")) }
+  tab.click(button)
+  if not becomes_true(10s, () => tab.downloads().size == before + count) {
+    panic("the files didn't come")
+  }
+
+  tab.click("Close")
+  tab.downloads()[before..]
 }

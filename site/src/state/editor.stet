@@ -32,7 +32,8 @@ pub var lens = Lens.picture
 var drafts = Map<Int, List<Point>>()
 
 pub live draft: List<Point> = @drafts.get(work.picture.id()) else []
-pub live unfinished = 
+
+pub live unfinished =
   @drafts.keys().filter(id => not @drafts[id].is_empty() and not library.stored.has_lost(id))
 
 task guard_drafts {

@@ -14,8 +14,8 @@ live store = folder("photos", Album())
 pub live is_loading = @store.is_loading
 pub live is_unreadable = @store.is_unreadable
 
-// A photo is there just while its original is. That's one file, so a crash can't leave half a photo,
-// and removing one needs no room.
+// A photo is there just while its original is. That's one file, so a crash can't leave half a
+// photo, and removing one needs no room.
 pub live stored = {
   var listed = @store.index
   for photo in @store.index.photos {

@@ -10,6 +10,7 @@ import ../exports/summary
 import ../pictures { Picture }
 import ../scenes/stocking
 import ../state/editor
+import ../state/library
 import ../state/work
 import ./parts { DialogTitle }
 import ./snapshot
@@ -21,6 +22,7 @@ pub view ExportDialog(on.close) {
   live included: List<Picture> = if @wants_all { work.labelled } else { [work.picture] }
   live sheets = @included.map(picture => Sheet(picture, work.labels_of(picture)))
   live unsettled = @sheets.sum(it => it.review.size())
+  live format: Text = if work.picture is :scene(_) { "PNG" } else { "original" }
   live stem = if @wants_all { "all-{@noun}s" } else { work.picture.file_stem() }
 
   <dialog.Dialog class="roomy" aria-label="Export" on.close={on.close()}>
@@ -65,9 +67,14 @@ pub view ExportDialog(on.close) {
       <div>
         <button on.click={download_pictures(@included)}>
           <Icon name={icons.download}/>
-          if @included.size == 1 { "Picture (PNG)" } else { "Pictures (PNG)" }
+          "{if @included.size == 1 { "Picture" } else { "Pictures" }} ({@format})"
         </button>
-        <p>"What the camera would see, at 960 × 600, with nothing drawn over it."</p>
+        <p>
+          match work.picture {
+            :scene(_) => "What the camera would see, at 960 × 600, with nothing drawn over it."
+            :photo(_) => "The very file that was added, unchanged."
+          }
+        </p>
       </div>
     </div>
     <div class="preview">
@@ -80,10 +87,16 @@ action download_pictures(wanted: List<Picture>) {
   skip if running
 
   for picture in wanted {
-    :scene(number) = picture else continue
-    match await snapshot.png(stocking.stock(number), picture.file_name()) {
+    match await file_of(picture) {
       some(file) => Files.download(file)
       none => return toasts.show("This browser couldn't make the picture.", kind: :error)
     }
+  }
+}
+
+fn file_of(picture: Picture) -> File? {
+  match picture {
+    :scene(number) => await snapshot.png(stocking.stock(number), picture.file_name())
+    :photo(photo) => library.original(photo)
   }
 }

@@ -12,7 +12,9 @@ import ../state/photos
 pub view Original(photo: Photo) {
   var address: Url? = none
 
-  task load { @address = await address_of(library.original(photo) else return) }
+  task load {
+    @address = await address_of(library.original(photo) else return)
+  }
 
   if @address is some(href) {
     <image
