@@ -50,6 +50,21 @@ pub fn Mask.shared_with(self, other: Mask) -> Mask {
   Mask { rows: List.filled_by(count, y => @rows[y].shared_with(other.rows[y])) }
 }
 
+// This builds no mask, and so is much quicker than measuring `shared_with`.
+pub fn Mask.shared_area(self, other: Mask) -> Int {
+  claim result == @shared_count(other)
+
+  var total = 0
+  for y in 0..min(@rows.size, other.rows.size) {
+    invariant total == range_list(0, y)
+      .sum(above => range_list(0, longest_side).count(x => @has(x, above) and other.has(x, above)))
+
+    if @rows[y].may_meet(other.rows[y]) { total += @rows[y].shared_with(other.rows[y]).area() }
+  }
+
+  total
+}
+
 // The tight box: it holds every pixel, and each of its four sides touches one.
 pub fn Mask.bounds(self) -> Bounds? {
   claim is_tight(result, self)

@@ -9,8 +9,9 @@ import ./pieces { are_pieces, split }
 import ./product { Product }
 import ./survey { Percent, Shape, is_rounded }
 
-// `middle` is a pixel that's well inside the piece, where a tag can go.
-pub data Piece { area: Int, box: Bounds, rings: List<Outline>, middle: Point }
+// `middle` is a pixel that's well inside the piece, where a tag can go. The rings can have
+// thousands of corners, so copies share them.
+pub data Piece { area: Int, box: Bounds, rings: Frozen<List<Outline>>, middle: Point }
 
 pub data Measured {
   key id: Id,
@@ -75,7 +76,8 @@ fn measure_piece(pixels: Mask) -> Piece {
   claim result.describes(pixels)
 
   box = pixels.bounds() else panic("a piece has at least one pixel")
-  Piece { area: pixels.area(), box, rings: borders.rings(pixels), middle: middle_of(pixels, box) }
+  rings = Frozen.of(borders.rings(pixels))
+  Piece { area: pixels.area(), box, rings, middle: middle_of(pixels, box) }
 }
 
 // The center of a span that's both wide, and far from the top and the bottom.

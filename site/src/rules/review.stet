@@ -194,8 +194,9 @@ fn as_inside(inner: Shape, outer: Shape) -> Evidence? {
 // Neighbors that are outlined by hand nearly always share a sliver. So the order is only asked for
 // if it decides at least a hundredth of one of them.
 fn as_guess(front: Shape, back: Shape) -> Guess? {
+  decided = front.visible.shared_area(back.whole)
+  if decided * 100 < min(front.whole.area(), back.whole.area()) { return none }
   pixels = front.visible.shared_with(back.whole)
-  if pixels.area() * 100 < min(front.whole.area(), back.whole.area()) { return none }
   Guess { link: Link { back: back.id, front: front.id }, pixels }
 }
 

@@ -34,17 +34,26 @@ pub fn Row.append(edit self, span: Span) {
   }
 }
 
+pub fn Row.may_meet(self, other: Row) -> Bool {
+  claim result or every x: Int { not (@has(x) and other.has(x)) }
+
+  not @is_empty()
+    and not other.is_empty()
+    and @spans[0].from < other.spans[other.spans.size - 1].to
+    and other.spans[0].from < @spans[@spans.size - 1].to
+}
+
 pub fn Row.remove(edit self, other: Row) {
   claim every x: Int { @has(x) == ((old self).has(x) and not other.has(x)) }
 
-  if @is_empty() { return }
+  if not @may_meet(other) { return }
   for hole in other.spans { @spans = cut(@spans, hole) }
 }
 
 pub fn Row.shared_with(self, other: Row) -> Row {
   claim every x: Int { result.has(x) == (@has(x) and other.has(x)) }
 
-  if @is_empty() or other.is_empty() { return Row() }
+  if not @may_meet(other) { return Row() }
   var outside = copy self, inside = self
   outside.remove(other)
   inside.remove(outside)

@@ -161,7 +161,7 @@ pub fn likeness(one: Mask, other: Mask) -> Percent {
   spec both = one.shared_count(other)
   claim is_rounded(result, both, one.pixel_count() + other.pixel_count() - both)
 
-  shared = one.shared_with(other).area()
+  shared = one.shared_area(other)
   percent(shared, one.area() + other.area() - shared)
 }
 
@@ -169,7 +169,7 @@ pub fn likeness(one: Mask, other: Mask) -> Percent {
 pub fn share_inside(inner: Mask, outer: Mask) -> Percent {
   claim is_rounded(result, inner.shared_count(outer), inner.pixel_count())
 
-  percent(inner.shared_with(outer).area(), inner.area())
+  percent(inner.shared_area(outer), inner.area())
 }
 
 // Whether `share` is `part` out of `all` to the nearest tenth, except that 0% and 100% are kept for

@@ -1,9 +1,8 @@
 // What follows from the labels, as they would be if the drag that's under way were dropped.
 import ../rules/labels { Labels }
-import ../rules/measures
+import ../rules/layers { Layer, Layers }
 import ../rules/order { Id }
 import ../rules/review { Review }
-import ../rules/survey { Shape }
 import ./camera { Spot }
 import ./reshaping
 import ./work
@@ -18,34 +17,46 @@ fn with_preview(take saved: Labels) -> Labels {
   saved
 }
 
-pub live shapes = survey.shapes(@labels)
+// This only saves work.
+var remembered: Layers = []
+
+live saved_layers = layers.of(work.labels, @remembered)
+
+task remember {
+  restart on @saved_layers
+
+  @remembered = @saved_layers
+}
+
+live shown_layers = layers.of(@labels, @saved_layers)
 
 // These run from front to back.
-pub live objects = @shapes.map(shape => measures.measure(@labels, shape))
+pub live objects = @shown_layers.map(layer => layer.figures)
 
 // This waits for the drop, so that questions don't come and go during a drag, or slow it down.
 pub live flagged = {
   saved = work.labels
-  Review(saved, survey.shapes(saved))
+  Review(saved, layers.of(saved, @saved_layers).map(layer => layer.shape))
 }
 
 // The objects that have this pixel, from front to back.
 pub fn objects_at(spot: Spot) -> List<Id> {
-  @shapes.filter_map(shape => if shape.whole.has(spot.x, spot.y) { some(shape.id) } else { none })
+  @shown_layers.filter(layer => layer.shape.whole.has(spot.x, spot.y)).map(layer => layer.shape.id)
 }
 
-pub fn shape_of(id: Id) -> Shape? { @shapes.first_where(shape => shape.id == id) }
+pub fn layer_of(id: Id) -> Frozen<Layer>? { @shown_layers.first_where(it => it.shape.id == id) }
 
 // The objects that overlap this one, or that it has been ordered against. Without those, a
 // statement about two objects that are apart could never be taken back.
 pub fn neighbors_of(id: Id) -> List<Id> {
-  own = shape_of(id) else return []
+  own = layer_of(id) else return []
   said = work.labels.order
   var found = List<Id>()
-  for other in @shapes {
+  for layer in @shown_layers {
+    other = layer.shape
     if other.id == id { continue }
     is_ordered = said.says(id, other.id) or said.says(other.id, id)
-    if is_ordered or own.whole.shared_with(other.whole).area() > 0 { found.push(other.id) }
+    if is_ordered or own.shape.whole.shared_area(other.whole) > 0 { found.push(other.id) }
   }
 
   found.sorted()

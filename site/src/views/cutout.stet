@@ -23,7 +23,11 @@ pub view Cutout(object: Measured, place: Place) {
 
 // The hidden part of an object.
 pub view Covered(id: Id) {
-  live path = if shown.shape_of(id) is some(shape) { paths.of_mask(shape.covered()) } else { "" }
+  live path = if shown.layer_of(id) is some(layer) {
+    paths.of_mask(layer.shape.covered())
+  } else {
+    ""
+  }
 
   <path class="covered" d={@path}/>
   <path d={@path} fill="url(#hatching)"/>
