@@ -20,6 +20,9 @@ pub live fit = viewport.fit(work.size)
 // The picture's pixels across one of the frame's units, as it's zoomed now.
 pub live unit = @framed.unit()
 
+// Whether the pixels are too small to tell apart, which a scene's never are.
+pub live is_far = @unit >= 2.0
+
 pub live middle = {
   (x, y) = @framed.place_at(0.5, 0.5)
   work.size.nearest(x, y)

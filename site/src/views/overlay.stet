@@ -1,6 +1,8 @@
 // The labels, drawn over the picture.
 import ../rules/geometry { Point }
+import ../rules/mask { Mask }
 import ../rules/measures { Measured }
+import ../state/camera
 import ../state/checking
 import ../state/editor
 import ../state/reshaping
@@ -31,7 +33,7 @@ pub view Overlay() {
 // The whole outline is dashed, and the border of what's visible is drawn solid on top of it.
 view Traced(object: Measured) {
   live whole = paths.of_outline(object.outline)
-  live visible = paths.of_visible(object)
+  live visible = paths.of_visible(object, camera.is_far)
 
   <g
     class="object"
@@ -48,9 +50,12 @@ view Traced(object: Measured) {
 }
 
 view Guesses() {
-  for guess in shown.flagged.guesses key guess.link {
-    <path class="guess" d={paths.of_mask(guess.pixels)}/>
-  }
+  for guess in shown.flagged.guesses key guess.link { <Guessed pixels={guess.pixels}/> }
+}
+
+// As a view, this is only traced again when its own pixels change.
+view Guessed(pixels: Mask) {
+  <path class="guess" d={paths.of_mask(pixels, camera.is_far)}/>
 }
 
 view TightBoxes(object: Measured) {
