@@ -1,4 +1,5 @@
 import test_tabs { css, open_tab }
+import ./rules/classes { Classes }
 import ./rules/labels { Labels }
 import ./scenes/stocking
 import ./steps { choose, drag, crossed, crossed_rows, open_with, outline_of, rows }
@@ -45,7 +46,7 @@ test "an object can be dragged across a jumbled scene that's fully labelled" {
 
   box = answer.objects[1].outline.extent()
   (x, y) = ((box.left + box.right) / 2, box.bottom - 18)
-  choose(tab, answer.name(1))
+  choose(tab, answer.name(1, Classes()))
   drag(tab, List.filled_by(21, step => (x - 10 * step, y)))
   expect rows(tab)[0].ends_with("at {box.left - 200}, {box.top}")
   tab.click("Undo")

@@ -1,6 +1,7 @@
 // Labels as JSON, laid out as in the COCO dataset. COCO's own fields describe the visible part of
 // an object, and the others are this page's. README.md lists them.
 import json { Json }
+import ../rules/classes { Classes, no_class }
 import ../rules/geometry { Bounds, Dimensions }
 import ../rules/mask { Mask, is_tight }
 import ../rules/measures
@@ -10,7 +11,7 @@ import ../rules/product { Product }
 import ../rules/survey {
   Percent, is_rounded, shape_stays_inside, shown_by_one, shows_pixel, stays_inside,
 }
-import ./sheet { Entry, Sheet, no_class }
+import ./sheet { Entry, Sheet }
 
 pub data Dataset { images: List<Image>, categories: List<Category>, annotations: List<Annotation> }
 pub Dataset is Json
@@ -40,18 +41,19 @@ pub data Annotation {
   whole_segmentation: RunLengths,
 }
 
-pub fn write(sheets: [Sheet]) -> Text {
+pub fn write(sheets: [Sheet], classes: Classes) -> Text {
   claim any dataset: Dataset {
     json.spells(result, dataset)
       and dataset.images.map(it => (it.id, it.file_name, it.width, it.height))
         == sheets.map(identity)
+      and lists_classes(dataset.categories, classes)
       and are_annotations_of(dataset.annotations, sheets)
   }
 
   images = sheets.map(image_of)
   annotations = annotate_all(sheets)
   var categories =
-    Product.all.map(product => Category { id: category_of(product), name: product.name })
+    classes.all().map(it => Category { id: it.id(), name: classes.exported_name(it) })
   if annotations.any(it => it.category_id == 0) {
     categories.push(Category { id: 0, name: no_class })
   }
@@ -62,6 +64,14 @@ pub fn write(sheets: [Sheet]) -> Text {
 spec fn identity(sheet: Sheet) -> (Int, Text, Int, Int) {
   picture = sheet.picture
   (picture.id(), picture.file_name(), picture.size().width, picture.size().height)
+}
+
+spec fn lists_classes(categories: [Category], classes: Classes) -> Bool {
+  every at, product in classes.all() {
+    categories.get(at) is some(category)
+      and category.id == product.id()
+      and category.name == classes.exported_name(product)
+  }
 }
 
 fn image_of(sheet: Sheet) -> Image {
@@ -95,7 +105,7 @@ spec fn Annotation.describes(self, sheet: Sheet, entry: Entry) -> Bool {
   @image_id == sheet.picture.id()
     and @object == entry.shape.id
     and sheet.labels.objects.get(@object) is some(object)
-    and @category_id == (if object.product is some(product) { Int(product) + 1 } else { 0 })
+    and @category_id == (if object.product is some(product) { product.id() } else { 0 })
     and lists_corners(@whole_outline, object.outline)
     and gives_back(@whole_segmentation, whole, sheet.labels.size)
     and gives_back(@segmentation, visible, sheet.labels.size)
@@ -205,7 +215,7 @@ fn describe_piece(piece: measures.Piece) -> Piece {
   Piece { area: piece.area, bbox: bbox(piece.box), outlines: piece.rings.map(flat) }
 }
 
-fn category_of(product: Product?) -> Int { product.map(it => Int(it) + 1) else 0 }
+fn category_of(product: Product?) -> Int { product.map(it => it.id()) else 0 }
 
 // COCO's tools give an empty mask a box of zeros.
 fn bbox(bounds: Bounds?) -> List<Int> {

@@ -45,5 +45,3 @@ pub fn Sheet.new(picture: Picture, labels: Labels) -> Sheet {
     review: Review(labels, shapes),
   }
 }
-
-pub const no_class = "unnamed"

@@ -1,10 +1,10 @@
 // Labels as CSV, with a line for each object and no outlines.
 import csv
+import ../rules/classes { Classes, no_class }
 import ../rules/geometry { Bounds }
 import ../rules/measures { Measured }
 import ../rules/order { Id }
-import ../rules/review { Review }
-import ./sheet { Entry, Sheet, no_class }
+import ./sheet { Entry, Sheet }
 
 const headings: List<Text> = [
   "picture", "object", "class", "hidden_percent", "pieces", "behind",
@@ -13,12 +13,12 @@ const headings: List<Text> = [
   "order_guessed_with", "likely_duplicate_of",
 ]
 
-pub fn write(sheets: [Sheet]) -> Text {
+pub fn write(sheets: [Sheet], classes: Classes) -> Text {
   claim any rows: List<List<Text>> {
-    csv.is_written_table(result, rows, ',', false) and sum_up(rows, sheets)
+    csv.is_written_table(result, rows, ',', false) and sum_up(rows, sheets, classes)
   }
 
-  rows = rows_for(sheets)
+  rows = rows_for(sheets, classes)
   var out = csv.Writer.for_programs(',', line_ending: :lf)
   for done, row in rows {
     // What's been written reads back as the rows so far.
@@ -33,54 +33,57 @@ pub fn write(sheets: [Sheet]) -> Text {
 }
 
 // Below the headings are as many rows as objects, and each object's figures are in one of them.
-spec fn sum_up(rows: [List<Text>], sheets: [Sheet]) -> Bool {
+spec fn sum_up(rows: [List<Text>], sheets: [Sheet], classes: Classes) -> Bool {
   rows.first() == headings
     and rows.size == 1 + sheets.sum(sheet => sheet.entries.size)
     and rows.all(row => row.size == headings.size)
-    and every sheet in sheets { have_rows(sheet.entries, sheet.review, rows) }
+    and every sheet in sheets { have_rows(sheet, classes, rows) }
 }
 
-spec fn have_rows(entries: [Entry], review: Review, rows: [List<Text>]) -> Bool {
-  every entry in entries {
-    any row in rows { gives_figures(row, entry.figures, review) }
+spec fn have_rows(sheet: Sheet, classes: Classes, rows: [List<Text>]) -> Bool {
+  every entry in sheet.entries {
+    any row in rows { gives_figures(row, entry.figures, sheet, classes) }
   }
 }
 
-spec fn gives_figures(row: [Text], figures: Measured, review: Review) -> Bool {
+spec fn gives_figures(row: [Text], figures: Measured, sheet: Sheet, classes: Classes) -> Bool {
   opaque
 
-  cell(row, "object") == "{figures.id}"
+  cell(row, "picture") == sheet.picture.file_name()
+    and cell(row, "object") == "{figures.id}"
+    and cell(row, "class")
+      == (if figures.product is some(product) { classes.exported_name(product) } else { no_class })
     and cell(row, "hidden_percent") == "{figures.hidden}"
     and cell(row, "pieces") == "{figures.pieces.size}"
     and cell(row, "whole_area") == "{figures.whole_area}"
     and cell(row, "visible_area") == "{figures.visible_area}"
     and cell(row, "likely_duplicate_of")
-      == review.duplicates_of(figures.id).map(id => "{id}").join(" ")
+      == sheet.review.duplicates_of(figures.id).map(id => "{id}").join(" ")
 }
 
 spec fn cell(row: [Text], heading: Text) -> Text? { row.get(try headings.find(heading)) }
 
-fn rows_for(sheets: [Sheet]) -> List<List<Text>> {
-  claim sum_up(result, sheets)
+fn rows_for(sheets: [Sheet], classes: Classes) -> List<List<Text>> {
+  claim sum_up(result, sheets, classes)
 
   var rows: List<List<Text>> = [headings]
   for done, sheet in sheets {
-    invariant sum_up(rows, sheets[..done])
+    invariant sum_up(rows, sheets[..done], classes)
 
-    rows += sheet.entries.map(entry => cells(sheet, entry))
+    rows += sheet.entries.map(entry => cells(sheet, entry, classes))
   }
 
   rows
 }
 
-fn cells(sheet: Sheet, entry: Entry) -> List<Text> {
-  claim result.size == headings.size and gives_figures(result, entry.figures, sheet.review)
+fn cells(sheet: Sheet, entry: Entry, classes: Classes) -> List<Text> {
+  claim result.size == headings.size and gives_figures(result, entry.figures, sheet, classes)
 
   figures = entry.figures
   var row: List<Text> = [
     sheet.picture.file_name(),
     "{figures.id}",
-    figures.product?.name else no_class,
+    figures.product.map(product => classes.exported_name(product)) else no_class,
     "{figures.hidden}",
     "{figures.pieces.size}",
     spaced(sheet.labels.order.said_in_front_of(figures.id)),

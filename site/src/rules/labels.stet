@@ -1,5 +1,6 @@
 // All that a labeller has said about one picture.
 import json { Json }
+import ./classes { Classes }
 import ./geometry { Dimensions, scene_size }
 import ./order { Id, Link, Order, WouldLoop, leads }
 import ./outline { Outline }
@@ -48,8 +49,8 @@ pub fn Labels.new(size: Dimensions = scene_size) -> Labels {
 }
 
 // What the page calls an object, such as "Can 3".
-pub fn Labels.name(self, id: Id) -> Text {
-  label = @objects.get(id)?.product?.label else "Object"
+pub fn Labels.name(self, id: Id, classes: Classes) -> Text {
+  label = @objects.get(id)?.product.map(product => classes.label(product)) else "Object"
   "{label} {id}"
 }
 

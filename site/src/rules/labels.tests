@@ -9,7 +9,7 @@ fn three_objects() -> Labels {
 test "an object is named by its class and a number that's never used again" {
   var labels = three_objects()
   labels.classify(2, :jar)
-  expect labels.name(1) == "Object 1" and labels.name(2) == "Jar 2"
+  expect labels.name(1, Classes()) == "Object 1" and labels.name(2, Classes()) == "Jar 2"
   labels.remove(3)
   expect labels.add(Object { outline: rectangle(0, 0, 1, 1) }) == 4
 }

@@ -125,3 +125,8 @@ test "just the wrong orders that were given or asked for are charged, however th
   expect marked(given, row).mistakes.filter(it => it is :wrong_order(_))
     == wrong.map(at => Mistake.wrong_order(Link { back: ids[at], front: ids[at - 1] }))
 }
+
+test "one of our own classes is as wrong as any other" {
+  marks = marked(strips([(:own(10), 0, 100), (:box, 80, 280)]), answer())
+  expect marks.mistakes == [:wrong_class(1, :can)] and marks.score == 87
+}

@@ -15,7 +15,6 @@ pub data Piece { area: Int, box: Bounds, rings: Frozen<List<Outline>>, middle: P
 
 pub data Measured {
   key id: Id,
-  name: Text,
   product: Product?,
   outline: Outline,
   whole_area: Int,
@@ -60,7 +59,6 @@ pub fn measure(labels: Labels, shape: Shape) -> Measured {
   object = labels.objects[shape.id]
   Measured {
     id: shape.id,
-    name: labels.name(shape.id),
     product: object.product,
     outline: object.outline,
     whole_area: shape.whole.area(),

@@ -150,3 +150,9 @@ test "the flags agree with asking each pixel" (
   expect review_of(labels).duplicates.map(it => (it.older, it.newer)) == duplicates.sorted()
   expect guessed(labels).sorted() == guesses.sorted()
 }
+
+test "our own classes count as the nine do" {
+  (large, little) = (rectangle(100, 100, 400, 400), rectangle(310, 100, 410, 200))
+  expect evidence_for((:own(10), large), (:own(10), little)) == [:inside(90.0, 2, 1)]
+  expect evidence_for((:own(10), large), (:own(11), little)).is_empty()
+}

@@ -1,6 +1,6 @@
 // The first scene, which is arranged by hand, and starts out partly labelled to show the idea.
 import ../rules/labels { Labels, Object }
-import ../rules/product { Product }
+import ../rules/product { BuiltIn }
 import ./scene { Item, Scene }
 
 pub fn first_scene() -> Scene {
@@ -30,7 +30,7 @@ fn label_three() -> Labels {
   labels
 }
 
-fn traced(product: Product) -> Object {
+fn traced(product: BuiltIn) -> Object {
   items = first_scene().items
   item = items.first_where(it => it.product == product) else panic("it's in the first scene")
   Object { outline: item.outline(), product }

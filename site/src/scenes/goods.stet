@@ -1,9 +1,9 @@
 // How each product looks. The origin is the middle of its base, so everything above it is negative.
 // Marks are clipped to the silhouette, and may run past it.
-import ../rules/product { Product }
+import ../rules/product { BuiltIn }
 import ./paint { Color, Mark, block, cream, gleam, hsl, oval, shade, shape, word }
 
-pub fn silhouette(product: Product) -> List<(Int, Int)> {
+pub fn silhouette(product: BuiltIn) -> List<(Int, Int)> {
   match product {
     :bottle =>
       mirrored([(11, -190), (11, -150), (16, -136), (26, -122), (29, -108), (29, -7), (23, 0)])
@@ -19,6 +19,7 @@ pub fn silhouette(product: Product) -> List<(Int, Int)> {
     ]
     :baguette =>
       mirrored([(70, -40), (116, -37), (133, -30), (139, -19), (134, -8), (116, -2), (70, 0)])
+    :own(_) => panic("it isn't built in")
   }
 }
 
@@ -28,7 +29,7 @@ fn mirrored(half: List<(Int, Int)>) -> List<(Int, Int)> {
 }
 
 // `hue` is the color of the packaging.
-pub fn marks(product: Product, hue: Int) -> List<Mark> {
+pub fn marks(product: BuiltIn, hue: Int) -> List<Mark> {
   match product {
     :bottle => bottle(hue) + roundness(29)
     :can => can(hue) + roundness(30)
@@ -39,6 +40,7 @@ pub fn marks(product: Product, hue: Int) -> List<Mark> {
     :apple => apple(if hue % 2 == 0 { 2 } else { 82 })
     :banana => banana()
     :baguette => baguette()
+    :own(_) => panic("it isn't built in")
   }
 }
 

@@ -3,7 +3,7 @@ import math { tau }
 import ../rules/geometry { scene_size }
 import ../rules/labels { Labels, Object }
 import ../rules/outline { Outline }
-import ../rules/product { Product }
+import ../rules/product { BuiltIn }
 import ./goods
 import ./paint { Mark, block, cream, hsl, oval, shade }
 
@@ -11,7 +11,7 @@ pub const width: Int = scene_size.width
 pub const height: Int = scene_size.height
 
 // `x` and `y` are where the middle of its base is, and it's turned about there by `degrees`.
-pub data Item { product: Product, hue: Int, x: F64, y: F64, scale: F64, degrees: F64 = 0.0 }
+pub data Item { product: BuiltIn, hue: Int, x: F64, y: F64, scale: F64, degrees: F64 = 0.0 }
 
 pub fn Item.radians(self) -> F64 { @degrees * tau / 360.0 }
 

@@ -2,7 +2,7 @@
 // these pictures, so a change here or to a silhouette would leave people's outlines out of place.
 import random { Rng }
 import ../rules/mask { Mask }
-import ../rules/product { Product }
+import ../rules/product { BuiltIn }
 import ../rules/survey { likeness }
 import ./example
 import ./scene { Item, Scene, width }
@@ -26,9 +26,9 @@ pub fn Clutter.scenes(self) -> List<SceneNumber> {
   List<SceneNumber>.filled_by(scenes_of_each, at => Int(self) * scenes_of_each + at + 1)
 }
 
-const tall: List<Product> = [:box, :carton, :bag, :box]
-const middling: List<Product> = [:bottle, :jar, :carton, :bag, :can]
-const short: List<Product> = [:can, :apple, :banana, :jar]
+const tall: List<BuiltIn> = [:box, :carton, :bag, :box]
+const middling: List<BuiltIn> = [:bottle, :jar, :carton, :bag, :can]
+const short: List<BuiltIn> = [:can, :apple, :banana, :jar]
 const hues = [3, 14, 25, 36, 95, 142, 171, 194, 208, 222, 272, 343]
 
 // An item that's been placed, with its pixels and those of them that can still be seen.
@@ -61,7 +61,7 @@ fn Stocker.fill_shelf(edit self, edge: F64) {
   @fill_row(short, edge - 8.0)
 }
 
-fn Stocker.fill_row(edit self, products: [Product], y: F64) {
+fn Stocker.fill_row(edit self, products: [BuiltIn], y: F64) {
   spacing = F64(width) / F64(@clutter.per_row)
   for slot in 0..@clutter.per_row {
     // A slot that's too crowded for several tries is left empty.
@@ -72,7 +72,7 @@ fn Stocker.fill_row(edit self, products: [Product], y: F64) {
   }
 }
 
-fn Stocker.pick(edit self, products: [Product], x: F64, y: F64) -> Item {
+fn Stocker.pick(edit self, products: [BuiltIn], x: F64, y: F64) -> Item {
   product = products[@rng.below(products.size)]
   scale = @clutter.scale * (0.9 + 0.12 * @rng.float())
   degrees = if @rng.chance(0.5) { F64(@rng.between(-@clutter.tilt, @clutter.tilt)) } else { 0.0 }

@@ -25,7 +25,7 @@ pub fn put_behind_object_at(spot: Spot) {
 }
 
 fn refuse(refusal: WouldLoop) {
-  names = refusal.chain.map(id => work.labels.name(id))
+  names = refusal.chain.map(id => work.name_of(id))
   var message = "That would put {names[names.size - 1]} behind itself."
   if names.size > 1 {
     message += " {names[0]} is already behind {names[1..].join(", which is behind ")}."

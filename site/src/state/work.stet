@@ -4,8 +4,10 @@ import storage
 import extra/undo { History }
 import ../pictures { Picture }
 import ../rules/labels { Labels }
+import ../rules/order { Id }
 import ../scenes/example
 import ../scenes/stocking { Clutter, SceneNumber }
+import ./catalog
 import ./library
 
 data Saved { scenes: Map<SceneNumber, Labels> }
@@ -52,7 +54,7 @@ pub live series: List<Picture> = match @picture {
 
 pub live labelled = @series.filter(it => labels_of(it).objects.size > 0)
 
-pub live is_loading = @store.is_loading or @is_resuming
+pub live is_loading = @store.is_loading or catalog.is_loading or @is_resuming
 
 pub live is_unreadable = record_of(@picture) is none
   and (has_record(@picture)
@@ -82,6 +84,8 @@ pub fn labels_of(wanted: Picture) -> Labels {
 
   record_of(wanted) else Labels(wanted.size())
 }
+
+pub fn name_of(id: Id) -> Text { @labels.name(id, catalog.current) }
 
 fn has_record(wanted: Picture) -> Bool {
   @store.all.has("{wanted.id()}") or @store.unreadable.has("{wanted.id()}")

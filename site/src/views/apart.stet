@@ -62,7 +62,7 @@ view Exhibit(object: Measured, cell: Cell) {
     class.selected={editor.selected == object.id}
     role="button"
     tabindex="0"
-    aria-label="{object.name}, {object.hidden}% hidden"
+    aria-label="{work.name_of(object.id)}, {object.hidden}% hidden"
     on.click={editor.select(object.id)}
     on.keydown.enter={editor.select(object.id)}
   >
@@ -81,7 +81,7 @@ view Exhibit(object: Measured, cell: Cell) {
       class="caption"
       transform="translate({cell.left + cell.width / 2.0} {cell.top + cell.height})"
     >
-      <text y="-28" font-weight="650">{object.name}</text>
+      <text y="-28" font-weight="650">{work.name_of(object.id)}</text>
       <text y="-11" opacity="0.7">"{object.hidden}% hidden"</text>
     </g>
   </g>

@@ -9,6 +9,7 @@ import ../exports/sheet { Sheet }
 import ../exports/summary
 import ../pictures { Picture }
 import ../scenes/stocking
+import ../state/catalog
 import ../state/editor
 import ../state/library
 import ../state/work
@@ -50,7 +51,7 @@ pub view ExportDialog(on.close) {
       <div>
         <button
           class="primary"
-          on.click={Files.download(File([coco.write(@sheets)], "{@stem}.json"))}
+          on.click={Files.download(File([coco.write(@sheets, catalog.current)], "{@stem}.json"))}
         >
           <Icon name={icons.download}/>"Labels (JSON)"
         </button>
@@ -59,7 +60,9 @@ pub view ExportDialog(on.close) {
         </p>
       </div>
       <div>
-        <button on.click={Files.download(File([summary.write(@sheets)], "{@stem}.csv"))}>
+        <button
+          on.click={Files.download(File([summary.write(@sheets, catalog.current)], "{@stem}.csv"))}
+        >
           <Icon name={icons.download}/>"Summary (CSV)"
         </button>
         <p>"A line for each object, with its boxes and how much is hidden. It's shown below."</p>
@@ -78,7 +81,11 @@ pub view ExportDialog(on.close) {
       </div>
     </div>
     <div class="preview">
-      <code_view.Code text={summary.write(@sheets)} title="{@stem}.csv" line_numbers={false}/>
+      <code_view.Code
+        text={summary.write(@sheets, catalog.current)}
+        title="{@stem}.csv"
+        line_numbers={false}
+      />
     </div>
   </dialog.Dialog>
 }

@@ -1,9 +1,10 @@
 // The selected object's figures, and the controls that describe it.
 import icons { Icon }
 import ../rules/measures { Measured }
-import ../rules/product { Product }
+import ../state/catalog
 import ../state/editor
 import ../state/shown
+import ../state/work
 import ./cutout { Cutout }
 import ./neighbors { Neighbors }
 import ./parts { Name }
@@ -63,7 +64,7 @@ view Figures(object: Measured) {
     <svg
       viewBox="{@box.left} {@box.top} {@box.width()} {@box.height()}"
       role="img"
-      aria-label="{object.name}, with its hidden part hatched"
+      aria-label="{work.name_of(object.id)}, with its hidden part hatched"
     >
       <Cutout object={object} place={:inspector}/>
     </svg>
@@ -81,14 +82,14 @@ view Classes(object: Measured) {
     if object.product is none { "What is it?" } else { "Class" }
   </h3>
   <div class="classes" role="group" aria-label="Class">
-    for product in Product.all {
+    for product in catalog.current.all() key product.id() {
       <button
         class="small"
         aria-pressed={object.product == product}
-        aria-keyshortcuts="{Int(product) + 1}"
+        aria-keyshortcuts={if product is :own(_) { none } else { some("{product.id()}") }}
         on.click={editor.classify(object.id, product)}
       >
-        {product.label}
+        {catalog.current.label(product)}
       </button>
     }
   </div>

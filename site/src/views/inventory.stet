@@ -3,8 +3,8 @@ import fields
 import extra/data_table
 import ../rules/measures { Measured }
 import ../rules/order { Id }
-import ../rules/product { Product }
 import ../rules/survey { Percent }
+import ../state/catalog
 import ../state/editor
 import ../state/shown
 import ../state/work
@@ -25,10 +25,8 @@ pub Line is fields.Fields
 fn line_for(object: Measured) -> Line {
   Line {
     id: object.id,
-    name: object.name,
-    behind: work.labels.order.said_in_front_of(object.id)
-      .map(id => work.labels.name(id))
-      .join(", "),
+    name: work.name_of(object.id),
+    behind: work.labels.order.said_in_front_of(object.id).map(id => work.name_of(id)).join(", "),
     hidden: object.hidden,
     pieces: object.pieces.size,
     whole_box: box_text(object.whole_box),
@@ -75,9 +73,11 @@ pub view Inventory() {
 view Counts() {
   <div class="counts row">
     <h2>{shown.objects.size.with_noun("object", "objects")}</h2>
-    for product in Product.all {
+    for product in catalog.current.all() key product.id() {
       count = shown.objects.count(object => object.product == product)
-      if count > 0 { <span class="badge">"{product.label} × {count}"</span> }
+      if count > 0 {
+        <span class="badge">"{catalog.current.label(product)} × {count}"</span>
+      }
     }
   </div>
 }

@@ -27,7 +27,7 @@ pub view Neighbors(id: Id) {
 }
 
 view Neighbor(id: Id, other: Id) {
-  live name = work.labels.name(other)
+  live name = work.name_of(other)
 
   <li>
     <Statement back={id} front={other} aria-label="Behind {@name}">"behind"</Statement>

@@ -68,7 +68,7 @@ view Tags(object: Measured) {
   <g style.--hue={hue_of(object.id)}>
     for at, piece in object.pieces key at {
       if at == 0 {
-        <Tag text={object.name} place={piece.middle}/>
+        <Tag text={work.name_of(object.id)} place={piece.middle}/>
       } else if piece.area >= smallest_tagged {
         <Tag text="{object.id}" place={piece.middle}/>
       }

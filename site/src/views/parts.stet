@@ -8,7 +8,7 @@ import ../state/work
 pub fn hue_of(id: Id) -> Int { (id * 137 + 273) % 360 }
 
 pub view Name(id: Id) {
-  <span class="name" style.--hue={hue_of(id)}>{work.labels.name(id)}</span>
+  <span class="name" style.--hue={hue_of(id)}>{work.name_of(id)}</span>
 }
 
 pub fn box_text(bounds: Bounds?) -> Text {

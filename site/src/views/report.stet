@@ -1,5 +1,6 @@
 // The marks for a scene, and the true outlines that they're measured against.
 import ../rules/marking { Marks, Mistake }
+import ../state/catalog
 import ../state/checking
 import ./parts { Name }
 import ./paths
@@ -28,7 +29,9 @@ pub view Report(marks: Marks) {
 
 view Remark(mistake: Mistake) {
   match mistake {
-    :wrong_class(id, product) => { <Name id={id}/>" should have the class {product.label}." }
+    :wrong_class(id, product) => {
+      <Name id={id}/>" should have the class {catalog.current.label(product)}."
+    }
     :wrong_order(link) => {
       <Name id={link.back}/>" really lies behind "<Name id={link.front}/>"."
     }

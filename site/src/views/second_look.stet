@@ -46,7 +46,7 @@ view LikelyDuplicate(pair: Duplicate) {
       " Is it one object, outlined twice?"
     </p>
     for id in [pair.older, pair.newer] {
-      <button class="small" on.click={editor.remove(id)}>"Delete {work.labels.name(id)}"</button>
+      <button class="small" on.click={editor.remove(id)}>"Delete {work.name_of(id)}"</button>
     }
     <button class="small" on.click={editor.keep_both(pair.older, pair.newer)}>"Keep both"</button>
   </li>

@@ -1,0 +1,89 @@
+// The names of the classes, including those that the labellers have added.
+import json { Json }
+import unicode
+import ./product { OwnId, Product, built_in, built_in_labels, first_own_id }
+
+pub const longest_name = 40
+
+// What exports call the class of an object that has none.
+pub const no_class = "unnamed"
+
+pub type BadName = blank | too_long | taken
+
+// A class's id is its place in `own`, counting from 10.
+pub type Classes { own: List<Text> }
+  // allow(slow-guard): This is tested as the classes are loaded, and each is typed by hand.
+  claim every at, name in @own { is_allowed(name, at, @own) }
+  // No class is ever deleted.
+  claim every method { @own.size >= (old @own).size }
+
+pub Classes is Json { is_saved = true }
+
+// Whether the class at this place may have this name.
+fn is_allowed(name: Str, place: Int, own: [Text]) -> Bool {
+  1 <= name.char_count() <= longest_name
+    and not are_alike(name, no_class)
+    and built_in_labels.all(label => not are_alike(name, label))
+    and every at, other in own { at == place or not are_alike(name, other) }
+}
+
+fn are_alike(one: Str, other: Str) -> Bool { unicode.name_key(one) == unicode.name_key(other) }
+
+pub fn Classes.new() -> Classes { Classes { own: [] } }
+
+pub fn Classes.own_ids(self) -> List<OwnId> {
+  List<OwnId>.filled_by(@own.size, at => first_own_id + at)
+}
+
+// These are in order of their ids.
+pub fn Classes.all(self) -> List<Product> {
+  claim result.size == 9 + @own.size and every at, product in result { product.id() == at + 1 }
+
+  built_in + @own_ids().map(id => Product.own(id))
+}
+
+// What the page calls a class. One that another tab has only just added may have no name here yet.
+pub fn Classes.label(self, product: Product) -> Text {
+  :own(id) = product else return built_in_labels[product.id() - 1]
+  @own.get(id - first_own_id) else "Class {id}"
+}
+
+pub fn Classes.exported_name(self, product: Product) -> Text {
+  if product is :own(_) { @label(product) } else { @label(product).lower_ascii() }
+}
+
+pub fn Classes.add(edit self, typed: Str) {
+  spec name = unicode.trim(typed)
+  claim succeeds == is_allowed(name, (old @own).size, old @own)
+  claim if fails { identical(self, old self) } else { @own == old @own + [name] }
+
+  @own.push(checked(typed, @own.size, @own))
+}
+
+pub fn Classes.rename(edit self, id: OwnId, typed: Str) {
+  require id - first_own_id < @own.size
+  spec name = unicode.trim(typed)
+  claim succeeds == is_allowed(name, id - first_own_id, old @own)
+  claim if fails { identical(self, old self) } else { @label(:own(id)) == name }
+  claim every other: Product {
+    other == :own(id) or @label(other) == (old self).label(other)
+  }
+
+  @own[id - first_own_id] = checked(typed, id - first_own_id, @own)
+}
+
+fn checked(typed: Str, place: Int, own: [Text]) -> Text {
+  name = unicode.trim(typed)
+  if name.char_count() == 0 { fail BadName.blank }
+  if name.char_count() > longest_name { fail BadName.too_long }
+  key = unicode.name_key(name)
+  if (built_in_labels + [no_class]).any(label => unicode.name_key(label) == key) {
+    fail BadName.taken
+  }
+
+  for at, other in own {
+    if at != place and unicode.name_key(other) == key { fail BadName.taken }
+  }
+
+  name
+}
