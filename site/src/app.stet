@@ -3,6 +3,7 @@ import uploads
 import widgets/dialog
 import widgets/toasts
 import widgets/tooltips
+import ./state/catalog
 import ./state/checking
 import ./state/commands
 import ./state/library
@@ -37,6 +38,9 @@ view Workbench() {
       <p class="alert danger" role="alert">
         "Your saved labels couldn't be read, so this {work.picture.noun()} has started afresh."
       </p>
+    }
+    if catalog.is_unreadable {
+      <p class="alert danger" role="alert">"The names of your own classes couldn't be read."</p>
     }
     <main>
       <section class="easel" aria-label="Picture">

@@ -13,7 +13,8 @@ dt { color: var(--muted-foreground); }
 dd { margin: 0; font-variant-numeric: tabular-nums; }
 .large { font-size: 1.5rem; font-weight: 650; }
 
-.classes { display: grid; grid-template-columns: repeat(3, 1fr); gap: 0.3rem; }
+.classes { display: grid; grid-template-columns: repeat(3, minmax(0, 1fr)); gap: 0.3rem; }
+.classes button { height: auto; white-space: normal; overflow-wrap: anywhere; text-align: start; }
 
 @media (hover: hover) {
   .classes button { justify-content: space-between; }

@@ -1,4 +1,4 @@
-.name { font-weight: 600; white-space: nowrap; }
+.name { display: inline-block; max-width: 100%; font-weight: 600; overflow-wrap: anywhere; }
 
 .name::before {
   content: "";

@@ -3,6 +3,7 @@ import icons { Icon }
 import ../state/checking
 import ../state/photos
 import ../state/work
+import ./classes_dialog { ClassesDialog }
 import ./export_dialog { ExportDialog }
 import ./gallery { ScenePicker }
 import ./help { Help }
@@ -10,6 +11,7 @@ import ./photo { AddPhotos }
 
 pub view TopBar() {
   var is_exporting = false
+  var shows_classes = false
   var shows_help = false
 
   <header class="top row">
@@ -26,6 +28,7 @@ pub view TopBar() {
       >
         <Icon name={icons.keyboard}/>
       </button>
+      <button on.click={@shows_classes = true}><Icon name={icons.tags}/>"Classes"</button>
       if work.picture is :scene(_) {
         <button on.click={checking.toggle()}>
           <Icon name={icons.list_checks}/>
@@ -36,5 +39,6 @@ pub view TopBar() {
     </div>
   </header>
   if @is_exporting { <ExportDialog on.close={@is_exporting = false}/> }
+  if @shows_classes { <ClassesDialog on.close={@shows_classes = false}/> }
   if @shows_help { <Help on.close={@shows_help = false}/> }
 }

@@ -1,0 +1,74 @@
+#!/usr/bin/env python3
+"""Tabs that add photos and classes at the same instant never give one id to two things."""
+import os, sys, time
+
+sys.dont_write_bytecode = True
+from chromium import Tab, browser
+
+TABS, EACH = 3, 6
+
+# A photo's width says which it is. Every tab also has a different picture called same.png.
+ADD_PHOTOS = """
+  const files = [];
+  for (const [name, width] of [["same.png", 900 + tab], ...numbers.map(at => [`${at}.png`, at])]) {
+    const canvas = new OffscreenCanvas(width, 5);
+    canvas.getContext("2d");
+    files.push(new File([await canvas.convertToBlob()], name));
+  }
+  setTimeout(() => drop(files), start - Date.now());
+"""
+
+ADD_CLASSES = """
+  press("Classes");
+  setTimeout(async () => {
+    for (const at of numbers) {
+      const field = all("form input").at(-1);
+      field.value = `Tray ${at}`;
+      field.dispatchEvent(new InputEvent("input", { bubbles: true }));
+      field.form.requestSubmit();
+      do await frame(); while (field.value);
+    }
+  }, start - Date.now());
+"""
+
+READ_PHOTOS = """
+  const widths = {};
+  while (!all("[aria-label='Previous photo']")[0].disabled) { press("Previous photo"); await frame(); }
+  for (;;) {
+    while (!all("#stage image").length) await frame();
+    const image = all("#stage image")[0], shown = new Image();
+    shown.src = image.getAttribute("href");
+    await shown.decode();
+    widths[texts("#scenes")[0]] = [shown.naturalWidth, image.width.baseVal.value];
+    if (all("[aria-label='Next photo']")[0].disabled) return widths;
+    press("Next photo");
+    await frame();
+  }
+"""
+
+
+def at_once(tabs, script):
+    start = int(1000 * time.time()) + 2000
+    for at, tab in enumerate(tabs):
+        numbers = list(range(1 + at * EACH, 1 + (at + 1) * EACH))
+        tab.run(f"const tab = {at}, numbers = {numbers}, start = {start}; {script}")
+
+
+with browser(os.environ["SITE"]) as opened:
+    tabs = [Tab(opened) for _ in range(TABS)]
+    everything = range(1, 1 + TABS * EACH)
+
+    at_once(tabs, ADD_PHOTOS)
+    for tab in tabs:
+        tab.wait_for('all("#stage image").length && !texts("[role=status]").includes("Adding photos…")')
+    assert sum(tab.run('return all(".refusals li").length') for tab in tabs) == TABS - 1
+    widths = Tab(opened).run(READ_PHOTOS)
+    assert widths.pop("same.png") in [[900 + at, 900 + at] for at in range(TABS)]
+    assert widths == {f"{at}.png": [at, at] for at in everything}, widths
+
+    at_once(tabs, ADD_CLASSES)
+    for tab in tabs:
+        tab.wait_for(f'all("form").length == {TABS * EACH + 1}')
+    names = [tab.run('return all("form input").slice(0, -1).map(it => it.value)') for tab in tabs]
+    assert all(it == names[0] for it in names), names
+    assert sorted(names[0]) == sorted(f"Tray {at}" for at in everything), names
