@@ -20,6 +20,20 @@ pub live fit = viewport.fit(work.size)
 // The picture's pixels across one of the frame's units, as it's zoomed now.
 pub live unit = @framed.unit()
 
+const narrow_screen = "(width < 40rem)"
+
+var is_narrow = Window.matches_media(narrow_screen)
+
+task watch_screen {
+  loop {
+    await Window.wait_for(["resize"])
+    @is_narrow = Window.matches_media(narrow_screen)
+  }
+}
+
+// The picture's pixels across one of a tag's or a handle's. On a phone they'd shrink with the frame.
+pub live marker_scale = if @is_narrow { 1.9 * @unit } else { @unit }
+
 // Whether the pixels are too small to tell apart, which a scene's never are.
 pub live is_far = @unit >= 2.0
 

@@ -15,7 +15,3 @@ path { vector-effect: non-scaling-stroke; fill-rule: evenodd; stroke-linejoin: r
 .whole-box { stroke-dasharray: 3 4; }
 
 .guess { fill: var(--guess); fill-opacity: 0.15; stroke: var(--guess); stroke-width: 3.5; pointer-events: none; }
-
-.tag { pointer-events: none; scale: var(--marker-scale); }
-.tag rect { fill: hsl(var(--hue) 95% 74%); stroke: #0008; }
-.tag text { fill: #111; font-size: 13px; font-weight: 650; text-anchor: middle; }

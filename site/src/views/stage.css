@@ -1,12 +1,7 @@
-.frame { --marker-scale: var(--unit); position: relative; overflow: hidden; border-radius: var(--radius); background: var(--darkroom); }
+.frame { position: relative; overflow: hidden; border-radius: var(--radius); background: var(--darkroom); }
 
 #stage { display: block; width: 100%; user-select: none; touch-action: none; outline: none; }
 .frame:has(#stage:focus-visible) { outline: 2px solid var(--ring); outline-offset: 2px; }
 [data-tool="outline"] #stage, [data-tool="behind"] #stage :global(*) { cursor: crosshair; }
 .backdrop { transition: opacity 0.3s; }
 [data-lens="masks"] .backdrop { opacity: 0.12; }
-
-/* Tags and handles would shrink with the picture. */
-@media (width < 40rem) {
-  .frame { --marker-scale: calc(1.9 * var(--unit)); }
-}

@@ -16,7 +16,7 @@ pub view Stage() {
     class="frame"
     data-tool={editor.tool.name}
     data-lens={editor.lens.name}
-    style.--unit={camera.unit}
+    style.--marker-scale={camera.marker_scale}
   >
     <svg
       id="stage"
