@@ -5,6 +5,7 @@ import ../rules/viewport { frame_height, frame_width }
 import ../state/camera
 import ../state/editor
 import ../state/shown
+import ../state/spotlight
 import ../state/work
 import ./cutout { Cutout }
 
@@ -60,6 +61,7 @@ view Exhibit(object: Measured, cell: Cell) {
   <g
     class="exhibit"
     class.selected={editor.selected == object.id}
+    class.faded={spotlight.fades(object.id)}
     role="button"
     tabindex="0"
     aria-label="{work.name_of(object.id)}, {object.hidden}% hidden"

@@ -2,6 +2,7 @@
 import ../state/editor
 import ../state/pointer
 import ../state/reshaping
+import ../state/spotlight
 import ./paths
 
 pub view Draft() {
@@ -29,12 +30,15 @@ pub view Draft() {
 }
 
 pub view Handles() {
+  live is_faded = editor.selected is some(id) and spotlight.fades(id)
+
   // With the position as the key, no element is replaced while a finger is on it.
   for at, handle in reshaping.handles key at {
     is_corner = handle.grip is :corner(_)
     <circle
       class={if is_corner { "handle corner" } else { "handle middle" }}
       class.picked={reshaping.is_picked(handle)}
+      class.faded={@is_faded}
       cx={handle.place.x}
       cy={handle.place.y}
       r={if reshaping.is_picked(handle) { 7.0 } else if is_corner { 4.5 } else { 3.5 }}

@@ -2,6 +2,7 @@
 
 ul { display: grid; gap: 0.8rem; margin: 0; padding: 0; list-style: none; }
 li { display: flex; flex-wrap: wrap; gap: 0.3rem; margin: 0; padding-inline-start: 0.6rem; border-inline-start: 3px solid var(--guess); }
+li:hover, li:focus-within { background: var(--muted); }
 li.duplicate { border-color: var(--destructive); }
 li p { width: 100%; margin: 0; }
 li button { height: auto; max-width: 100%; white-space: normal; overflow-wrap: anywhere; }

@@ -5,6 +5,7 @@ import ../rules/review { Duplicate }
 import ../state/editor
 import ../state/ordering
 import ../state/shown
+import ../state/spotlight { Item }
 import ../state/work
 import ./parts { Name }
 
@@ -32,8 +33,30 @@ pub view SecondLook() {
   </section>
 }
 
+view Question(item: Item, children: view(), ...li) {
+  // One that's been settled goes without hearing the pointer or the focus leave.
+  task let_go {
+    _leaving = on_exit(() => {
+      spotlight.point_away(item)
+      spotlight.blur(item)
+    })
+
+    await until false
+  }
+
+  <li
+    on.pointerenter={spotlight.point_at(item)}
+    on.pointerleave={spotlight.point_away(item)}
+    on.focusin={spotlight.focus(item)}
+    on.focusout={spotlight.blur(item)}
+    ...
+  >
+    children()
+  </li>
+}
+
 view LikelyDuplicate(pair: Duplicate) {
-  <li class="duplicate">
+  <Question item={:duplicate(pair.older, pair.newer)} class="duplicate">
     <p>
       match pair.evidence {
         :alike(share) => {
@@ -49,22 +72,30 @@ view LikelyDuplicate(pair: Duplicate) {
       <button class="small" on.click={editor.remove(id)}>"Delete {work.name_of(id)}"</button>
     }
     <button class="small" on.click={editor.keep_both(pair.older, pair.newer)}>"Keep both"</button>
-  </li>
+  </Question>
 }
 
 view GuessedOrder(link: Link) {
-  <li>
+  <Question item={:order(link)}>
     <p>"Does "<Name id={link.back}/>" lie behind "<Name id={link.front}/>"?"</p>
     <button class="small" on.click={ordering.settle(link.back, link.front)}>"Yes, behind"</button>
     <button class="small" on.click={ordering.settle(link.front, link.back)}>"No, in front"</button>
-  </li>
+  </Question>
 }
 
 view Unnamed(id: Id) {
-  <li>
+  <Question item={:unnamed(id)}>
     <p><Name id={id}/>" has no class yet."</p>
     if editor.selected != id {
-      <button class="small" on.click={editor.select(id)}>"Name it"</button>
+      <button
+        class="small"
+        on.click={
+          spotlight.blur(:unnamed(id))  // This button is about to go.
+          editor.select(id)
+        }
+      >
+        "Name it"
+      </button>
     }
-  </li>
+  </Question>
 }

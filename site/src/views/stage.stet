@@ -3,6 +3,7 @@ import ../state/camera
 import ../state/commands
 import ../state/editor
 import ../state/pointer
+import ../state/spotlight
 import ../state/work
 import ./apart { PulledApart }
 import ./cutout { Hatching }
@@ -36,7 +37,7 @@ pub view Stage() {
       on.wheel={pointer.turn_wheel(event)}
     >
       <defs><Hatching/></defs>
-      <g class="backdrop">
+      <g class="backdrop" class.dimmed={spotlight.is_on}>
         if work.scene is some(scene) { <Picture scene={scene} number={0}/> }
         if work.picture is :photo(photo) { <Original key={photo.id} photo={photo}/> }
       </g>
