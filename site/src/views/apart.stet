@@ -1,6 +1,7 @@
 // The objects lifted out of the picture, and laid out from front to back.
 import ../rules/geometry { Bounds }
 import ../rules/measures { Measured }
+import ../rules/tags { text_width }
 import ../rules/viewport { frame_height, frame_width }
 import ../state/camera
 import ../state/editor
@@ -35,6 +36,22 @@ fn Cell.fit(self, box: Bounds, largest: F64) -> (F64, F64, F64) {
   y = @top + margin + down / 2.0 - scale * F64(box.top + box.bottom) / 2.0
   (x, y, scale)
 }
+
+// A name that's wider than its cell loses the end of its class, and keeps its number.
+fn caption(name: Str, room: F64) -> Text {
+  (label, some(number)) = name.cut_last(' ') else return name
+  if fits(name, room) { return name }
+  var start = ""
+  for letter in label.chars {
+    if not fits("{start}{letter}… {number}", room) { break }
+    start.push_char(letter)
+  }
+
+  "{start}… {number}"
+}
+
+// A caption's letters are a little larger than a tag's.
+fn fits(text: Str, room: F64) -> Bool { 1.1 * F64(text_width(text)) <= room }
 
 pub view PulledApart() {
   <svg
@@ -83,7 +100,7 @@ view Exhibit(object: Measured, cell: Cell) {
       class="caption"
       transform="translate({cell.left + cell.width / 2.0} {cell.top + cell.height})"
     >
-      <text y="-28" font-weight="650">{work.name_of(object.id)}</text>
+      <text y="-28" font-weight="650">{caption(work.name_of(object.id), cell.width)}</text>
       <text y="-11" opacity="0.7">"{object.hidden}% hidden"</text>
     </g>
   </g>

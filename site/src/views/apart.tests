@@ -9,6 +9,9 @@ test "every object gets a cell inside the picture, and a large one shrinks to fi
   expect cell.fit(Bounds { left: 0, top: 0, right: 400, bottom: 100 }, 1.0) == (112.0, 87.0, 0.5)
 }
 
+expect caption("Baguette 24", 96.0) == "Baguette 24"
+expect caption("Frozen peas, family size 24", 96.0) == "Frozen … 24"
+
 test "objects are pulled apart from front to back, and can be selected there" with test_tabs {
   tab = open_with(crossed())
   tab.set_reduced_motion(true)

@@ -115,3 +115,21 @@ test "no id is given out while the classes can't be stored, or can't be read" {
   expect tab.texts(css("form .danger")) == ["This browser couldn't store it."]
   expect rows(tab)[1].starts_with(if is_full { "Tray 2" } else { "Class 10 2" })
 }
+
+test "the longest names, and a large photo's boxes, fit the page" {
+  set_time_limit(180s)
+  tab = open_tab("/")
+  name = "W".repeat(40)
+  add_class(tab, name)
+  add_photos(tab, [("{name}.png", samples.square)])
+  draw_rectangle(tab, 1000, 1000, 3888, 3888)
+  for button in [name, "Copy"] { tab.click(button) }
+  expect not tab.overflows_horizontally(css(".inventory td:nth-last-child(-n + 2), aside"))
+  tab.resize(360, 740)
+  expect not tab.overflows_horizontally(css("html"))
+  for button in [css("#scenes"), "Classes", "Export"] {
+    tab.click(button)
+    expect not tab.overflows_horizontally(css("dialog"))
+    tab.click("Close")
+  }
+}

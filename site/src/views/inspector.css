@@ -15,6 +15,7 @@ dd { margin: 0; font-variant-numeric: tabular-nums; }
 
 .classes { display: grid; grid-template-columns: repeat(3, minmax(0, 1fr)); gap: 0.3rem; }
 .classes button { height: auto; white-space: normal; overflow-wrap: anywhere; text-align: start; }
+.classes .long { grid-column: 1 / -1; }
 
 @media (hover: hover) {
   .classes button { justify-content: space-between; }

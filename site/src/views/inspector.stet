@@ -83,13 +83,15 @@ view Classes(object: Measured) {
   </h3>
   <div class="classes" role="group" aria-label="Class">
     for product in catalog.current.all() key product.id() {
+      label = catalog.current.label(product)
       <button
         class="small"
+        class.long={label.char_count() > 10}
         aria-pressed={object.product == product}
         aria-keyshortcuts={if product is :own(_) { none } else { some("{product.id()}") }}
         on.click={editor.classify(object.id, product)}
       >
-        {catalog.current.label(product)}
+        {label}
       </button>
     }
   </div>
