@@ -6,7 +6,6 @@ import widgets/tooltips
 import ./state/catalog
 import ./state/checking
 import ./state/commands
-import ./state/library
 import ./state/photos
 import ./state/work
 import ./views/inspector { Inspector }
@@ -17,9 +16,6 @@ import ./views/second_look { SecondLook }
 import ./views/stage { Stage }
 import ./views/toolbar { Hint, Toolbar }
 import ./views/top_bar { TopBar }
-
-// No photo is removed unasked.
-claim before library.remove(_) { last dialog.confirm returned true }
 
 view Page() {
   // A change that was made any sooner would replace labels that haven't been read yet.

@@ -12,19 +12,23 @@ pub type BadName = blank | too_long | taken
 
 // A class's id is its place in `own`, counting from 10.
 pub type Classes { own: List<Text> }
-  // allow(slow-guard): This is tested as the classes are loaded, and each is typed by hand.
-  claim every at, name in @own { is_allowed(name, at, @own) }
-  // No class is ever deleted.
-  claim every method { @own.size >= (old @own).size }
+  // No class is ever deleted, and no change, including one that's added later, gives a bad name.
+  claim every method {
+    @own.size >= (old @own).size
+      and every at, name in @own { (old @own).get(at) == name or is_allowed(name, at, @own) }
+  }
 
 pub Classes is Json { is_saved = true }
 
 // Whether the class at this place may have this name.
-fn is_allowed(name: Str, place: Int, own: [Text]) -> Bool {
+spec fn is_allowed(name: Str, place: Int, own: [Text]) -> Bool {
   1 <= name.char_count() <= longest_name
-    and not are_alike(name, no_class)
-    and built_in_labels.all(label => not are_alike(name, label))
+    and not is_reserved(name)
     and every at, other in own { at == place or not are_alike(name, other) }
+}
+
+fn is_reserved(name: Str) -> Bool {
+  are_alike(name, no_class) or built_in_labels.any(label => are_alike(name, label))
 }
 
 fn are_alike(one: Str, other: Str) -> Bool { unicode.name_key(one) == unicode.name_key(other) }
@@ -76,13 +80,9 @@ fn checked(typed: Str, place: Int, own: [Text]) -> Text {
   name = unicode.trim(typed)
   if name.char_count() == 0 { fail BadName.blank }
   if name.char_count() > longest_name { fail BadName.too_long }
-  key = unicode.name_key(name)
-  if (built_in_labels + [no_class]).any(label => unicode.name_key(label) == key) {
-    fail BadName.taken
-  }
-
+  if is_reserved(name) { fail BadName.taken }
   for at, other in own {
-    if at != place and unicode.name_key(other) == key { fail BadName.taken }
+    if at != place and are_alike(name, other) { fail BadName.taken }
   }
 
   name

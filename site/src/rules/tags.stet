@@ -25,14 +25,12 @@ pub fn arrange(wishes: [Wish]) -> List<Tag> {
   claim every tag in result { wishes.any(wish => tag == wish.full or tag == wish.short) }
 
   // A tag only shrinks if it has to, and is only left out if even that won't do.
-  claim every wish in wishes {
-    result.has(wish.full)
-      or (is_blocked(wish.full, result)
-        and (result.has(wish.short) or is_blocked(wish.short, result)))
-  }
+  claim every wish in wishes { is_treated_fairly(wish, result) }
 
   var placed = List<Tag>()
-  for wish in wishes {
+  for done, wish in wishes {
+    invariant every earlier in wishes[..done] { is_treated_fairly(earlier, placed) }
+
     if not is_blocked(wish.full, placed) {
       placed.push(wish.full)
     } else if not is_blocked(wish.short, placed) {
@@ -41,6 +39,20 @@ pub fn arrange(wishes: [Wish]) -> List<Tag> {
   }
 
   placed
+}
+
+spec fn is_treated_fairly(wish: Wish, placed: [Tag]) -> Bool {
+  placed.has(wish.full)
+    or (is_crowded(wish.full, placed)
+      and (placed.has(wish.short) or is_crowded(wish.short, placed)))
+}
+
+// It would come within a pixel of one that's there.
+spec fn is_crowded(tag: Tag, placed: [Tag]) -> Bool {
+  any other in placed {
+    (tag.x - other.x).abs() - tag.half_width - other.half_width <= 1
+      and (tag.y - other.y).abs() - tag_height <= 1
+  }
 }
 
 spec fn Tag.has(self, x: Int, y: Int) -> Bool {

@@ -31,7 +31,8 @@ task watch_screen {
   }
 }
 
-// The picture's pixels across one of a tag's or a handle's. On a phone they'd shrink with the frame.
+// The picture's pixels across one of a tag's or a handle's. On a phone they'd shrink with the
+// frame.
 pub live marker_scale = if @is_narrow { 1.9 * @unit } else { @unit }
 
 // Whether the pixels are too small to tell apart, which a scene's never are.

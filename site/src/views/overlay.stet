@@ -18,13 +18,18 @@ pub view Overlay() {
   if spotlight.is_on and editor.lens == :picture { <Spotlit/> }
   for object in shown.objects.reversed() { <Traced object={object}/> }
   if editor.selected is some(id) {
-    <g class="hidden-part" class.faded={spotlight.fades(id)} style.--hue={hue_of(id)}><Covered id={id}/></g>
+    <g class="hidden-part" class.faded={spotlight.fades(id)} style.--hue={hue_of(id)}>
+      <Covered id={id}/>
+    </g>
   }
   if not reshaping.is_dragging { <Guesses/> }
   if checking.marks is some(marks) { <TrueOutlines marks={marks}/> }
   for object in shown.objects {
-    if editor.lens == :masks and editor.selected == object.id and not spotlight.fades(object.id) { <TightBoxes object={object}/> }
+    if editor.lens == :masks and editor.selected == object.id and not spotlight.fades(object.id) {
+      <TightBoxes object={object}/>
+    }
   }
+
   // A tag could cover the very edge that someone is tracing.
   if editor.tool != :outline { <Tags/> }
 }
@@ -61,7 +66,9 @@ view Traced(object: Measured) {
 }
 
 view Guesses() {
-  for guess in shown.flagged.guesses key guess.link { <Guessed link={guess.link} pixels={guess.pixels}/> }
+  for guess in shown.flagged.guesses key guess.link {
+    <Guessed link={guess.link} pixels={guess.pixels}/>
+  }
 }
 
 // As a view, this is only traced again when its own pixels change.

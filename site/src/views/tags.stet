@@ -18,13 +18,19 @@ const padding = 8
 
 // The largest piece has the object's name, and the others have its number.
 pub view Tags() {
-  live ranked = shown.objects.sorted_by(object => (editor.selected != object.id, spotlight.fades(object.id)))
+  live ranked =
+    shown.objects.sorted_by(object => (editor.selected != object.id, spotlight.fades(object.id)))
   live placed =
     arrange(@ranked.filter_map(it => name_wish(it)) + @ranked.flat_map(it => number_wishes(it)))
 
   <g transform="scale({camera.marker_scale})">
     for at, tag in @placed key at {
-      <g class="tag" class.faded={spotlight.fades(tag.id)} transform="translate({tag.x} {tag.y})" style.--hue={hue_of(tag.id)}>
+      <g
+        class="tag"
+        class.faded={spotlight.fades(tag.id)}
+        transform="translate({tag.x} {tag.y})"
+        style.--hue={hue_of(tag.id)}
+      >
         <rect
           x={-tag.half_width}
           y={-tag_height / 2}
