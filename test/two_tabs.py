@@ -66,6 +66,10 @@ with browser(os.environ["SITE"]) as opened:
     assert widths.pop("same.png") in [[900 + at, 900 + at] for at in range(TABS)]
     assert widths == {f"{at}.png": [at, at] for at in everything}, widths
 
+    # A second drop that comes before the first is done doesn't wipe out the first's refusal.
+    tabs[0].run('for (const name of ["a.txt", "b.txt"]) drop([new File(["words"], name)])')
+    tabs[0].wait_for('texts(".refusals li").map(it => it.slice(0, 5)) == "a.txt,b.txt"')
+
     at_once(tabs, ADD_CLASSES)
     for tab in tabs:
         tab.wait_for(f'all("form").length == {TABS * EACH + 1}')

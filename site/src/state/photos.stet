@@ -17,10 +17,17 @@ table reason(refusal: Refusal) -> Text {
   :not_stored    => "this browser couldn't store it"
 }
 
-pub action add(files: List<File>) {
+pub live is_adding = add_each.running
+
+pub fn add(files: List<File>) {
+  // What's said of files that are still being added hasn't been read yet.
+  if not @is_adding { dismiss_refusals() }
+  add_each(files)
+}
+
+action add_each(files: List<File>) {
   queue if running
 
-  dismiss_refusals()
   var has_opened = false
   for file in files {
     photo = await library.add(file) catch Refusal(refusal) {

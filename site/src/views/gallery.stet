@@ -66,8 +66,8 @@ view Gallery(on.close) {
 
   // This would hide the photo that opens, and what's said of the files that don't.
   task make_way {
-    await until not photos.add.running
-    await until photos.add.running
+    await until not photos.is_adding
+    await until photos.is_adding
     on.close()
   }
 
@@ -131,7 +131,8 @@ view PhotoThumbnail(photo: Photo, on.choose) {
       aria-current={work.picture == :photo(photo)}
       on.click={on.choose()}
     >
-      if library.thumbnail(photo) is some(file) { <img file={file} alt=""/> }
+      // If this could be dragged, dropping it would add it as a photo.
+      if library.thumbnail(photo) is some(file) { <img file={file} alt="" draggable="false"/> }
       <b>{photo.name}</b>
     </button>
     <div class="row">

@@ -18,7 +18,7 @@ pub view TopBar() {
     <h1><Icon name={icons.bring_to_front}/>"Shelf Outliner"</h1>
     <ScenePicker/>
     <AddPhotos/>
-    if photos.add.running { <span class="muted" role="status">"Adding photos…"</span> }
+    if photos.is_adding { <span class="muted" role="status">"Adding photos…"</span> }
     <div class="actions row">
       <button
         class="icon ghost"
