@@ -1,5 +1,5 @@
 // A photo on the stage, and the controls that add more.
-import codec
+import browser
 import icons { Icon }
 import uploads
 import ../rules/album { Photo }
@@ -30,8 +30,10 @@ pub view Original(photo: Photo) {
 
 // An SVG image can't be given a file, as an <img> can.
 fn address_of(file: File) -> Url? {
-  bytes = try await Files.read_bytes(file)
-  Url.picture("data:{Files.content_type(file)};base64,{codec.base64(bytes)}")
+  reader = FileReader()
+  reader.read_as_data_url(file)
+  _ = await reader.next_loadend()
+  Url.picture(try reader.result?.as_text())
 }
 
 pub view AddPhotos() {
