@@ -24,7 +24,7 @@ fn crowd() -> Labels {
   crowded
 }
 
-// README.md's timings come from `stet profile` of this test.
+// `stet profile` of this test shows where a drag's time goes.
 test "an object can be dragged among 60 on a large photo" with test_tabs {
   set_time_limit(240s)
   tab = open_tab("/")

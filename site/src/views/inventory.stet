@@ -35,13 +35,15 @@ fn line_for(object: Measured) -> Line {
 }
 
 pub view Inventory() {
+  // A large photo's boxes have numbers of four digits.
+  live more_room = if max(work.size.width, work.size.height) > 999 { 22 } else { 0 }
   live columns = [
     data_table.column("name", "Object", width: 130),
     data_table.column("behind", "Lies behind", sortable: false),
-    data_table.column("hidden", "Hidden", width: 85, numeric: true),
-    data_table.column("pieces", "Pieces", width: 80, numeric: true),
-    data_table.column("whole_box", "Whole box", sortable: false, width: 240),
-    data_table.column("visible_box", "Visible box", sortable: false, width: 200),
+    data_table.column("hidden", "Hidden", width: 90, numeric: true),
+    data_table.column("pieces", "Pieces", width: 85, numeric: true),
+    data_table.column("whole_box", "Whole box", sortable: false, width: 215 + @more_room),
+    data_table.column("visible_box", "Visible box", sortable: false, width: 175 + @more_room),
   ]
   live lines = shown.objects.map(object => line_for(object)).sorted_by(line => line.id)
   live table = data_table.table(@lines, line => "{line.id}", @columns, is_paged: false)
