@@ -42,7 +42,7 @@ arrow keys move it too, and N and P pick one corner. The keyboard button lists a
 | A change doesn't cost other work. | Ordering a pair, or taking that back, changes no other statement and no object. Adding, reshaping or naming an object changes no other object and no statement. Deleting one takes only its own statements with it. | Which change a button makes, Undo, saving, and working in two tabs. |
 | Nothing reaches outside its picture. | Every corner of a picture's labels is within their size, which never changes. So is every pixel of each whole and visible shape, and with that each tight box. | That a photo is measured rightly and upright, and that a drag, a key or a copy stops at its edge. |
 | Labels stay with their own picture. | No change to the list of photos alters one, or gives out an id again. No two have the same name or id, and none has a scene's id. Adding or removing one leaves the others listed, in order. | That labels are saved and shown under that id, which files are refused, that **Remove** asks and then deletes, and all that's stored, with several tabs too. |
-| A class keeps its id. | No two classes have the same id, and none is deleted. Adding one puts it last, and renaming one changes no other's name. A name is accepted just when, trimmed, it has 1 to 40 characters and is like neither "unnamed" nor another class's. | Which names count as alike, looking a name up by its id, that objects keep their classes, saving, and working in several tabs. |
+| A class keeps its id. | No two classes have the same id, and none is deleted. Adding one puts it last, and renaming one changes no other's name. A name is accepted just when, trimmed, it has 1 to 40 characters and is neither reserved nor like another added class's. | Which names count as alike, that those reserved are the first nine and "unnamed", that the nine have their old ids, looking a name up by its id, that objects keep their classes, saving, and working in several tabs. |
 | No tag covers another. | Of the tags that are asked for, no two that are placed share a point. The first is whole. Any other shrinks or is left out only if it would come within a pixel of one that's placed. | Which tags are asked for and in what order, their sizes, and how they're drawn. So is all of what stands out for Second look. |
 | Boxes are tight. | A box holds every pixel of its shape, and each side touches one. | The boxes that the page shows. |
 | The hidden percentage is right. | It's the whole area less the visible area, out of the whole area, each counted in pixels. It's rounded to the nearest tenth, except that 0% and 100% are kept for none and all. | The figures that the page shows. |
