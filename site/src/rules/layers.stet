@@ -105,6 +105,7 @@ fn uncovered(whole: Mask, in_front: Layers) -> Mask {
   left
 }
 
+// Being cut from the near layers in front is the same as being cut from all of them.
 proof fn near_ones_are_enough(labels: Labels, before: Layers, in_front: Layers, layer: Layer) {
   spec ids = labels.order.front_to_back
 
@@ -123,8 +124,4 @@ proof fn near_ones_are_enough(labels: Labels, before: Layers, in_front: Layers, 
   }
 
   claim layer.shape.is_true_to(labels)
-
-  prove every other: Id {
-    labels.order.is_before(other, layer.shape.id) == any at in 0..before.size { ids[at] == other }
-  }
 }

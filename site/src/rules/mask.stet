@@ -71,6 +71,7 @@ pub fn Mask.bounds(self) -> Bounds? {
 
   var found: Bounds? = none
   for y, row in @rows {
+    // The box so far is tight round the rows above this one.
     invariant is_tight_above(y, found, self)
     invariant if found is some(box) { box.top < y }
 

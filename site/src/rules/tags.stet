@@ -29,6 +29,7 @@ pub fn arrange(wishes: [Wish]) -> List<Tag> {
 
   var placed = List<Tag>()
   for done, wish in wishes {
+    // No tag is taken away, so what crowded one out goes on doing so.
     invariant every earlier in wishes[..done] { is_treated_fairly(earlier, placed) }
 
     if not is_blocked(wish.full, placed) {
