@@ -178,3 +178,22 @@ test "handles keep their size on any photo, and zoom reaches single pixels" with
 
   expect tab.is_disabled("Zoom in") and tab.bounding_box(css("#stage image")).width > 7.0 * 4096.0
 }
+
+test "keys alone can outline a photo that's two pixels high, at any zoom" with test_tabs {
+  set_time_limit(180s)
+  tab = open_tab("/")
+  add_photos(tab, [("strip.png", samples.strip)])
+  for _ in 0..each(0, 6) { tab.press("+") }
+  for key in "o shift+up space shift+right space shift+down space enter".words() { tab.press(key) }
+  expect outline_of(tab, 1) == "M2048 0L2058 0L2058 2Z"
+  for lens in ["Visible parts", "Pulled apart"] { tab.click(lens) }
+  expect labels_file(tab).annotations.map(it => it.segmentation.size) == [[2, 4096]]
+}
+
+test "clicking about a photo at random breaks nothing" with test_tabs {
+  set_time_limit(300s)
+  tab = open_tab("/")
+  label_door(tab)
+  tab.click("Copy")
+  tab.run_random_steps(60)
+}
