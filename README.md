@@ -2,9 +2,9 @@
 
 A page for labelling overlapping goods on a shelf, to test a camera that counts them. You outline
 each whole object, hidden part and all, and say what it lies behind. The page works out what's left
-to see, and exports both shapes. You can label your own photos, with your own classes. It also draws 36
-scenes to practice on, from tidy to jumbled, and since it knows what it drew, it can mark your work
-there.
+to see, and exports both shapes. You can label your own photos, with your own classes. It also draws
+36 scenes to practice on, from tidy to jumbled, and since it knows what it drew, it can mark your
+work there.
 
 It's written in Stet, whose pages are experimental, and has only been tried in Chromium. There's no
 server, and labels, photos and classes are saved in the browser. Serve it by https, or from
@@ -21,7 +21,8 @@ refuses to store photos and classes.
 Press **Add photos** or drop them on the page, or pick a scene. The button with the picture's name
 lists both.
 
-1. Press **Outline**, and click round an object or drag to trace it. Click the first corner to finish.
+1. Press **Outline**, and click round an object or drag to trace it. Click the first corner to
+   finish.
 2. Choose its class. **Classes** adds your own.
 3. For each object that it overlaps, press **behind** or **in front of**. The other button turns
    that pair round, and the same one takes it back.
@@ -56,16 +57,16 @@ arrow keys move it too, and N and P pick one corner. The keyboard button lists a
 **Where the proofs stop.** They go from a picture's labels to the text of the JSON and the CSV. That
 the page hands over the right pictures, and downloads that text, is only tested, like the scenes
 themselves and all else that the page shows and does. Of the rest of marking, it's only proved that
-nothing is matched twice, and that no match has a fit below 40%. The proofs take Stet's JSON, CSV and
-Unicode libraries at their word, and are about calls that return. Filling an outline is also proved never to
-panic.
+nothing is matched twice, and that no match has a fit below 40%. The proofs take Stet's JSON, CSV
+and Unicode libraries at their word, and are about calls that return. Filling an outline is also
+proved never to panic.
 
-**Checked as it runs.** A picture's saved labels are checked as they're loaded, and aren't used if they
-have a loop, if their order doesn't list each object once, or if they don't fit that picture's size.
-The picture then starts afresh, and a copy is kept in the browser's storage, under `unread/`. If the
-list of photos or of classes can't be read, the page says so, and refuses to change it. Indexes and
-ranges that the compiler hasn't proved, such as that a new outline is in the picture, are checked on
-every call.
+**Checked as it runs.** A picture's saved labels are checked as they're loaded, and aren't used if
+they have a loop, if their order doesn't list each object once, or if they don't fit that picture's
+size. The picture then starts afresh, and a copy is kept in the browser's storage, under `unread/`.
+If the list of photos or of classes can't be read, the page says so, and refuses to change it.
+Indexes and ranges that the compiler hasn't proved, such as that a new outline is in the picture,
+are checked on every call.
 
 Where the brief is silent, the page goes by these:
 
@@ -106,8 +107,8 @@ Where the brief is silent, the page goes by these:
 - A photo is labelled in its own pixels, and a JPEG that's marked as turned is labelled upright.
   Every rule of the scenes holds on it, and no corner, box or mask reaches outside it. Only **Check
   my work** is missing.
-- A file is refused, by name and with the reason, if it isn't a readable PNG or JPEG, has a side over
-  4096 pixels, or can't be stored. The others are still added.
+- A file is refused, by name and with the reason, if it isn't a readable PNG or JPEG, has a side
+  over 4096 pixels, or can't be stored. The others are still added.
 - A photo is known by its file name. The same name and bytes open it again, and the same name with
   other bytes is refused.
 - What's in a file decides whether it's a PNG or a JPEG, whatever it's called. Names are compared
@@ -115,19 +116,21 @@ Where the brief is silent, the page goes by these:
 - **Remove**, in the list of photos, asks first, and then deletes the photo and its labels for good.
   It asks again if another tab has outlined more meanwhile. A tab that had the photo open says that
   it's gone, and goes back to the last scene.
-- Labels are only ever shown or exported with the picture that they were drawn on, even with two tabs
-  open. A photo keeps one image id, which no other picture in this browser has ever had. They start
-  at 1001, and another browser gives out the same ones.
+- Labels are only ever shown or exported with the picture that they were drawn on, even with two
+  tabs open. A photo keeps one image id, which no other picture in this browser has ever had. They
+  start at 1001, and another browser gives out the same ones.
 - Photos and scenes never share an export. The labelled photos go in the order that they were added.
-- Any picture can be enlarged eight times, and until a pixel is as large as a scene's can be. While a
-  photo's pixels are too small to see, borders are drawn without their steps, up to 1.5 pixels off.
+- Any picture can be enlarged eight times, and until a pixel is as large as a scene's can be. While
+  a photo's pixels are too small to see, borders are drawn without their steps, up to 1.5 pixels
+  off.
 
 ### Classes
 
 - You can add classes, and rename those that you added. They take ids from 10 up, are offered on
   every picture, and are never deleted. The first nine keep their names, ids and keys.
-- A name is trimmed, and has 1 to 40 characters. It's refused if, ignoring case, it's another class's
-  or "unnamed". Characters are counted as Unicode's code points, and accents make a name different.
+- A name is trimmed, and has 1 to 40 characters. It's refused if, ignoring case, it's another
+  class's or "unnamed". Characters are counted as Unicode's code points, and accents make a name
+  different.
 - Ours work like the nine in duplicates, counts and marking, but have no keys.
 - Adding or renaming a class never changes which class an object has, or any class's id. Undo covers
   neither.
@@ -156,15 +159,15 @@ annotation for each object. Boxes are `[x, y, width, height]` from the top left,
 | `behind` | The objects that it was said to lie behind. |
 | `order_guessed_with`, `likely_duplicate_of` | What still needs a second look. |
 
-The JSON lists every class. Both files give the first nine in lower case, and ours as they were typed.
-The CSV has the figures without the shapes. A scene's picture is a PNG without labels, and a photo's
-is the file that was added.
+The JSON lists every class. Both files give the first nine in lower case, and ours as they were
+typed. The CSV has the figures without the shapes. A scene's picture is a PNG without labels, and a
+photo's is the file that was added.
 
 ## Speed
 
 These were measured by slow/timings.py, in Chromium on four shared cores with no GPU, from the input
-to the next frame. The photo is a JPEG of 4000 × 3000 and 4.5 MB. It has 60 ovals of 24 corners, each
-520 × 680, with 104 overlaps still to order.
+to the next frame. The photo is a JPEG of 4000 × 3000 and 4.5 MB. It has 60 ovals of 24 corners,
+each 520 × 680, with 104 overlaps still to order.
 
 | Step | Time |
 |-|-|
@@ -175,8 +178,8 @@ to the next frame. The photo is a JPEG of 4000 × 3000 and 4.5 MB. It has 60 ova
 
 That's about 11 moves a second. Measured in the same way, a move in scene 30 takes 45 ms, and took
 75 ms before photos were added. Large files and large objects are slower. With a PNG of 4096 × 4096
-and 58 MB, and 60 objects that each cover most of it, adding the photo takes up to 8 s, a move 0.5 s,
-a new outline 2.6 s and the JSON 20 s.
+and 58 MB, and 60 objects that each cover most of it, adding the photo takes up to 8 s, a move 0.5
+s, a new outline 2.6 s and the JSON 20 s.
 
 ## The code
 
