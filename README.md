@@ -16,6 +16,13 @@ refuses to store photos and classes.
     stet test           # runs the tests, which need Chromium, and with --scripts Python 3
     stet release        # writes the site to site/dist
 
+## A question for the owner
+
+Should **Merge** be refused when a third object was said to lie between the two, as when Can 1 is
+behind Box 3, and Box 3 is behind Can 2? Keeping both statements would put the can behind itself,
+and dropping one would lose what was said of the box. So for now it's refused, and you choose which
+statement to take back.
+
 ## How to use it
 
 Press **Add photos** or drop them on the page, or pick a scene. The button with the picture's name
@@ -26,8 +33,10 @@ lists both.
 2. Choose its class. **Classes** adds your own.
 3. For each object that it overlaps, press **behind** or **in front of**. The other button turns
    that pair round, and the same one takes it back.
-4. Settle what's listed under **Second look**, where pointing at an item shows its objects. Then
-   **Export**, or on a scene **Check my work**.
+4. Settle what's listed under **Second look**, where pointing at an item shows its objects. For a
+   likely duplicate, **Delete** one outline, **Keep both**, or **Merge** them, which keeps what you
+   said of each.
+5. **Export**, or on a scene **Check my work**.
 
 A selected outline can be dragged, whole or by its corners. While the picture has the focus, the
 arrow keys move it too, and N and P pick one corner. The keyboard button lists all the keys.
@@ -99,6 +108,23 @@ Where the brief is silent, the page goes by these:
   while drawing it. It isn't saved, so the browser asks before you leave.
 - Undo starts afresh when you change pictures or reload, or when another tab saves. It doesn't bring
   back a canceled outline.
+
+### Merging
+
+- **Merge** makes a likely duplicate one object. The one with the larger whole area stays, or the
+  lower number if they're equal, and it keeps its number and its outline. The other's number isn't
+  used again.
+- It keeps its class, and takes the other's only if it's unnamed.
+- It keeps what was said between itself and any third object, and takes over what was said between
+  the other and any third object. A statement that both had is kept once, and one between the two
+  themselves goes. No third object's outline or class changes.
+- What it takes over counts as if you had just said it, so a guessed order can change, and is asked
+  about as usual.
+- If statements lead from one of the two to the other through any third object, the merge is
+  refused and changes nothing. The message spells out that chain.
+- **Keep both** lasts for the pairs of the one that stays, and isn't passed on from the other.
+- Afterwards it's selected, and a message says which went into which, by their names before the
+  merge. One Undo brings back both, with their classes and all that was said of them.
 
 ### Photos
 
