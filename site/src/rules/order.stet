@@ -164,6 +164,55 @@ pub fn Order.forget(edit self, one: Id, other: Id) {
   )
 }
 
+// Takes out `gone`, and says of `kept` all that was said between `gone` and a third object.
+pub fn Order.merge(edit self, kept: Id, gone: Id) {
+  proved require @front_to_back.has(kept) and @front_to_back.has(gone) and kept != gone
+  claim if fails { identical(self, old self) }
+  claim if succeeds { is_merged(@links, old @links, kept, gone) }
+  claim if succeeds {
+    every id: Id {
+      @front_to_back.has(id) == (id != gone and (old @front_to_back).has(id))
+    }
+  }
+
+  // It's refused only if a third object lies between the two, which the refusal spells out.
+  claim if fails WouldLoop { chain } { passes_between(chain, kept, gone, @links) }
+
+  var changed = self
+  changed.forget(kept, gone)
+  (behind_kept, behind_gone) = (changed.chains_to(kept), changed.chains_to(gone))
+  if behind_gone.get(kept) is some(chain) { fail WouldLoop { chain } }
+  if behind_kept.get(gone) is some(chain) { fail WouldLoop { chain } }
+
+  said = changed.links
+  changed.remove(gone)
+  for link in said {
+    if link.back == gone { changed.put_behind(kept, link.front) }
+    if link.front == gone { changed.put_behind(link.back, kept) }
+  }
+
+  self = changed
+}
+
+// Nothing is said of `gone`. What's said between `kept` and a third object is just what was said
+// of either, and what's said between third objects is as it was.
+pub spec fn is_merged(after: [Link], before: [Link], kept: Id, gone: Id) -> Bool {
+  every back: Id, front: Id {
+    after.has(Link { back, front })
+      == (back != gone
+        and front != gone
+        and back != front
+        and (before.has(Link { back, front })
+          or (back == kept and before.has(Link { back: gone, front }))
+          or (front == kept and before.has(Link { back, front: gone }))))
+  }
+}
+
+// Whether `chain` leads from either of the two to the other, by way of some third object.
+pub spec fn passes_between(chain: [Id], one: Id, other: Id, links: [Link]) -> Bool {
+  chain.size > 2 and (leads(chain, one, other, links) or leads(chain, other, one, links))
+}
+
 // Finds `front` and all that lies behind it, directly or not, each with a chain that shows it. One
 // pass is enough, since an object is listed after everything that it lies behind.
 pub fn Order.chains_to(self, front: Id) -> Map<Id, List<Id>> {
