@@ -2,7 +2,7 @@
 import json { Json }
 import ./classes { Classes }
 import ./geometry { Dimensions, scene_size }
-import ./order { Id, Link, Order, WouldLoop, leads }
+import ./order { Id, Link, Order, WouldLoop, is_merged, leads, passes_between }
 import ./outline { Outline }
 import ./product { Product }
 
@@ -95,6 +95,58 @@ pub fn Labels.remove(edit self, id: Id) {
   @order.remove(id)
   @objects.retain((other, _) => other != id)
   @reopen_pairs(id)
+}
+
+// Makes two objects one, and returns the one that stays.
+pub fn Labels.merge(edit self, one: Id, other: Id) -> Id {
+  require @objects.has(one) and @objects.has(other) and one != other
+  claim if fails { identical(self, old self) }
+  claim if succeeds {
+    (result == one and has_absorbed(one, other, old self, self))
+      or (result == other and has_absorbed(other, one, old self, self))
+  }
+
+  claim if fails WouldLoop { chain } { passes_between(chain, one, other, @order.links) }
+
+  // No third object changes, and the number that's given up isn't given out again.
+  claim every id: Id {
+    id == one or id == other or @objects.get(id) == (old @objects).get(id)
+  }
+
+  claim @next_id == old @next_id
+
+  // Whatever was said about a third object is still said, in the same direction.
+  claim if succeeds {
+    every link in old @order.links {
+      back = if link.back == one or link.back == other { result } else { link.back }
+      front = if link.front == one or link.front == other { result } else { link.front }
+      link.is_of(one, other) or @order.says(back, front)
+    }
+  }
+
+  (lower, higher) = (min(one, other), max(one, other))
+  is_lower_smaller = @objects[lower].outline.fill().area() < @objects[higher].outline.fill().area()
+  (kept, gone) = if is_lower_smaller { (higher, lower) } else { (lower, higher) }
+  @order.merge(kept, gone)
+  if @objects[kept].product is none { @objects[kept].product = @objects[gone].product }
+  @objects.retain((id, _) => id != gone)
+  @reopen_pairs(gone)
+  kept
+}
+
+spec fn has_absorbed(kept: Id, gone: Id, before: Labels, after: Labels) -> Bool {
+  require before.objects.has(kept) and before.objects.has(gone)
+
+  (staying, going) = (before.objects[kept], before.objects[gone])
+  lead = staying.outline.fill().pixel_count() - going.outline.fill().pixel_count()
+  product = if staying.product is none { going.product } else { staying.product }
+  (lead > 0 or (lead == 0 and kept < gone))
+    and after.objects.get(kept) == Object { outline: staying.outline, product }
+    and not after.objects.has(gone)
+    and is_merged(after.order.links, before.order.links, kept, gone)
+    and every a: Id, b: Id {
+      after.are_distinct(a, b) == (before.are_distinct(a, b) and a != gone and b != gone)
+    }
 }
 
 pub fn Labels.reshape(edit self, id: Id, outline: Outline) {

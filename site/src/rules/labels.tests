@@ -41,6 +41,44 @@ test "a checked pair is reopened when either outline changes" {
   expect not labels.are_distinct(1, 2)
 }
 
+test "a merge keeps the larger whole area, whatever its box, and else the lower number" {
+  (one, other) = each((1, 2), (2, 1))
+  (second, stays) = each(
+    (rectangle(0, 0, 11, 10), 2),
+    (rectangle(1, 0, 11, 10), 1),
+    (polygon([(0, 0), (12, 0), (0, 12)]), 1),
+  )
+  outlines = [rectangle(0, 0, 10, 10), second]
+  var labels = Labels()
+  for outline in outlines { _ = labels.add(Object { outline }) }
+  labels.put_behind(stays, 3 - stays)
+  expect labels.merge(one, other) == stays
+  expect labels.objects.keys() == [stays] and labels.objects[stays].outline == outlines[stays - 1]
+  expect labels.add(Object { outline: second }) == 3
+}
+
+test "the one that stays takes the other's class only if it has none" {
+  choices: List<(Product?, Product?, Product?)> = [
+    (:jar, :can, :jar),
+    (:jar, none, :jar),
+    (none, :own(10), :own(10)),
+    (none, none, none),
+  ]
+  (own, others, expected) = choices[each(0..choices.size)]
+  var labels = Labels()
+  _ = labels.add(Object { outline: rectangle(0, 0, 9, 9), product: others })
+  _ = labels.add(Object { outline: rectangle(0, 0, 10, 9), product: own })
+  expect labels.merge(1, 2) == 2 and labels.objects[2].product == expected
+}
+
+test "a checked pair outlasts a merge only if its own object stays" {
+  (checked, lasts) = each((1, true), (2, false))
+  var labels = three_objects()
+  labels.mark_distinct(checked, 3)
+  expect labels.merge(1, 2) == 1
+  expect labels.are_distinct(1, 3) == lasts and not labels.are_distinct(2, 3)
+}
+
 test "saved labels read back, but not if a loop or a stranger was written into them" {
   var labels = three_objects()
   labels.put_behind(2, 1)
@@ -119,4 +157,39 @@ test "labels that were saved before there were photos have a scene's size" {
   _ = labels.add(Object { outline: polygon([(0, 0), (960, 0), (960, 600)]), product: :jar })
   expect json.try_decode<Labels>(saved) == labels
   expect json.try_decode<Labels>(saved.replace("600", "601")) is none
+}
+
+// Each of the six pairs of four objects is left unordered, or ordered either way.
+test "every merge among four objects agrees with renaming in a plain list of pairs" {
+  pairs: List<(Id, Id)> = [(1, 2), (1, 3), (1, 4), (2, 3), (2, 4), (3, 4)]
+  (kept, gone) = pairs[each(0..pairs.size)]
+  for choice in 0..729 {
+    var labels = Labels(), said = List<(Id, Id)>()
+    for _ in 0..4 { _ = labels.add(Object { outline: rectangle(0, 0, 1, 1) }) }
+    for at, (one, other) in pairs {
+      way = choice / Int(3).pow(at) % 3
+      (back, front) = if way == 1 { (one, other) } else { (other, one) }
+      if way == 0 or lies_behind(said, front, back) { continue }
+      labels.put_behind(back, front)
+      said.push((back, front))
+    }
+
+    var merged = List<(Id, Id)>(), has_loop = false
+    for (back, front) in said {
+      pair = (if back == gone { kept } else { back }, if front == gone { kept } else { front })
+      if pair.0 == pair.1 or merged.has(pair) { continue }
+      if lies_behind(merged, pair.1, pair.0) { has_loop = true } else { merged.push(pair) }
+    }
+
+    before = copy labels
+    if has_loop {
+      expect labels.merge(gone, kept) fails WouldLoop { .. }
+      expect labels == before
+    } else {
+      expect labels.merge(gone, kept) == kept
+      expect labels.order.links.map(link => (link.back, link.front)).sorted() == merged.sorted()
+      expect merged.all(((back, front)) => labels.order.is_before(front, back))
+      expect json.try_decode<Labels>(json.encode(labels)) == labels
+    }
+  }
 }
