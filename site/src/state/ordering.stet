@@ -25,8 +25,13 @@ pub fn put_behind_object_at(spot: Spot) {
 }
 
 fn refuse(refusal: WouldLoop) {
-  names = refusal.chain.map(id => work.name_of(id))
-  var message = "That would put {names[names.size - 1]} behind itself."
+  chain = refusal.chain
+  explain_loop("That would put {work.name_of(chain[chain.size - 1])} behind itself.", chain)
+}
+
+pub fn explain_loop(opening: Str, chain: [Id]) {
+  names = chain.map(id => work.name_of(id))
+  var message: Text = opening
   if names.size > 1 {
     message += " {names[0]} is already behind {names[1..].join(", which is behind ")}."
   }

@@ -59,7 +59,7 @@ test "focusing a button does the same for each kind of item, even past a resting
 test "nothing is left standing out by a button that has gone, even after Undo" {
   set_time_limit(180s)
   tab = open_with(unsettled())
-  tab.press_in(each("Keep both", "Yes, behind", "Name it"), "enter")
+  tab.press_in(each("Keep both", "Merge", "Yes, behind", "Name it"), "enter")
   expect tab.count(css(".faded")) == 0
   tab.press("ctrl+z")
   expect tab.count(css(".faded")) == 0 and tab.count(css(".guess")) == 1

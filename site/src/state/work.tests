@@ -81,6 +81,7 @@ test "so does every kind of change" {
       "Behind Baguette 1",
       "In front of Baguette 1",
       "Keep both",
+      "Merge",
       "Jar,Copy,Undo",
       "Copy,Undo,Redo",
     )

@@ -3,6 +3,7 @@ import icons { Icon }
 import ../rules/order { Id, Link }
 import ../rules/review { Duplicate }
 import ../state/editor
+import ../state/merging
 import ../state/ordering
 import ../state/shown
 import ../state/spotlight { Item }
@@ -72,6 +73,7 @@ view LikelyDuplicate(pair: Duplicate) {
       <button class="small" on.click={editor.remove(id)}>"Delete {work.name_of(id)}"</button>
     }
     <button class="small" on.click={editor.keep_both(pair.older, pair.newer)}>"Keep both"</button>
+    <button class="small" on.click={merging.merge(pair.older, pair.newer)}>"Merge"</button>
   </Question>
 }
 

@@ -30,7 +30,7 @@ test "a piece that's outlined again is flagged, and its order isn't asked for" {
   tab = open_with(piece_twice())
   expect tab.texts(css(".second-look li p")) == [piece_flag]
   expect tab.texts(css(".second-look button"))
-    == ["Delete Baguette 1", "Delete Baguette 3", "Keep both"]
+    == ["Delete Baguette 1", "Delete Baguette 3", "Keep both", "Merge"]
   tab.click("Delete Baguette 3")
   expect rows(tab) == crossed_rows and tab.is_visible(all_clear)
 }
