@@ -124,14 +124,26 @@ pub fn Labels.merge(edit self, one: Id, other: Id) -> Id {
     }
   }
 
-  (lower, higher) = (min(one, other), max(one, other))
-  is_lower_smaller = @objects[lower].outline.fill().area() < @objects[higher].outline.fill().area()
-  (kept, gone) = if is_lower_smaller { (higher, lower) } else { (lower, higher) }
-  @order.merge(kept, gone)
+  (kept, gone) = if @outranks(one, other) { (one, other) } else { (other, one) }
+  var merged = @order
+  merged.merge(kept, gone)
   if @objects[kept].product is none { @objects[kept].product = @objects[gone].product }
-  @objects.retain((id, _) => id != gone)
-  @reopen_pairs(gone)
+  @remove(gone)
+  @order = merged
+
+  prove is_merged(@order.links, old @order.links, kept, gone)
+  prove every a: Id, b: Id {
+    @are_distinct(a, b) == ((old self).are_distinct(a, b) and a != gone and b != gone)
+  }
+
+  prove has_absorbed(kept, gone, old self, self)
   kept
+}
+
+// The larger whole area stays in a merge, or else the lower number.
+fn Labels.outranks(self, one: Id, other: Id) -> Bool {
+  lead = @objects[one].outline.fill().area() - @objects[other].outline.fill().area()
+  lead > 0 or (lead == 0 and one < other)
 }
 
 spec fn has_absorbed(kept: Id, gone: Id, before: Labels, after: Labels) -> Bool {

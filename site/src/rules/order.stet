@@ -2,6 +2,8 @@
 // that agrees with all that they've said. No such order can exist if the statements make a loop.
 import json { Json }
 
+part proofs/order
+
 pub type Id = Size
 
 // One statement: `back` lies behind `front`.
@@ -180,15 +182,33 @@ pub fn Order.merge(edit self, kept: Id, gone: Id) {
 
   var changed = self
   changed.forget(kept, gone)
-  (behind_kept, behind_gone) = (changed.chains_to(kept), changed.chains_to(gone))
-  if behind_gone.get(kept) is some(chain) { fail WouldLoop { chain } }
-  if behind_kept.get(gone) is some(chain) { fail WouldLoop { chain } }
+  (near, far) = if @is_before(kept, gone) { (kept, gone) } else { (gone, kept) }
+  chains = changed.chains_to(near)
+  if chains.get(far) is some(chain) { fail WouldLoop { chain } }
+
+  // With nothing between the two, none of the statements that are taken over can be refused.
+  spec depths = Depths { ids: @front_to_back, behind: chains.keys(), near, far }
+  proof depths_agree(changed, depths)
 
   said = changed.links
   changed.remove(gone)
-  for link in said {
-    if link.back == gone { changed.put_behind(kept, link.front) }
-    if link.front == gone { changed.put_behind(link.back, kept) }
+  for at, link in said {
+    invariant every id: Id {
+      changed.front_to_back.has(id) == (id != gone and @front_to_back.has(id))
+    }
+
+    invariant every other in changed.links { depths.agree_with(other) }
+    invariant every back: Id, front: Id {
+      changed.links.has(Link { back, front })
+        == ((back != gone and front != gone and said.has(Link { back, front }))
+          or (back == kept and said[..at].has(Link { back: gone, front }))
+          or (front == kept and said[..at].has(Link { back, front: gone })))
+    }
+
+    if link.back != gone and link.front != gone { continue }
+    (back, front) = if link.back == gone { (kept, link.front) } else { (link.back, kept) }
+    proof no_way_back(Link { back, front }, changed.links, depths)
+    changed.put_behind(back, front)
   }
 
   self = changed
