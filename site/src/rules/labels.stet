@@ -131,6 +131,7 @@ pub fn Labels.merge(edit self, one: Id, other: Id) -> Id {
   @remove(gone)
   @order = merged
 
+  // These take the claim a part at a time, since it's too long a search as a whole.
   prove is_merged(@order.links, old @order.links, kept, gone)
   prove every a: Id, b: Id {
     @are_distinct(a, b) == ((old self).are_distinct(a, b) and a != gone and b != gone)

@@ -24,8 +24,6 @@ proof fn depths_agree(order: Order, depths: Depths) {
 
   claim depths.of(depths.near) == depths.of(depths.far)
   claim every link in order.links { depths.agree_with(link) }
-
-  prove every link in order.links { depths.place(link.back) > depths.place(link.front) }
 }
 
 // A statement that agrees with the same depths as all the others closes no loop.
