@@ -50,6 +50,7 @@ arrow keys move it too, and N and P pick one corner. The keyboard button lists a
 | An object that's cut into pieces counts as one. | Each object has exactly one whole shape and one visible shape. Its pieces add up to the visible one, no two of them touch, and none is empty or has parts that aren't joined. | The outlines round the pieces, the order of the pieces, and the counts on the page. |
 | An ordering that would put an object behind itself is refused. | No chain of statements leads from an object back to itself. Adding a statement or turning a pair round is refused only for a real loop, and then changes nothing. | The message. |
 | A change doesn't cost other work. | Ordering a pair, or taking that back, changes no other statement and no object. Adding, reshaping or naming an object changes no other object and no statement. Deleting one takes only its own statements with it. | Which change a button makes, Undo, saving, and working in two tabs. |
+| A merge loses nothing that was said about a third object. | The larger stays, or else the lower number, with its own outline and its own class, or the other's if it had none. What's said between it and a third object is just what was said of either. No third object changes, nor any statement between two of them. **Keep both** goes for just the pairs of the one that goes. A merge is refused only if statements put a third object between the two, and then changes nothing. | That a statement is kept just once, that a number isn't used again, the guessed orders afterwards, the button, the messages, what's selected, Undo and saving. |
 | Nothing reaches outside its picture. | Every corner of a picture's labels is within their size, which never changes. So is every pixel of each whole and visible shape, and with that each tight box. | That a photo is measured rightly and upright, and that a drag, a key or a copy stops at its edge. |
 | Labels stay with their own picture. | No change to the list of photos alters one, or gives out an id again. No two have the same name or id, and none has a scene's id. Adding or removing one leaves the others listed, in order. | That labels are saved and shown under that id, which files are refused, that **Remove** asks and then deletes, and all that's stored, with several tabs too. |
 | A class keeps its id. | No two classes have the same id, and none is deleted. Adding one puts it last, and renaming one changes no other's name. A name is accepted just when, trimmed, it has 1 to 40 characters and is neither reserved nor like another added class's. | Which names count as alike, that those reserved are the first nine and "unnamed", that the nine have their old ids, looking a name up by its id, that objects keep their classes, saving, and working in several tabs. |
@@ -199,13 +200,15 @@ each 520 × 680, with 104 overlaps still to order.
 |-|-|
 | Each move of a drag | 90 ms as a rule, and 130 ms at worst |
 | Dropping or naming an object | 0.3 s |
+| Merging a duplicate | 0.2 s |
 | Adding the photo | 0.8 s |
 | Opening **Export**, and writing the JSON | 0.6 s and 0.8 s |
 
 That's about 11 moves a second. Measured in the same way, a move in scene 30 takes 45 ms, and took
 75 ms before photos were added. Large files and large objects are slower. With a PNG of 4096 × 4096
 and 58 MB, and 60 objects that each cover most of it, adding the photo takes up to 8 s, a move 0.5
-s, a new outline 2.6 s and the JSON 20 s.
+s, a new outline 2.6 s and the JSON 20 s. Among 60 objects of about that size, a merge takes 1.5 s,
+as **Delete** does.
 
 ## The code
 

@@ -56,7 +56,8 @@ def measure(tab):
              for step in range(1, 61)]
     print("each move of a drag:", statistics.median(moves), "ms, and at worst", max(moves))
     print("drop:", timed(tab, lambda: mouse(tab, "mouseReleased", 3000, 1750, is_held=False)), "ms")
-    for button in ["Jar", "Zoom in", "Zoom out", "Pulled apart", "Picture", "Export", "Labels (JSON)"]:
+    for button in ["Jar", "Copy", "Merge", "Zoom in", "Zoom out", "Pulled apart", "Picture", "Export",
+                   "Labels (JSON)"]:
         print(f"{button}:", timed(tab, lambda: tab.run(f'press("{button}")')), "ms")
 
 
