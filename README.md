@@ -44,39 +44,45 @@ arrow keys move it too, and N and P pick one corner. The keyboard button lists a
 
 ## The rules
 
-| Rule | Proved | Only tested |
+A *statement* is your saying that one object lies behind another. A picture's *labels* are its
+outlines, their classes and your statements.
+
+**Where the proofs stop.** They go from a picture's labels to its shapes and figures, and on to the
+text of the JSON and the CSV. The rest is only tested, for every rule below: what the page draws and
+says, what its buttons and keys do, which pictures it exports, downloading, Undo, saving, working in
+several tabs, and the scenes themselves. So is the order that the page guesses where you've made no
+statement.
+
+| Rule | Proved | Also only tested |
 |-|-|-|
-| Each pixel is visible for at most one object. | An object has just the pixels whose centers its outline encloses. A pixel that's in any object is visible for exactly one that has it, and never shows through an object that was said to be in front. The shapes and figures that the page keeps from one change to the next are true to the labels too. | What the page draws. |
-| An object that's cut into pieces counts as one. | Each object has exactly one whole shape and one visible shape. Its pieces add up to the visible one, no two of them touch, and none is empty or has parts that aren't joined. | The outlines round the pieces, the order of the pieces, and the counts on the page. |
-| An ordering that would put an object behind itself is refused. | No chain of statements leads from an object back to itself. Adding a statement or turning a pair round is refused only for a real loop, and then changes nothing. | The message. |
-| A change doesn't cost other work. | Ordering a pair, or taking that back, changes no other statement and no object. Adding, reshaping or naming an object changes no other object and no statement. Deleting one takes only its own statements with it. | Which change a button makes, Undo, saving, and working in two tabs. |
-| A merge loses nothing that was said about a third object. | The larger stays, or else the lower number, with its own outline and its own class, or the other's if it had none. What's said between it and a third object is just what was said of either. No third object changes, nor any statement between two of them. **Keep both** goes for just the pairs of the one that goes. A merge is refused only if statements put a third object between the two, and then changes nothing. | That a statement is kept just once, that a number isn't used again, the guessed orders afterwards, the button, the messages, what's selected, Undo and saving. |
-| Nothing reaches outside its picture. | Every corner of a picture's labels is within their size, which never changes. So is every pixel of each whole and visible shape, and with that each tight box. | That a photo is measured rightly and upright, and that a drag, a key or a copy stops at its edge. |
-| Labels stay with their own picture. | No change to the list of photos alters one, or gives out an id again. No two have the same name or id, and none has a scene's id. Adding or removing one leaves the others listed, in order. | That labels are saved and shown under that id, which files are refused, that **Remove** asks and then deletes, and all that's stored, with several tabs too. |
-| A class keeps its id. | No two classes have the same id, and none is deleted. Adding one puts it last, and renaming one changes no other's name. A name is accepted just when, trimmed, it has 1 to 40 characters and is neither reserved nor like another added class's. | Which names count as alike, that those reserved are the first nine and "unnamed", that the nine have their old ids, looking a name up by its id, that objects keep their classes, saving, and working in several tabs. |
-| No tag covers another. | Of the tags that are asked for, no two that are placed share a point. The first is whole. Any other shrinks or is left out only if it would come within a pixel of one that's placed. | Which tags are asked for and in what order, their sizes, and how they're drawn. So is all of what stands out for Second look. |
-| Boxes are tight. | A box holds every pixel of its shape, and each side touches one. | The boxes that the page shows. |
-| The hidden percentage is right. | It's the whole area less the visible area, out of the whole area, each counted in pixels. It's rounded to the nearest tenth, except that 0% and 100% are kept for none and all. | The figures that the page shows. |
-| Likely duplicates are flagged. | A pair is flagged just when it hasn't been kept as two, and either it's at least 70% alike, or both have the same class and at least 90% of one lies inside the other. Changing or deleting an outline takes back **Keep both** for its own pairs, and no others. Adding, naming and ordering neither take it back nor make one up. | The flags for guessed orders and unnamed objects, that a pair is listed once, the reason and the share that are shown, and that flags reach the page. |
-| Only orders that were given or asked for are marked. | A pair gets a remark on its order only if statements put it the other way round, directly or through a chain, or if Second look lists it. So when Second look is empty, each such remark is about your own statements. | That each such wrong order does get its remark, what that costs, and that marking is given the list that the page shows. |
-| The JSON is true to the labels. | Its text has exactly one annotation for each object of each picture that's exported, each with its own id. That has the object's class, its outline, its likely duplicates and what it was said to lie behind. Its run lengths give back the whole and the visible shape, so no pixel is visible twice. Its two areas, two boxes, hidden percentage and the areas of its pieces are those of the shapes. Each picture is listed with its own id, name and size, and its masks have that size. Every class is listed with its id. | The names of the fields, what the scenes' files and the classes are called, the guessed orders, and each piece's box and outlines. |
-| So is the CSV. | It has as many rows as objects. Each object's picture, number, class, hidden percentage, count of pieces, two areas and likely duplicates are together in a row, under the right headings. | The other columns, and what the scenes' files and the classes are called. |
-| A photo is given back unchanged. | Nothing. | The bytes that are downloaded. |
-| The PNG shows the scene's true shapes. | Nothing. | In three scenes, every third pixel each way, away from the objects' edges, has a color that fits what the true labels say is visible there. Where the lettering and the curved marks go isn't tested. |
+| Each pixel is visible for at most one object. | An object has just the pixels whose centers are inside its outline. Each of them is visible for exactly one object that has it, and never shows through one that you said is in front. That holds too for the shapes that the page reuses after a change. | |
+| An object that's cut into pieces counts as one. | Each object has one whole shape and one visible shape. Its pieces add up to the visible one. Each piece is one joined patch, and no two touch. | The outlines round the pieces, and their order. |
+| An ordering that would put an object behind itself is refused. | No chain of statements leads from an object back to itself. A statement is refused only if it would make such a loop, and then nothing changes. | |
+| A change doesn't cost other work. | Ordering a pair, or taking that back, changes no other statement, and no outline or class. Adding, reshaping or naming an object changes no statement, and no other's outline or class. Deleting one takes only its own statements with it. What's visible of the others can change. | |
+| A merge loses nothing that was said about a third object. | The larger stays, or the lower number if they're equal. It keeps its outline and its class, or takes the other's class if it had none. It has just the statements that either had with a third object. Other outlines, classes and statements stay as they were. A merge is refused only if statements put a third object between the two, and then nothing changes. | That a statement which both had is kept just once, and that the other's number isn't used again. |
+| Nothing reaches outside its picture. | Every corner, pixel and box is within the size that the labels have for their picture, and that size never changes. | That a photo is measured rightly, and upright. |
+| Labels stay with their own picture. | No two photos have the same name or id, none has a scene's id, and no id is given out again. Adding or removing a photo leaves the others as they were, in order. | That labels are saved and shown under their picture's id, and which files are refused. |
+| A class keeps its id. | No two classes have the same id, and none is deleted. A new one goes last, and renaming one changes no other. A name is accepted just when, trimmed, it has 1 to 40 characters and isn't taken. | Which names count as taken, that the first nine keep their ids, and that an id gives the right name. |
+| No tag covers another. | No two tags overlap, as they're laid out. The first is never shrunk. Another is left out only if even its number would come within a pixel of another tag. | That a tag shrinks to its number only when it has to, which tags there are, which comes first, and their sizes. |
+| Boxes are tight. | A box holds every pixel of its shape, and each side touches one. | |
+| The hidden percentage is right. | It's the share of the whole shape's pixels that aren't visible. It's rounded to the nearest tenth, except that 0% and 100% are kept for none and all. | |
+| Likely duplicates are flagged. | A pair is flagged just when it's at least 70% alike, or has one class and at least 90% of one lies inside the other, unless you pressed **Keep both**. That choice lasts just until one of the two is moved, reshaped, deleted or merged into another. | That a pair is listed once, with the right reason and share. The flags for guessed orders and unnamed objects. |
+| Only orders that were given or asked for are marked. | **Check my work** calls an order wrong only if your statements put it that way, directly or through a chain, or if Second look lists the pair. It matches no outline or object twice, and none with a fit below 40%. | That each such wrong order is reported, and the rest of marking, including the fit and the score. |
+| The JSON is true to the labels. | Each object has exactly one annotation, with an id of its own. That has the right class, outline, masks, areas, boxes, hidden percentage, areas of pieces, likely duplicates and objects that it was said to lie behind. Each picture is listed with its id, name and size, and each class with its id. | The names of the fields, classes and scenes' files, the guessed orders, and each piece's box and outlines. |
+| So is the CSV. | It has a row for each object, with the right picture, number, class, hidden percentage, count of pieces, areas and likely duplicates, each under its heading. | Its boxes, what an object lies behind, the guessed orders, and the names of the classes and scenes' files. |
+| A photo is given back unchanged. | Nothing. | Its bytes. The browser may change its name, as by turning a colon into `_`. |
+| The PNG shows the scene's true shapes. | Nothing. | Its colors in three scenes, at every third pixel each way, away from the objects' edges. Where the lettering and the curved marks go isn't tested. |
 
-**Where the proofs stop.** They go from a picture's labels to the text of the JSON and the CSV. That
-the page hands over the right pictures, and downloads that text, is only tested, like the scenes
-themselves and all else that the page shows and does. Of the rest of marking, it's only proved that
-nothing is matched twice, and that no match has a fit below 40%. The proofs take Stet's JSON, CSV
-and Unicode libraries at their word, and are about calls that return. Filling an outline is also
-proved never to panic.
+The proofs take Stet's JSON, CSV and Unicode libraries at their word. They say that an answer is
+right if there is one, and not that there's time or memory to reach it. Exporting 130 large, crowded
+photos at once crashes the tab, as REVIEWS.md describes.
 
-**Checked as it runs.** A picture's saved labels are checked as they're loaded, and aren't used if
-they have a loop, if their order doesn't list each object once, or if they don't fit that picture's
-size. The picture then starts afresh, and a copy is kept in the browser's storage, under `unread/`.
-If the list of photos or of classes can't be read, the page says so, and refuses to change it.
-Indexes and ranges that the compiler hasn't proved, such as that a new outline is in the picture,
-are checked on every call.
+**Checked as it runs.** Saved labels are checked as they're loaded. They aren't used if they have a
+loop, if their order doesn't list each object once, or if they don't fit the picture's size. The
+picture then starts afresh, and its next change moves the old labels to `unread/` in the browser's
+storage. If the list of photos or of classes can't be read, the page says so, and refuses to change
+it. Ranges that aren't proved, such as that a new outline is in the picture, are checked on every
+call.
 
 Where the brief is silent, the page goes by these:
 
