@@ -67,3 +67,74 @@ README.md said that a tag is proved to shrink only when it would touch another. 
 crowding it. The tests caught that change, and the committed code is right. README.md also said that
 no third object changes in a merge, which is proved of its outline and class, and isn't true of its
 visible part.
+
+## 2027-01-08, of c82bb10
+
+A second look at the same code, where the review above didn't go. It found two more bugs. Neither
+loses labels or gives a wrong figure. The crash above wasn't tried again, and isn't fixed. Everything
+was tried on the released site in headless Chromium 156, mostly with real mouse, key and touch input.
+
+### Bug: each photo makes the next slower to add, so 1,000 take six minutes
+
+**Input.** In a new browser profile, press **Add photos** and choose 1,000 PNGs at once. They were
+640 × 480, each of one color, and 2 MB in all. Nothing was labelled.
+
+**The right answer** is about a minute at most, which is the pace of the first hundred. A script
+that decoded the same files, made their thumbnails and stored them one at a time took 15 s in the
+same tab. A camera's test set can have 1,000 frames, and nothing limits the number of photos.
+
+**What it did.** It took 358 s, with nothing else running. All that while it said only "Adding
+photos…", with no count. Twice as many photos take nearly four times as long.
+
+| Photos stored | 107 | 202 | 501 | 700 | 1,000 |
+|-|-|-|-|-|-|
+| Time so far | 7 s | 19 s | 93 s | 174 s | 358 s |
+
+Smaller batches don't help. In another run, 100, 100, 300 and 500 photos took 6, 14, 71 and 261 s.
+
+### Small bug: a photo that's dropped near the side of a wide window isn't added
+
+**Input.** In a window of 1920 × 950, drop a PNG 30 pixels from the left edge, on the page's blank
+margin. That margin is 138 pixels wide.
+
+**The right answer** is to add it. The list of photos says "Or drop PNG and JPEG files anywhere",
+and README.md says to drop them on the page.
+
+**What it did.** The page added nothing and said nothing, and the browser opened the file in a new
+tab. A drop in the middle of the window worked.
+
+### More for the owner to decide
+
+Each of these was seen, and could be what you want. README.md gives the rules behind 7 to 9.
+
+7. Two labellers' exports can't simply be joined. In two browsers, door.png and aisle.png both got
+   image id 1001, and Tray and Crate both got class id 10.
+8. A turned JPEG's JSON is upright, but its file is given back as it came, and no field says that
+   it's turned. One that's stored as 400 × 300 is listed as 300 × 400. A tool that ignores the
+   turn would put its masks in the wrong place.
+9. A save in another tab empties Undo, even if it's of a different picture. An object that had just
+   been deleted from a photo couldn't be brought back, once another tab had outlined one on a scene.
+10. The browser doesn't ask before you leave while photos are being added or downloaded. A reload
+    half a second after **Pictures (original)** left 10 files of 40, and nothing on the page shows
+    that more are still to come. Doing it again gets the rest.
+11. The browser holds the only labels that can be edited. Its storage isn't marked as persistent,
+    so it may be cleared when the disk is short, and an exported JSON can't be loaded back.
+12. A class's name can be invisible, or look just like another's. A zero-width space was accepted
+    alone and after "Can", and so was "Tray 2" with one space and with two. Classes can't be deleted.
+
+### What else was tried, and held
+
+- **Check my work.** Nine scenes, three of each kind, were outlined exactly in a shuffled order,
+  named, and ordered only by answering Second look. Each scored 100, with no remark or flag left.
+- **Downloading many pictures.** All 36 scenes arrived, and all of 40 photos, even when the JSON
+  was asked for meanwhile, the dialog was closed or the tab was hidden.
+- **Drawing.** Shaky, double and triple clicks, traces that overshoot, a trace of 1,829 corners, a
+  drag let go outside the picture, keys pressed during a drag, and a pinch or a canceled touch.
+  Escape in a dialog or on a tooltip kept an unfinished outline. 48 clicks landed on the right
+  corner, at random zooms, on tall, wide and tiny photos, in windows from 390 to 1280 pixels wide.
+- **Undo.** Six runs of 700 random clicks, drags and keys gave no error. Undoing every step gave the
+  first picture back, and redoing them gave the last, which a new tab showed too.
+- **Saving.** The browser was killed, and later reloaded, while it was adding photos. The labels and
+  the photos so far were kept, and adding the batch again made no repeats.
+- **Size.** A 16-bit PNG of 4096 × 4096 and 134 MB opened in 4 s, and came back byte for byte. With
+  1,000 photos stored, outlining was no slower, and their list opened in 0.8 s.
