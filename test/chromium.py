@@ -84,8 +84,8 @@ class Tab:
         assert "exceptionDetails" not in answer, answer
         return answer["result"].get("value")
 
-    def wait_for(self, condition):
-        deadline = time.time() + 120
+    def wait_for(self, condition, seconds=120):
+        deadline = time.time() + seconds
         while not self.run(f"return {condition}"):
             assert time.time() < deadline, f"never true: {condition}"
             time.sleep(0.02)
