@@ -3,10 +3,12 @@ import uploads
 import widgets/dialog
 import widgets/toasts
 import widgets/tooltips
+import ./exports/sheet { Sheet }
 import ./state/catalog
 import ./state/checking
 import ./state/commands
 import ./state/photos
+import ./state/sheets
 import ./state/work
 import ./views/inspector { Inspector }
 import ./views/inventory { Inventory }
@@ -16,6 +18,9 @@ import ./views/second_look { SecondLook }
 import ./views/stage { Stage }
 import ./views/toolbar { Hint, Toolbar }
 import ./views/top_bar { TopBar }
+
+// Sheets are slow and large, so however many pictures there are, no view or handler makes its own.
+claim never uses Sheet.new except [sheets.map]
 
 view Page() {
   // A change that was made any sooner would replace labels that haven't been read yet.

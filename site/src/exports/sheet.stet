@@ -6,6 +6,9 @@ import ../rules/order { Id }
 import ../rules/review { Review }
 import ../rules/survey { Shape }
 
+// A picture and its labels, as they were at one moment.
+pub data Source { picture: Picture, labels: Labels } where labels.size == picture.size()
+
 pub data Entry { shape: Shape, figures: Measured }
 
 pub type Sheet {
