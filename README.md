@@ -74,8 +74,9 @@ statement.
 | The PNG shows the scene's true shapes. | Nothing. | Its colors in three scenes, at every third pixel each way, away from the objects' edges. Where the lettering and the curved marks go isn't tested. |
 
 The proofs take Stet's JSON, CSV and Unicode libraries at their word. They say that an answer is
-right if there is one, and not that there's time or memory to reach it. Exporting 130 large, crowded
-photos at once crashes the tab, as REVIEWS.md describes.
+right if there is one, and not that there's time or memory to reach it. Both files are made a picture
+at a time. It's proved that the parts add up to the whole, for any number of pictures. That the
+page hands each picture over, and puts the parts in the file in order, is only tested.
 
 **Checked as it runs.** Saved labels are checked as they're loaded. They aren't used if they have a
 loop, if their order doesn't list each object once, or if they don't fit the picture's size. The
@@ -196,6 +197,18 @@ The JSON lists every class. Both files give the first nine in lower case, and ou
 typed. The CSV has the figures without the shapes. A scene's picture is a PNG without labels, and a
 photo's is the file that was added.
 
+- A file holds the labels and classes as they were when its button was pressed. You can close the
+  dialog and go on working while it's made, and the page shows how many pictures are done.
+- Files come in the order that they were asked for. Asking again for one that's still on its way,
+  with nothing changed, doesn't give a second.
+- If a file can't be made, the page names it, and gives no part of it. So it does for a photo that's
+  removed before its turn, and the other pictures still come.
+- The count of what needs a second look, and the CSV's preview, show once every picture has been
+  checked, and the buttons don't wait for that. The preview takes in no more pictures once it has
+  1,000 objects, and then says that it's cut short.
+- The work is done in workers. If their script can't be loaded, the page does it itself, and pauses
+  for each picture.
+
 ## Speed
 
 These were measured by slow/timings.py, in Chromium on four shared cores with no GPU, from the input
@@ -208,13 +221,17 @@ each 520 × 680, with 104 overlaps still to order.
 | Dropping or naming an object | 0.3 s |
 | Merging a duplicate | 0.2 s |
 | Adding the photo | 0.8 s |
-| Opening **Export**, and writing the JSON | 0.6 s and 0.8 s |
+| Opening **Export**, and writing the JSON | 0.7 s and 1.3 s, while the page goes on answering |
 
 That's about 11 moves a second. Measured in the same way, a move in scene 30 takes 45 ms, and took
 75 ms before photos were added. Large files and large objects are slower. With a PNG of 4096 × 4096
 and 58 MB, and 60 objects that each cover most of it, adding the photo takes up to 8 s, a move 0.5
 s, a new outline 2.6 s and the JSON 20 s. Among 60 objects of about that size, a merge takes 1.5 s,
 as **Delete** does.
+
+The largest export tried had 200 photos with those 60 ovals each, by slow/biggest_export.sh. Checking
+them took 38 s, the JSON of 268 MB 74 s, the CSV 39 s and the pictures 25 s. The page never froze for
+over 0.2 s.
 
 ## The code
 

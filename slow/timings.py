@@ -56,9 +56,11 @@ def measure(tab):
              for step in range(1, 61)]
     print("each move of a drag:", statistics.median(moves), "ms, and at worst", max(moves))
     print("drop:", timed(tab, lambda: mouse(tab, "mouseReleased", 3000, 1750, is_held=False)), "ms")
-    for button in ["Jar", "Copy", "Merge", "Zoom in", "Zoom out", "Pulled apart", "Picture", "Export",
-                   "Labels (JSON)"]:
+    for button in ["Jar", "Copy", "Merge", "Zoom in", "Zoom out", "Pulled apart", "Picture"]:
         print(f"{button}:", timed(tab, lambda: tab.run(f'press("{button}")')), "ms")
+    for button in ["Export", "Labels (JSON)"]:
+        script = f'press("{button}"); do await frame(); while (all(".progress").length)'
+        print(f"{button}:", timed(tab, lambda: tab.run(script)), "ms")
 
 
 if __name__ == "__main__":

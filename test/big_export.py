@@ -89,6 +89,9 @@ with browser(os.environ["SITE"]) as opened, tempfile.TemporaryDirectory() as fol
     warning = f"{104 * PHOTOS:,} things need"
     step("Ticking the box", 'all("dialog [type=checkbox]")[0].click()',
          lambda: any(it.startswith(warning) for it in tab.run('return texts("dialog .warning")')))
+    if PHOTOS > 17:
+        assert tab.run('return texts(".cut-short")') \
+            == [f"This preview is cut short after 17 pictures. The file has all {PHOTOS:,}."]
     step("JSON", 'press("Labels (JSON)")', arrived("all-photos.json"))
     step("CSV", 'press("Summary (CSV)")', arrived("all-photos.csv"))
     step("Pictures", 'press("Pictures (original)")', arrived(*names))

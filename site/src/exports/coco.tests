@@ -3,6 +3,16 @@ import ../rules/geometry { scene_size }
 import ../rules/labels { Labels, Object }
 import ../rules/sketches { Doodle, rectangle, sketch }
 
+pub data Dataset { images: List<Image>, categories: List<Category>, annotations: List<Annotation> }
+pub Dataset is Json
+
+fn write(sheets: [Sheet], classes: Classes) -> Text {
+  Plan { opening, first_ids } =
+    plan(sheets.map(it => Source { picture: it.picture, labels: it.labels }), classes)
+  parts = List.filled_by(sheets.size, at => write_part(sheets[at], first_ids[at]))
+  opening + parts.join("") + closing
+}
+
 expect run_lengths(Mask(), scene_size) == RunLengths { size: [600, 960], counts: [576_000] }
 expect run_lengths(sketch("#. ##"), scene_size).counts == [0, 2, 599, 1, 575_398]
 expect run_lengths(rectangle(958, 0, 960, 600).fill(), scene_size).counts == [574_800, 1200]

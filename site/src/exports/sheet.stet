@@ -9,6 +9,8 @@ import ../rules/survey { Shape }
 // A picture and its labels, as they were at one moment.
 pub data Source { picture: Picture, labels: Labels } where labels.size == picture.size()
 
+pub fn Source.object_count(self) -> Int { @labels.order.front_to_back.size }
+
 pub data Entry { shape: Shape, figures: Measured }
 
 pub type Sheet {
@@ -22,6 +24,7 @@ pub type Sheet {
   claim every id: Id {
     @labels.objects.has(id) == any entry in @entries { entry.shape.id == id }
   }
+  claim @entries.size == @labels.order.front_to_back.size
   claim every later in 0..@entries.size {
     every earlier in 0..later { @entries[earlier].shape.id < @entries[later].shape.id }
   }

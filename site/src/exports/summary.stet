@@ -13,12 +13,32 @@ const headings: List<Text> = [
   "order_guessed_with", "likely_duplicate_of",
 ]
 
-pub fn write(sheets: [Sheet], classes: Classes) -> Text {
+// One picture's rows, which are all that has to be kept of its sheet.
+pub type Rows {
+  pub readonly cells: List<List<Text>>,
+  sheet: ProofOnly<Sheet>,
+  classes: ProofOnly<Classes>,
+}
+  claim @cells.size == @sheet.entries.size
+    and @cells.all(row => row.size == headings.size)
+    and have_rows(@sheet, @classes, @cells)
+
+pub fn Rows.new(sheet: Sheet, classes: Classes) -> Rows {
+  claim identical(result.sheet, sheet) and identical(result.classes, classes)
+
+  Rows {
+    cells: sheet.entries.map(entry => cells(sheet, entry, classes)),
+    sheet: proof_only(sheet),
+    classes: proof_only(classes),
+  }
+}
+
+pub fn write(parts: [Rows]) -> Text {
   claim any rows: List<List<Text>> {
-    csv.is_written_table(result, rows, ',', false) and sum_up(rows, sheets, classes)
+    csv.is_written_table(result, rows, ',', false) and sum_up(rows, parts)
   }
 
-  rows = rows_for(sheets, classes)
+  rows = rows_for(parts)
   var out = csv.Writer.for_programs(',', line_ending: :lf)
   for done, row in rows {
     // What's been written reads back as the rows so far.
@@ -33,11 +53,11 @@ pub fn write(sheets: [Sheet], classes: Classes) -> Text {
 }
 
 // Below the headings are as many rows as objects, and each object's figures are in one of them.
-spec fn sum_up(rows: [List<Text>], sheets: [Sheet], classes: Classes) -> Bool {
+spec fn sum_up(rows: [List<Text>], parts: [Rows]) -> Bool {
   rows.first() == headings
-    and rows.size == 1 + sheets.sum(sheet => sheet.entries.size)
+    and rows.size == 1 + parts.sum(it => it.sheet.entries.size)
     and rows.all(row => row.size == headings.size)
-    and every sheet in sheets { have_rows(sheet, classes, rows) }
+    and every it in parts { have_rows(it.sheet, it.classes, rows) }
 }
 
 spec fn have_rows(sheet: Sheet, classes: Classes, rows: [List<Text>]) -> Bool {
@@ -63,14 +83,14 @@ spec fn gives_figures(row: [Text], figures: Measured, sheet: Sheet, classes: Cla
 
 spec fn cell(row: [Text], heading: Text) -> Text? { row.get(try headings.find(heading)) }
 
-fn rows_for(sheets: [Sheet], classes: Classes) -> List<List<Text>> {
-  claim sum_up(result, sheets, classes)
+fn rows_for(parts: [Rows]) -> List<List<Text>> {
+  claim sum_up(result, parts)
 
   var rows: List<List<Text>> = [headings]
-  for done, sheet in sheets {
-    invariant sum_up(rows, sheets[..done], classes)
+  for done, it in parts {
+    invariant sum_up(rows, parts[..done])
 
-    rows += sheet.entries.map(entry => cells(sheet, entry, classes))
+    rows += it.cells
   }
 
   rows

@@ -1,44 +1,63 @@
 // Downloading labels, and the pictures that they belong to.
-import browser
 import icons { Icon }
 import extra/code_view
 import widgets/dialog
-import widgets/toasts
-import ../exports/coco
-import ../exports/sheet { Sheet }
-import ../exports/summary
+import ../exports/sheet { Source }
+import ../exports/summary { Rows }
 import ../pictures { Picture }
-import ../scenes/stocking
 import ../state/catalog
 import ../state/editor
-import ../state/library
+import ../state/exporting
+import ../state/sheets
 import ../state/work
 import ./parts { DialogTitle }
-import ./snapshot
+
+// The preview takes in no more pictures once it has this many objects.
+const preview_rows = 1000
+
+// `preview` is the CSV of the first `previewed` pictures.
+data Findings { unsettled: Int, preview: Text, previewed: Int }
 
 pub view ExportDialog(on.close) {
   var wants_all = false
+  var findings: Findings? = none
+  var checked = 0
 
   live noun: Text = work.picture.noun()
   live included: List<Picture> = if @wants_all { work.labelled } else { [work.picture] }
-  live sheets = @included.map(picture => Sheet(picture, work.labels_of(picture)))
-  live unsettled = @sheets.sum(it => it.review.size())
+  live sources = @included.map(picture => Source { picture, labels: work.labels_of(picture) })
   live format: Text = if work.picture is :scene(_) { "PNG" } else { "original" }
   live stem = if @wants_all { "all-{@noun}s" } else { work.picture.file_stem() }
 
-  <dialog.Dialog class="roomy" aria-label="Export" on.close={on.close()}>
+  task check {
+    restart on @sources, catalog.current
+
+    (@findings, @checked) = (none, 0)
+    classes = copy catalog.current
+    found = await sheets.map(
+      copy @sources,
+      (_, sheet) => (sheet.review.size(), Rows(sheet, classes)),
+      it => {
+        @checked += 1
+        it
+      },
+    )
+    shown = first_few(found.map(it => it.1))
+    @findings = Findings {
+      unsettled: found.sum(it => it.0),
+      preview: summary.write(shown),
+      previewed: shown.size,
+    }
+  }
+
+  <dialog.Dialog class="roomy export" aria-label="Export" on.close={on.close()}>
     <DialogTitle on.close={on.close()}>
-      "Export {@sheets.sum(it => it.entries.size).with_noun("object", "objects")}"
+      "Export {@sources.sum(it => it.object_count()).with_noun("object", "objects")}"
     </DialogTitle>
     if work.labelled.any(picture => picture != work.picture) {
       <label>
         <input type="checkbox" checked={edit @wants_all}/>"Include every labelled {@noun}"
       </label>
-    }
-    if @unsettled > 0 {
-      <p class="alert warning">
-        "{@unsettled.with_noun("thing needs", "things need")} a second look. The files mark the objects concerned."
-      </p>
     }
     if work.series.any(
       it => editor.unfinished.has(it.id()) and (@wants_all or it == work.picture)
@@ -49,10 +68,7 @@ pub view ExportDialog(on.close) {
     }
     <div class="files">
       <div>
-        <button
-          class="primary"
-          on.click={Files.download(File([coco.write(@sheets, catalog.current)], "{@stem}.json"))}
-        >
+        <button class="primary" on.click={exporting.start(:json, @stem, @sources)}>
           <Icon name={icons.download}/>"Labels (JSON)"
         </button>
         <p>
@@ -60,15 +76,13 @@ pub view ExportDialog(on.close) {
         </p>
       </div>
       <div>
-        <button
-          on.click={Files.download(File([summary.write(@sheets, catalog.current)], "{@stem}.csv"))}
-        >
+        <button on.click={exporting.start(:csv, @stem, @sources)}>
           <Icon name={icons.download}/>"Summary (CSV)"
         </button>
         <p>"A line for each object, with its boxes and how much is hidden. It's shown below."</p>
       </div>
       <div>
-        <button on.click={download_pictures(@included)}>
+        <button on.click={exporting.start(:pictures, @stem, @sources)}>
           <Icon name={icons.download}/>
           "{if @included.size == 1 { "Picture" } else { "Pictures" }} ({@format})"
         </button>
@@ -80,30 +94,55 @@ pub view ExportDialog(on.close) {
         </p>
       </div>
     </div>
-    <div class="preview">
-      <code_view.Code
-        text={summary.write(@sheets, catalog.current)}
-        title="{@stem}.csv"
-        line_numbers={false}
-      />
-    </div>
+    <Requests/>
+    if @findings is some(Findings { unsettled, preview, previewed }) {
+      if unsettled > 0 {
+        <p class="alert warning">
+          "{unsettled.with_noun("thing needs", "things need")} a second look. The files mark the objects concerned."
+        </p>
+      }
+      <div class="preview">
+        <code_view.Code text={preview} title="{@stem}.csv" line_numbers={false}/>
+      </div>
+      if previewed < @sources.size {
+        <p class="cut-short muted">
+          "This preview is cut short after {previewed.with_noun("picture", "pictures")}. The file has all {@sources.size.with_commas()}."
+        </p>
+      }
+    } else {
+      <Progress name="Checking the labels" done={@checked} total={@sources.size}/>
+    }
   </dialog.Dialog>
 }
 
-action download_pictures(wanted: List<Picture>) {
-  skip if running
+fn first_few(parts: [Rows]) -> [Rows] {
+  var rows = 0
+  for at, it in parts {
+    if rows >= preview_rows { return parts[..at] }
+    rows += it.cells.size
+  }
 
-  for picture in wanted {
-    match await file_of(picture) {
-      some(file) => Files.download(file)
-      none => return toasts.show("This browser couldn't make the picture.", kind: :error)
-    }
+  parts
+}
+
+// This stands in for the dialog while that's closed.
+pub view ExportProgress() {
+  if not exporting.requests.is_empty() { <div class="exports card stack"><Requests/></div> }
+}
+
+view Requests() {
+  for at, request in exporting.requests key at {
+    <Progress
+      name={request.name}
+      done={if at == 0 { exporting.done } else { 0 }}
+      total={request.sources.size}
+    />
   }
 }
 
-fn file_of(picture: Picture) -> File? {
-  match picture {
-    :scene(number) => await snapshot.png(stocking.stock(number), picture.file_name())
-    :photo(photo) => library.original(photo)
-  }
+view Progress(name: Str, done: Int, total: Int) {
+  <label class="progress">
+    "{name}: {done.with_commas()} of {total.with_noun("picture", "pictures")} done"
+    <progress value={done} max={total}></progress>
+  </label>
 }

@@ -1,9 +1,25 @@
+import codec
 import csv
 import json
-import test_tabs { becomes_true }
-import ../steps { click_at, crossed, open_with, piece_twice }
+import sha256
+import test_tabs { BrowserTab, becomes_true, css, open_tab }
+import ../exports/coco
+import ../rules/labels { Labels, Object }
+import ../rules/outline { Outline }
+import ../rules/geometry { Dimensions, Point }
+import ../rules/sketches { rectangle }
+import ../samples/samples
+import ../steps {
+  add_photos, choose, click_at, crossed, exported, open_with, piece_twice, remove_photo,
+}
 
 with test_tabs
+
+// Waits until the dialog has checked the labels.
+fn warnings(tab: BrowserTab) -> List<Text> {
+  if not becomes_true(10s, () => tab.count(css(".preview")) == 1) { panic("it's still checking") }
+  tab.texts(css("dialog .warning"))
+}
 
 test "the files have what the page shows" {
   tab = open_with(crossed())
@@ -50,10 +66,11 @@ test "every labelled scene can go in one file, with a warning of what's unsettle
   click_at(tab, [(100, 100), (300, 100), (300, 200), (100, 100)])
   tab.click("Export")
   expect tab.is_visible("Export 1 object")
-  expect tab.is_visible("1 thing needs a second look. The files mark the objects concerned.")
+  expect warnings(tab) == ["1 thing needs a second look. The files mark the objects concerned."]
   tab.click("Include every labelled scene")
   expect tab.is_visible("Export 3 objects")
   tab.click("Labels (JSON)")
+  expect becomes_true(10s, () => tab.downloads().size == 1)
   dataset = json.decode<coco.Dataset>(tab.downloads()[0].body)
   expect dataset.annotations.map(it => it.image_id) == [1, 1, 2]
 
@@ -78,4 +95,94 @@ test "an unfinished outline is left out, and the dialog says so" {
   tab.click("Export")
   expect tab.is_visible("Export 2 objects")
   expect tab.is_visible("The outline that you're drawing is left out until you finish it.")
+}
+
+// A slanting bag behind a box, a can that's outlined twice, and an unnamed object with no order.
+fn clutter(shift: Int) -> Labels {
+  var labels = Labels(Dimensions { width: 300, height: 500 })
+  corners = [Point { x: 10, y: 90 }, Point { x: 280, y: 20 + shift }, Point { x: 200, y: 190 }]
+  bag = labels.add(Object { outline: Outline { corners }, product: :bag })
+  box = labels.add(Object { outline: rectangle(100 + shift, 0, 150, 300), product: :box })
+  labels.put_behind(bag, box)
+  for top in [250, 255 + shift] {
+    _ = labels.add(Object { outline: rectangle(120, top, 220, 400), product: :can })
+  }
+
+  if shift > 0 {
+    _ = labels.add(Object { outline: rectangle(200, 380, 300, 500) })
+  }
+
+  labels
+}
+
+// The digests and the count came from the page while it still wrote each file in one piece.
+test "three photos' files are the same, byte for byte, when they're written in parts" {
+  set_time_limit(180s)
+  tab = open_tab("/")
+  add_photos(tab, [("a.png", samples.door), (`b, "2".png`, samples.door), ("é.png", samples.door)])
+  for at in 0..3 {
+    tab.store_file("scenes/{1001 + at}", json.encode(clutter(4 * at)).bytes)
+  }
+
+  tab.reload()
+  digests = ["Labels (JSON)", "Summary (CSV)"].map(
+    button => codec.hex(sha256.sha256(exported(tab, button, wants_all: true)[0].body))
+  )
+  for button in ["Export", "Include every labelled photo"] { tab.click(button) }
+  expect warnings(tab) == ["13 things need a second look. The files mark the objects concerned."]
+  expect digests == [
+    "416b4811451ca351ea3f95f5eb87c69788c45aa73a8e693202c4ff05a103e204",
+    "9efc2808eaa8ebbfa86d88b845749b92b22a58e2254f6e2dea61225afb2fbcfc",
+  ]
+  expect tab.count(css(".cut-short")) == 0
+}
+
+// These are 1.png to 12.png, each with one can, and the pictures of the last two are still to come.
+fn downloading_twelve() -> BrowserTab {
+  tab = open_tab("/")
+  names = List.filled_by(12, at => "{at + 1}.png")
+  add_photos(tab, names.map(name => (name[..], samples.tiny)))
+  var labels = Labels(Dimensions { width: 4, height: 3 })
+  _ = labels.add(Object { outline: rectangle(0, 0, 2, 2), product: :can })
+  for at in 0..12 {
+    tab.store_file("scenes/{1001 + at}", json.encode(labels).bytes)
+  }
+
+  tab.reload()
+  for button in ["Export", "Include every labelled photo"] { tab.click(button) }
+  _ = warnings(tab)
+  tab.click("Pictures (original)")
+  if not becomes_true(10s, () => tab.downloads().size == 10) { panic("the first ten didn't come") }
+  tab
+}
+
+test "a file has the labels as they were when its button was pressed, and goes on being made" {
+  set_time_limit(180s)
+  tab = downloading_twelve()
+  for button in ["Labels (JSON)", "Summary (CSV)", "Summary (CSV)", "Close"] { tab.click(button) }
+  choose(tab, "Can 1")
+  for button in ["Jar", "Export", "Include every labelled photo", "Summary (CSV)", "Close"] {
+    tab.click(button)
+  }
+
+  expect tab.texts(css(".progress")) == [
+    "Pictures: 10 of 12 pictures done",
+    "all-photos.json: 0 of 12 pictures done",
+    "all-photos.csv: 0 of 12 pictures done",
+    "all-photos.csv: 0 of 12 pictures done",
+  ]
+  expect becomes_true(10s, () => tab.downloads().size == 15) and tab.count(css(".progress")) == 0
+  files = tab.downloads()[12..]
+  expect json.decode<coco.Dataset>(files[0].body).annotations.map(it => it.category_id)
+    == List.filled(12, 2)
+  expect files[1..].map(file => csv.rows(file.text(), ',')[1][2]) == ["can", "jar"]
+}
+
+test "a picture that can't be given is named, and the others still come" {
+  set_time_limit(180s)
+  tab = downloading_twelve()
+  tab.click("Close")
+  remove_photo(tab, "11.png")
+  expect becomes_true(10s, () => tab.is_visible("This browser couldn't make 11.png."))
+  expect tab.downloads()[10..].map(file => file.name) == ["12.png"]
 }

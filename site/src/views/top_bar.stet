@@ -4,7 +4,7 @@ import ../state/checking
 import ../state/photos
 import ../state/work
 import ./classes_dialog { ClassesDialog }
-import ./export_dialog { ExportDialog }
+import ./export_dialog { ExportDialog, ExportProgress }
 import ./gallery { ScenePicker }
 import ./help { Help }
 import ./photo { AddPhotos }
@@ -38,7 +38,11 @@ pub view TopBar() {
       <button on.click={@is_exporting = true}><Icon name={icons.download}/>"Export"</button>
     </div>
   </header>
-  if @is_exporting { <ExportDialog on.close={@is_exporting = false}/> }
+  if @is_exporting {
+    <ExportDialog on.close={@is_exporting = false}/>
+  } else {
+    <ExportProgress/>
+  }
   if @shows_classes { <ClassesDialog on.close={@shows_classes = false}/> }
   if @shows_help { <Help on.close={@shows_help = false}/> }
 }

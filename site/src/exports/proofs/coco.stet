@@ -1,0 +1,76 @@
+// Why the parts of a file add up to the whole.
+part of coco
+
+proof fn parts_join(sheets: [Sheet], parts: [Text]) {
+  require parts.size == sheets.size
+  require every at, sheet in sheets {
+    is_part(parts[at], sheet, 1 + sheets[..at].sum(it => it.entries.size))
+  }
+
+  claim lists_annotations(parts.flat_map(it => it.bytes), sheets)
+
+  if sheets.is_empty() {
+    prove Listing { written: [] }.is_of([], sheets)
+  } else {
+    last = sheets.size - 1
+    parts_join(sheets[..last], parts[..last])
+    part_follows(parts[..last].flat_map(it => it.bytes), parts[last], sheets)
+    prove parts.flat_map(it => it.bytes)
+      == parts[..last].flat_map(it => it.bytes) + parts[last].bytes
+  }
+}
+
+proof fn part_follows(before: [u8], text: [u8], sheets: [Sheet]) {
+  require sheets.size > 0
+
+  spec last = sheets.size - 1
+  spec first_id = 1 + sheets[..last].sum(it => it.entries.size)
+
+  require lists_annotations(before, sheets[..last]) and is_part(text, sheets[last], first_id)
+
+  claim lists_annotations(before + text, sheets)
+
+  prove every earlier: Listing, added: [Written] {
+    if earlier.is_of(before, sheets[..last])
+        and text == listed(added)
+        and added.size == sheets[last].entries.size
+        and are_written(added, sheets[last], first_id) {
+      Listing { written: earlier.written + added }.is_of(before + text, sheets)
+    }
+  } by {
+    annotations_follow(
+      earlier.written.map(it => it.annotation),
+      added.map(it => it.annotation),
+      sheets,
+    )
+    prove (earlier.written + added).map(it => it.annotation)
+      == earlier.written.map(it => it.annotation) + added.map(it => it.annotation)
+  }
+}
+
+proof fn annotations_follow(earlier: [Annotation], added: [Annotation], sheets: [Sheet]) {
+  require sheets.size > 0
+
+  spec last = sheets.size - 1
+  spec sheet = sheets[last]
+
+  require are_annotations_of(earlier, sheets[..last]) and added.size == sheet.entries.size
+  require every at, it in added {
+    it.id == 1 + sheets[..last].sum(one => one.entries.size) + at
+      and it.describes(sheet, sheet.entries[at])
+  }
+
+  claim are_annotations_of(earlier + added, sheets)
+
+  objects_are_counted(sheets[..last])
+  prove earlier.size == sheets[..last].sum(it => it.entries.size)
+  prove added.map(it => (it.image_id, it.object)) == objects_of(sheet.picture.id(), sheet.entries)
+  prove are_all_true(earlier + added, sheets)
+}
+
+proof fn objects_are_counted(sheets: [Sheet]) {
+  claim sheets.flat_map(sheet => objects_of(sheet.picture.id(), sheet.entries)).size
+    == sheets.sum(it => it.entries.size)
+
+  if sheets.size > 0 { objects_are_counted(sheets[..sheets.size - 1]) }
+}
