@@ -1,0 +1,84 @@
+#!/usr/bin/env python3
+"""A big batch of photos is counted as it's added. slow/adding_pace.py times 1,000."""
+import os, sys
+
+sys.dont_write_bytecode = True
+from chromium import Tab, browser
+
+# The names are in no sorted order.
+MAKE_FILES = """
+  const canvas = new OffscreenCanvas(640, 480), pen = canvas.getContext("2d");
+  window.files = [];
+  for (let at = 0; at < photos; at++) {
+    pen.fillStyle = `rgb(${at % 250} ${Math.floor(at / 250) * 50} 99)`;
+    pen.fillRect(0, 0, 640, 480);
+    files.push(new File([await canvas.convertToBlob()], `${at * 7 % photos}.png`));
+  }
+"""
+
+# Notes the time as each file is begun, and every count that's shown.
+WATCH = """
+  window.marks = [];
+  window.counts = new Set();
+  const decode = createImageBitmap;
+  window.mark = () => marks.push({ time: performance.now() });
+  window.createImageBitmap = file => (mark(), decode(file));
+  new MutationObserver(() => texts(".files-done").forEach(it => counts.add(it)))
+    .observe(document.body, { subtree: true, childList: true, characterData: true });
+"""
+
+READ_INDEX = """
+  const ask = request => new Promise(done => request.onsuccess = () => done(request.result));
+  const database = await ask(indexedDB.open((await indexedDB.databases())[0].name));
+  const index = await ask(database.transaction("files").objectStore("files").get("photos/index"));
+  return JSON.parse(await new Blob([index.body]).text()).photos.map(it => [it.id, it.name]);
+"""
+
+
+def add(tab, files):
+    tab.run(f"""drop({files});
+                do await new Promise(done => setTimeout(done, 20));
+                while (texts("[role=status]").includes("Adding photos…"))""")
+
+
+def add_all(tab, photos, batches):
+    """Gives a mark for the start of each photo, and one for the end."""
+    tab.run(f"const photos = {photos}; {MAKE_FILES} {WATCH}")
+    size = photos // batches
+    for start in range(0, photos, size):
+        add(tab, f"files.slice({start}, {start + size})")
+    every_count = [f"{at:,} of {size:,} files done" for at in range(size + 1)]
+    shown = [every_count.index(it) for it in tab.run("return [...counts]")]
+    assert len(shown) > 10 and max(shown) == size and (batches > 1 or shown == sorted(shown)), shown
+    marks = tab.run("mark(); return marks")
+    assert len(marks) == photos + 1
+    return marks
+
+
+def hundreds(marks, measure):
+    """What the first hundred cost, and the last."""
+    return marks[100][measure] - marks[0][measure], marks[-1][measure] - marks[-101][measure]
+
+
+def listed(tab):
+    return tab.run("""all("#scenes")[0].click(); await frame();
+                      const names = texts(".photo b"); press("Close"); return names""")
+
+
+def check_list(tab, photos):
+    names = [f"{at * 7 % photos}.png" for at in range(photos)]
+    assert listed(tab) == names
+    add(tab, """[[files[0], "a.png"], ["words", "notes.txt"], [files[0], "a.png"], [files[1], "b.png"]]
+                  .map(([body, name]) => new File([body], name))""")
+    assert tab.run('return texts("#scenes, .refusals li")') \
+        == ["a.png", "notes.txt wasn't added: it isn't a readable PNG or JPEG."]
+    names += ["a.png", "b.png"]
+    assert listed(tab) == names and listed(Tab(tab.browser)) == names
+    assert tab.run(READ_INDEX) == [[id, name] for id, name in enumerate(names, 1001)]
+
+
+if __name__ == "__main__":
+    with browser(os.environ["SITE"]) as opened:
+        tab = Tab(opened)
+        add_all(tab, 300, 1)
+        check_list(tab, 300)
