@@ -1,5 +1,9 @@
 #!/usr/bin/env python3
-"""A big batch of photos is counted as it's added. slow/adding_pace.py times 1,000."""
+"""A big batch of photos is counted as it's added, and its last hundred cost no more than its first.
+
+The cost here is the records that are read from storage, which doesn't depend on what else the
+machine is doing. slow/adding_pace.py goes by the clock, with 1,000 photos.
+"""
 import os, sys
 
 sys.dont_write_bytecode = True
@@ -16,12 +20,21 @@ MAKE_FILES = """
   }
 """
 
-# Notes the time as each file is begun, and every count that's shown.
+# Notes the time and the records read so far as each file is begun, and every count that's shown.
 WATCH = """
+  let reads = 0;
   window.marks = [];
   window.counts = new Set();
+  for (const method of ["get", "getAll", "getAllKeys", "openCursor", "openKeyCursor"]) {
+    const real = IDBObjectStore.prototype[method];
+    IDBObjectStore.prototype[method] = function (...given) {
+      const request = real.apply(this, given);
+      request.addEventListener("success", () => reads += request.result?.length ?? 1);
+      return request;
+    };
+  }
   const decode = createImageBitmap;
-  window.mark = () => marks.push({ time: performance.now() });
+  window.mark = () => marks.push({ time: performance.now(), reads });
   window.createImageBitmap = file => (mark(), decode(file));
   new MutationObserver(() => texts(".files-done").forEach(it => counts.add(it)))
     .observe(document.body, { subtree: true, childList: true, characterData: true });
@@ -80,5 +93,13 @@ def check_list(tab, photos):
 if __name__ == "__main__":
     with browser(os.environ["SITE"]) as opened:
         tab = Tab(opened)
-        add_all(tab, 300, 1)
+        first, last = hundreds(add_all(tab, 300, 1), "reads")
+        assert 0 < last <= first * 1.1, (first, last)
         check_list(tab, 300)
+
+        # Neither do files that are there already, or that come one at a time.
+        for file in ["files[0]", 'new File([files[0]], "one more.png")']:
+            tab.run("marks.length = 0; mark()")
+            add(tab, f"[{file}]")
+            reads = tab.run("mark(); return marks.at(-1).reads - marks[0].reads")
+            assert reads <= 2 * first / 100, (file, reads)
