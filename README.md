@@ -138,6 +138,9 @@ Where the brief is silent, the page goes by these:
 
 - **Add photos** takes PNG and JPEG files, chosen or dropped, and opens the first that it accepts.
   They stay in the browser, and are listed apart from the scenes.
+- The page shows how many files are done, of how many, counting those that were chosen meanwhile. A
+  file is done once it's on disk, or has been refused. The last count stays until you open another
+  picture or add more.
 - A photo is labelled in its own pixels, and a JPEG that's marked as turned is labelled upright.
   Every rule of the scenes holds on it, and no corner, box or mask reaches outside it. Only **Check
   my work** is missing.
@@ -232,6 +235,10 @@ as **Delete** does.
 The largest export tried had 200 photos with those 60 ovals each, by slow/biggest_export.sh. Checking
 them took 38 s, the JSON of 268 MB 74 s, the CSV 39 s and the pictures 25 s. The page never froze for
 over 0.2 s.
+
+Adding 1,000 PNGs of 640 × 480 takes about 65 s, by slow/adding_pace.py. The first hundred and the
+last each take 6 to 8 s, in one batch or ten, and with another tab open. It's about half as fast
+while the list of that many photos is showing.
 
 ## The code
 

@@ -69,6 +69,7 @@ with browser(os.environ["SITE"]) as opened:
     # A second drop that comes before the first is done doesn't wipe out the first's refusal.
     tabs[0].run('for (const name of ["a.txt", "b.txt"]) drop([new File(["words"], name)])')
     tabs[0].wait_for('texts(".refusals li").map(it => it.slice(0, 5)) == "a.txt,b.txt"')
+    tabs[0].wait_for('texts(".files-done") == "2 of 2 files done"')
 
     at_once(tabs, ADD_CLASSES)
     for tab in tabs:

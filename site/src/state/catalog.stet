@@ -2,7 +2,9 @@
 import ../rules/classes { BadName, Classes }
 import ./folder { NotStored, folder }
 
-live store = folder("classes", Classes())
+live store = folder("classes", Classes(), no_files)
+
+fn no_files(_classes: Classes) -> List<Text> { [] }
 
 pub live current = @store.index
 pub live is_loading = @store.is_loading

@@ -9,67 +9,125 @@ pub data NotStored {}
 
 const index_name = "index"
 
-pub helper folder<T: Json + Copy + Owned>(name: Str, empty: T) {
+// While another tab keeps making changes, this one catches up with them no more often than this.
+const pause = 500ms
+
+// `keys_in` gives the keys of the files that an index speaks of. Once stored, a file is never
+// replaced, so only those that are new have to be fetched.
+pub helper folder<T: Json + Copy + Owned>(name: Str, empty: T, keys_in: fn(T) -> List<Text>) {
   pub var index: T = empty
   pub var is_loading = true
   pub var is_unreadable = false
   var files = Map<Text, File>()
-  var reads_begun = 0
-  var newest_read = 0
 
-  live other_tabs = storage.watch("{name}/", on.outside_change: read_again())
+  // Checking an index is slow, so no text is checked twice running.
+  var last_index: (Text, T)? = none
+  var is_behind = false
+  var is_busy = false
 
-  task load { read_again() }
+  live other_tabs = storage.watch("{name}/", on.outside_change: @is_behind = true)
 
-  action read_again() {
-    overlap if running
-
-    _ = await read()
+  // Only a full read notices a file that has gone while the index still has it. That would hold up
+  // the other tab's writes, so it waits until they've stopped.
+  task follow_other_tabs {
+    loop {
+      _ = await read()
+      await until @is_behind
+      while @is_behind {
+        @is_behind = false
+        _ = await in_turn(() => await catch_up(copy @files))
+        await sleep(pause)
+      }
+    }
   }
 
-  // Returns false if it can't be read, and then keeps what was read before.
+  // Reads everything afresh. Returns false if it can't be read, and then keeps what was read
+  // before.
   pub fn read() -> Bool {
-    @reads_begun += 1
-    turn = @reads_begun
-    found = await contents("{name}/", empty)
-    if turn < @newest_read { return not @is_unreadable }
-    (@newest_read, @is_loading, @is_unreadable) = (turn, false, found is none)
-    (@index, @files) = found else return false
+    await in_turn(() => {
+      listed = await Storage.files("{name}/") else return give_up()
+      await catch_up(Map.of(listed, ((key, file)) => (key[name.size + 1..], file)))
+    })
+  }
+
+  // Reads the index, and those of its files that aren't `known`.
+  fn catch_up(take known: Map<Text, File>) -> Bool {
+    latest = await read_index() else return give_up()
+    for key in keys_in(latest) {
+      if known.has(key) { continue }
+      match await Storage.get_file("{name}/{key}") {
+        :found(file) => known[key] = file
+        :missing => {}
+        :failed(_) => return give_up()
+      }
+    }
+
+    (@index, @files, @is_loading, @is_unreadable) = (latest, known, false, false)
     true
   }
 
-  pub fn get(key: Str) -> File? { @files.get("{name}/{key}") }
+  fn read_index() -> T? {
+    text = match await Storage.get_file("{name}/{index_name}") {
+      :found(file) => try await Files.read_text(file)
+      :missing => return empty
+      :failed(_) => return none
+    }
 
-  // Runs `work` on what's on disk now, while no other tab can change it.
+    if @last_index is some((same, value)) and same == text { return value }
+    decoded = try json.try_decode<T>(text)
+    @last_index = (text, decoded)
+    decoded
+  }
+
+  fn give_up() -> Bool {
+    (@is_loading, @is_unreadable) = (false, true)
+    false
+  }
+
+  // This tab does one thing at a time here, so a slow read can't undo a later change.
+  fn in_turn(step: fn() -> Bool) -> Bool {
+    while @is_busy { await until not @is_busy }
+    @is_busy = true
+    _freeing = on_exit(() => @is_busy = false)
+    await step()
+  }
+
+  pub fn get(key: Str) -> File? { @files.get(key) }
+
+  // Runs `work` on the index that's on disk now, while no other tab can change it.
   pub fn change(work: fn() fails NotStored) {
     if not navigator.supports("locks") { fail NotStored {} }
     _ = await navigator.locks.request(name, _ => {
-      if not await read() {
-        fail BrowserError { name: "NotReadableError", message: name }
-      }
+      is_done = await in_turn(() => {
+        if not await catch_up(copy @files) { return false }
+        await work() catch _ { return false }
+        await catch_up(copy @files)
+      })
 
-      await work() catch _ {
-        fail BrowserError { name: "QuotaExceededError", message: name }
-      }
+      if not is_done { fail BrowserError { name: "AbortError", message: name } }
     }) catch _ {
       fail NotStored {}
     }
+  }
 
-    if not await read() { fail NotStored {} }
+  // The rest are for a change's `work`. This finds out whether another tab has just removed a file.
+  pub fn check(key: Str) {
+    match await Storage.get_file("{name}/{key}") {
+      :found(_) => {}
+      :missing => _ = @files.swap_remove(key)
+      :failed(_) => fail NotStored {}
+    }
   }
 
   // These two return once it's on disk. With no file, the key is removed.
   pub fn put(key: Str, file: File?) {
     if not await Storage.set_file("{name}/{key}", file) { fail NotStored {} }
+    _ = @files.swap_remove(key)  // The next catch-up fetches the copy that's on disk.
   }
 
   pub fn put_index(changed: T) {
-    await put(index_name, File([json.encode(changed)], index_name))
+    text = json.encode(changed)
+    await put(index_name, File([text], index_name))
+    @last_index = (text, changed)
   }
-}
-
-fn contents<T: Json + Copy + Owned>(prefix: Str, empty: T) -> (T, Map<Text, File>)? {
-  files = Map.of(try await Storage.files(prefix), entry => entry)
-  file = files.get("{prefix}{index_name}") else return (empty, files)
-  (try json.try_decode<T>(try await Files.read_text(file)), files)
 }

@@ -9,7 +9,11 @@ pub type Refusal = not_a_picture | too_large | name_taken | not_stored
 
 const thumbnail_side = 320.0
 
-live store = folder("photos", Album())
+live store = folder("photos", Album(), keys_in)
+
+fn keys_in(album: Album) -> List<Text> {
+  album.photos.flat_map(photo => ["{photo.id}", "{photo.id}.small"])
+}
 
 pub live is_loading = @store.is_loading
 pub live is_unreadable = @store.is_unreadable
@@ -70,6 +74,7 @@ fn look_at(file: File) -> (Dimensions, File)? {
 }
 
 fn keep_if_new(file: File, size: Dimensions, small: File) {
+  if @stored.named(file.name) is some(namesake) { await @store.check("{namesake.id}") }
   if @stored.named(file.name) is not none { return }
   var changed = copy @stored
   photo = changed.add(file.name, size)

@@ -19,9 +19,29 @@ table reason(refusal: Refusal) -> Text {
 
 pub live is_adding = add_each.running
 
+// These count the files that have been chosen since the page was last idle. One is done once it's
+// on disk, or has been refused.
+pub var done = 0
+pub var total = 0
+
+// The last count stays until another picture is opened. If it went sooner, the picture could move
+// under someone who's outlining.
+task clear_count {
+  run while not @is_adding and @total > 0
+
+  opened = copy work.picture
+  await until work.picture != opened
+  (@done, @total) = (0, 0)
+}
+
 pub fn add(files: List<File>) {
   // What's said of files that are still being added hasn't been read yet.
-  if not @is_adding { dismiss_refusals() }
+  if not @is_adding {
+    dismiss_refusals()
+    (@done, @total) = (0, 0)
+  }
+
+  @total += files.size
   add_each(files)
 }
 
@@ -30,6 +50,7 @@ action add_each(files: List<File>) {
 
   var has_opened = false
   for file in files {
+    _counting = on_exit(() => @done += 1)
     photo = await library.add(file) catch Refusal(refusal) {
       @refusals.push("{Files.name(file)} wasn't added: {reason(refusal)}.")
       continue

@@ -68,6 +68,17 @@ test "a photo that can't be stored is refused" {
   expect refused(tab).is_empty()
 }
 
+test "files are counted as they're done, refused or not, and each batch starts again" {
+  set_time_limit(120s)
+  tab = open_tab("/")
+  add_photos(tab, [("door.png", samples.door), ("dot.png", samples.gif)])
+  expect tab.texts(css(".files-done")) == ["2 of 2 files done"]
+  add_photos(tab, [("door.png", samples.door)])
+  expect tab.texts(css(".files-done")) == ["1 of 1 file done"]
+  for target in [css("#scenes"), "Tidy", "Scene 2"] { tab.click(target) }
+  expect tab.count(css(".files-done")) == 0
+}
+
 fn with_labelled_door() -> BrowserTab {
   tab = open_tab("/")
   add_photos(tab, [("door.png", samples.door)])
@@ -151,4 +162,18 @@ test "photos whose list can't be read are left alone, and none is added over the
   expect refused(tab) == ["tiny.png wasn't added: this browser couldn't store it."]
   expect tab.stored_file("photos/1001")?.body == samples.door
   expect tab.stored_file("scenes/1001") is not none
+}
+
+// Another tab leaves it like this if it removes a photo while the storage is full.
+test "a photo whose file has gone while the list still has it is noticed, and can be added anew" {
+  set_time_limit(120s)
+  tab = with_labelled_door()
+  tab.store_file("photos/1001", none)
+  if each(true, false) {
+    expect becomes_true(10s, () => open_picture(tab) == "Scene 1 · Tidy")
+  }
+
+  add_photos(tab, [("door.png", samples.door)])
+  expect open_picture(tab) == "door.png" and rows(tab).is_empty()
+  expect tab.stored_file("photos/1002")?.body == samples.door
 }

@@ -19,6 +19,11 @@ pub view TopBar() {
     <ScenePicker/>
     <AddPhotos/>
     if photos.is_adding { <span class="muted" role="status">"Adding photos…"</span> }
+    if photos.total > 0 {
+      <span class="files-done muted">
+        "{photos.done.with_commas()} of {photos.total.with_noun("file", "files")} done"
+      </span>
+    }
     <div class="actions row">
       <button
         class="icon ghost"
