@@ -10,7 +10,8 @@ import ../rules/geometry { Dimensions, Point }
 import ../rules/sketches { rectangle }
 import ../samples/samples
 import ../steps {
-  add_photos, choose, click_at, crossed, exported, open_with, piece_twice, remove_photo,
+  add_photos, choose, click_at, crossed, draw_rectangle, exported, open_with, piece_twice,
+  remove_photo,
 }
 
 with test_tabs
@@ -185,4 +186,46 @@ test "a picture that can't be given is named, and the others still come" {
   remove_photo(tab, "11.png")
   expect becomes_true(10s, () => tab.is_visible("This browser couldn't make 11.png."))
   expect tab.downloads()[10..].map(file => file.name) == ["12.png"]
+}
+
+const left_out = "Scene 1 is left out, since it has only the sample's labels."
+
+fn outline_can_on_next_scene(tab: BrowserTab) {
+  tab.click("Next scene")
+  draw_rectangle(tab, 100, 100, 200, 300)
+  tab.click("Can")
+}
+
+// The scenes and the count of objects in the JSON, and whether the dialog says that any is left
+// out.
+fn every_scene(tab: BrowserTab) -> (List<Int>, Int, Bool) {
+  dataset = json.decode<coco.Dataset>(exported(tab, "Labels (JSON)", wants_all: true)[0].body)
+  for button in ["Export", "Include every labelled scene"] { tab.click(button) }
+  says_so = tab.is_visible(left_out)
+  tab.click("Close")
+  (dataset.images.map(it => it.id), dataset.annotations.size, says_so)
+}
+
+test "the sample isn't exported with our own scenes, but can be alone" {
+  set_time_limit(240s)
+  tab = open_tab("/")
+  outline_can_on_next_scene(tab)
+  tab.click("Export")
+  expect not tab.is_visible("Include every labelled scene") and not tab.is_visible(left_out)
+  tab.click("Close")
+
+  outline_can_on_next_scene(tab)
+  expect every_scene(tab) == ([2, 3], 2, true)
+  summary = exported(tab, "Summary (CSV)", wants_all: true)[0].text()
+  expect csv.rows(summary, ',')[1..].map(row => row[0]) == ["scene-02.png", "scene-03.png"]
+  expect exported(tab, "Pictures (PNG)", wants_all: true, count: 2).map(file => file.name)
+    == ["scene-02.png", "scene-03.png"]
+
+  for _ in 0..2 { tab.click("Previous scene") }
+  expect json.decode<coco.Dataset>(exported(tab, "Labels (JSON)")[0].body).annotations.size == 3
+  choose(tab, "Bottle 1")
+  tab.click("Jar")
+  expect every_scene(tab) == ([1, 2, 3], 5, false)
+  tab.click("Undo")
+  expect every_scene(tab) == ([2, 3], 2, true)
 }
