@@ -11,7 +11,7 @@ import ../rules/sketches { rectangle }
 import ../samples/samples
 import ../steps {
   add_photos, choose, click_at, crossed, draw_rectangle, exported, open_with, piece_twice,
-  remove_photo,
+  remove_photo, rows, stage,
 }
 
 with test_tabs
@@ -228,4 +228,35 @@ test "the sample isn't exported with our own scenes, but can be alone" {
   expect every_scene(tab) == ([1, 2, 3], 5, false)
   tab.click("Undo")
   expect every_scene(tab) == ([2, 3], 2, true)
+}
+
+// Each kind of change to the selected Bottle 1, and steps that take it back without Undo.
+const changes: List<(Text, Text)> = [
+  ("Jar", "Bottle"),
+  ("Copy", "Delete"),
+  ("Delete", "Undo"),
+  ("right", "left"),
+  ("In front of Baguette 2", "In front of Baguette 2"),
+  ("Behind Baguette 2", "In front of Baguette 2"),
+]
+
+test "scene 1 is exported with the rest just while it doesn't look as it did on a first visit" {
+  set_time_limit(240s)
+  tab = open_tab("/")
+  first_visit = rows(tab)
+  outline_can_on_next_scene(tab)
+  tab.click("Previous scene")
+  for (change, change_back) in changes {
+    choose(tab, "Bottle 1")
+    for (step, is_sample) in [(change, false), (change_back, true)] {
+      if step is "left" | "right" { tab.press_in(stage(), step) } else { tab.click(step) }
+      shown = rows(tab)
+      expect (shown == first_visit) == is_sample
+      for button in ["Export", "Include every labelled scene"] { tab.click(button) }
+      count = if is_sample { 1 } else { 1 + shown.size }
+      expect tab.is_visible("Export {count.with_noun("object", "objects")}")
+      expect tab.is_visible(left_out) == is_sample
+      tab.click("Close")
+    }
+  }
 }
