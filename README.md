@@ -200,6 +200,9 @@ The JSON lists every class. Both files give the first nine in lower case, and ou
 typed. The CSV has the figures without the shapes. A scene's picture is a PNG without labels, and a
 photo's is the file that was added.
 
+- Scene 1 starts with sample labels on three of its seven objects. **Include every labelled scene**
+  leaves it out, and says so, while its outlines, classes and statements are just the sample's,
+  whatever the objects' numbers. It can still be exported alone.
 - A file holds the labels and classes as they were when its button was pressed. You can close the
   dialog and go on working while it's made, and the page shows how many pictures are done.
 - Files come in the order that they were asked for. Asking again for one that's still on its way,

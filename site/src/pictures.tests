@@ -116,7 +116,9 @@ test "every labelled photo goes in one export, in the order added, and never wit
   tab.click(css("#scenes"))
   expect tab.count(css(".photo")) == 4
   for button in ["Tidy", "Scene 2"] { tab.click(button) }
-  expect labels_file(tab, wants_all: true).images.map(it => it.file_name) == ["scene-01.png"]
+  draw_rectangle(tab, 100, 100, 200, 200)
+  tab.click("Next scene")
+  expect labels_file(tab, wants_all: true).images.map(it => it.file_name) == ["scene-02.png"]
 }
 
 test "a photo that takes a removed one's name has no objects, and a new image id" with test_tabs {

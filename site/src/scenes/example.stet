@@ -20,6 +20,19 @@ pub fn first_labels() -> Labels {
   label_three() catch _ { panic("the example keeps the rules") }
 }
 
+// Whether the outlines, classes and statements are just the sample's. The objects' numbers and the
+// order that things were said in don't matter.
+pub fn is_sample(labels: Labels) -> Bool {
+  sample = first_labels()
+  labels.objects.size == sample.objects.size
+    and Set.of(labels.objects.values()) == Set.of(sample.objects.values())
+    and statements(labels) == statements(sample)
+}
+
+fn statements(labels: Labels) -> Set<(Object, Object)> {
+  Set.of(labels.order.links.map(link => (labels.objects[link.back], labels.objects[link.front])))
+}
+
 fn label_three() -> Labels {
   var labels = Labels()
   bottle = labels.add(traced(:bottle))

@@ -52,7 +52,12 @@ pub live series: List<Picture> = match @picture {
   :photo(_) => library.stored.photos.map(photo => Picture.photo(photo))
 }
 
-pub live labelled = @series.filter(it => labels_of(it).objects.size > 0)
+// Nobody drew the sample, and it leaves objects out, so it mustn't pass for the team's work.
+pub live is_sample_untouched = example.is_sample(labels_of(:scene(1)))
+
+pub live labelled = @series.filter(
+  it => labels_of(it).objects.size > 0 and not (it == :scene(1) and @is_sample_untouched)
+)
 
 pub live is_loading = @store.is_loading or catalog.is_loading or @is_resuming
 

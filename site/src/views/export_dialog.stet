@@ -59,6 +59,9 @@ pub view ExportDialog(on.close) {
         <input type="checkbox" checked={edit @wants_all}/>"Include every labelled {@noun}"
       </label>
     }
+    if @wants_all and work.picture is :scene(_) and work.is_sample_untouched {
+      <p class="alert">"Scene 1 is left out, since it has only the sample's labels."</p>
+    }
     if work.series.any(
       it => editor.unfinished.has(it.id()) and (@wants_all or it == work.picture)
     ) {
