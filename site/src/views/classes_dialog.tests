@@ -2,6 +2,8 @@ import csv
 import json
 import test_tabs { BrowserTab, css, open_tab }
 import ../exports/coco { Dataset }
+import ../rules/labels { Labels, Object }
+import ../rules/sketches { rectangle }
 import ../samples/samples
 import ../steps { add_photos, choose, crossed, draw_rectangle, exported, open_with, rows }
 
@@ -132,4 +134,33 @@ test "the longest names, and a large photo's boxes, fit the page" {
     expect not tab.overflows_horizontally(css("dialog"))
     tab.click("Close")
   }
+}
+
+test "names that were saved before they'd have been refused still open and export" {
+  set_time_limit(180s)
+  names: List<Text> = ["Tray 2", "Tray  2", "\u{200b}", "Object"]
+  var labels = Labels()
+  for at in 0..4 {
+    _ = labels.add(Object {
+      outline: rectangle(100 * at, 0, 100 * at + 50, 50),
+      product: :own(10 + at),
+    })
+  }
+
+  tab = open_with(labels)
+  tab.store_file("classes/index", (`{"own":` + json.encode(names) + "}").bytes)
+  tab.reload()
+  dataset = json.decode<Dataset>(exported(tab, "Labels (JSON)")[0].body)
+  expect dataset.categories[9..].map(it => (it.id, it.name))
+    == List.filled_by(4, at => (10 + at, names[at]))
+  expect dataset.annotations.map(it => it.category_id) == [10, 11, 12, 13]
+  expect csv.rows(exported(tab, "Summary (CSV)")[0].text(), ',')[1..].map(row => row[2]) == names
+
+  tab.click("Classes")
+  enter(tab, "New class", "Crate")
+  enter(tab, "Class 12", "Pallet")
+  tab.reload()
+  tab.click("Classes")
+  expect List.filled_by(5, at => tab.value("Class {10 + at}"))
+    == ["Tray 2", "Tray  2", "Pallet", "Object", "Crate"]
 }
