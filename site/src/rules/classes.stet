@@ -23,6 +23,7 @@ pub Classes is Json { is_saved = true }
 // Whether the class at this place may have this name.
 spec fn is_allowed(name: Str, place: Int, own: [Text]) -> Bool {
   1 <= name.char_count() <= longest_name
+    and (any c in name.chars { not c.is_space() and not unicode.is_default_ignorable(c) })
     and not is_reserved(name)
     and every at, other in own { at == place or not are_alike(name, other) }
 }

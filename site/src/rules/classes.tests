@@ -1,3 +1,6 @@
+import ./labels { Labels, Object }
+import ./sketches { rectangle }
+
 fn with_tray() -> Classes {
   var classes = Classes()
   classes.add(" Tray ")
@@ -77,4 +80,55 @@ test "an accepted name keeps what can't be seen, and that counts toward its leng
   expect classes.add(name + "\u{200b}") fails BadName.too_long
   classes.add(" {name} ")
   expect classes.own == [name]
+}
+
+// These are some of each, from Unicode's lists.
+const unseen: List<Text> = [
+  "",
+  "",
+  "\u{ad}",
+  "\u{34f}",
+  "\u{115f}",
+  "\u{180e}",
+  "\u{200b}",
+  "\u{200d}",
+  "\u{202e}",
+  "\u{2060}",
+  "\u{3164}",
+  "\u{fe0f}",
+  "\u{feff}",
+  "\u{ffa0}",
+  "\u{e0041}",
+]
+
+const spaces: List<Text> = [" ", "\t", "\n", "\u{85}", "\u{a0}", "\u{2003}", "\u{2028}", "\u{3000}"]
+
+// Spells a name so that it reads the same, in the way that `picks` chooses.
+fn disguised(name: Str, picks: [u8]) -> Text {
+  var text = "", at = 0
+  for c in unicode.nfd(" {name} ").chars {
+    pick = Int(picks[at % picks.size])
+    if c == ' ' {
+      text.add(spaces[pick % 8] + unseen[pick % 15] + spaces[pick / 32].repeat(pick % 2))
+    } else {
+      text.push_char(if pick % 2 == 0 { c } else { unicode.upper_char(c) })
+      text.add(unseen[pick % 15])
+    }
+
+    at += 1
+  }
+
+  text
+}
+
+test "no disguise gets a name past the rules, or makes a new name look taken" (picks: [u8; 12]) {
+  var labels = Labels(), classes = Classes()
+  unnamed = labels.name(labels.add(Object { outline: rectangle(0, 0, 1, 1) }), classes).cut(' ').0
+  for name in ["Tray 2", "éclair box", "Crate"] { classes.add(name) }
+  for name in built_in_labels + ["Tray 2", "éclair box", no_class, unnamed] {
+    expect refusals_of(disguised(name, picks), edit classes) == [BadName.taken, BadName.taken]
+  }
+
+  expect refusals_of(disguised("", picks), edit classes) == [BadName.blank, BadName.blank]
+  for name in ["Tray2", "Tray 22", "eclair box", "C an"] { classes.add(disguised(name, picks)) }
 }
