@@ -62,7 +62,7 @@ statement.
 | A merge loses nothing that was said about a third object. | The larger stays, or the lower number if they're equal. It keeps its outline and its class, or takes the other's class if it had none. It has just the statements that either had with a third object. Other outlines, classes and statements stay as they were. A merge is refused only if statements put a third object between the two, and then nothing changes. | That a statement which both had is kept just once, and that the other's number isn't used again. |
 | Nothing reaches outside its picture. | Every corner, pixel and box is within the size that the labels have for their picture, and that size never changes. | That a photo is measured rightly, and upright. |
 | Labels stay with their own picture. | No two photos have the same name or id, none has a scene's id, and no id is given out again. Adding or removing a photo leaves the others as they were, in order. | That labels are saved and shown under their picture's id, and which files are refused. |
-| A class keeps its id. | No two classes have the same id, and none is deleted. A new one goes last, and renaming one changes no other. A name is accepted just when, trimmed, it has 1 to 40 characters and isn't taken. | Which names count as taken, that the first nine keep their ids, and that an id gives the right name. |
+| A class keeps its id. | No two classes have the same id, and none is deleted. A new one goes last, and renaming one changes no other. A name is accepted just when, trimmed, it has 1 to 40 characters, isn't all white space and ignorable characters, and isn't taken. | Which names count as taken, that the first nine keep their ids, and that an id gives the right name. |
 | No tag covers another. | No two tags overlap, as they're laid out. The first is never shrunk. Another is left out only if even its number would come within a pixel of another tag. | That a tag shrinks to its number only when it has to, which tags there are, which comes first, and their sizes. |
 | Boxes are tight. | A box holds every pixel of its shape, and each side touches one. | |
 | The hidden percentage is right. | It's the share of the whole shape's pixels that aren't visible. It's rounded to the nearest tenth, except that 0% and 100% are kept for none and all. | |
@@ -165,9 +165,14 @@ Where the brief is silent, the page goes by these:
 
 - You can add classes, and rename those that you added. They take ids from 10 up, are offered on
   every picture, and are never deleted. The first nine keep their names, ids and keys.
-- A name is trimmed, and has 1 to 40 characters. It's refused if, ignoring case, it's another
-  class's or "unnamed". Characters are counted as Unicode's code points, and accents make a name
-  different.
+- A name is trimmed, and has 1 to 40 characters. It's refused if it's blank, or if, ignoring case,
+  it's another class's, "unnamed" or "Object". Characters are counted as Unicode's code points, and
+  accents make a name different.
+- To judge whether a name is blank or taken, Unicode's default-ignorable characters, such as a
+  zero-width space, are left out. What's left is trimmed, and each run of white space counts as one
+  space. A name that's accepted keeps them all, and they count toward its 40.
+- Letters that merely look alike, such as a Latin C and a Cyrillic С, aren't caught.
+- A name that was saved before these rules stays, even if it would now be refused.
 - Ours work like the nine in duplicates, counts and marking, but have no keys.
 - Adding or renaming a class never changes which class an object has, or any class's id. Undo covers
   neither.

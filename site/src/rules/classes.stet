@@ -8,6 +8,9 @@ pub const longest_name = 40
 // What exports call the class of an object that has none.
 pub const no_class = "unnamed"
 
+// What the page calls such an object, before its number.
+pub const no_class_label = "Object"
+
 pub type BadName = blank | too_long | taken
 
 // A class's id is its place in `own`, counting from 10.
@@ -29,10 +32,26 @@ spec fn is_allowed(name: Str, place: Int, own: [Text]) -> Bool {
 }
 
 fn is_reserved(name: Str) -> Bool {
-  are_alike(name, no_class) or built_in_labels.any(label => are_alike(name, label))
+  are_alike(name, no_class)
+    or are_alike(name, no_class_label)
+    or built_in_labels.any(label => are_alike(name, label))
 }
 
-fn are_alike(one: Str, other: Str) -> Bool { unicode.name_key(one) == unicode.name_key(other) }
+fn are_alike(one: Str, other: Str) -> Bool { key_of(one) == key_of(other) }
+
+// This leaves out what can't be seen, and makes each run of white space one space.
+fn key_of(name: Str) -> Text {
+  var seen = ""
+  for c in name.chars {
+    if not unicode.is_default_ignorable(c) { seen.push_char(c) }
+  }
+
+  unicode.name_key(unicode.words(seen).join(" "))
+}
+
+fn is_blank(name: Str) -> Bool {
+  name.chars.all(c => c.is_space() or unicode.is_default_ignorable(c))
+}
 
 pub fn Classes.new() -> Classes { Classes { own: [] } }
 
@@ -79,7 +98,7 @@ pub fn Classes.rename(edit self, id: OwnId, typed: Str) {
 
 fn checked(typed: Str, place: Int, own: [Text]) -> Text {
   name = unicode.trim(typed)
-  if name.char_count() == 0 { fail BadName.blank }
+  if is_blank(name) { fail BadName.blank }
   if name.char_count() > longest_name { fail BadName.too_long }
   if is_reserved(name) { fail BadName.taken }
   for at, other in own {

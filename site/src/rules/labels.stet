@@ -1,6 +1,6 @@
 // All that a labeller has said about one picture.
 import json { Json }
-import ./classes { Classes }
+import ./classes { Classes, no_class_label }
 import ./geometry { Dimensions, scene_size }
 import ./order { Id, Link, Order, WouldLoop, is_merged, leads, passes_between }
 import ./outline { Outline }
@@ -50,7 +50,7 @@ pub fn Labels.new(size: Dimensions = scene_size) -> Labels {
 
 // What the page calls an object, such as "Can 3".
 pub fn Labels.name(self, id: Id, classes: Classes) -> Text {
-  label = @objects.get(id)?.product.map(product => classes.label(product)) else "Object"
+  label = @objects.get(id)?.product.map(product => classes.label(product)) else no_class_label
   "{label} {id}"
 }
 
