@@ -12,7 +12,7 @@ def resize(width, height):
 
 
 def drop(name, x, y):
-    path = shutil.copy("site/src/samples/door.png" if name.endswith(".png") else "SPEC.md", f"{folder}/{name}")
+    path = shutil.copy("site/src/samples/door.png" if name.endswith(".png") else "README.md", f"{folder}/{name}")
     for kind in ["dragEnter", "dragOver", "drop"]:
         tab.call("Input.dispatchDragEvent", type=kind, x=x, y=y,
                  data={"items": [], "files": [path], "dragOperationsMask": 1})
@@ -40,4 +40,16 @@ with browser(os.environ["SITE"]) as opened, tempfile.TemporaryDirectory() as fol
     drop_photo("left.png", 30, 475)
     drop_photo("right.png", 1890, 475)
     drop_text("notes.txt", 1890, 475)
+
+    # Every corner and side, in windows that are wider, taller and smaller than the page, at its top
+    # and its end, and with a dialog open.
+    for width, height in [(1920, 950), (3440, 700), (1000, 3000), (390, 700)]:
+        resize(width, height)
+        for at, state in enumerate(["scrollTo(0, 0)", "scrollTo(0, 1e6)", 'press("Classes")']):
+            tab.run(f"{state}; await frame()")
+            right = tab.run("return document.documentElement.clientWidth") - 2
+            for x in [1, right // 2, right]:
+                for y in [1, height // 2, height - 2]:
+                    drop_text(f"{width}-{at}-{x}-{y}.txt", x, y)
+        tab.run('press("Close")')
     assert count_tabs() == tabs
