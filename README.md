@@ -25,8 +25,8 @@ statement to take back.
 
 ## How to use it
 
-Press **Add photos** or drop them on the page, or pick a scene. The button with the picture's name
-lists both.
+Press **Add photos** or drop them anywhere in the window, or pick a scene. The button with the
+picture's name lists both.
 
 1. Press **Outline**, and click round an object or drag to trace it. Click the first corner to
    finish.

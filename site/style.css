@@ -4,6 +4,9 @@
 
 :root { --spacing: 3.5px; --darkroom: #171c22; --guess: #f59e0b; }
 
+/* This takes the files that are dropped, so it has to fill the window. */
+.window { min-height: 100dvh; }
+
 /* The picture is as large as it can be while it and its hint fit in the window. */
 .app { max-width: max(64rem, (100dvh - 12rem) * 1.6 + 26rem); margin-inline: auto; padding: 0 1.25rem 2rem; }
 

@@ -29,33 +29,35 @@ view Page() {
 
 view Workbench() {
   <uploads.DropZone
-    class="app"
+    class="window"
     on.files={photos.add(value)}
     on.keydown={commands.press(event, commands.anywhere)}
   >
-    <TopBar/>
-    <PhotoNotices/>
-    if work.is_unreadable {
-      <p class="alert danger" role="alert">
-        "Your saved labels couldn't be read, so this {work.picture.noun()} has started afresh."
-      </p>
-    }
-    if catalog.is_unreadable {
-      <p class="alert danger" role="alert">"The names of your own classes couldn't be read."</p>
-    }
-    <main>
-      <section class="easel" aria-label="Picture">
-        <Toolbar/>
-        <Stage/>
-        <Hint/>
-      </section>
-      <aside>
-        if checking.marks is some(marks) { <Report marks={marks}/> }
-        <section class="panel card" aria-label="Selected object"><Inspector/></section>
-        <SecondLook/>
-      </aside>
-      <Inventory/>
-    </main>
+    <div class="app">
+      <TopBar/>
+      <PhotoNotices/>
+      if work.is_unreadable {
+        <p class="alert danger" role="alert">
+          "Your saved labels couldn't be read, so this {work.picture.noun()} has started afresh."
+        </p>
+      }
+      if catalog.is_unreadable {
+        <p class="alert danger" role="alert">"The names of your own classes couldn't be read."</p>
+      }
+      <main>
+        <section class="easel" aria-label="Picture">
+          <Toolbar/>
+          <Stage/>
+          <Hint/>
+        </section>
+        <aside>
+          if checking.marks is some(marks) { <Report marks={marks}/> }
+          <section class="panel card" aria-label="Selected object"><Inspector/></section>
+          <SecondLook/>
+        </aside>
+        <Inventory/>
+      </main>
+    </div>
     <dialog.ConfirmDialog/>
     <tooltips.Tooltips/>
     <toasts.ToastList/>
