@@ -16,13 +16,6 @@ refuses to store photos and classes.
     stet test           # runs the tests, which need Chromium, and with --scripts Python 3
     stet release        # writes the site to site/dist
 
-## A question for the owner
-
-Should **Merge** be refused when a third object was said to lie between the two, as when Can 1 is
-behind Box 3, and Box 3 is behind Can 2? Keeping both statements would put the can behind itself,
-and dropping one would lose what was said of the box. So for now it's refused, and you choose which
-statement to take back.
-
 ## How to use it
 
 Press **Add photos** or drop them anywhere in the window, or pick a scene. The button with the
@@ -129,7 +122,8 @@ Where the brief is silent, the page goes by these:
 - What it takes over counts as if you had just said it, so a guessed order can change, and is asked
   about as usual.
 - If statements lead from one of the two to the other through any third object, the merge is
-  refused and changes nothing. The message spells out that chain.
+  refused and changes nothing. The message spells out that chain, and you choose which statement to
+  take back.
 - **Keep both** lasts for the pairs of the one that stays, and isn't passed on from the other.
 - Afterwards it's selected, and a message says which went into which, by their names before the
   merge. One Undo brings back both, with their classes and all that was said of them.
