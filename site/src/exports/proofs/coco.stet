@@ -15,8 +15,6 @@ proof fn parts_join(sheets: [Sheet], parts: [Text]) {
     last = sheets.size - 1
     parts_join(sheets[..last], parts[..last])
     part_follows(parts[..last].flat_map(it => it.bytes), parts[last], sheets)
-    prove parts.flat_map(it => it.bytes)
-      == parts[..last].flat_map(it => it.bytes) + parts[last].bytes
   }
 }
 
@@ -43,8 +41,6 @@ proof fn part_follows(before: [u8], text: [u8], sheets: [Sheet]) {
       added.map(it => it.annotation),
       sheets,
     )
-    prove (earlier.written + added).map(it => it.annotation)
-      == earlier.written.map(it => it.annotation) + added.map(it => it.annotation)
   }
 }
 
@@ -63,9 +59,6 @@ proof fn annotations_follow(earlier: [Annotation], added: [Annotation], sheets: 
   claim are_annotations_of(earlier + added, sheets)
 
   objects_are_counted(sheets[..last])
-  prove earlier.size == sheets[..last].sum(it => it.entries.size)
-  prove added.map(it => (it.image_id, it.object)) == objects_of(sheet.picture.id(), sheet.entries)
-  prove are_all_true(earlier + added, sheets)
 }
 
 proof fn objects_are_counted(sheets: [Sheet]) {
