@@ -205,7 +205,7 @@ photo's is the file that was added.
 - A file holds the labels and classes as they were when its button was pressed. You can close the
   dialog and go on working while it's made, and the page shows how many pictures are done.
 - Files come in the order that they were asked for. Asking again for one that's still on its way,
-  with nothing changed, doesn't give a second.
+  with nothing changed, doesn't give a second. Leaving the page drops those that haven't come.
 - If a file can't be made, the page names it, and gives no part of it. So it does for a photo that's
   removed before its turn, and the other pictures still come.
 - The count of what needs a second look, and the CSV's preview, show once every picture has been
@@ -247,8 +247,9 @@ while the list of that many photos is showing.
 In site/src, rules/ has the pixels and the order, scenes/ draws the shelves, and exports/ writes the
 files. None of those has a var or a view. state/ has the vars, and views/ has the markup. To follow
 the main rules, read rules/order.stet and then rules/survey.stet. The longer proofs are in
-rules/proofs/. state/folder.stet keeps tabs from giving out one id twice, which test/two_tabs.py
-tries in real time.
+rules/proofs/ and exports/proofs/. state/folder.stet keeps tabs from giving out one id twice, which
+test/two_tabs.py tries in real time. state/sheets.stet does an export's heavy work in workers, and a
+claim in app.stet keeps other code from going round it.
 
 The page uses Stet's look, icons, data table, code view, dialogs, tabs, toasts, tooltips, shortcuts,
 gestures, undo, and uploads' button and drop zone. It leaves these:

@@ -68,14 +68,26 @@ pub proof fn parts_make_the_file(
       and is_part(parts[at], sheet, planned.first_ids[at])
   }
 
-  claim opens(planned.opening, sources, classes)
-  claim lists_annotations(parts.flat_map(it => it.bytes), sheets)
+  claim is_file_of(
+    planned.opening.bytes + parts.flat_map(it => it.bytes) + closing.bytes,
+    sources,
+    classes,
+    sheets,
+  )
 
   prove every at in 0..=sheets.size {
     sources[..at].sum(it => it.object_count()) == sheets[..at].sum(it => it.entries.size)
   }
 
   parts_join(sheets, parts)
+}
+
+spec fn is_file_of(text: [u8], sources: [Source], classes: Classes, sheets: [Sheet]) -> Bool {
+  any opening: Text, all: Listing {
+    text == opening.bytes + listed(all.written) + "]}".bytes
+      and opens(opening, sources, classes)
+      and are_annotations_of(all.written.map(it => it.annotation), sheets)
+  }
 }
 
 pub fn plan(sources: [Source], classes: Classes) -> Plan {
@@ -185,14 +197,6 @@ spec fn are_written(written: [Written], sheet: Sheet, first_id: Int) -> Bool {
 
 // A file's annotations, which may be more than a list can hold.
 spec data Listing { written: List<Written> }
-
-spec fn lists_annotations(text: [u8], sheets: [Sheet]) -> Bool {
-  any all: Listing { all.is_of(text, sheets) }
-}
-
-spec fn Listing.is_of(self, text: [u8], sheets: [Sheet]) -> Bool {
-  text == listed(@written) and are_annotations_of(@written.map(it => it.annotation), sheets)
-}
 
 // There's one annotation for each object of each sheet, and no two have the same id.
 spec fn are_annotations_of(annotations: [Annotation], sheets: [Sheet]) -> Bool {

@@ -1,6 +1,14 @@
 // Why the parts of a file add up to the whole.
 part of coco
 
+spec fn lists_annotations(text: [u8], sheets: [Sheet]) -> Bool {
+  any all: Listing { all.is_of(text, sheets) }
+}
+
+spec fn Listing.is_of(self, text: [u8], sheets: [Sheet]) -> Bool {
+  text == listed(@written) and are_annotations_of(@written.map(it => it.annotation), sheets)
+}
+
 proof fn parts_join(sheets: [Sheet], parts: [Text]) {
   require parts.size == sheets.size
   require every at, sheet in sheets {
