@@ -6,29 +6,30 @@ import ../exports/sheet { Sheet, Source }
 const most_at_once = 4
 
 // Gives a result for each source, in order. In a worker, `read` takes what's wanted from a sheet,
-// and is told its place. Back on the page, `keep` gets that as soon as it's ready.
+// and is told its place. Back on the page, `keep` gets that before any more are begun.
 pub fn map<R: Owned + Copy, K: Owned>(
   sources: [Source],
   read: pure fn(Int, Sheet) -> R uses nothing,
-  keep: concurrent fn(R) -> K,
+  keep: fn(R) -> K,
 ) -> List<K> {
   var kept = List<K>()
   for places in List.filled_by(sources.size, at => at).chunks(most_at_once) {
-    kept.append(
-      await all_of(places, at => keep(await work_out(sources[at], sheet => read(at, sheet))))
-    )
+    answers = await all_of(places, at => {
+      Source { picture, labels } = sources[at]
+      (at, await worker.run(() => read(at, Sheet(picture, labels))))
+    })
+
+    for (at, answer) in take answers {
+      if answer is some(found) {
+        kept.push(keep(found))
+      } else {
+        // The worker's script can't be loaded, perhaps for want of a network. The labels must still
+        // get out, so the page does the work itself, and takes input between pictures.
+        await sleep(50ms)
+        kept.push(keep(read(at, Sheet(sources[at].picture, sources[at].labels))))
+      }
+    }
   }
 
   kept
-}
-
-fn work_out<R: Owned + Copy>(source: Source, read: pure fn(Sheet) -> R uses nothing) -> R {
-  if await worker.run(() => read(Sheet(source.picture, source.labels))) is some(found) {
-    return found
-  }
-
-  // The worker's script can't be loaded, perhaps for want of a network. The labels must still get
-  // out, so the page does the work itself, and takes input between pictures.
-  await sleep(50ms)
-  read(Sheet(source.picture, source.labels))
 }
