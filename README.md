@@ -69,7 +69,8 @@ statement.
 The proofs take Stet's JSON, CSV and Unicode libraries at their word. They say that an answer is
 right if there is one, and not that there's time or memory to reach it. Both files are made a picture
 at a time. It's proved that the parts add up to the whole, for any number of pictures. That the
-page hands each picture over, and puts the parts in the file in order, is only tested.
+page hands over each picture with the first id that was planned for it, and puts the parts in the
+file in order, is only tested.
 
 **Checked as it runs.** Saved labels are checked as they're loaded. They aren't used if they have a
 loop, if their order doesn't list each object once, or if they don't fit the picture's size. The
@@ -234,12 +235,12 @@ and 58 MB, and 60 objects that each cover most of it, adding the photo takes up 
 s, a new outline 2.6 s and the JSON 20 s. Among 60 objects of about that size, a merge takes 1.5 s,
 as **Delete** does.
 
-The largest export tried had 200 photos with those 60 ovals each, by slow/biggest_export.sh. Checking
-them took 38 s, the JSON of 268 MB 74 s, the CSV 39 s and the pictures 25 s. The page never froze for
-over 0.2 s.
+slow/biggest_export.sh exports 200 photos with those 60 ovals each. Checking them takes 40 s, the
+JSON of 268 MB 77 s, the CSV 36 s and the pictures 24 s. The largest export tried was the JSON of 500
+such photos, which was 670 MB and took 187 s. In neither did the page freeze for over 0.2 s.
 
-Adding 1,000 PNGs of 640 × 480 takes about 65 s, by slow/adding_pace.py. The first hundred and the
-last each take 6 to 8 s, in one batch or ten, and with another tab open. It's about half as fast
+Adding 1,000 PNGs of 640 × 480 takes 65 to 85 s, by slow/adding_pace.py. The first hundred and the
+last each take 6 to 9 s, in one batch or ten, and with another tab open. It's less than half as fast
 while the list of that many photos is showing.
 
 ## The code

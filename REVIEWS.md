@@ -1,5 +1,7 @@
 # Reviews
 
+The three bugs below have since been fixed, and so have points 1 and 12. The other points stand.
+
 ## 2027-01-08, of 3cfe157
 
 One bug was found. Everything below was tried on the built page, in headless Chromium 156.
