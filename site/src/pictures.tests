@@ -1,18 +1,13 @@
 // Labelling and exporting photos, from end to end.
-import csv
-import json
 import test_tabs { BrowserTab, becomes_true, css, open_tab }
-import ./exports/coco { Dataset, Image }
+import ./exports/coco { Image }
 import ./samples/samples
 import ./steps {
-  add_photos, choose, click_at, drag, draw_rectangle, exported, open_picture, outline_of,
-  remove_photo, rows, selected, settle, stage, trace_rectangle,
+  add_photos, choose, click_at, drag, draw_rectangle, exported, exported_json, label_door,
+  open_picture, outline_of, questions, remove_photo, rows, rows_in, selected, settle, stage,
+  trace_rectangle,
 }
 import ./views/png_reader { read_png }
-
-fn labels_file(tab: BrowserTab, wants_all: Bool = false) -> Dataset {
-  json.decode<Dataset>(exported(tab, "Labels (JSON)", wants_all)[0].body)
-}
 
 fn label_aisle(tab: BrowserTab) {
   add_photos(tab, [("aisle.png", samples.aisle)])
@@ -20,12 +15,6 @@ fn label_aisle(tab: BrowserTab) {
   tab.click("Baguette")
   trace_rectangle(tab, 2000, 1500, 2400, 3000)
   for button in ["Bottle", "In front of Baguette 1"] { tab.click(button) }
-}
-
-fn label_door(tab: BrowserTab) {
-  add_photos(tab, [("door.png", samples.door)])
-  trace_rectangle(tab, 200, 400, 300, 500)
-  tab.click("Can")
 }
 
 test "a large photo is labelled in its own pixels, and exports the same after a reload"
@@ -38,7 +27,7 @@ test "a large photo is labelled in its own pixels, and exports the same after a 
     "Bottle 2 0.0% 1 400 × 1500 at 2000, 1500 400 × 1500 at 2000, 1500",
   ]
 
-  dataset = labels_file(tab)
+  dataset = exported_json(tab)
   [baguette, bottle] = dataset.annotations else panic("there are two objects")
   expect baguette.whole_area == 1_120_000 and baguette.hidden_percent == 14.3
   expect baguette.visible_pieces.map(piece => piece.area) == [560_000, 400_000]
@@ -48,7 +37,7 @@ test "a large photo is labelled in its own pixels, and exports the same after a 
 
   expect bottle.bbox == [2000, 1500, 400, 1500]
   tab.reload()
-  expect open_picture(tab) == "aisle.png" and labels_file(tab) == dataset
+  expect open_picture(tab) == "aisle.png" and exported_json(tab) == dataset
   expect not tab.is_visible("Check my work")
 }
 
@@ -58,13 +47,12 @@ test "arrows, copies and drags stop at a small photo's own edges" with test_tabs
   label_door(tab)
   for key in ["right", "down"] { tab.press_in(stage(), key) }
   expect outline_of(tab, 1) == "M200 400L300 400L300 500L200 500Z"
-  counts = labels_file(tab).annotations[0].segmentation.counts
+  counts = exported_json(tab).annotations[0].segmentation.counts
   expect counts[..3] == [100_400, 100, 400] and counts.sum() == 150_000
 
   tab.click("Copy")
   expect outline_of(tab, 2) == "M200 388L300 388L300 488L200 488Z"
-  expect tab.texts(css(".second-look li p"))
-    == ["Can 1 and Can 2 are 78.6% alike. Is it one object, outlined twice?"]
+  expect questions(tab) == ["Can 1 and Can 2 are 78.6% alike. Is it one object, outlined twice?"]
 
   drag(tab, [(250, 420), (-200, 600)])
   drag(tab, [(100, 400), (500, -50)])
@@ -78,7 +66,7 @@ test "a JPEG that's marked as turned is upright, and is given back unchanged" wi
   add_photos(tab, [("turned.jpg", samples.turned)])
   shown = tab.bounding_box(css("#stage image"))
   expect (400.0 * shown.width / shown.height).round() == 300.0
-  expect labels_file(tab).images
+  expect exported_json(tab).images
     == [Image { id: 1001, file_name: "turned.jpg", width: 300, height: 400 }]
   expect exported(tab, "Picture (original)").map(file => (file.name, file.body))
     == [("turned.jpg", samples.turned)]
@@ -100,7 +88,7 @@ test "every labelled photo goes in one export, in the order added, and never wit
   add_photos(tab, [("aisle.png", samples.aisle)])
   expect open_picture(tab) == "aisle.png" and rows(tab).size == 2
 
-  dataset = labels_file(tab, wants_all: true)
+  dataset = exported_json(tab, wants_all: true)
   expect dataset.images == [
     Image { id: 1001, file_name: "aisle.png", width: 4000, height: 3000 },
     Image { id: 1002, file_name: "door.png", width: 300, height: 500 },
@@ -108,8 +96,7 @@ test "every labelled photo goes in one export, in the order added, and never wit
   expect dataset.annotations.map(it => it.image_id) == [1001, 1001, 1002, 1002]
   summary = exported(tab, "Summary (CSV)", wants_all: true)[0]
   expect summary.name == "all-photos.csv"
-  expect csv.rows(summary.text(), ',')[1..].map(row => row[0])
-    == ["aisle.png", "aisle.png", "door.png", "door.png"]
+  expect rows_in(summary).map(row => row[0]) == ["aisle.png", "aisle.png", "door.png", "door.png"]
   expect exported(tab, "Pictures (original)", wants_all: true, count: 2).map(file => file.body)
     == [samples.aisle, samples.door]
 
@@ -118,17 +105,17 @@ test "every labelled photo goes in one export, in the order added, and never wit
   for button in ["Tidy", "Scene 2"] { tab.click(button) }
   draw_rectangle(tab, 100, 100, 200, 200)
   tab.click("Next scene")
-  expect labels_file(tab, wants_all: true).images.map(it => it.file_name) == ["scene-02.png"]
+  expect exported_json(tab, wants_all: true).images.map(it => it.file_name) == ["scene-02.png"]
 }
 
 test "a photo that takes a removed one's name has no objects, and a new image id" with test_tabs {
   set_time_limit(180s)
   tab = open_tab("/")
   label_door(tab)
-  first = labels_file(tab)
+  first = exported_json(tab)
   remove_photo(tab, "door.png")
   add_photos(tab, [("door.png", samples.other_door)])
-  second = labels_file(tab)
+  second = exported_json(tab)
   expect second.annotations.is_empty() and second.images[0].id != first.images[0].id
 }
 
@@ -189,7 +176,7 @@ test "keys alone can outline a photo that's two pixels high, at any zoom" with t
   for key in "o shift+up space shift+right space shift+down space enter".words() { tab.press(key) }
   expect outline_of(tab, 1) == "M2048 0L2058 0L2058 2Z"
   for lens in ["Visible parts", "Pulled apart"] { tab.click(lens) }
-  expect labels_file(tab).annotations.map(it => it.segmentation.size) == [[2, 4096]]
+  expect exported_json(tab).annotations.map(it => it.segmentation.size) == [[2, 4096]]
 }
 
 test "clicking about a photo at random breaks nothing" with test_tabs {

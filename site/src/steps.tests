@@ -1,8 +1,11 @@
 // What the page tests share.
+import csv
 import json
 import test_tabs { BrowserTab, TestFile, becomes_true, css, in_row, open_blank_tab }
+import ./exports/coco { Dataset }
 import ./rules/labels { Labels, Object }
 import ./rules/sketches { rectangle }
+import ./samples/samples
 
 // A tab can't be given a record before it opens, so this stores labels as earlier versions did.
 pub fn open_with(labels: Labels, scene: Int = 1) -> BrowserTab {
@@ -35,6 +38,9 @@ pub const crossed_rows: List<Text> = [
 ]
 
 pub fn rows(tab: BrowserTab) -> List<Text> { tab.texts(css(".inventory tbody tr:has(.name)")) }
+
+// What Second look asks.
+pub fn questions(tab: BrowserTab) -> List<Text> { tab.texts(css(".second-look li p")) }
 
 pub fn outline_of(tab: BrowserTab, id: Int) -> Text? {
   tab.attribute(css(".object[data-id='{id}'] .whole"), "d")
@@ -91,6 +97,24 @@ pub fn trace_rectangle(tab: BrowserTab, left: Int, top: Int, right: Int, bottom:
   tab.click("Finish")
 }
 
+// Adds door.png, with a can of 100 by 100 in its bottom right corner.
+pub fn label_door(tab: BrowserTab) {
+  add_photos(tab, [("door.png", samples.door)])
+  trace_rectangle(tab, 200, 400, 300, 500)
+  tab.click("Can")
+}
+
+pub fn enter(tab: BrowserTab, field: Str, text: Str) {
+  tab.type(field, text)
+  tab.press("enter")
+}
+
+pub fn add_class(tab: BrowserTab, name: Str) {
+  tab.click("Classes")
+  enter(tab, "New class", name)
+  tab.click("Close")
+}
+
 pub fn remove_photo(tab: BrowserTab, name: Str) {
   for target in [css("#scenes"), "Photos", in_row(name, "Remove"), css(".confirm .danger")] {
     tab.click(target)
@@ -121,3 +145,16 @@ pub fn exported(
   tab.click("Close")
   tab.downloads()[before..]
 }
+
+pub fn exported_json(tab: BrowserTab, wants_all: Bool = false) -> Dataset {
+  dataset_in(exported(tab, "Labels (JSON)", wants_all)[0])
+}
+
+pub fn exported_csv(tab: BrowserTab, wants_all: Bool = false) -> List<List<Text>> {
+  rows_in(exported(tab, "Summary (CSV)", wants_all)[0])
+}
+
+pub fn dataset_in(file: TestFile) -> Dataset { json.decode<Dataset>(file.body) }
+
+// The rows under the headings.
+pub fn rows_in(file: TestFile) -> List<List<Text>> { csv.rows(file.text(), ',')[1..] }

@@ -1,4 +1,5 @@
 import ./labels { Object }
+import ./review { review_of }
 import ./sketches { rectangle }
 
 // Objects that are one pixel high, from front to back.
@@ -12,8 +13,6 @@ fn strips(objects: [(Product, Int, Int)]) -> Labels {
 }
 
 fn answer() -> Labels { strips([(:can, 0, 100), (:box, 80, 280)]) }
-
-fn review_of(labels: Labels) -> Review { Review(labels, survey.shapes(labels)) }
 
 fn marked(given: Labels, truth: Labels) -> Marks { mark(given, review_of(given), truth) }
 

@@ -14,7 +14,7 @@ fn strips(ends: [(Int, Int)]) -> Labels {
   labels
 }
 
-fn review_of(labels: Labels) -> Review { Review(labels, survey.shapes(labels)) }
+pub fn review_of(labels: Labels) -> Review { Review(labels, survey.shapes(labels)) }
 
 fn guessed(labels: Labels) -> List<(Int, Int)> {
   review_of(labels).guesses.map(guess => (Int(guess.link.back), Int(guess.link.front)))

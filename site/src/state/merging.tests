@@ -1,22 +1,16 @@
-import json
 import test_tabs { BrowserTab, becomes_true, css, open_tab }
-import ../exports/coco { Dataset }
 import ../rules/labels { Labels, Object }
 import ../rules/product { Product }
 import ../rules/sketches { rectangle }
 import ../samples/samples
 import ../steps {
-  add_photos, choose, click_at, draw_rectangle, exported, open_with, outline_of, piece_twice, rows,
-  selected,
+  add_class, add_photos, choose, click_at, draw_rectangle, exported, exported_json, open_with,
+  outline_of, piece_twice, questions, rows, selected,
 }
 
 with test_tabs
 
-fn questions(tab: BrowserTab) -> List<Text> { tab.texts(css(".second-look li p")) }
-
 fn json_text(tab: BrowserTab) -> Text { exported(tab, "Labels (JSON)")[0].text() }
-
-fn dataset(tab: BrowserTab) -> Dataset { json.decode<Dataset>(json_text(tab)) }
 
 // Cans of 100 by 100, side by side.
 fn cans_at(lefts: [Int]) -> Labels {
@@ -51,7 +45,7 @@ test "a merge keeps what was said of both outlines" {
   ]
   expect tab.is_visible("No likely duplicates, guessed orders or unnamed objects.")
 
-  annotations = dataset(tab).annotations
+  annotations = exported_json(tab).annotations
   expect annotations.map(it => (it.object, it.behind, it.hidden_percent))
     == [(1, [2, 4], 32.5), (2, [], 0.0), (4, [], 0.0), (5, [1], 14.8)]
   expect annotations[0].visible_pieces.map(piece => piece.area) == [17_000, 10_000]
@@ -66,7 +60,7 @@ test "a merge is one step for Undo and Redo, and is saved" {
 
   tab.click("Undo")
   expect json_text(tab) == before and tab.is_disabled("Undo")
-  expect dataset(tab).annotations.map(it => it.behind) == [[2], [], [4], [], [3]]
+  expect exported_json(tab).annotations.map(it => it.behind) == [[2], [], [4], [], [3]]
   expect questions(tab) == asked
   expect asked[0]
     == "100.0% of Baguette 3 lies inside Baguette 1. Is it one object, outlined twice?"
@@ -98,7 +92,7 @@ test "of two equal areas the lower number stays, and the other isn't used again"
   for can in [1, 2] { labels.put_behind(can, box) }
   tab = open_with(labels)
   tab.click("Merge")
-  expect dataset(tab).annotations.map(it => (it.object, it.behind, it.hidden_percent))
+  expect exported_json(tab).annotations.map(it => (it.object, it.behind, it.hidden_percent))
     == [(1, [3], 25.0), (3, [], 0.0)]
   draw_rectangle(tab, 600, 300, 700, 400)
   expect selected(tab) == ["Object 4"]
@@ -120,10 +114,7 @@ test "Keep both lasts for the one that stays, and isn't passed on" {
 test "a merge works on a photo, with a class of our own" {
   set_time_limit(240s)
   tab = open_tab("/")
-  tab.click("Classes")
-  tab.type("New class", "Tray")
-  tab.press("enter")
-  tab.click("Close")
+  add_class(tab, "Tray")
   add_photos(tab, [("aisle.png", samples.aisle)])
   for (left, right, bottom) in [(1000, 3000, 2000), (2500, 3050, 1500)] {
     draw_rectangle(tab, left, 1000, right, bottom)
@@ -133,7 +124,7 @@ test "a merge works on a photo, with a class of our own" {
   expect questions(tab) == ["90.9% of Tray 2 lies inside Tray 1. Is it one object, outlined twice?"]
   tab.click("Merge")
   expect tab.is_visible("Merged Tray 2 into Tray 1.") and selected(tab) == ["Tray 1"]
-  [tray] = dataset(tab).annotations else panic("there's one object")
+  [tray] = exported_json(tab).annotations else panic("there's one object")
   expect tray.category_id == 10 and tray.whole_area == 2_000_000
   expect tray.whole_bbox == [1000, 1000, 2000, 1000]
 }
@@ -156,7 +147,7 @@ test "a merge that would make a loop is refused, until a statement is taken back
 
   tab.click("In front of Can 1")
   tab.click("Merge")
-  expect dataset(tab).annotations.map(it => (it.object, it.behind)) == [(1, []), (3, [1])]
+  expect exported_json(tab).annotations.map(it => (it.object, it.behind)) == [(1, []), (3, [1])]
 }
 
 test "a double click merges just one pair" {

@@ -1,7 +1,7 @@
 import test_tabs { BrowserTab, becomes_true, css, in_row, open_tab }
 import ../samples/samples
 import ../steps {
-  add_photos, click_at, draw_rectangle, open_picture, remove_photo, rows, settle, trace_rectangle,
+  add_photos, click_at, draw_rectangle, label_door, open_picture, remove_photo, rows, settle,
 }
 
 with test_tabs
@@ -79,10 +79,9 @@ test "files are counted as they're done, refused or not, and each batch starts a
   expect tab.count(css(".files-done")) == 0
 }
 
-fn with_labelled_door() -> BrowserTab {
+fn with_two_cans_on_door() -> BrowserTab {
   tab = open_tab("/")
-  add_photos(tab, [("door.png", samples.door)])
-  trace_rectangle(tab, 200, 400, 300, 500)
+  label_door(tab)
   tab.click("Copy")
   tab
 }
@@ -91,7 +90,7 @@ const two_would_go = "2 objects would go with it. This can't be undone."
 
 test "Remove asks first, and then deletes one photo and its labels for good" {
   set_time_limit(120s)
-  tab = with_labelled_door()
+  tab = with_two_cans_on_door()
   add_photos(tab, [("turned.jpg", samples.turned)])
   draw_rectangle(tab, 10, 10, 50, 50)
   for target in [css("#scenes"), in_row("door.png", "Remove")] { tab.click(target) }
@@ -110,7 +109,7 @@ test "Remove asks first, and then deletes one photo and its labels for good" {
 
 test "a tab that had a removed photo open can't put its labels on one of the same name" {
   set_time_limit(120s)
-  stale = with_labelled_door()
+  stale = with_two_cans_on_door()
   old_labels = stale.stored_file("scenes/1001") else panic("they were just saved")
   stale.click("Outline")
   click_at(stale, [(10, 10), (90, 10), (90, 90)])
@@ -133,7 +132,7 @@ test "a tab that had a removed photo open can't put its labels on one of the sam
 
 test "Remove asks again if another tab has outlined more meanwhile" {
   set_time_limit(120s)
-  other = with_labelled_door()
+  other = with_two_cans_on_door()
   tab = open_tab("/")
   for target in [css("#scenes"), "Remove"] { tab.click(target) }
   other.click("Copy")
@@ -144,7 +143,7 @@ test "Remove asks again if another tab has outlined more meanwhile" {
 
 test "a photo can be removed while the storage is full, and its id isn't used again" {
   set_time_limit(120s)
-  tab = with_labelled_door()
+  tab = with_two_cans_on_door()
   tab.set_storage_full(true)
   remove_photo(tab, "door.png")
   tab.set_storage_full(false)
@@ -154,7 +153,7 @@ test "a photo can be removed while the storage is full, and its id isn't used ag
 
 test "photos whose list can't be read are left alone, and none is added over them" {
   set_time_limit(120s)
-  tab = with_labelled_door()
+  tab = with_two_cans_on_door()
   tab.store_file("photos/index", "damaged".bytes)
   tab.reload()
   expect tab.is_visible("Your saved photos couldn't be read.")
@@ -167,7 +166,7 @@ test "photos whose list can't be read are left alone, and none is added over the
 // Another tab leaves it like this if it removes a photo while the storage is full.
 test "a photo whose file has gone while the list still has it is noticed, and can be added anew" {
   set_time_limit(120s)
-  tab = with_labelled_door()
+  tab = with_two_cans_on_door()
   tab.store_file("photos/1001", none)
   if each(true, false) {
     expect becomes_true(10s, () => open_picture(tab) == "Scene 1 · Tidy")

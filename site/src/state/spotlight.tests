@@ -1,8 +1,7 @@
 import test_tabs { BrowserTab, css }
 import ../rules/labels { Labels, Object }
-import ../rules/review { Review }
+import ../rules/review { review_of }
 import ../rules/sketches { rectangle }
-import ../rules/survey
 import ../scenes/stocking
 import ../steps { choose, crossed, open_with }
 import ../views/paths
@@ -18,7 +17,7 @@ fn item_at(place: Int, part: Str) -> Text { css(".second-look li:nth-child({plac
 test "pointing at a question in scene 30 leaves just its pair and their overlap" {
   set_time_limit(180s)
   answer = stocking.stock(30).answer()
-  first = Review(answer, survey.shapes(answer)).guesses[0]
+  first = review_of(answer).guesses[0]
   tab = open_with(answer, scene: 30)
   expect tab.count(css(".guess")) == 38
   tab.hover(item_at(1, "p"))

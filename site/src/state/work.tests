@@ -1,5 +1,5 @@
 import test_tabs { BrowserTab, css, open_blank_tab, open_tab }
-import ../steps { choose, click_at, crossed, crossed_rows, open_with, rows }
+import ../steps { choose, click_at, crossed, crossed_rows, open_with, questions, rows }
 
 with test_tabs
 
@@ -86,10 +86,10 @@ test "so does every kind of change" {
       "Copy,Undo,Redo",
     )
     for button in buttons.split(',') { tab.click(button) }
-    seen = rows(tab) + tab.texts(css(".second-look li p"))
+    seen = rows(tab) + questions(tab)
   })
 
-  expect rows(reopened) + reopened.texts(css(".second-look li p")) == seen
+  expect rows(reopened) + questions(reopened) == seen
 }
 
 test "a scene that can't be read costs no other, and a copy is kept when it's replaced" {

@@ -1,24 +1,14 @@
-import csv
 import json
 import test_tabs { BrowserTab, css, open_tab }
-import ../exports/coco { Dataset }
 import ../rules/labels { Labels, Object }
 import ../rules/sketches { rectangle }
 import ../samples/samples
-import ../steps { add_photos, choose, crossed, draw_rectangle, exported, open_with, rows }
+import ../steps {
+  add_class, add_photos, choose, crossed, draw_rectangle, enter, exported_csv, exported_json,
+  open_with, questions, rows,
+}
 
 with test_tabs
-
-fn enter(tab: BrowserTab, field: Str, name: Str) {
-  tab.type(field, name)
-  tab.press("enter")
-}
-
-fn add_class(tab: BrowserTab, name: Str) {
-  tab.click("Classes")
-  enter(tab, "New class", name)
-  tab.click("Close")
-}
 
 fn offered(tab: BrowserTab) -> List<Text> { tab.texts(css(".classes button"))[9..] }
 
@@ -55,20 +45,18 @@ test "our own class is flagged and counted, and keeps its id when it's renamed" 
     tab.click("Tray")
   }
 
-  expect tab.texts(css(".second-look li p"))
-    == ["90.0% of Tray 2 lies inside Tray 1. Is it one object, outlined twice?"]
+  expect questions(tab) == ["90.0% of Tray 2 lies inside Tray 1. Is it one object, outlined twice?"]
   for button in ["Keep both", "Classes"] { tab.click(button) }
   name = `Tray, 6" deep`
   enter(tab, "Class 10", name)
   tab.click("Close")
   expect tab.count(css(".duplicate")) == 0 and tab.texts(css(".counts .badge")) == ["{name} × 2"]
 
-  dataset = json.decode<Dataset>(exported(tab, "Labels (JSON)")[0].body)
+  dataset = exported_json(tab)
   expect dataset.annotations.map(it => (it.category_id, it.likely_duplicate_of.size))
     == [(10, 0), (10, 0)]
   expect dataset.categories[9..].map(it => (it.id, it.name)) == [(10, name)]
-  expect csv.rows(exported(tab, "Summary (CSV)")[0].text(), ',')[1..].map(row => row[2])
-    == [name, name]
+  expect exported_csv(tab).map(row => row[2]) == [name, name]
 }
 
 test "Undo takes back naming an object, but not adding or renaming its class" {
@@ -150,11 +138,11 @@ test "names that were saved before they'd have been refused still open and expor
   tab = open_with(labels)
   tab.store_file("classes/index", (`{"own":` + json.encode(names) + "}").bytes)
   tab.reload()
-  dataset = json.decode<Dataset>(exported(tab, "Labels (JSON)")[0].body)
+  dataset = exported_json(tab)
   expect dataset.categories[9..].map(it => (it.id, it.name))
     == List.filled_by(4, at => (10 + at, names[at]))
   expect dataset.annotations.map(it => it.category_id) == [10, 11, 12, 13]
-  expect csv.rows(exported(tab, "Summary (CSV)")[0].text(), ',')[1..].map(row => row[2]) == names
+  expect exported_csv(tab).map(row => row[2]) == names
 
   tab.click("Classes")
   enter(tab, "New class", "Crate")

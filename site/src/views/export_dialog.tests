@@ -1,17 +1,15 @@
 import codec
-import csv
 import json
 import sha256
 import test_tabs { BrowserTab, becomes_true, css, open_tab }
-import ../exports/coco
 import ../rules/labels { Labels, Object }
 import ../rules/outline { Outline }
 import ../rules/geometry { Dimensions, Point }
 import ../rules/sketches { rectangle }
 import ../samples/samples
 import ../steps {
-  add_photos, choose, click_at, crossed, draw_rectangle, exported, open_with, piece_twice,
-  remove_photo, rows, stage,
+  add_photos, choose, click_at, crossed, dataset_in, draw_rectangle, exported, exported_csv,
+  exported_json, open_with, piece_twice, remove_photo, rows, rows_in, stage,
 }
 
 with test_tabs
@@ -29,7 +27,7 @@ test "the files have what the page shows" {
   files = tab.downloads()
   expect files.map(file => file.name) == ["scene-01.json", "scene-01.csv", "scene-01.png"]
 
-  baguette = json.decode<coco.Dataset>(files[0].body).annotations[0]
+  baguette = dataset_in(files[0]).annotations[0]
   expect baguette.hidden_percent == 25.0
   expect baguette.visible_pieces.map(piece => piece.area) == [20_000, 10_000]
   expect files[1].text().lines()[1]
@@ -49,9 +47,9 @@ test "both files flag a piece that's outlined again, just while the page does" {
   files = tab.downloads()
 
   // Each object has its guessed orders, and then its likely duplicates.
-  in_json = json.decode<coco.Dataset>(files[0].body).annotations
-    .map(it => (it.order_guessed_with, it.likely_duplicate_of))
-  in_csv = csv.rows(files[1].text(), ',')[1..].map(row => row[16..].join(","))
+  in_json =
+    dataset_in(files[0]).annotations.map(it => (it.order_guessed_with, it.likely_duplicate_of))
+  in_csv = rows_in(files[1]).map(row => row[16..].join(","))
   if is_kept {
     expect in_json == [([3], []), ([], []), ([1], [])] and in_csv == ["3,", ",", "1,"]
   } else {
@@ -72,7 +70,7 @@ test "every labelled scene can go in one file, with a warning of what's unsettle
   expect tab.is_visible("Export 3 objects")
   tab.click("Labels (JSON)")
   expect becomes_true(10s, () => tab.downloads().size == 1)
-  dataset = json.decode<coco.Dataset>(tab.downloads()[0].body)
+  dataset = dataset_in(tab.downloads()[0])
   expect dataset.annotations.map(it => it.image_id) == [1, 1, 2]
 
   for button in ["Summary (CSV)", "Pictures (PNG)"] { tab.click(button) }
@@ -174,9 +172,8 @@ test "a file has the labels as they were when its button was pressed, and goes o
   ]
   expect becomes_true(10s, () => tab.downloads().size == 15) and tab.count(css(".progress")) == 0
   files = tab.downloads()[12..]
-  expect json.decode<coco.Dataset>(files[0].body).annotations.map(it => it.category_id)
-    == List.filled(12, 2)
-  expect files[1..].map(file => csv.rows(file.text(), ',')[1][2]) == ["can", "jar"]
+  expect dataset_in(files[0]).annotations.map(it => it.category_id) == List.filled(12, 2)
+  expect files[1..].map(file => rows_in(file)[0][2]) == ["can", "jar"]
 }
 
 test "a picture that can't be given is named, and the others still come" {
@@ -199,7 +196,7 @@ fn outline_can_on_next_scene(tab: BrowserTab) {
 // The scenes and the count of objects in the JSON, and whether the dialog says that any is left
 // out.
 fn every_scene(tab: BrowserTab) -> (List<Int>, Int, Bool) {
-  dataset = json.decode<coco.Dataset>(exported(tab, "Labels (JSON)", wants_all: true)[0].body)
+  dataset = exported_json(tab, wants_all: true)
   for button in ["Export", "Include every labelled scene"] { tab.click(button) }
   says_so = tab.is_visible(left_out)
   tab.click("Close")
@@ -216,13 +213,12 @@ test "the sample isn't exported with our own scenes, but can be alone" {
 
   outline_can_on_next_scene(tab)
   expect every_scene(tab) == ([2, 3], 2, true)
-  summary = exported(tab, "Summary (CSV)", wants_all: true)[0].text()
-  expect csv.rows(summary, ',')[1..].map(row => row[0]) == ["scene-02.png", "scene-03.png"]
+  expect exported_csv(tab, wants_all: true).map(row => row[0]) == ["scene-02.png", "scene-03.png"]
   expect exported(tab, "Pictures (PNG)", wants_all: true, count: 2).map(file => file.name)
     == ["scene-02.png", "scene-03.png"]
 
   for _ in 0..2 { tab.click("Previous scene") }
-  expect json.decode<coco.Dataset>(exported(tab, "Labels (JSON)")[0].body).annotations.size == 3
+  expect exported_json(tab).annotations.size == 3
   choose(tab, "Bottle 1")
   tab.click("Jar")
   expect every_scene(tab) == ([1, 2, 3], 5, false)

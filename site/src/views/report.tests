@@ -2,7 +2,7 @@ import test_tabs { BrowserTab, css, open_tab }
 import ../rules/labels { Labels, Object }
 import ../rules/sketches { rectangle }
 import ../scenes/example
-import ../steps { choose, open_with }
+import ../steps { choose, open_with, questions }
 
 with test_tabs
 
@@ -60,7 +60,7 @@ test "an order that was never asked for costs nothing, whichever object is drawn
 test "an order that's asked for is charged until it's put right" {
   tab = check_scene_7([box_from(695), can()])
   charged: List<Text> = ["28", "Box 1 really lies behind Can 2."]
-  expect tab.texts(css(".second-look li p")) == ["Does Can 2 lie behind Box 1?"]
+  expect questions(tab) == ["Does Can 2 lie behind Box 1?"]
   expect score_and_orders(tab) == charged
   tab.click("Yes, behind")
   expect score_and_orders(tab) == charged

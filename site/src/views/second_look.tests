@@ -2,7 +2,7 @@ import test_tabs { css }
 import ../rules/labels { Labels, Object }
 import ../rules/sketches { rectangle }
 import ../steps {
-  choose, crossed, crossed_rows, drag, open_with, outline_of, piece_twice, rows, stage,
+  choose, crossed, crossed_rows, drag, open_with, outline_of, piece_twice, questions, rows, stage,
 }
 
 with test_tabs
@@ -17,8 +17,7 @@ fn bottle_twice() -> Labels {
 
 test "a likely duplicate is flagged, and can be deleted from there" {
   tab = open_with(bottle_twice())
-  expect tab.texts(css(".second-look li p"))
-    == ["Bottle 2 and Jar 3 are 80.0% alike. Is it one object, outlined twice?"]
+  expect questions(tab) == ["Bottle 2 and Jar 3 are 80.0% alike. Is it one object, outlined twice?"]
   expect tab.is_visible("1 to settle")
   tab.click("Delete Jar 3")
   expect rows(tab) == crossed_rows and tab.is_visible(all_clear)
@@ -28,7 +27,7 @@ const piece_flag = "100.0% of Baguette 3 lies inside Baguette 1. Is it one objec
 
 test "a piece that's outlined again is flagged, and its order isn't asked for" {
   tab = open_with(piece_twice())
-  expect tab.texts(css(".second-look li p")) == [piece_flag]
+  expect questions(tab) == [piece_flag]
   expect tab.texts(css(".second-look button"))
     == ["Delete Baguette 1", "Delete Baguette 3", "Keep both", "Merge"]
   tab.click("Delete Baguette 3")
@@ -38,25 +37,24 @@ test "a piece that's outlined again is flagged, and its order isn't asked for" {
 test "naming a piece raises or drops its flag, but never takes back Keep both" {
   set_time_limit(120s)
   tab = open_with(piece_twice())
-  items = css(".second-look li p")
   choose(tab, "Baguette 3")
   tab.click("Banana")
-  expect tab.texts(items) == ["Does Banana 3 lie behind Baguette 1?"]
+  expect questions(tab) == ["Does Banana 3 lie behind Baguette 1?"]
   tab.click("Baguette")
-  expect tab.texts(items) == [piece_flag]
+  expect questions(tab) == [piece_flag]
 
   for button in ["Keep both", "Banana", "Baguette"] { tab.click(button) }
-  expect tab.texts(items) == ["Does Baguette 3 lie behind Baguette 1?"]
+  expect questions(tab) == ["Does Baguette 3 lie behind Baguette 1?"]
   tab.press_in(stage(), "left")
   expect outline_of(tab, 3) == "M299 200L499 200L499 300L299 300Z"
-  expect tab.texts(items) == [piece_flag]
+  expect questions(tab) == [piece_flag]
 }
 
 test "keeping both lasts until one of them is changed" {
   tab = open_with(bottle_twice())
   tab.click("Keep both")
   tab.reload()
-  expect tab.texts(css(".second-look li p")) == ["Does Jar 3 lie behind Bottle 2?"]
+  expect questions(tab) == ["Does Jar 3 lie behind Bottle 2?"]
   expect rows(tab)[2] == "Jar 3 100.0% 0 100 × 240 at 200, 100 none"
   choose(tab, "Jar 3")
   drag(tab, [(250, 150), (250, 180)])
@@ -67,7 +65,7 @@ test "an overlap with no order is marked and asked about" {
   var labels = crossed()
   labels.forget_order(1, 2)
   tab = open_with(labels)
-  expect tab.texts(css(".second-look li p")) == ["Does Baguette 1 lie behind Bottle 2?"]
+  expect questions(tab) == ["Does Baguette 1 lie behind Bottle 2?"]
   expect tab.attribute(css(".guess"), "d") == "M200 200L300 200L300 300L200 300Z"
   tab.click("No, in front")
   expect rows(tab)[1].starts_with("Bottle 2 Baguette 1 33.3%")
