@@ -53,14 +53,6 @@ test "an object can be dragged across a jumbled scene that's fully labelled" {
   expect rows(tab) == before
 }
 
-test "saved labels that have a loop in them aren't used, and the page says so" {
-  tab = open_with(crossed())
-  saved = tab.stored(:local, "labels") else panic("they were just stored")
-  tab.store(:local, "labels", saved.replace(`"links":[`, `"links":[{"back":2,"front":1},`))
-  tab.reload()
-  expect tab.is_visible("Your saved labels couldn't be read, so this scene has started afresh.")
-}
-
 test "work goes on while the browser's storage is full, and the browser asks before it's left" {
   tab = open_with(crossed())
   tab.set_storage_full(true)

@@ -1,19 +1,24 @@
 // What the page tests share.
 import csv
 import json
-import test_tabs { BrowserTab, TestFile, becomes_true, css, in_row, open_blank_tab }
+import test_tabs { BrowserTab, TestFile, becomes_true, css, in_row, open_tab }
 import ./exports/coco { Dataset }
 import ./rules/labels { Labels, Object }
 import ./rules/sketches { rectangle }
 import ./samples/samples
 
-// A tab can't be given a record before it opens, so this stores labels as earlier versions did.
+// Opens a scene with these labels. A record can only be stored once the page is open.
 pub fn open_with(labels: Labels, scene: Int = 1) -> BrowserTab {
-  tab = open_blank_tab()
-  tab.store(:local, "labels", `{"scenes":[[` + "{scene}," + json.encode(labels) + "]]}")
+  tab = open_tab("/")
+  store_labels(tab, scene, labels)
   tab.store(:local, "scene", "{scene}")
-  tab.visit("/")
+  tab.reload()
   tab
+}
+
+// Saves a scene's or a photo's labels, as another tab would.
+pub fn store_labels(tab: BrowserTab, picture_id: Int, labels: Labels) {
+  tab.store_file("scenes/{picture_id}", json.encode(labels).bytes)
 }
 
 // A baguette of 400 by 100, which a bottle cuts into pieces that are 100 and 200 wide.

@@ -1,11 +1,10 @@
-import json
 import math { tau }
 import test_tabs { open_tab }
 import ../rules/geometry { Dimensions }
 import ../rules/labels { Object }
 import ../rules/outline { Outline }
 import ../samples/samples
-import ../steps { add_photos, choose, hold_and_move, rows, selected, stage }
+import ../steps { add_photos, choose, hold_and_move, rows, selected, stage, store_labels }
 
 // Sixty ovals of 24 corners, each about 520 by 680, in six rows of ten that overlap their
 // neighbors.
@@ -29,7 +28,7 @@ test "an object can be dragged among 60 on a large photo" with test_tabs {
   set_time_limit(240s)
   tab = open_tab("/")
   add_photos(tab, [("aisle.png", samples.aisle)])
-  tab.store_file("scenes/1001", json.encode(crowd()).bytes)
+  store_labels(tab, 1001, crowd())
   tab.reload()
   before = rows(tab)
   expect before.size == 60

@@ -1,5 +1,4 @@
 import codec
-import json
 import sha256
 import test_tabs { BrowserTab, becomes_true, css, open_tab }
 import ../rules/labels { Labels, Object }
@@ -9,7 +8,7 @@ import ../rules/sketches { rectangle }
 import ../samples/samples
 import ../steps {
   add_photos, choose, click_at, crossed, dataset_in, draw_rectangle, exported, exported_csv,
-  exported_json, open_with, piece_twice, remove_photo, rows, rows_in, stage,
+  exported_json, open_with, piece_twice, remove_photo, rows, rows_in, stage, store_labels,
 }
 
 with test_tabs
@@ -119,9 +118,7 @@ test "three photos' files are the same, byte for byte, when they're written in p
   set_time_limit(180s)
   tab = open_tab("/")
   add_photos(tab, [("a.png", samples.door), (`b, "2".png`, samples.door), ("é.png", samples.door)])
-  for at in 0..3 {
-    tab.store_file("scenes/{1001 + at}", json.encode(clutter(4 * at)).bytes)
-  }
+  for at in 0..3 { store_labels(tab, 1001 + at, clutter(4 * at)) }
 
   tab.reload()
   digests = ["Labels (JSON)", "Summary (CSV)"].map(
@@ -143,9 +140,7 @@ fn downloading_twelve() -> BrowserTab {
   add_photos(tab, names.map(name => (name[..], samples.tiny)))
   var labels = Labels(Dimensions { width: 4, height: 3 })
   _ = labels.add(Object { outline: rectangle(0, 0, 2, 2), product: :can })
-  for at in 0..12 {
-    tab.store_file("scenes/{1001 + at}", json.encode(labels).bytes)
-  }
+  for at in 0..12 { store_labels(tab, 1001 + at, labels) }
 
   tab.reload()
   for button in ["Export", "Include every labelled photo"] { tab.click(button) }
