@@ -1,15 +1,16 @@
 #!/usr/bin/env python3
 """Prints README.md's timings. From the project's top: stet build && slow/timings.py site/tmp/site"""
-import math, os, statistics, sys, time
+import os, statistics, sys, time
 
 sys.dont_write_bytecode = True
 sys.path.insert(0, os.path.join(os.path.dirname(__file__), "..", "test"))
 from chromium import Tab, browser
+from crowd import HEIGHT, OVALS, WIDTH
 
 # Noise packs as badly as a real photo does.
 MAKE_PHOTO = """
-  const canvas = new OffscreenCanvas(4000, 3000), pen = canvas.getContext("2d");
-  const pixels = pen.createImageData(4000, 3000);
+  const canvas = new OffscreenCanvas(width, height), pen = canvas.getContext("2d");
+  const pixels = pen.createImageData(width, height);
   pixels.data.forEach((_, at) => pixels.data[at] = at % 4 == 3 ? 255 : at / 300000 + Math.random() * 40);
   pen.putImageData(pixels, 0, 0);
   window.photo = new File([await canvas.convertToBlob({ type: "image/jpeg", quality: 0.92 })], "big.jpg");
@@ -33,21 +34,18 @@ def timed(tab, step):
 
 
 def outline_crowd(tab):
-    """Sixty ovals of 24 corners, each 520 by 680, that overlap their neighbors and aren't ordered."""
-    for at in range(60):
-        x, y = 300 + at % 10 * 375, 360 + at // 10 * 455
-        corners = [(x + 260 * math.cos(step * math.tau / 24), y + 340 * math.sin(step * math.tau / 24))
-                   for step in range(24)]
+    for corners in OVALS:
         tab.run('press("Outline"); await frame()')
         for corner in corners + corners[:1]:
             mouse(tab, "mousePressed", *corner)
             mouse(tab, "mouseReleased", *corner, is_held=False)
         tab.run('await frame(); press("Can"); await frame()')
-    tab.wait_for('all(".object").length == 60')
+    tab.wait_for(f'all(".object").length == {len(OVALS)}')
 
 
 def measure(tab):
-    print("photo:", round(tab.run(MAKE_PHOTO) / 1e6, 1), "MB")
+    size = tab.run(f"const width = {WIDTH}, height = {HEIGHT}; {MAKE_PHOTO}")
+    print("photo:", round(size / 1e6, 1), "MB")
     print("add:", timed(tab, lambda: (tab.run("drop([photo])"), tab.wait_for('all("#stage image").length'))), "ms")
     outline_crowd(tab)
     print("select:", timed(tab, lambda: tab.run('press("Can 25")')), "ms")

@@ -7,41 +7,35 @@ import csv, json, os, re, sys, tempfile, time
 
 sys.dont_write_bytecode = True
 from chromium import Tab, browser
+from crowd import HEIGHT, OVALS, WIDTH
 
 PHOTOS = int(sys.argv[1]) if sys.argv[1:] else 20
-OVALS = 60
 
-ADD_PHOTOS = """
-  const canvas = new OffscreenCanvas(4000, 3000);
-  canvas.getContext("2d").fillRect(0, 0, 4000, 3000);
+MAKE_FILES = """
+  const canvas = new OffscreenCanvas(width, height);
+  canvas.getContext("2d").fillRect(0, 0, width, height);
   const bytes = await canvas.convertToBlob();
-  drop(Array.from({ length: photos }, (_, at) => new File([bytes], `${at}.png`)));
-  await frame();
+  window.files = Array.from({ length: photos }, (_, at) => new File([bytes], `${at}.png`));
 """
 
-# These are the ovals of slow/timings.py. Drawing them all would take hours, so they're stored as
-# the page would store them.
+# Drawing every photo's ovals would take hours, so they're stored as the page would store them.
+NUMBERS = list(range(1, len(OVALS) + 1))
+LABELS = {
+    "objects": [[number, {"outline": {"corners": [{"x": x, "y": y} for x, y in oval]}, "product": "can"}]
+                for number, oval in zip(NUMBERS, OVALS)],
+    "order": {"front_to_back": NUMBERS, "links": []},
+    "distinct": [],
+    "next_id": len(OVALS) + 1,
+    "size": {"width": WIDTH, "height": HEIGHT},
+}
+
 STORE_LABELS = """
-  const ids = Array.from({ length: ovals }, (_, at) => at + 1);
-  const oval = at => Array.from({ length: 24 }, (_, step) => ({
-    x: Math.round(300 + at % 10 * 375 + 260 * Math.cos(step * Math.PI / 12)),
-    y: Math.round(360 + Math.floor(at / 10) * 455 + 340 * Math.sin(step * Math.PI / 12)),
-  }));
-  const body = JSON.stringify({
-    objects: ids.map(id => [id, { outline: { corners: oval(id - 1) }, product: "can" }]),
-    order: { front_to_back: ids, links: [] },
-    distinct: [],
-    next_id: ovals + 1,
-    size: { width: 4000, height: 3000 },
-  });
-  const opening = indexedDB.open((await indexedDB.databases())[0].name);
-  await new Promise(done => opening.onsuccess = done);
-  const saving = opening.result.transaction("files", "readwrite"), files = saving.objectStore("files");
+  const files = await storedFiles("readwrite"), body = JSON.stringify(labels);
   for (let at = 0; at < photos; at++) {
     const key = `scenes/${1001 + at}`;
     files.put({ key, name: "", type: "", lastModified: 0, body }, ...files.keyPath ? [] : [key]);
   }
-  await new Promise(done => saving.oncomplete = done);
+  await committed(files);
 """
 
 WATCH = """
@@ -77,9 +71,9 @@ def arrived(*names):
 with browser(os.environ["SITE"]) as opened, tempfile.TemporaryDirectory() as folder:
     opened.call("Browser.setDownloadBehavior", behavior="allow", downloadPath=folder)
     tab = Tab(opened)
-    tab.run(f"const photos = {PHOTOS}; {ADD_PHOTOS}")
-    tab.wait_for('!texts("[role=status]").includes("Adding photos…")', seconds=120 + PHOTOS)
-    tab.run(f"const photos = {PHOTOS}, ovals = {OVALS}; {STORE_LABELS}")
+    tab.run(f"const photos = {PHOTOS}, width = {WIDTH}, height = {HEIGHT}; {MAKE_FILES}")
+    tab.add_photos("files", seconds=120 + PHOTOS)
+    tab.run(f"const photos = {PHOTOS}, labels = {json.dumps(LABELS)}; {STORE_LABELS}")
     tab = Tab(opened)
     tab.run('press("Export")')
     tab.wait_for('texts("dialog .warning").some(it => it.startsWith("104 things need"))')
@@ -97,7 +91,7 @@ with browser(os.environ["SITE"]) as opened, tempfile.TemporaryDirectory() as fol
     step("Pictures", 'press("Pictures (original)")', arrived(*names))
     assert len(os.listdir(folder)) == PHOTOS + 2
 
-    objects = [(at, number) for at in range(PHOTOS) for number in range(1, OVALS + 1)]
+    objects = [(at, number) for at in range(PHOTOS) for number in NUMBERS]
     with open(f"{folder}/all-photos.csv") as file:
         assert [(row["picture"], int(row["object"])) for row in csv.DictReader(file)] \
             == [(names[at], number) for at, number in objects]
@@ -113,4 +107,4 @@ with browser(os.environ["SITE"]) as opened, tempfile.TemporaryDirectory() as fol
     assert [(it["id"], it["file_name"]) for it in dataset["images"]] == list(enumerate(names, 1001))
     assert [it.pop("id") for it in annotations] == list(range(1, len(objects) + 1))
     assert [(it.pop("image_id") - 1001, it["object"]) for it in annotations] == objects
-    assert annotations == annotations[:OVALS] * PHOTOS
+    assert annotations == annotations[:len(OVALS)] * PHOTOS

@@ -63,6 +63,12 @@ HELPERS = """
     for (const file of files) dataTransfer.items.add(file);
     all(".app")[0].dispatchEvent(new DragEvent("drop", { dataTransfer, bubbles: true, cancelable: true }));
   };
+  const ask = request => new Promise(done => request.onsuccess = () => done(request.result));
+  const storedFiles = async mode => {
+    const database = await ask(indexedDB.open((await indexedDB.databases())[0].name));
+    return database.transaction("files", mode).objectStore("files");
+  };
+  const committed = files => new Promise(done => files.transaction.oncomplete = done);
 """
 
 
@@ -89,3 +95,12 @@ class Tab:
         while not self.run(f"return {condition}"):
             assert time.time() < deadline, f"never true: {condition}"
             time.sleep(0.02)
+
+    def wait_until_added(self, seconds=120):
+        """Waits until each file that has been dropped is added or refused."""
+        self.wait_for('all(".files-done").length && !texts("[role=status]").includes("Adding photos…")', seconds)
+
+    def add_photos(self, files, seconds=120):
+        """Drops the files that a script's expression gives, and waits for them."""
+        self.run(f"drop({files}); await frame()")
+        self.wait_until_added(seconds)

@@ -41,17 +41,9 @@ WATCH = """
 """
 
 READ_INDEX = """
-  const ask = request => new Promise(done => request.onsuccess = () => done(request.result));
-  const database = await ask(indexedDB.open((await indexedDB.databases())[0].name));
-  const index = await ask(database.transaction("files").objectStore("files").get("photos/index"));
+  const index = await ask((await storedFiles("readonly")).get("photos/index"));
   return JSON.parse(await new Blob([index.body]).text()).photos.map(it => [it.id, it.name]);
 """
-
-
-def add(tab, files):
-    tab.run(f"""drop({files});
-                do await new Promise(done => setTimeout(done, 20));
-                while (texts("[role=status]").includes("Adding photos…"))""")
 
 
 def add_all(tab, photos, batches):
@@ -59,7 +51,7 @@ def add_all(tab, photos, batches):
     tab.run(f"const photos = {photos}; {MAKE_FILES} {WATCH}")
     size = photos // batches
     for start in range(0, photos, size):
-        add(tab, f"files.slice({start}, {start + size})")
+        tab.add_photos(f"files.slice({start}, {start + size})", seconds=120 + size)
     every_count = [f"{at:,} of {size:,} files done" for at in range(size + 1)]
     shown = [every_count.index(it) for it in tab.run("return [...counts]")]
     assert len(shown) > 10 and max(shown) == size and (batches > 1 or shown == sorted(shown)), shown
@@ -81,8 +73,8 @@ def listed(tab):
 def check_list(tab, photos):
     names = [f"{at * 7 % photos}.png" for at in range(photos)]
     assert listed(tab) == names
-    add(tab, """[[files[0], "a.png"], ["words", "notes.txt"], [files[0], "a.png"], [files[1], "b.png"]]
-                  .map(([body, name]) => new File([body], name))""")
+    tab.add_photos("""[[files[0], "a.png"], ["words", "notes.txt"], [files[0], "a.png"], [files[1], "b.png"]]
+                        .map(([body, name]) => new File([body], name))""")
     assert tab.run('return texts("#scenes, .refusals li")') \
         == ["a.png", "notes.txt wasn't added: it isn't a readable PNG or JPEG."]
     names += ["a.png", "b.png"]
@@ -100,6 +92,6 @@ if __name__ == "__main__":
         # Neither do files that are there already, or that come one at a time.
         for file in ["files[0]", 'new File([files[0]], "one more.png")']:
             tab.run("marks.length = 0; mark()")
-            add(tab, f"[{file}]")
+            tab.add_photos(f"[{file}]")
             reads = tab.run("mark(); return marks.at(-1).reads - marks[0].reads")
             assert reads <= 2 * first / 100, (file, reads)

@@ -60,7 +60,8 @@ with browser(os.environ["SITE"]) as opened:
 
     at_once(tabs, ADD_PHOTOS)
     for tab in tabs:
-        tab.wait_for('all("#stage image").length && !texts("[role=status]").includes("Adding photos…")')
+        tab.wait_until_added()
+        tab.wait_for('all("#stage image").length')
     assert sum(tab.run('return all(".refusals li").length') for tab in tabs) == TABS - 1
     widths = Tab(opened).run(READ_PHOTOS)
     assert widths.pop("same.png") in [[900 + at, 900 + at] for at in range(TABS)]
