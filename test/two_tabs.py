@@ -22,10 +22,7 @@ ADD_CLASSES = """
   press("Classes");
   setTimeout(async () => {
     for (const at of numbers) {
-      const field = all("form input").at(-1);
-      field.value = `Tray ${at}`;
-      field.dispatchEvent(new InputEvent("input", { bubbles: true }));
-      field.form.requestSubmit();
+      const field = addClass(`Tray ${at}`);
       do await frame(); while (field.value);
     }
   }, start - Date.now());

@@ -3,7 +3,9 @@ import csv
 import json
 import test_tabs { BrowserTab, TestFile, becomes_true, css, in_row, open_tab }
 import ./exports/coco { Dataset }
+import ./rules/geometry { Dimensions }
 import ./rules/labels { Labels, Object }
+import ./rules/product { Product }
 import ./rules/sketches { rectangle }
 import ./samples/samples
 
@@ -130,6 +132,28 @@ pub fn remove_photo(tab: BrowserTab, name: Str) {
   }
 
   tab.click("Close")
+}
+
+// Waits until the export dialog has checked the labels.
+pub fn export_warnings(tab: BrowserTab) -> List<Text> {
+  if not becomes_true(10s, () => tab.count(css(".preview")) == 1) { panic("it's still checking") }
+  tab.texts(css("dialog .warning"))
+}
+
+// Adds 1.png, 2.png and so on, which are 4 by 3. Each has an object for each of its classes.
+pub fn add_labelled_photos(tab: BrowserTab, photos: [List<Product?>]) {
+  names = List.filled_by(photos.size, at => "{at + 1}.png")
+  add_photos(tab, names.map(name => (name[..], samples.tiny)))
+  for at, products in photos {
+    var labels = Labels(Dimensions { width: 4, height: 3 })
+    for product in products {
+      _ = labels.add(Object { outline: rectangle(0, 0, 2, 2), product })
+    }
+
+    store_labels(tab, 1001 + at, labels)
+  }
+
+  tab.reload()
 }
 
 // Presses a button of the export dialog, and gives the files that it downloads.

@@ -2,8 +2,8 @@ import test_tabs { css }
 import ../rules/grips
 import ../rules/labels { Labels }
 import ../steps {
-  choose, click_at, crossed, crossed_rows, drag, hold_and_move, open_with, outline_of, rows,
-  selected, stage,
+  add_class, choose, click_at, crossed, crossed_rows, drag, exported_csv, exported_json,
+  hold_and_move, open_with, outline_of, rows, selected, stage,
 }
 
 with test_tabs
@@ -22,6 +22,22 @@ test "an object can be outlined, named, moved and deleted with keys alone" {
     tab.press(key)
     expect rows(tab).size == count
   }
+}
+
+test "the keys 1 to 9 give the first nine classes, and 0 doesn't give the tenth" {
+  set_time_limit(240s)
+  tab = open_with(crossed())
+  add_class(tab, "Tray")
+  choose(tab, "Baguette 1")
+  for at, name in "Bottle Can Jar Box Carton Bag Apple Banana Baguette".words().list() {
+    tab.press("{at + 1}")
+    expect selected(tab) == ["{name} 1"]
+    expect exported_json(tab).annotations[0].category_id == at + 1
+    expect exported_csv(tab)[0][2] == name.lower_ascii()
+  }
+
+  tab.press("0")
+  expect rows(tab) == crossed_rows
 }
 
 test "Enter finishes an outline that was clicked" {

@@ -106,6 +106,31 @@ test "no id is given out while the classes can't be stored, or can't be read" {
   expect rows(tab)[1].starts_with(if is_full { "Tray 2" } else { "Class 10 2" })
 }
 
+test "a bad name gets its own reason, even while no class can be stored" {
+  set_time_limit(180s)
+  tab = open_tab("/")
+  is_full = each(true, false)
+  if is_full {
+    tab.set_storage_full(true)
+  } else {
+    tab.store_file("classes/index", "damaged".bytes)
+  }
+
+  tab.click("Classes")
+  for (name, reason) in [
+    ("can", "That name is taken."),
+    ("  ", "A class needs a name."),
+    ("Crate", "This browser couldn't store it."),
+  ] {
+    enter(tab, "New class", name)
+    expect tab.texts(css("form .danger")) == [reason]
+  }
+
+  if is_full { tab.set_storage_full(false) } else { tab.store_file("classes/index", none) }
+  enter(tab, "New class", "Crate")
+  expect tab.value("Class 10") == "Crate" and tab.count(css("form .danger")) == 0
+}
+
 test "the longest names, and a large photo's boxes, fit the page" {
   set_time_limit(180s)
   tab = open_tab("/")

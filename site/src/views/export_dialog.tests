@@ -7,17 +7,11 @@ import ../rules/geometry { Dimensions, Point }
 import ../rules/sketches { rectangle }
 import ../samples/samples
 import ../steps {
-  add_photos, choose, click_at, crossed, dataset_in, draw_rectangle, exported, exported_csv,
-  exported_json, open_with, piece_twice, remove_photo, rows, rows_in, stage, store_labels,
+  add_photos, choose, click_at, crossed, dataset_in, draw_rectangle, export_warnings, exported,
+  exported_csv, exported_json, open_with, piece_twice, rows, rows_in, stage, store_labels,
 }
 
 with test_tabs
-
-// Waits until the dialog has checked the labels.
-fn warnings(tab: BrowserTab) -> List<Text> {
-  if not becomes_true(10s, () => tab.count(css(".preview")) == 1) { panic("it's still checking") }
-  tab.texts(css("dialog .warning"))
-}
 
 test "the files have what the page shows" {
   tab = open_with(crossed())
@@ -64,7 +58,8 @@ test "every labelled scene can go in one file, with a warning of what's unsettle
   click_at(tab, [(100, 100), (300, 100), (300, 200), (100, 100)])
   tab.click("Export")
   expect tab.is_visible("Export 1 object")
-  expect warnings(tab) == ["1 thing needs a second look. The files mark the objects concerned."]
+  expect export_warnings(tab)
+    == ["1 thing needs a second look. The files mark the objects concerned."]
   tab.click("Include every labelled scene")
   expect tab.is_visible("Export 3 objects")
   tab.click("Labels (JSON)")
@@ -125,7 +120,8 @@ test "three photos' files are the same, byte for byte, when they're written in p
     button => codec.hex(sha256.sha256(exported(tab, button, wants_all: true)[0].body))
   )
   for button in ["Export", "Include every labelled photo"] { tab.click(button) }
-  expect warnings(tab) == ["13 things need a second look. The files mark the objects concerned."]
+  expect export_warnings(tab)
+    == ["13 things need a second look. The files mark the objects concerned."]
   expect digests == [
     "416b4811451ca351ea3f95f5eb87c69788c45aa73a8e693202c4ff05a103e204",
     "9efc2808eaa8ebbfa86d88b845749b92b22a58e2254f6e2dea61225afb2fbcfc",
@@ -133,51 +129,37 @@ test "three photos' files are the same, byte for byte, when they're written in p
   expect tab.count(css(".cut-short")) == 0
 }
 
-// These are 1.png to 12.png, each with one can, and the pictures of the last two are still to come.
-fn downloading_twelve() -> BrowserTab {
+// A photo of 300 by 500 with this many cans, no two of which touch.
+fn cans(count: Int) -> Labels {
+  var labels = Labels(Dimensions { width: 300, height: 500 })
+  for at in 0..count {
+    _ = labels.add(Object { outline: rectangle(2 * at, 0, 2 * at + 1, 1), product: :can })
+  }
+
+  labels
+}
+
+test "the preview takes in no more pictures once it has 1,000 objects" {
+  set_time_limit(240s)
   tab = open_tab("/")
-  names = List.filled_by(12, at => "{at + 1}.png")
-  add_photos(tab, names.map(name => (name[..], samples.tiny)))
-  var labels = Labels(Dimensions { width: 4, height: 3 })
-  _ = labels.add(Object { outline: rectangle(0, 0, 2, 2), product: :can })
-  for at in 0..12 { store_labels(tab, 1001 + at, labels) }
+  names = List.filled_by(11, at => "{at + 1}.png")
+  add_photos(tab, names.map(name => (name[..], samples.door)))
+  for at in 0..11 {
+    store_labels(tab, 1001 + at, cans(if at < 10 { 100 } else { 1 }))
+  }
 
   tab.reload()
   for button in ["Export", "Include every labelled photo"] { tab.click(button) }
-  _ = warnings(tab)
-  tab.click("Pictures (original)")
-  if not becomes_true(10s, () => tab.downloads().size == 10) { panic("the first ten didn't come") }
-  tab
-}
-
-test "a file has the labels as they were when its button was pressed, and goes on being made" {
-  set_time_limit(180s)
-  tab = downloading_twelve()
-  for button in ["Labels (JSON)", "Summary (CSV)", "Summary (CSV)", "Close"] { tab.click(button) }
-  choose(tab, "Can 1")
-  for button in ["Jar", "Export", "Include every labelled photo", "Summary (CSV)", "Close"] {
-    tab.click(button)
-  }
-
-  expect tab.texts(css(".progress")) == [
-    "Pictures: 10 of 12 pictures done",
-    "all-photos.json: 0 of 12 pictures done",
-    "all-photos.csv: 0 of 12 pictures done",
-    "all-photos.csv: 0 of 12 pictures done",
-  ]
-  expect becomes_true(10s, () => tab.downloads().size == 15) and tab.count(css(".progress")) == 0
-  files = tab.downloads()[12..]
-  expect dataset_in(files[0]).annotations.map(it => it.category_id) == List.filled(12, 2)
-  expect files[1..].map(file => rows_in(file)[0][2]) == ["can", "jar"]
-}
-
-test "a picture that can't be given is named, and the others still come" {
-  set_time_limit(180s)
-  tab = downloading_twelve()
+  expect export_warnings(tab).is_empty()
+  expect tab.texts(css(".cut-short"))
+    == ["This preview is cut short after 10 pictures. The file has all 11."]
   tab.click("Close")
-  remove_photo(tab, "11.png")
-  expect becomes_true(10s, () => tab.is_visible("This browser couldn't make 11.png."))
-  expect tab.downloads()[10..].map(file => file.name) == ["12.png"]
+  expect exported_csv(tab, wants_all: true).size == 1001
+
+  choose(tab, "Can 1")
+  for button in ["Delete", "Export", "Include every labelled photo"] { tab.click(button) }
+  expect export_warnings(tab).is_empty()
+  expect tab.is_visible("Export 1,000 objects") and tab.count(css(".cut-short")) == 0
 }
 
 const left_out = "Scene 1 is left out, since it has only the sample's labels."
@@ -219,6 +201,24 @@ test "the sample isn't exported with our own scenes, but can be alone" {
   expect every_scene(tab) == ([1, 2, 3], 5, false)
   tab.click("Undo")
   expect every_scene(tab) == ([2, 3], 2, true)
+}
+
+test "a scene 1 that's been emptied is exported as empty, and isn't taken for the sample" {
+  set_time_limit(240s)
+  tab = open_tab("/")
+  for name in ["Bottle 1", "Baguette 2", "Box 3"] {
+    choose(tab, name)
+    tab.click("Delete")
+  }
+
+  alone = exported_json(tab)
+  expect alone.images.size == 1 and alone.categories.size == 9 and alone.annotations.is_empty()
+  expect exported(tab, "Summary (CSV)")[0].text().lines().map(line => line[..15])
+    == ["picture,object,"]
+
+  outline_can_on_next_scene(tab)
+  tab.click("Previous scene")
+  expect every_scene(tab) == ([2], 1, false)
 }
 
 // Each kind of change to the selected Bottle 1, and steps that take it back without Undo.
