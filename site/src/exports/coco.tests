@@ -1,7 +1,9 @@
 import ../rules/album { Photo }
 import ../rules/geometry { scene_size }
 import ../rules/labels { Labels, Object }
-import ../rules/sketches { Doodle, rectangle, sketch }
+import ../rules/sketches { Doodle, rectangle }
+import ./annotation { Piece }
+import ./runs { RunLengths, decoded, run_lengths }
 
 pub data Dataset { images: List<Image>, categories: List<Category>, annotations: List<Annotation> }
 pub Dataset is Json
@@ -12,10 +14,6 @@ fn write(sheets: [Sheet], classes: Classes) -> Text {
   parts = List.filled_by(sheets.size, at => write_part(sheets[at], first_ids[at]))
   opening + parts.join("") + closing
 }
-
-expect run_lengths(Mask(), scene_size) == RunLengths { size: [600, 960], counts: [576_000] }
-expect run_lengths(sketch("#. ##"), scene_size).counts == [0, 2, 599, 1, 575_398]
-expect run_lengths(rectangle(958, 0, 960, 600).fill(), scene_size).counts == [574_800, 1200]
 
 test "an object in two pieces is one annotation, with both its shapes" {
   var labels = Labels()
@@ -100,17 +98,6 @@ test "a duplicate that can't be seen is still written, and both of the pair are 
   expect annotations[1].bbox == [0, 0, 0, 0] and annotations[1].hidden_percent == 100.0
 }
 
-// The positions of the pixels that are in.
-fn decoded(runs: RunLengths) -> List<Int> {
-  var inside = List<Int>(), position = 0
-  for at, count in runs.counts {
-    if at % 2 == 1 { inside += List.filled_by(count, offset => position + offset) }
-    position += count
-  }
-
-  inside
-}
-
 test "in the file, each outlined pixel is visible for just one object" (
   doodles: [Doodle; 4],
   statements: List<(u8, u8)>,
@@ -137,22 +124,6 @@ test "in the file, each outlined pixel is visible for just one object" (
   }
 
   expect seen.size == outlined.size and Set.of(seen) == outlined
-}
-
-type Few = Int where 1 <= it <= 12
-
-test "run lengths give back each pixel of a picture of any shape" (
-  doodle: Doodle,
-  width: Few,
-  height: Few,
-) {
-  size = Dimensions { width, height }
-  corners = doodle.corners.map(((x, y)) => size.nearest(F64(x), F64(y)))
-  pixels = Outline { corners }.fill()
-  runs = run_lengths(pixels, size)
-  expect runs.size == [height, width] and runs.counts.sum() == width * height
-  expect decoded(runs)
-    == List.filled_by(width * height, at => at).filter(at => pixels.has(at / height, at % height))
 }
 
 test "a photo is written under its own name and id, at its own size" {
