@@ -4,6 +4,7 @@ import json { Json }
 import ../rules/classes { Classes, no_class }
 import ../rules/geometry { Dimensions }
 import ../rules/order { Id }
+import ../rules/product { Product }
 import ./annotation { Annotation, annotate }
 import ./sheet { Entry, Sheet, Source }
 
@@ -111,10 +112,12 @@ spec fn identity(source: Source) -> (Int, Text, Int, Int) {
 }
 
 spec fn lists_classes(categories: [Category], classes: Classes) -> Bool {
-  every at, product in classes.all() {
-    categories.get(at) is some(category)
-      and category.id == product.id()
-      and category.name == classes.exported_name(product)
+  every product: Product {
+    if product.id() <= classes.count() {
+      categories.get(product.id() - 1) is some(category)
+        and category.id == product.id()
+        and category.name == classes.exported_name(product)
+    }
   }
 }
 

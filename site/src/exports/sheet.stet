@@ -29,7 +29,16 @@ pub type Sheet {
     every earlier in 0..later { @entries[earlier].shape.id < @entries[later].shape.id }
   }
   claim every entry in @entries { entry.is_true_to(@labels) }
-  claim @review.has_just_the_duplicates(@labels, survey.shapes(@labels))
+  claim any shapes: List<Shape> {
+    are_shapes_of(shapes, @labels) and @review.has_just_the_duplicates(@labels, shapes)
+  }
+
+// This says what `survey.shapes` gives. If a claim of Sheet's called that, nearly every proof in
+// the program would have to assume that it returns.
+spec fn are_shapes_of(shapes: [Shape], labels: Labels) -> Bool {
+  shapes.map(shape => shape.id) == labels.order.front_to_back
+    and shapes.all(shape => shape.is_true_to(labels))
+}
 
 pub spec fn Entry.is_true_to(self, labels: Labels) -> Bool {
   @shape.is_true_to(labels)

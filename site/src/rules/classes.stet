@@ -59,9 +59,11 @@ pub fn Classes.own_ids(self) -> List<OwnId> {
   List<OwnId>.filled_by(@own.size, at => first_own_id + at)
 }
 
+pub spec fn Classes.count(self) -> Int { 9 + @own.size }
+
 // These are in order of their ids.
 pub fn Classes.all(self) -> List<Product> {
-  claim result.size == 9 + @own.size and every at, product in result { product.id() == at + 1 }
+  claim result.size == @count() and every at, product in result { product.id() == at + 1 }
 
   built_in + @own_ids().map(id => Product.own(id))
 }
