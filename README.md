@@ -69,8 +69,7 @@ statement.
 The proofs take Stet's JSON, CSV and Unicode libraries at their word. They say that an answer is
 right if there is one, and not that there's time or memory to reach it. Both files are made a picture
 at a time. It's proved that the parts add up to the whole, for any number of pictures. That the
-page hands over each picture with the first id that was planned for it, and puts the parts in the
-file in order, is only tested.
+workers hand back each picture's part in order, and that the browser joins them, is only tested.
 
 **Checked as it runs.** Saved labels are checked as they're loaded. They aren't used if they have a
 loop, if their order doesn't list each object once, or if they don't fit the picture's size. The
@@ -249,7 +248,7 @@ In site/src, rules/ has the pixels and the order, scenes/ draws the shelves, and
 files. None of those has a var or a view. state/ has the vars, and views/ has the markup. To follow
 the main rules, read rules/order.stet and then rules/survey.stet. The longer proofs are in
 rules/proofs/ and exports/proofs/. state/folder.stet keeps tabs from giving out one id twice, which
-test/two_tabs.py tries in real time. state/sheets.stet does an export's heavy work in workers, and a
+test/two_tabs.py tries in real time. exports/sheets.stet does an export's heavy work in workers, and a
 claim in app.stet keeps other code from going round it.
 
 The page uses Stet's look, icons, data table, code view, dialogs, tabs, toasts, tooltips, shortcuts,

@@ -4,11 +4,11 @@ import widgets/dialog
 import widgets/toasts
 import widgets/tooltips
 import ./exports/sheet { Sheet }
+import ./exports/sheets
 import ./state/catalog
 import ./state/checking
 import ./state/commands
 import ./state/photos
-import ./state/sheets
 import ./state/work
 import ./views/inspector { Inspector }
 import ./views/inventory { Inventory }

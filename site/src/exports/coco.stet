@@ -5,8 +5,10 @@ import ../rules/classes { Classes, no_class }
 import ../rules/geometry { Dimensions }
 import ../rules/order { Id }
 import ../rules/product { Product }
-import ./annotation { Annotation, annotate }
+import ./annotation { Annotation }
+import ./coco_part { Numbering, Part, Written, are_written, first_id, is_part, listed }
 import ./sheet { Entry, Sheet, Source }
+import ./sheets
 
 part proofs/coco
 
@@ -16,40 +18,112 @@ pub Image is Json
 pub data Category { id: Int, name: Text }
 pub Category is Json
 
-// A file can be too large for the page to hold, so it's written in parts: the opening, a part for
-// each picture, and the closing. `first_ids` has the id of each picture's first annotation.
-pub data Plan { opening: Text, first_ids: List<Int> }
+// A stretch of the file. Its `body` is whatever the caller made of its text.
+pub type Held<B> { pub readonly body: B, text: ProofOnly<Text> }
 
-pub const closing = "]}"
-
-// However many pictures there are, their parts add up to a file that's true to them all.
-pub proof fn parts_make_the_file(
+// Gives the file as stretches to be joined. It can be too large for the page's memory, so each
+// picture's goes to `hold` as soon as it's written.
+pub fn write<B: Owned + Copy>(
   sources: [Source],
   classes: Classes,
-  planned: Plan,
-  sheets: [Sheet],
-  parts: [Text],
-) {
-  require planned.is_for(sources, classes)
-  require sheets.size == sources.size and parts.size == sources.size
-  require every at, sheet in sheets {
-    sheet.picture == sources[at].picture
-      and identical(sheet.labels, sources[at].labels)
-      and is_part(parts[at], sheet, planned.first_ids[at])
+  hold: fn(Str) -> B,
+  on_picture_done: fn(),
+) -> List<Held<B>> {
+  // So long as the workers deliver, the stretches add up to a file that's true to every picture.
+  claim if succeeds {
+    any sheets.map<Part, HeldPart<B>>(asked, _, _) returned parts {
+      identical(asked, sources)
+        and if are_delivered(parts, sources) { is_true_file(result, sources, classes, parts) }
+    }
   }
 
-  claim is_file_of(
-    planned.opening.bytes + parts.flat_map(it => it.bytes) + closing.bytes,
+  numbering = Numbering(sources)
+
+  // This step and the closures' claims show that only `sheets.map` could fail to deliver.
+  prove identical(numbering.sources, sources)
+  parts = await sheets.map(
     sources,
-    classes,
-    sheets,
+    (at, sheet) => {
+      claim result.is_for(numbering.sources, at) and identical(result.sheet, sheet)
+
+      numbering.part(at, sheet)
+    },
+    written => {
+      claim identical(result.written, written)
+
+      kept = HeldPart(written, hold)
+      on_picture_done()
+      kept
+    },
   )
 
-  prove every at in 0..=sheets.size {
-    sources[..at].sum(it => it.object_count()) == sheets[..at].sum(it => it.entries.size)
+  enclose(parts, sources, classes, hold)
+}
+
+// Puts the opening before the parts, and the closing after them.
+fn enclose<B: Copy + Owned>(
+  parts: [HeldPart<B>],
+  sources: [Source],
+  classes: Classes,
+  hold: fn(Str) -> B,
+) -> List<Held<B>> {
+  claim if are_delivered(parts, sources) { is_true_file(result, sources, classes, parts) }
+
+  opening = write_opening(sources, classes)
+  spec texts = parts.map(it => it.held.text)
+  var file: List<Held<B>> = [Held(opening, hold)]
+  for done, it in parts {
+    invariant file.flat_map(one => one.text.bytes)
+      == opening.bytes + texts[..done].flat_map(one => one.bytes)
+
+    file.push(it.held)
   }
 
-  parts_join(sheets, parts)
+  file.push(Held("]}", hold))
+  proof if are_delivered(parts, sources) {
+    parts_make_the_file(sources, classes, opening, parts.map(it => it.written.sheet), texts)
+  }
+
+  file
+}
+
+spec fn is_true_file<B>(
+  file: [Held<B>],
+  sources: [Source],
+  classes: Classes,
+  parts: [HeldPart<B>],
+) -> Bool {
+  opaque
+
+  is_file_of(
+    file.flat_map(it => it.text.bytes),
+    sources,
+    classes,
+    parts.map(it => it.written.sheet),
+  )
+}
+
+// What `sheets.map` is trusted to do: each place gets the answer for that place's own sheet.
+spec fn are_delivered<B>(parts: [HeldPart<B>], sources: [Source]) -> Bool {
+  parts.size == sources.size and every at, it in parts {
+    it.written.is_for(sources, at) and it.written.sheet.is_of(sources[at])
+  }
+}
+
+fn Held.new<B>(text: Str, hold: fn(Str) -> B) -> Held<B> {
+  claim result.text == text
+
+  Held { body: hold(text), text: proof_only(text) }
+}
+
+// A part whose text has gone to `hold`. Only the proofs remember what was written.
+type HeldPart<B> { held: Held<B>, written: ProofOnly<Part> }
+  claim @held.text == @written.text
+
+fn HeldPart.new<B>(written: Part, hold: fn(Str) -> B) -> HeldPart<B> {
+  claim identical(result.written, written)
+
+  HeldPart { held: Held(written.text, hold), written: proof_only(written) }
 }
 
 spec fn is_file_of(text: [u8], sources: [Source], classes: Classes, sheets: [Sheet]) -> Bool {
@@ -58,26 +132,6 @@ spec fn is_file_of(text: [u8], sources: [Source], classes: Classes, sheets: [She
       and opens(opening, sources, classes)
       and are_annotations_of(all.written.map(it => it.annotation), sheets)
   }
-}
-
-pub fn plan(sources: [Source], classes: Classes) -> Plan {
-  claim result.is_for(sources, classes)
-
-  var first_ids = List<Int>(), next_id = 1
-  for done, source in sources {
-    invariant next_id == 1 + sources[..done].sum(it => it.object_count())
-
-    first_ids.push(next_id)
-    next_id += source.object_count()
-  }
-
-  Plan { opening: write_opening(sources, classes), first_ids }
-}
-
-spec fn Plan.is_for(self, sources: [Source], classes: Classes) -> Bool {
-  opens(@opening, sources, classes)
-    and @first_ids.size == sources.size
-    and every at, id in @first_ids { id == 1 + sources[..at].sum(it => it.object_count()) }
 }
 
 fn write_opening(sources: [Source], classes: Classes) -> Text {
@@ -124,47 +178,6 @@ spec fn lists_classes(categories: [Category], classes: Classes) -> Bool {
 fn image_of(source: Source) -> Image {
   Dimensions { width, height } = source.labels.size
   Image { id: source.picture.id(), file_name: source.picture.file_name(), width, height }
-}
-
-pub fn write_part(sheet: Sheet, first_id: Int) -> Text {
-  claim is_part(result, sheet, first_id)
-
-  var text = "", written: ProofOnly<List<Written>> = proof_only([])
-  for done, entry in sheet.entries {
-    invariant text == listed(written) and written.size == done
-    invariant are_written(written, sheet, first_id)
-
-    annotation = annotate(first_id + done, sheet, entry)
-    spelled = json.encode(annotation)
-    if annotation.id > 1 { text.add(",") }
-    text.add(spelled)
-    written = proof_only(written + [Written { annotation, text: spelled }])
-  }
-
-  text
-}
-
-// An annotation and its JSON.
-spec type Written { annotation: Annotation, text: [u8] }
-  claim json.spells(@text, @annotation)
-
-// A comma comes before each annotation but the file's first.
-spec fn listed(written: [Written]) -> [u8] {
-  written.flat_map(it => if it.annotation.id > 1 { ",".bytes + it.text } else { it.text })
-}
-
-spec fn is_part(text: [u8], sheet: Sheet, first_id: Int) -> Bool {
-  any written: [Written] {
-    text == listed(written)
-      and written.size == sheet.entries.size
-      and are_written(written, sheet, first_id)
-  }
-}
-
-spec fn are_written(written: [Written], sheet: Sheet, first_id: Int) -> Bool {
-  written.size <= sheet.entries.size and every at, it in written {
-    it.annotation.id == first_id + at and it.annotation.describes(sheet, sheet.entries[at])
-  }
 }
 
 // A file's annotations, which may be more than a list can hold.

@@ -1,3 +1,5 @@
+import ui_model
+import worker
 import ../rules/album { Photo }
 import ../rules/geometry { scene_size }
 import ../rules/labels { Labels, Object }
@@ -5,14 +7,19 @@ import ../rules/sketches { Doodle, rectangle }
 import ./annotation { Piece }
 import ./runs { RunLengths, decoded, run_lengths }
 
+with worker.Workers = worker.OnThisThread {}
+
 pub data Dataset { images: List<Image>, categories: List<Category>, annotations: List<Annotation> }
 pub Dataset is Json
 
-fn write(sheets: [Sheet], classes: Classes) -> Text {
-  Plan { opening, first_ids } =
-    plan(sheets.map(it => Source { picture: it.picture, labels: it.labels }), classes)
-  parts = List.filled_by(sheets.size, at => write_part(sheets[at], first_ids[at]))
-  opening + parts.join("") + closing
+fn text_of(sources: [Source], classes: Classes) -> Text {
+  var stretches = List<Held<Text>>()
+  ui_model.run(() => stretches = await write(sources, classes, text => Text(text), () => {}))
+  stretches.map(it => it.body).join("")
+}
+
+fn dataset_of(sources: [Source], classes: Classes = Classes()) -> Dataset {
+  json.decode<Dataset>(text_of(sources, classes))
 }
 
 test "an object in two pieces is one annotation, with both its shapes" {
@@ -22,7 +29,7 @@ test "an object in two pieces is one annotation, with both its shapes" {
   _ = labels.add(Object { outline: rectangle(6, 0, 8, 9) })
   labels.put_behind(bar, post)
   dataset =
-    json.decode<Dataset>(write([Sheet(:scene(4), labels), Sheet(:scene(12), labels)], Classes()))
+    dataset_of([Source { picture: :scene(4), labels }, Source { picture: :scene(12), labels }])
   expect dataset.images[1] == Image { id: 12, file_name: "scene-12.png", width: 960, height: 600 }
   expect dataset.annotations.map(it => (it.id, it.image_id, it.category_id))
     == [(1, 4, 9), (2, 4, 1), (3, 4, 0), (4, 12, 9), (5, 12, 1), (6, 12, 0)]
@@ -59,7 +66,7 @@ test "the file is spelled as the team's tools expect" {
   classes = "bottle can jar box carton bag apple banana baguette".words().list()
   categories = List.filled_by(9, at => `{"id":` + "{at + 1}" + `,"name":"` + classes[at] + `"}`)
   mask_text = `{"size":[600,960],"counts":[602,3,575395]}`
-  expect write([Sheet(:scene(4), labels)], Classes())
+  expect text_of([Source { picture: :scene(4), labels }], Classes())
     == `{"images":[{"id":4,"file_name":"scene-04.png","width":960,"height":600}],`
       + `"categories":[`
       + categories.join(",")
@@ -82,7 +89,7 @@ test "a piece with a hole in it has both its outlines" {
     _ = labels.add(Object { outline })
   }
 
-  frame = json.decode<Dataset>(write([Sheet(:scene(1), labels)], Classes())).annotations[1]
+  frame = dataset_of([Source { picture: :scene(1), labels }]).annotations[1]
   expect frame.visible_pieces.map(piece => piece.outlines)
     == [[[0, 0, 3, 0, 3, 3, 0, 3], [2, 1, 1, 1, 1, 2, 2, 2]]]
 }
@@ -93,7 +100,7 @@ test "a duplicate that can't be seen is still written, and both of the pair are 
     _ = labels.add(Object { outline: rectangle(1, 2, 7, 4), product: :can })
   }
 
-  annotations = json.decode<Dataset>(write([Sheet(:scene(1), labels)], Classes())).annotations
+  annotations = dataset_of([Source { picture: :scene(1), labels }]).annotations
   expect annotations[0].likely_duplicate_of == [2] and annotations[1].likely_duplicate_of == [1]
   expect annotations[1].bbox == [0, 0, 0, 0] and annotations[1].hidden_percent == 100.0
 }
@@ -115,7 +122,7 @@ test "in the file, each outlined pixel is visible for just one object" (
   }
 
   var outlined = Set<Int>(), seen = List<Int>()
-  for annotation in json.decode<Dataset>(write([Sheet(:scene(1), labels)], Classes())).annotations {
+  for annotation in dataset_of([Source { picture: :scene(1), labels }]).annotations {
     (whole, visible) = (decoded(annotation.whole_segmentation), decoded(annotation.segmentation))
     expect whole.size == annotation.whole_area and visible.size == annotation.area
     expect annotation.visible_pieces.sum(piece => piece.area) == annotation.area
@@ -132,7 +139,7 @@ test "a photo is written under its own name and id, at its own size" {
   bottle = labels.add(Object { outline: rectangle(2000, 1500, 2400, 3000), product: :bottle })
   labels.put_behind(baguette, bottle)
   photo = Photo { id: 1007, name: "aisle.png", size: labels.size }
-  dataset = json.decode<Dataset>(write([Sheet(:photo(photo), labels)], Classes()))
+  dataset = dataset_of([Source { picture: :photo(photo), labels }])
   expect dataset.images == [Image { id: 1007, file_name: "aisle.png", width: 4000, height: 3000 }]
   expect dataset.annotations.map(it => it.image_id) == [1007, 1007]
 
@@ -150,7 +157,7 @@ test "every class is listed, used or not, and ours are as they were typed" {
   var classes = Classes(), labels = Labels()
   for name in ["Crate", `Tray, 6" deep`] { classes.add(name) }
   _ = labels.add(Object { outline: rectangle(1, 2, 2, 5), product: :own(11) })
-  dataset = json.decode<Dataset>(write([Sheet(:scene(4), labels)], classes))
+  dataset = dataset_of([Source { picture: :scene(4), labels }], classes)
   expect dataset.categories[8..].map(it => "{it.id} {it.name}")
     == ["9 baguette", "10 Crate", `11 Tray, 6" deep`]
   expect dataset.annotations[0].category_id == 11

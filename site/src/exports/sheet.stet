@@ -47,6 +47,10 @@ pub spec fn Entry.is_true_to(self, labels: Labels) -> Bool {
       == Object { outline: @figures.outline, product: @figures.product }
 }
 
+pub spec fn Sheet.is_of(self, source: Source) -> Bool {
+  @picture == source.picture and identical(@labels, source.labels)
+}
+
 pub fn Sheet.new(picture: Picture, labels: Labels) -> Sheet {
   require labels.size == picture.size()
   claim result.picture == picture and identical(result.labels, labels)

@@ -4,6 +4,7 @@ import tasks
 import widgets/toasts
 import ../exports/coco
 import ../exports/sheet { Source }
+import ../exports/sheets
 import ../exports/summary { Rows }
 import ../pictures { Picture }
 import ../rules/classes { Classes }
@@ -11,7 +12,6 @@ import ../scenes/stocking
 import ../views/snapshot
 import ./catalog
 import ./library
-import ./sheets
 
 pub type Format = json | csv | pictures
 
@@ -61,27 +61,24 @@ fn download(request: Request) -> List<Text> {
   if await download_if_whole(file) { [] } else { [request.name] }
 }
 
-// Each part goes straight into a Blob, which the browser keeps outside the page's memory.
+// Each stretch goes straight into a Blob, which the browser keeps outside the page's memory.
 fn json_file(request: Request) -> File {
-  coco.Plan { opening, first_ids } = coco.plan(request.sources, request.classes)
-  parts = await sheets.map(
-    request.sources,
-    (at, sheet) => coco.write_part(sheet, first_ids[at]),
-    text => counted(Blob([text])),
-  )
-  File([Blob([opening])] + parts + [Blob([coco.closing])], request.name)
+  stretches =
+    await coco.write(request.sources, request.classes, text => Blob([text]), () => @done += 1)
+  File(stretches.map(it => it.body), request.name)
 }
 
 fn csv_file(request: Request) -> File {
   classes = request.classes
-  parts =
-    await sheets.map(request.sources, (_, sheet) => Rows(sheet, classes), rows => counted(rows))
+  parts = await sheets.map(
+    request.sources,
+    (_, sheet) => Rows(sheet, classes),
+    rows => {
+      @done += 1
+      rows
+    },
+  )
   File([summary.write(parts)], request.name)
-}
-
-fn counted<T>(take part: T) -> T {
-  @done += 1
-  part
 }
 
 fn download_pictures(wanted: [Picture]) -> List<Text> {

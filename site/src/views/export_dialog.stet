@@ -3,12 +3,12 @@ import icons { Icon }
 import extra/code_view
 import widgets/dialog
 import ../exports/sheet { Source }
+import ../exports/sheets
 import ../exports/summary { Rows }
 import ../pictures { Picture }
 import ../state/catalog
 import ../state/editor
 import ../state/exporting
-import ../state/sheets
 import ../state/work
 import ./parts { DialogTitle }
 

@@ -1,6 +1,33 @@
 // Why the parts of a file add up to the whole.
 part of coco
 
+proof fn parts_make_the_file(
+  sources: [Source],
+  classes: Classes,
+  opening: Text,
+  sheets: [Sheet],
+  parts: [Text],
+) {
+  require opens(opening, sources, classes)
+  require sheets.size == sources.size and parts.size == sources.size
+  require every at, sheet in sheets {
+    sheet.is_of(sources[at]) and is_part(parts[at], sheet, first_id(sources, at))
+  }
+
+  claim is_file_of(
+    opening.bytes + parts.flat_map(it => it.bytes) + "]}".bytes,
+    sources,
+    classes,
+    sheets,
+  )
+
+  prove every at in 0..=sheets.size {
+    sources[..at].sum(it => it.object_count()) == sheets[..at].sum(it => it.entries.size)
+  }
+
+  parts_join(sheets, parts)
+}
+
 spec fn lists_annotations(text: [u8], sheets: [Sheet]) -> Bool {
   any all: Listing { all.is_of(text, sheets) }
 }

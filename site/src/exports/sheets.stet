@@ -1,12 +1,13 @@
 // Works out sheets without holding up the page.
 import worker
-import ../exports/sheet { Sheet, Source }
+import ./sheet { Sheet, Source }
 
 // A crowded photo's sheet takes tens of megabytes, so there are only ever a few.
 const most_at_once = 4
 
 // Gives a result for each source, in order. In a worker, `read` takes what's wanted from a sheet,
-// and is told its place. Back on the page, `keep` gets that before any more are begun.
+// and is told its place. Back on the page, `keep` gets that before any more are begun. No proof can
+// see into a worker, so this is only tested.
 pub fn map<R: Owned + Copy, K: Owned>(
   sources: [Source],
   read: pure fn(Int, Sheet) -> R uses nothing,
