@@ -63,13 +63,13 @@ HELPERS = """
     for (const file of files) dataTransfer.items.add(file);
     all(".app")[0].dispatchEvent(new DragEvent("drop", { dataTransfer, bubbles: true, cancelable: true }));
   };
-  const addClass = name => {
-    const field = all("form input").at(-1);
-    field.value = name;
+  const submit = (field, text) => {
+    field.value = text;
     field.dispatchEvent(new InputEvent("input", { bubbles: true }));
     field.form.requestSubmit();
     return field;
   };
+  const addClass = name => submit(all("form input").at(-1), name);
   const ask = request => new Promise(done => request.onsuccess = () => done(request.result));
   const storedFiles = async mode => {
     const database = await ask(indexedDB.open((await indexedDB.databases())[0].name));

@@ -75,3 +75,16 @@ with browser(os.environ["SITE"]) as opened:
     names = [tab.run('return all("form input").slice(0, -1).map(it => it.value)') for tab in tabs]
     assert all(it == names[0] for it in names), names
     assert sorted(names[0]) == sorted(f"Tray {at}" for at in everything), names
+
+    # While one tab holds the lock, another asks for three changes, and closes the dialog after one.
+    holder, waiter = tabs[:2]
+    holder.run("""await new Promise(held =>
+                    navigator.locks.request("classes", () => new Promise(done => held(window.letGo = done))))""")
+    waiter.run("""addClass("Bin"); await frame(); press("Close"); await frame(); press("Classes"); await frame();
+                  addClass("Crate"); await frame(); submit(all("form input")[0], "Pallet"); await frame()""")
+    assert waiter.run('return all("form").length') == TABS * EACH + 1
+    holder.run("letGo()")
+    expected = ",".join(["Pallet", *names[0][1:], "Bin", "Crate", ""])
+    for tab in tabs:
+        tab.wait_for(f'all("form input").map(it => it.value) == "{expected}"', 30)
+    holder.wait_for('Object.values(await navigator.locks.query()).flat().every(it => it.name != "classes")', 30)

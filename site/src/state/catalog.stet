@@ -2,9 +2,7 @@
 import ../rules/classes { BadName, Classes }
 import ./folder { NotStored, folder }
 
-live store = folder("classes", Classes(), no_files)
-
-fn no_files(_classes: Classes) -> List<Text> { [] }
+live store = folder("classes", Classes())
 
 pub live current = @store.index
 pub live is_loading = @store.is_loading
@@ -12,12 +10,12 @@ pub live is_unreadable = @store.is_unreadable
 
 // A change shows only once it's on disk, so no object can be given an id that's then lost.
 pub fn change(make_change: fn(edit Classes) fails BadName) {
-  await @store.change(() => {
-    await @store.put_index(changed_by(make_change) catch _ { fail NotStored {} })
-  }) catch _ {
-    // If the name was at fault, this fails with the reason.
+  await @store.change(
+    permit => await @store.put_index(permit, changed_by(make_change))
+  ) catch NotStored(:not_begun) {
+    // The change was never run. A bad name is still told its own fault, and not the storage's.
     _ = changed_by(make_change)
-    fail NotStored {}
+    fail NotStored.not_begun
   }
 }
 

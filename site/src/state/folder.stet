@@ -4,17 +4,23 @@
 import browser
 import json { Json }
 import storage
+import ./locking { NoLock, Permit, browser_lock }
 
-pub data NotStored {}
+// A change isn't begun if the lock can't be had, or the index can't be read.
+pub type NotStored = not_begun | not_finished
 
 const index_name = "index"
 
 // While another tab keeps making changes, this one catches up with them no more often than this.
 const pause = 500ms
 
-// `keys_in` gives the keys of the files that an index speaks of. Once stored, a file is never
-// replaced, so only those that are new have to be fetched.
-pub helper folder<T: Json + Copy + Owned>(name: Str, empty: T, keys_in: fn(T) -> List<Text>) {
+// If there are files beside the index, `keys_in` gives the keys of those that it speaks of. Once
+// stored, a file is never replaced, so only those that are new have to be fetched.
+pub helper folder<T: Json + Copy + Owned>(
+  name: Str,
+  empty: T,
+  keys_in: (fn(T) -> List<Text>)? = none,
+) {
   pub var index: T = empty
   pub var is_loading = true
   pub var is_unreadable = false
@@ -25,6 +31,7 @@ pub helper folder<T: Json + Copy + Owned>(name: Str, empty: T, keys_in: fn(T) ->
   var is_behind = false
   var is_busy = false
 
+  live lock = browser_lock(name)
   live other_tabs = storage.watch("{name}/", on.outside_change: @is_behind = true)
 
   // Only a full read notices a file that has gone while the index still has it. That would hold up
@@ -53,7 +60,8 @@ pub helper folder<T: Json + Copy + Owned>(name: Str, empty: T, keys_in: fn(T) ->
   // Reads the index, and those of its files that aren't `known`.
   fn catch_up(take known: Map<Text, File>) -> Bool {
     latest = await read_index() else return give_up()
-    for key in keys_in(latest) {
+    keys = if keys_in is some(list) { list(latest) } else { List<Text>() }
+    for key in keys {
       if known.has(key) { continue }
       match await Storage.get_file("{name}/{key}") {
         :found(file) => known[key] = file
@@ -85,7 +93,7 @@ pub helper folder<T: Json + Copy + Owned>(name: Str, empty: T, keys_in: fn(T) ->
   }
 
   // This tab does one thing at a time here, so a slow read can't undo a later change.
-  fn in_turn(step: fn() -> Bool) -> Bool {
+  fn in_turn<R: Owned, E>(step: fn() -> R fails E) -> R fails E {
     while @is_busy { await until not @is_busy }
     @is_busy = true
     _freeing = on_exit(() => @is_busy = false)
@@ -94,40 +102,36 @@ pub helper folder<T: Json + Copy + Owned>(name: Str, empty: T, keys_in: fn(T) ->
 
   pub fn get(key: Str) -> File? { @files.get(key) }
 
-  // Runs `work` on the index that's on disk now, while no other tab can change it.
-  pub fn change(work: fn() fails NotStored) {
-    if not navigator.supports("locks") { fail NotStored {} }
-    _ = await navigator.locks.request(name, _ => {
-      is_done = await in_turn(() => {
-        if not await catch_up(copy @files) { return false }
-        await work() catch _ { return false }
-        await catch_up(copy @files)
-      })
-
-      if not is_done { fail BrowserError { name: "AbortError", message: name } }
-    }) catch _ {
-      fail NotStored {}
+  // Runs `work` on the index that's on disk now, while no other tab can change it. If `work` fails,
+  // so does this, in the same way.
+  pub fn change<E>(work: fn(Permit) fails E | NotStored) fails E | NotStored {
+    await @lock.while_held(permit => await in_turn(() => {
+      if not await catch_up(copy @files) { fail NotStored.not_begun }
+      await work(permit)
+      if not await catch_up(copy @files) { fail NotStored.not_finished }
+    })) catch NoLock(_) {
+      fail NotStored.not_begun
     }
   }
 
-  // The rest are for a change's `work`. This finds out whether another tab has just removed a file.
-  pub fn check(key: Str) {
+  // Finds out whether another tab has just removed a file.
+  pub fn check(_permit: Permit, key: Str) {
     match await Storage.get_file("{name}/{key}") {
       :found(_) => {}
       :missing => _ = @files.swap_remove(key)
-      :failed(_) => fail NotStored {}
+      :failed(_) => fail NotStored.not_finished
     }
   }
 
   // These two return once it's on disk. With no file, the key is removed.
-  pub fn put(key: Str, file: File?) {
-    if not await Storage.set_file("{name}/{key}", file) { fail NotStored {} }
+  pub fn put(_permit: Permit, key: Str, file: File?) {
+    if not await Storage.set_file("{name}/{key}", file) { fail NotStored.not_finished }
     _ = @files.swap_remove(key)  // The next catch-up fetches the copy that's on disk.
   }
 
-  pub fn put_index(changed: T) {
+  pub fn put_index(permit: Permit, changed: T) {
     text = json.encode(changed)
-    await put(index_name, File([text], index_name))
+    await put(permit, index_name, File([text], index_name))
     @last_index = (text, changed)
   }
 }

@@ -3,7 +3,8 @@ import browser
 import ../rules/album { Album, Photo }
 import ../rules/geometry { Dimensions, Length, longest_side }
 import ../rules/header
-import ./folder { NotStored, folder }
+import ./folder { folder }
+import ./locking { Permit }
 
 pub type Refusal = not_a_picture | too_large | name_taken | not_stored
 
@@ -11,8 +12,11 @@ const thumbnail_side = 320.0
 
 live store = folder("photos", Album(), keys_in)
 
+fn original_key(photo: Photo) -> Text { "{photo.id}" }
+fn thumbnail_key(photo: Photo) -> Text { "{photo.id}.small" }
+
 fn keys_in(album: Album) -> List<Text> {
-  album.photos.flat_map(photo => ["{photo.id}", "{photo.id}.small"])
+  album.photos.flat_map(photo => [original_key(photo), thumbnail_key(photo)])
 }
 
 pub live is_loading = @store.is_loading
@@ -29,9 +33,9 @@ pub live stored = {
   listed
 }
 
-pub fn original(photo: Photo) -> File? { @store.get("{photo.id}") }
+pub fn original(photo: Photo) -> File? { @store.get(original_key(photo)) }
 
-pub fn thumbnail(photo: Photo) -> File? { @store.get("{photo.id}.small") else original(photo) }
+pub fn thumbnail(photo: Photo) -> File? { @store.get(thumbnail_key(photo)) else original(photo) }
 
 // Returns false if the photos couldn't be read.
 pub fn read_again() -> Bool { await @store.read() }
@@ -46,7 +50,7 @@ pub fn add(chosen: File) -> Photo {
 
   file = Files.from_bytes(Files.name(chosen), format.content_type, bytes)
   (size, small) = await look_at(file) else fail Refusal.not_a_picture
-  await @store.change(() => await keep_if_new(file, size, small)) catch _ {
+  await @store.change(permit => await keep_if_new(permit, file, size, small)) catch _ {
     fail Refusal.not_stored
   }
 
@@ -73,25 +77,30 @@ fn look_at(file: File) -> (Dimensions, File)? {
   (size, File([blob], "small.png", type: "image/png"))
 }
 
-fn keep_if_new(file: File, size: Dimensions, small: File) {
-  if @stored.named(file.name) is some(namesake) { await @store.check("{namesake.id}") }
+fn keep_if_new(permit: Permit, file: File, size: Dimensions, small: File) {
+  if @stored.named(file.name) is some(namesake) {
+    await @store.check(permit, original_key(namesake))
+  }
+
   if @stored.named(file.name) is not none { return }
   var changed = copy @stored
   photo = changed.add(file.name, size)
-  await @store.put_index(changed)
-  await @store.put("{photo.id}", file)
-  await @store.put("{photo.id}.small", small) catch _ {}  // The original can stand in for this.
+  await @store.put_index(permit, changed)
+  await @store.put(permit, original_key(photo), file)
+
+  // The original can stand in for this.
+  await @store.put(permit, thumbnail_key(photo), small) catch _ {}
 }
 
 // Its labels follow, in work.stet.
 pub fn remove(photo: Photo) {
-  await @store.change(() => {
-    await @store.put("{photo.id}.small", none)
-    await @store.put("{photo.id}", none)
+  await @store.change(permit => {
+    await @store.put(permit, thumbnail_key(photo), none)
+    await @store.put(permit, original_key(photo), none)
 
     // This only forgets its name. If there's no room for that, the next change does it.
     var rest = copy @stored
     rest.remove(photo.id)
-    await @store.put_index(rest) catch _ {}
+    await @store.put_index(permit, rest) catch _ {}
   })
 }
