@@ -3,9 +3,9 @@ import widgets/shortcuts { Command, Keys }
 import ../rules/product { Product, built_in, built_in_labels }
 import ./camera
 import ./editor { Tool }
+import ./history
 import ./pointer
 import ./reshaping
-import ./work
 
 pub type Action =
   | use_tool(Tool)
@@ -84,7 +84,7 @@ fn run(chosen: Action) {
     (:back_out, _) => back_out()
     (:zoom(factor), _) => if editor.lens != :apart { zoom_by(factor) }
     (:undo, _) => editor.undo()
-    (:redo, _) => work.redo()
+    (:redo, _) => history.redo()
   }
 }
 

@@ -8,6 +8,7 @@ import ../rules/order { Id }
 import ../rules/outline { Outline, fewest_corners }
 import ../rules/product { Product }
 import ./camera { Spot }
+import ./history
 import ./library
 import ./shown
 import ./work
@@ -125,13 +126,13 @@ pub fn finish_outline() {
 }
 
 fn add(object: Object) {
-  id = work.change(labels => labels.add(object)) catch _ { return warn_of_empty_outline() }
+  id = history.change(labels => labels.add(object)) catch _ { return warn_of_empty_outline() }
   keep_corners(0)  // If it was drawn, its corners are now used up.
   select(id)
 }
 
 pub fn reshape(id: Id, outline: Outline) {
-  work.change(labels => labels.reshape(id, outline)) catch _ { warn_of_empty_outline() }
+  history.change(labels => labels.reshape(id, outline)) catch _ { warn_of_empty_outline() }
 }
 
 fn warn_of_empty_outline() {
@@ -144,15 +145,15 @@ pub fn add_copy(id: Id) {
   add(Object { ..original, outline: original.outline.moved(24, -12, work.size) })
 }
 
-pub fn remove(id: Id) { work.change(labels => labels.remove(id)) }
+pub fn remove(id: Id) { history.change(labels => labels.remove(id)) }
 
-pub fn classify(id: Id, product: Product) { work.change(labels => labels.classify(id, product)) }
+pub fn classify(id: Id, product: Product) { history.change(labels => labels.classify(id, product)) }
 
-pub fn keep_both(one: Id, other: Id) { work.change(labels => labels.mark_distinct(one, other)) }
+pub fn keep_both(one: Id, other: Id) { history.change(labels => labels.mark_distinct(one, other)) }
 
-pub live can_undo = work.can_undo or @is_drawing
+pub live can_undo = history.can_undo or @is_drawing
 
 // While an outline is being drawn, this takes back its last corner.
 pub fn undo() {
-  if @is_drawing { keep_corners(@draft.size - 1) } else { work.undo() }
+  if @is_drawing { keep_corners(@draft.size - 1) } else { history.undo() }
 }

@@ -92,7 +92,7 @@ fn keep_if_new(permit: Permit, file: File, size: Dimensions, small: File) {
   await @store.put(permit, thumbnail_key(photo), small) catch _ {}
 }
 
-// Its labels follow, in work.stet.
+// Its labels follow, by `delete_strays` in photos.stet.
 pub fn remove(photo: Photo) {
   await @store.change(permit => {
     await @store.put(permit, thumbnail_key(photo), none)

@@ -2,13 +2,14 @@
 import widgets/toasts
 import ../rules/order { Id }
 import ./editor
+import ./history
 import ./ordering
 import ./work
 
 pub fn merge(one: Id, other: Id) {
   // Afterwards one name is gone, and the other may have changed.
   names = (work.name_of(one), work.name_of(other))
-  kept = work.change(labels => labels.merge(one, other)) catch refusal {
+  kept = history.change(labels => labels.merge(one, other)) catch refusal {
     return ordering.explain_loop("That merge would put an object behind itself.", refusal.chain)
   }
 

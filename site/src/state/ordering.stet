@@ -3,15 +3,16 @@ import widgets/toasts
 import ../rules/order { Id, WouldLoop }
 import ./camera { Spot }
 import ./editor
+import ./history
 import ./shown
 import ./work
 
 // This replaces whatever was said of the pair.
 pub fn settle(back: Id, front: Id) {
-  work.change(labels => labels.reorder(back, front)) catch refusal { refuse(refusal) }
+  history.change(labels => labels.reorder(back, front)) catch refusal { refuse(refusal) }
 }
 
-pub fn forget(one: Id, other: Id) { work.change(labels => labels.forget_order(one, other)) }
+pub fn forget(one: Id, other: Id) { history.change(labels => labels.forget_order(one, other)) }
 
 // Puts the selected object behind the one at `spot`. This only ever adds a statement, since
 // someone who is pointing at the picture may not remember what they've said.
@@ -21,7 +22,7 @@ pub fn put_behind_object_at(spot: Spot) {
   if here.is_empty() { return toasts.show("Nothing is outlined there yet.") }
   front = here.first_where(id => id != back) else back
   editor.use_tool(:select)
-  work.change(labels => labels.put_behind(back, front)) catch refusal { refuse(refusal) }
+  history.change(labels => labels.put_behind(back, front)) catch refusal { refuse(refusal) }
 }
 
 fn refuse(refusal: WouldLoop) {

@@ -5,6 +5,7 @@ import ../rules/album { Photo }
 import ../rules/geometry { longest_side }
 import ./editor
 import ./library { Refusal }
+import ./saving
 import ./work
 
 // These stay until they're dismissed, or more files are chosen.
@@ -68,7 +69,7 @@ pub action ask_to_remove(photo: Photo) {
 
   // Another tab may outline more while the question is up, and a yes isn't for those.
   loop {
-    count = work.labels_of(:photo(photo)).objects.size
+    count = saving.labels_of(:photo(photo)).objects.size
     is_wanted = await dialog.confirm(
       "Remove {photo.name}?",
       detail: "{count.with_noun("object", "objects")} would go with it. This can't be undone.",
@@ -76,7 +77,7 @@ pub action ask_to_remove(photo: Photo) {
       is_destructive: true,
     )
     if not is_wanted { return }
-    if work.labels_of(:photo(photo)).objects.size <= count { break }
+    if saving.labels_of(:photo(photo)).objects.size <= count { break }
   }
 
   await library.remove(photo) catch _ {
@@ -89,4 +90,18 @@ task leave_removed_photo {
 
   toasts.show("{work.picture.file_name()} has been removed.")
   editor.open(work.latest_scene())
+}
+
+// Labels whose photos have gone. A tab that hasn't heard of a removal yet can still save some.
+live strays = saving.ids.filter(id => library.stored.has_lost(id))
+
+task delete_strays {
+  restart on @strays
+
+  // A photo that another tab has only just stored would look lost too, until it's read.
+  suspects = copy @strays
+  if suspects.is_empty() or not await library.read_again() { return }
+  for id in suspects {
+    if library.stored.has_lost(id) { saving.delete(id) }
+  }
 }

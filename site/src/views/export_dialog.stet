@@ -9,6 +9,7 @@ import ../pictures { Picture }
 import ../state/catalog
 import ../state/editor
 import ../state/exporting
+import ../state/saving
 import ../state/work
 import ./parts { DialogTitle }
 
@@ -25,7 +26,7 @@ pub view ExportDialog(on.close) {
 
   live noun: Text = work.picture.noun()
   live included: List<Picture> = if @wants_all { work.labelled } else { [work.picture] }
-  live sources = @included.map(picture => Source { picture, labels: work.labels_of(picture) })
+  live sources = @included.map(picture => Source { picture, labels: saving.labels_of(picture) })
   live format: Text = if work.picture is :scene(_) { "PNG" } else { "original" }
   live stem = if @wants_all { "all-{@noun}s" } else { work.picture.file_stem() }
 

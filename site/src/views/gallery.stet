@@ -9,6 +9,7 @@ import ../scenes/stocking { Clutter, SceneNumber, clutter_of }
 import ../state/editor
 import ../state/library
 import ../state/photos
+import ../state/saving
 import ../state/work
 import ./parts { DialogTitle }
 import ./photo { AddPhotos }
@@ -105,7 +106,7 @@ view Gallery(on.close) {
 
 view Thumbnail(number: SceneNumber, on.choose) {
   live stocked = stocking.stock(number)
-  live outlined = work.labels_of(:scene(number)).objects.size
+  live outlined = saving.labels_of(:scene(number)).objects.size
 
   <button
     class="plain thumbnail"
@@ -123,7 +124,7 @@ view Thumbnail(number: SceneNumber, on.choose) {
 }
 
 view PhotoThumbnail(photo: Photo, on.choose) {
-  live outlined = work.labels_of(:photo(photo)).objects.size
+  live outlined = saving.labels_of(:photo(photo)).objects.size
 
   <div class="photo" role="group" aria-label={photo.name}>
     <button

@@ -4,7 +4,7 @@ import extra/zoomable/buttons
 import ../state/camera
 import ../state/commands
 import ../state/editor
-import ../state/work
+import ../state/history
 
 pub view Toolbar() {
   <div class="toolbar row">
@@ -34,8 +34,8 @@ pub view Toolbar() {
       class="icon ghost"
       aria-label="Redo"
       data-tip="Redo"
-      disabled={not work.can_redo}
-      on.click={work.redo()}
+      disabled={not history.can_redo}
+      on.click={history.redo()}
     >
       <Icon name={icons.redo_2}/>
     </button>

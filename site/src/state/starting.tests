@@ -36,8 +36,8 @@ test "the first version's labels open on their own scenes, with no sample, and a
 
 test "a change to them is saved, and leaves their slot and the other scenes as they were" {
   set_time_limit(120s)
-  slot = slot_with(crossed_text, [1, 2])
-  tab = open_with_slot(slot)
+  saved = slot_with(crossed_text, [1, 2])
+  tab = open_with_slot(saved)
   (button, count) = each(("Copy", 4), ("Delete", 0))
   for name in ["Bottle 2", "Baguette 1"] {
     choose(tab, name)
@@ -45,7 +45,7 @@ test "a change to them is saved, and leaves their slot and the other scenes as t
   }
 
   tab.reload()
-  expect rows(tab).size == count and tab.stored(:local, "labels") == slot
+  expect rows(tab).size == count and tab.stored(:local, "labels") == saved
   tab.click("Next scene")
   expect rows(tab) == crossed_rows
 }

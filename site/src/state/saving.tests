@@ -1,3 +1,4 @@
+import json
 import test_tabs { BrowserTab, css, open_blank_tab, open_tab }
 import ../steps { choose, click_at, crossed, crossed_rows, open_with, questions, rows }
 
