@@ -2,7 +2,6 @@
 import storage
 import ../pictures { Picture }
 import ../rules/order { Id }
-import ../scenes/example
 import ../scenes/stocking { Clutter, SceneNumber }
 import ./catalog
 import ./library
@@ -36,13 +35,6 @@ pub live series: List<Picture> = match @picture {
   :scene(_) => Clutter.all.flat_map(it => it.scenes()).map(number => Picture.scene(number))
   :photo(_) => library.stored.photos.map(photo => Picture.photo(photo))
 }
-
-// Nobody drew the sample, and it leaves objects out, so it mustn't pass for the team's work.
-pub live is_sample_untouched = example.is_sample(saving.labels_of(:scene(1)))
-
-pub live labelled = @series.filter(
-  it => saving.labels_of(it).objects.size > 0 and not (it == :scene(1) and @is_sample_untouched)
-)
 
 pub live is_loading = saving.is_loading or catalog.is_loading or @is_resuming
 pub live is_unreadable = saving.is_unreadable(@picture)
