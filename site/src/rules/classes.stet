@@ -1,7 +1,7 @@
 // The names of the classes, including those that the labellers have added.
 import json { Json }
 import unicode
-import ./product { OwnId, Product, built_in, built_in_labels, first_own_id }
+import ./product { OwnId, Product, built_in, first_own_id }
 
 pub const longest_name = 40
 
@@ -34,7 +34,7 @@ spec fn is_allowed(name: Str, place: Int, own: [Text]) -> Bool {
 fn is_reserved(name: Str) -> Bool {
   are_alike(name, no_class)
     or are_alike(name, no_class_label)
-    or built_in_labels.any(label => are_alike(name, label))
+    or built_in.any(product => are_alike(name, product.built_in_label))
 }
 
 fn are_alike(one: Str, other: Str) -> Bool { key_of(one) == key_of(other) }
@@ -70,7 +70,7 @@ pub fn Classes.all(self) -> List<Product> {
 
 // What the page calls a class. One that another tab has only just added may have no name here yet.
 pub fn Classes.label(self, product: Product) -> Text {
-  :own(id) = product else return built_in_labels[product.id() - 1]
+  :own(id) = product else return product.built_in_label
   @own.get(id - first_own_id) else "Class {id}"
 }
 

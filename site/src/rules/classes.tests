@@ -125,7 +125,7 @@ test "no disguise gets a name past the rules, or makes a new name look taken" (p
   var labels = Labels(), classes = Classes()
   unnamed = labels.name(labels.add(Object { outline: rectangle(0, 0, 1, 1) }), classes).cut(' ').0
   for name in ["Tray 2", "éclair box", "Crate"] { classes.add(name) }
-  for name in built_in_labels + ["Tray 2", "éclair box", no_class, unnamed] {
+  for name in built_in.map(it => it.built_in_label) + ["Tray 2", "éclair box", no_class, unnamed] {
     expect refusals_of(disguised(name, picks), edit classes) == [BadName.taken, BadName.taken]
   }
 

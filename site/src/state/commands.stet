@@ -1,6 +1,6 @@
 // The keyboard. These lists feed both the keys and the help, so the two can't disagree.
 import widgets/shortcuts { Command, Keys }
-import ../rules/product { Product, built_in, built_in_labels }
+import ../rules/product { Product, built_in }
 import ./camera
 import ./editor { Tool }
 import ./history
@@ -36,7 +36,7 @@ pub const general: List<Command<Action>> = [
 ]
 
 pub const classes: List<Command<Action>> =
-  built_in.map(it => command(:classify(it), built_in_labels[it.id() - 1], "{it.id()}"))
+  built_in.map(it => command(:classify(it), it.built_in_label, "{it.id()}"))
 
 // These work only while the picture has the focus, since buttons and scrolling need the same keys.
 pub const on_picture: List<Command<Action>> = [

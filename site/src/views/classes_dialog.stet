@@ -1,7 +1,7 @@
 // Adding classes, and renaming those that were added.
 import widgets/dialog
 import ../rules/classes { BadName, longest_name }
-import ../rules/product { OwnId, built_in_labels }
+import ../rules/product { OwnId, built_in }
 import ../state/catalog
 import ../state/folder { NotStored }
 import ./parts { DialogTitle }
@@ -10,7 +10,7 @@ pub view ClassesDialog(on.close) {
   <dialog.Dialog aria-label="Classes" on.close={on.close()}>
     <DialogTitle on.close={on.close()}>"Classes"</DialogTitle>
     <p class="muted">
-      "{built_in_labels.join(", ")} come with the page. Yours are offered on every picture too, and can be renamed but not deleted."
+      "{built_in.map(it => it.built_in_label).join(", ")} come with the page. Yours are offered on every picture too, and can be renamed but not deleted."
     </p>
     for id in catalog.current.own_ids() { <NameForm id={id}/> }
     <NameForm id={none}/>
