@@ -20,7 +20,7 @@ def drop(name, x, y):
 
 def drop_photo(name, x, y):
     drop(name, x, y)
-    tab.wait_for(f'texts("#scenes") == "{name}"', 30)
+    tab.wait_for(f'texts("#pictures") == "{name}"', 30)
 
 
 def drop_text(name, x, y):

@@ -66,7 +66,7 @@ def hundreds(marks, measure):
 
 
 def listed(tab):
-    return tab.run("""all("#scenes")[0].click(); await frame();
+    return tab.run("""all("#pictures")[0].click(); await frame();
                       const names = texts(".photo b"); press("Close"); return names""")
 
 
@@ -75,7 +75,7 @@ def check_list(tab, photos):
     assert listed(tab) == names
     tab.add_photos("""[[files[0], "a.png"], ["words", "notes.txt"], [files[0], "a.png"], [files[1], "b.png"]]
                         .map(([body, name]) => new File([body], name))""")
-    assert tab.run('return texts("#scenes, .refusals li")') \
+    assert tab.run('return texts("#pictures, .refusals li")') \
         == ["a.png", "notes.txt wasn't added: it isn't a readable PNG or JPEG."]
     names += ["a.png", "b.png"]
     assert listed(tab) == names and listed(Tab(tab.browser)) == names

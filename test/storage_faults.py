@@ -19,7 +19,7 @@ LOSE_THUMBNAIL = """
 
 
 def listed_width(tab):
-    tab.run('all("#scenes")[0].click()')
+    tab.run('all("#pictures")[0].click()')
     tab.wait_for('all(".photo img")[0]?.naturalWidth')
     return tab.run('return all(".photo img")[0].naturalWidth')
 

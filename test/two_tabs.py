@@ -36,7 +36,7 @@ READ_PHOTOS = """
     const image = all("#stage image")[0], shown = new Image();
     shown.src = image.getAttribute("href");
     await shown.decode();
-    widths[texts("#scenes")[0]] = [shown.naturalWidth, image.width.baseVal.value];
+    widths[texts("#pictures")[0]] = [shown.naturalWidth, image.width.baseVal.value];
     if (all("[aria-label='Next photo']")[0].disabled) return widths;
     press("Next photo");
     await frame();

@@ -1,13 +1,13 @@
 // Labelling and exporting photos, from end to end.
 import test_tabs { BrowserTab, becomes_true, css, open_tab }
 import ./exports/coco { Image }
+import ./exports/png_reader { read_png }
 import ./samples/samples
 import ./steps {
   add_photos, choose, click_at, drag, draw_rectangle, exported, exported_json, label_door,
   open_picture, outline_of, questions, remove_photo, rows, rows_in, selected, settle, stage,
   trace_rectangle,
 }
-import ./views/png_reader { read_png }
 
 fn label_aisle(tab: BrowserTab) {
   add_photos(tab, [("aisle.png", samples.aisle)])
@@ -100,7 +100,7 @@ test "every labelled photo goes in one export, in the order added, and never wit
   expect exported(tab, "Pictures (original)", wants_all: true, count: 2).map(file => file.body)
     == [samples.aisle, samples.door]
 
-  tab.click(css("#scenes"))
+  tab.click(css("#pictures"))
   expect tab.count(css(".photo")) == 4
   for button in ["Tidy", "Scene 2"] { tab.click(button) }
   draw_rectangle(tab, 100, 100, 200, 200)

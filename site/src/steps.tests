@@ -89,7 +89,7 @@ pub fn settle(tab: BrowserTab) {
   }
 }
 
-pub fn open_picture(tab: BrowserTab) -> Text { tab.texts(css("#scenes")).join("") }
+pub fn open_picture(tab: BrowserTab) -> Text { tab.texts(css("#pictures")).join("") }
 
 pub fn draw_rectangle(tab: BrowserTab, left: Int, top: Int, right: Int, bottom: Int) {
   tab.click("Outline")
@@ -123,7 +123,7 @@ pub fn add_class(tab: BrowserTab, name: Str) {
 }
 
 pub fn remove_photo(tab: BrowserTab, name: Str) {
-  for target in [css("#scenes"), "Photos", in_row(name, "Remove"), css(".confirm .danger")] {
+  for target in [css("#pictures"), "Photos", in_row(name, "Remove"), css(".confirm .danger")] {
     tab.click(target)
   }
 

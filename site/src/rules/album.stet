@@ -13,7 +13,7 @@ pub data Photo { key id: PhotoId, name: Text, size: Dimensions }
 // The photos are in the order that they were added.
 pub type Album { pub readonly photos: List<Photo>, pub readonly next_id: PhotoId }
   claim every photo in @photos { photo.id < @next_id }
-  // allow(slow-guard): This is tested as the album is loaded, and each photo is labelled by hand.
+  // allow(slow-guard): Only loading tests this, and a tab doesn't load an album that it just wrote.
   claim every later in 0..@photos.size {
     every earlier in 0..later {
       @photos[earlier].id < @photos[later].id and @photos[earlier].name != @photos[later].name

@@ -20,7 +20,7 @@ pub type Labels {
   // Labels that were saved before there were photos are all of scenes.
   pub readonly size: Dimensions = scene_size,
 }
-  // allow(slow-guard): This is tested as labels are loaded, and a scene has a few dozen objects.
+  // allow(slow-guard): Only loading tests this, and it grows with just one picture's objects.
   claim every id, _ in @objects { id < @next_id and @order.front_to_back.has(id) }
   claim every id in @order.front_to_back { @objects.has(id) }
   claim every _, object in @objects { object.outline.fits(@size) }

@@ -18,7 +18,7 @@ pub spec fn Link.is_of(self, one: Id, other: Id) -> Bool {
 pub data WouldLoop { chain: List<Id> }
 
 pub type Order { pub readonly front_to_back: List<Id>, pub readonly links: List<Link> }
-  // allow(slow-guard): This is tested as labels are loaded, and a scene has a few dozen objects.
+  // allow(slow-guard): Only loading tests this, and it grows with just one picture's objects.
   claim agrees(@front_to_back, @links)
     and @links.all(link => @front_to_back.has(link.back) and @front_to_back.has(link.front))
 

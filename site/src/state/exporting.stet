@@ -5,11 +5,11 @@ import widgets/toasts
 import ../exports/coco
 import ../exports/sheet { Source }
 import ../exports/sheets
+import ../exports/snapshot
 import ../exports/summary { Rows }
 import ../pictures { Picture }
 import ../rules/classes { Classes }
 import ../scenes/stocking
-import ../views/snapshot
 import ./catalog
 import ./library
 

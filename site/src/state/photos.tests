@@ -75,7 +75,7 @@ test "files are counted as they're done, refused or not, and each batch starts a
   expect tab.texts(css(".files-done")) == ["2 of 2 files done"]
   add_photos(tab, [("door.png", samples.door)])
   expect tab.texts(css(".files-done")) == ["1 of 1 file done"]
-  for target in [css("#scenes"), "Tidy", "Scene 2"] { tab.click(target) }
+  for target in [css("#pictures"), "Tidy", "Scene 2"] { tab.click(target) }
   expect tab.count(css(".files-done")) == 0
 }
 
@@ -93,7 +93,7 @@ test "Remove asks first, and then deletes one photo and its labels for good" {
   tab = with_two_cans_on_door()
   add_photos(tab, [("turned.jpg", samples.turned)])
   draw_rectangle(tab, 10, 10, 50, 50)
-  for target in [css("#scenes"), in_row("door.png", "Remove")] { tab.click(target) }
+  for target in [css("#pictures"), in_row("door.png", "Remove")] { tab.click(target) }
   expect tab.is_visible("Remove door.png?") and tab.is_visible(two_would_go)
   tab.click("Cancel")
   expect tab.texts(css(".photo small")) == ["2 objects", "1 object"]
@@ -134,7 +134,7 @@ test "Remove asks again if another tab has outlined more meanwhile" {
   set_time_limit(120s)
   other = with_two_cans_on_door()
   tab = open_tab("/")
-  for target in [css("#scenes"), "Remove"] { tab.click(target) }
+  for target in [css("#pictures"), "Remove"] { tab.click(target) }
   other.click("Copy")
   expect becomes_true(10s, () => tab.texts(css(".photo small")) == ["3 objects"])
   tab.click(css(".confirm .danger"))

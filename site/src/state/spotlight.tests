@@ -1,10 +1,10 @@
 import test_tabs { BrowserTab, css }
 import ../rules/labels { Labels, Object }
+import ../rules/paths
 import ../rules/review { review_of }
 import ../rules/sketches { rectangle }
 import ../scenes/stocking
 import ../steps { choose, crossed, open_with }
-import ../views/paths
 
 with test_tabs
 

@@ -142,7 +142,7 @@ test "the longest names, and a large photo's boxes, fit the page" {
   expect not tab.overflows_horizontally(css(".inventory td:nth-last-child(-n + 2), aside"))
   tab.resize(360, 740)
   expect not tab.overflows_horizontally(css("html"))
-  for button in [css("#scenes"), "Classes", "Export"] {
+  for button in [css("#pictures"), "Classes", "Export"] {
     tab.click(button)
     expect not tab.overflows_horizontally(css("dialog"))
     tab.click("Close")

@@ -1,10 +1,11 @@
 // An object lifted out of the picture: its visible pixels, with hatching where the rest would be.
 import ../rules/measures { Measured }
 import ../rules/order { Id }
+import ../rules/paths
 import ../state/camera
 import ../state/shown
+import ./backdrop { BorrowedBackdrop }
 import ./parts { hue_of }
-import ./paths
 
 // Where a cutout is shown, which keeps the ids of two cutouts of one object apart.
 pub type Place = inspector | stage
@@ -15,7 +16,7 @@ pub view Cutout(object: Measured, place: Place) {
     <clipPath id="visible-{Int(place)}-{object.id}">
       <path d={paths.of_visible(object)} clip-rule="evenodd"/>
     </clipPath>
-    <use href="#picture-0" clip-path="url(#visible-{Int(place)}-{object.id})"/>
+    <g clip-path="url(#visible-{Int(place)}-{object.id})"><BorrowedBackdrop/></g>
     <Covered id={object.id}/>
     <path class="edge" d={paths.of_outline(object.outline)}/>
   </g>

@@ -2,7 +2,7 @@
 import icons { Icon }
 import widgets/dialog
 import widgets/tabs
-import ../pictures
+import ../pictures { Picture }
 import ../rules/album { Photo }
 import ../scenes/scene { height, width }
 import ../scenes/stocking { Clutter, SceneNumber, clutter_of }
@@ -11,11 +11,11 @@ import ../state/library
 import ../state/photos
 import ../state/saving
 import ../state/work
+import ./drawn_scene { DrawnScene }
 import ./parts { DialogTitle }
 import ./photo { AddPhotos }
-import ./picture { Picture }
 
-pub view ScenePicker() {
+pub view PicturePicker() {
   var is_browsing = false
   live place = work.series.find(work.picture)
   live previous = @place.map(at => work.series.get(at - 1)) else none
@@ -30,7 +30,7 @@ pub view ScenePicker() {
     >
       <Icon name={icons.chevron_left}/>
     </button>
-    <button id="scenes" aria-haspopup="dialog" on.click={@is_browsing = true}>
+    <button id="pictures" aria-haspopup="dialog" on.click={@is_browsing = true}>
       <Icon name={icons.images}/>
       match work.picture {
         :scene(number) => "Scene {number} · {clutter_of(number).label}"
@@ -60,7 +60,7 @@ view Gallery(on.close) {
     :photos
   }
 
-  fn choose(chosen: pictures.Picture) {
+  fn choose(chosen: Picture) {
     editor.open(chosen)
     on.close()
   }
@@ -88,7 +88,7 @@ view Gallery(on.close) {
     <tabs.Panel id="groups" class="thumbnails">
       match @group {
         :scenes(clutter) => for number in clutter.scenes() {
-          <Thumbnail number={number} on.choose={choose(:scene(number))}/>
+          <SceneThumbnail number={number} on.choose={choose(:scene(number))}/>
         }
         :photos => {
           for photo in library.stored.photos {
@@ -104,7 +104,7 @@ view Gallery(on.close) {
   </dialog.Dialog>
 }
 
-view Thumbnail(number: SceneNumber, on.choose) {
+view SceneThumbnail(number: SceneNumber, on.choose) {
   live stocked = stocking.stock(number)
   live outlined = saving.labels_of(:scene(number)).objects.size
 
@@ -114,7 +114,7 @@ view Thumbnail(number: SceneNumber, on.choose) {
     on.click={on.choose()}
   >
     <svg viewBox="0 0 {width} {height}" aria-hidden="true">
-      <Picture scene={@stocked} number={number}/>
+      <DrawnScene scene={@stocked} thumbnail={number}/>
     </svg>
     <span class="row">
       <b>"Scene {number}"</b>

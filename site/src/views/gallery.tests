@@ -11,7 +11,7 @@ test "each scene has its own labels" {
   expect tab.is_disabled("Previous scene")
   tab.click("Next scene")
   expect tab.is_visible("Scene 2 · Tidy") and rows(tab).is_empty()
-  tab.click(css("#scenes"))
+  tab.click(css("#pictures"))
   expect tab.texts(css(".thumbnail > span"))[..2] == ["Scene 1 2 outlined", "Scene 2"]
   tab.click(css(".thumbnail", showing: "outlined"))
   expect rows(tab) == crossed_rows
@@ -20,7 +20,7 @@ test "each scene has its own labels" {
 test "the page comes back to the scene that was open" {
   set_time_limit(120s)
   tab = open_tab("/")
-  tab.click(css("#scenes"))
+  tab.click(css("#pictures"))
   tab.click("Jumbled")
   tab.click("Scene 36")
   tab.reload()
@@ -30,7 +30,7 @@ test "the page comes back to the scene that was open" {
 test "photos are listed apart from the scenes, with their thumbnails and counts" {
   set_time_limit(120s)
   tab = open_with(crossed())
-  for target in [css("#scenes"), "Photos"] { tab.click(target) }
+  for target in [css("#pictures"), "Photos"] { tab.click(target) }
   expect tab.count(css(".thumbnail")) == 0
   tab.add_file("door.png", "image/png", samples.door)
   tab.drop_files(css(".more"), ["door.png"])
@@ -38,14 +38,14 @@ test "photos are listed apart from the scenes, with their thumbnails and counts"
   draw_rectangle(tab, 20, 400, 120, 450)
   add_photos(tab, [("turned.jpg", samples.turned)])
 
-  tab.click(css("#scenes"))
+  tab.click(css("#pictures"))
   expect tab.texts(css(".photo b, .photo small"))
     == ["door.png", "1 object", "turned.jpg", "0 objects"]
   expect tab.count(css(".thumbnail img")) == 2
   tab.click(css(".thumbnail", showing: "door.png"))
   expect open_picture(tab) == "door.png" and rows(tab).size == 1
 
-  for target in [css("#scenes"), "Tidy", css(".thumbnail", showing: "outlined")] {
+  for target in [css("#pictures"), "Tidy", css(".thumbnail", showing: "outlined")] {
     tab.click(target)
   }
 

@@ -1,9 +1,9 @@
 // The corners of the outline that's being worked on.
+import ../rules/paths
 import ../state/editor
 import ../state/pointer
 import ../state/reshaping
 import ../state/spotlight
-import ./paths
 
 pub view Draft() {
   live points = if editor.is_drawing and pointer.cursor is some(next) {

@@ -14,7 +14,7 @@ pub view Inspector() {
     <div class="inspector stack">
       <Heading object={object}/>
       <Figures object={object}/>
-      <Classes object={object}/>
+      <ClassButtons object={object}/>
       <Neighbors id={object.id}/>
     </div>
   } else {
@@ -77,7 +77,7 @@ view Figures(object: Measured) {
   </div>
 }
 
-view Classes(object: Measured) {
+view ClassButtons(object: Measured) {
   <h3>
     if object.product is none { "What is it?" } else { "Class" }
   </h3>

@@ -2,15 +2,16 @@
 import ../rules/mask { Mask }
 import ../rules/measures { Measured }
 import ../rules/order { Link }
+import ../rules/paths
 import ../state/camera
 import ../state/checking
 import ../state/editor
 import ../state/reshaping
 import ../state/shown
 import ../state/spotlight
+import ./backdrop { BorrowedBackdrop }
 import ./cutout { Covered }
 import ./parts { hue_of }
-import ./paths
 import ./report { TrueOutlines }
 import ./tags { Tags }
 
@@ -42,7 +43,7 @@ view Spotlit() {
       <path d={paths.of_outline(object.outline)} clip-rule="evenodd"/>
     }
   </clipPath>
-  <use href="#picture-0" clip-path="url(#spotlit)"/>
+  <g clip-path="url(#spotlit)"><BorrowedBackdrop/></g>
 }
 
 // The whole outline is dashed, and the border of what's visible is drawn solid on top of it.

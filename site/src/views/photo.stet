@@ -7,8 +7,7 @@ import ../state/camera
 import ../state/library
 import ../state/photos
 
-// Cutouts borrow this by its id, as they do a scene. Give it the photo's id as its key, so that one
-// photo never lingers under another's labels.
+// Give this the photo's id as its key, so that one photo never lingers under another's labels.
 pub view Original(photo: Photo) {
   var address: Url? = none
 
@@ -18,7 +17,6 @@ pub view Original(photo: Photo) {
 
   if @address is some(href) {
     <image
-      id="picture-0"
       href={href}
       width={photo.size.width}
       height={photo.size.height}

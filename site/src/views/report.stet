@@ -1,9 +1,9 @@
 // The marks for a scene, and the true outlines that they're measured against.
 import ../rules/marking { Marks, Mistake }
+import ../rules/paths
 import ../state/catalog
 import ../state/checking
 import ./parts { Name }
-import ./paths
 
 pub view Report(marks: Marks) {
   <section class="report panel card stack" aria-label="Your marks">

@@ -6,11 +6,10 @@ import ../state/pointer
 import ../state/spotlight
 import ../state/work
 import ./apart { PulledApart }
+import ./backdrop { Backdrop }
 import ./cutout { Hatching }
 import ./handles { Draft, Handles }
 import ./overlay { Overlay }
-import ./photo { Original }
-import ./picture { Picture }
 
 pub view Stage() {
   <div
@@ -37,10 +36,7 @@ pub view Stage() {
       on.wheel={pointer.turn_wheel(event)}
     >
       <defs><Hatching/></defs>
-      <g class="backdrop" class.dimmed={spotlight.is_on}>
-        if work.scene is some(scene) { <Picture scene={scene} number={0}/> }
-        if work.picture is :photo(photo) { <Original key={photo.id} photo={photo}/> }
-      </g>
+      <g class="backdrop" class.dimmed={spotlight.is_on}><Backdrop/></g>
       <Overlay/>
       <Draft/>
       <Handles/>

@@ -5,7 +5,7 @@ import ../state/photos
 import ../state/work
 import ./classes_dialog { ClassesDialog }
 import ./export_dialog { ExportDialog, ExportProgress }
-import ./gallery { ScenePicker }
+import ./gallery { PicturePicker }
 import ./help { Help }
 import ./photo { AddPhotos }
 
@@ -16,7 +16,7 @@ pub view TopBar() {
 
   <header class="top row">
     <h1><Icon name={icons.bring_to_front}/>"Shelf Outliner"</h1>
-    <ScenePicker/>
+    <PicturePicker/>
     <AddPhotos/>
     if photos.is_adding { <span class="muted" role="status">"Adding photos…"</span> }
     if photos.total > 0 {

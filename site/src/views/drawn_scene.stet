@@ -1,23 +1,20 @@
 // A scene, in SVG.
+import ../rules/paths
 import ../scenes/goods
 import ../scenes/paint { Mark }
 import ../scenes/scene { Scene }
-import ./paths
+import ../scenes/stocking { SceneNumber }
 
-// Each picture on the page needs its own `number`, which goes in the ids of its parts.
-pub view Picture(scene: Scene, number: Int) {
-  <g
-    id="picture-{number}"
-    aria-hidden="true"
-    font-family="sans-serif"
-    font-weight="bold"
-    text-anchor="middle"
-  >
+// A thumbnail gives its scene's number, to keep the ids of its parts apart from the stage's.
+pub view DrawnScene(scene: Scene, thumbnail: SceneNumber? = none) {
+  live number: Int = thumbnail else 0
+
+  <g aria-hidden="true" font-family="sans-serif" font-weight="bold" text-anchor="middle">
     <Marks marks={scene.backdrop()}/>
     for at, item in scene.items key at {
       path = paths.of_outline(item.outline())
-      <clipPath id="item-{number}-{at}"><path d={path}/></clipPath>
-      <g class="item" clip-path="url(#item-{number}-{at})">
+      <clipPath id="item-{@number}-{at}"><path d={path}/></clipPath>
+      <g class="item" clip-path="url(#item-{@number}-{at})">
         <g transform="translate({item.x} {item.y}) rotate({item.degrees}) scale({item.scale})">
           <Marks marks={goods.marks(item.product, item.hue)}/>
         </g>

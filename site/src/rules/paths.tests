@@ -1,4 +1,4 @@
-import ../rules/sketches { polygon, rectangle }
+import ./sketches { polygon, rectangle }
 
 test "a coarse border has its real corners, and none of its steps" {
   expect of_mask(rectangle(10, 10, 50, 90).fill(), true) == "M10 10L50 10L50 90L10 90Z"

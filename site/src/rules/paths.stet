@@ -1,9 +1,9 @@
 // Shapes in the notation of SVG's paths, which a canvas reads too.
-import ../rules/borders
-import ../rules/geometry { Bounds, Point }
-import ../rules/mask { Mask }
-import ../rules/measures { Measured }
-import ../rules/outline { Outline }
+import ./borders
+import ./geometry { Bounds, Point }
+import ./mask { Mask }
+import ./measures { Measured }
+import ./outline { Outline }
 
 pub fn through(points: [Point]) -> Text {
   "M" + points.map(point => "{point.x} {point.y}").join("L")

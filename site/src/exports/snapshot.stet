@@ -1,9 +1,10 @@
-// A scene as a PNG, with no labels on it. This paints the same marks that picture.stet shows.
+// A scene as a PNG, with no labels on it. This paints the same marks that views/drawn_scene.stet
+// shows.
 import browser
+import ../rules/paths
 import ../scenes/goods
 import ../scenes/paint { Color, Mark }
 import ../scenes/scene { Item, Scene, height, width }
-import ./paths
 
 pub fn png(scene: Scene, name: Str) -> File? {
   canvas = OffscreenCanvas(width, height)
