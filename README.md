@@ -1,262 +1,294 @@
 # Shelf Outliner
 
-A page for labelling overlapping goods on a shelf, to test a camera that counts them. You outline
-each whole object, hidden part and all, and say what it lies behind. The page works out what's left
-to see, and exports both shapes. You can label your own photos, with your own classes. It also draws
-36 scenes to practice on, from tidy to jumbled, and since it knows what it drew, it can mark your
-work there.
+Shelf Outliner is a page for labelling overlapping goods on a shelf, to test a camera that counts
+them. You outline each whole object, hidden part and all, and say what it lies behind. The page
+works out what's left to see, and exports both shapes. You can label your own photos, or practice on
+36 scenes that the page draws and can mark.
 
-It's written in Stet, whose pages are experimental, and has only been tried in Chromium. There's no
-server, and labels, photos and classes are saved in the browser. Serve it by https, or from
-localhost. Elsewhere a browser has no lock to keep two tabs from giving out one id, so the page
-refuses to store photos and classes.
+## Start it
 
-    stet run --watch    # serves it on port 8080, and needs Node 22.15 or later
+    stet run --watch    # serves the page on port 8080, and needs Node 22.15 or later
     stet prove          # proves the claims
     stet test           # runs the tests, which need Chromium, and with --scripts Python 3
     stet release        # writes the site to site/dist
 
-## How to use it
+The page is written in Stet. It has no server, and saves your work in the browser. Serve it by https
+or from localhost, since it refuses to store photos and classes anywhere else.
 
-Press **Add photos** or drop them anywhere in the window, or pick a scene. The button with the
-picture's name lists both.
+## Label a picture
 
-1. Press **Outline**, and click round an object or drag to trace it. Click the first corner to
-   finish.
-2. Choose its class. **Classes** adds your own.
-3. For each object that it overlaps, press **behind** or **in front of**. The other button turns
-   that pair round, and the same one takes it back.
-4. Settle what's listed under **Second look**, where pointing at an item shows its objects. For a
-   likely duplicate, **Delete** one outline, **Keep both**, or **Merge** them, which keeps what you
-   said of each.
-5. **Export**, or on a scene **Check my work**.
+1. Press **Add photos**, drop some anywhere in the window, or pick a scene. The button with the
+   picture's name lists both.
+2. Press **Outline**, and click round an object or drag to trace it. Click the first corner to
+   finish. You can then drag the outline or its corners.
+3. Choose the object's class. **Classes** adds your own.
+4. For each object that it overlaps, press **behind** or **in front of**. The same button takes that
+   back.
+5. Settle what's listed under **Second look**. For a likely duplicate, you can **Delete** one
+   outline, **Keep both** or **Merge** them.
+6. Press **Export**, or on a scene **Check my work**.
 
-A selected outline can be dragged, whole or by its corners. While the picture has the focus, the
-arrow keys move it too, and N and P pick one corner. The keyboard button lists all the keys.
-**Visible parts** and **Pulled apart** show what the labels add up to.
+**Visible parts** and **Pulled apart** show what your labels add up to. The keyboard button lists
+the keys.
 
-## The rules
+### An example
+
+This labels a bottle that stands in front of a baguette. It uses keys, so that your figures will be
+exactly these. Keep the pointer off the picture, and read ×6 as six presses.
+
+In a new browser, press **Next scene** to reach scene 2, which has no labels. These keys outline a
+rectangle of 60 × 20 and call it a baguette:
+
+    O Shift+Left Space Shift+Right×6 Space Shift+Down×2 Space Shift+Left×6 Space Enter 9
+
+These outline one of 20 × 40 across it, and call it a bottle:
+
+    O Shift+Right Shift+Down Space Shift+Up×4 Space Shift+Right×2 Space Shift+Down×4 Space Enter 1
+
+Second look asks "Does Bottle 2 lie behind Baguette 1?" Press **No, in front**, then **Export**, and
+then **Summary (CSV)**. You get scene-02.csv:
+
+    picture,object,class,hidden_percent,pieces,behind,whole_area,whole_x,whole_y,whole_width,whole_height,visible_area,visible_x,visible_y,visible_width,visible_height,order_guessed_with,likely_duplicate_of
+    scene-02.png,1,baguette,33.3,2,2,1200,470,300,60,20,800,470,300,60,20,,
+    scene-02.png,2,bottle,0.0,1,,800,480,290,20,40,800,480,290,20,40,,
+
+The bottle hides 400 of the baguette's 1,200 pixels and cuts it into two pieces, but it's still one
+object. site/src/readme.tests follows this example.
+
+## The rules: what's proved, and what's only tested
 
 A *statement* is your saying that one object lies behind another. A picture's *labels* are its
 outlines, their classes and your statements.
 
-**Where the proofs stop.** They go from a picture's labels to its shapes and figures, and on to the
-text of the JSON and the CSV. The rest is only tested, for every rule below: what the page draws and
-says, what its buttons and keys do, which pictures it exports, downloading, Undo, saving, working in
-several tabs, and the scenes themselves. So is the order that the page guesses where you've made no
-statement.
+The proofs go from a picture's labels to its shapes and figures, and on to the text of the JSON and
+the CSV. What the page draws and says, and what its buttons and keys do, is only tested. The proofs
+take Stet's JSON, CSV and Unicode libraries at their word, and don't say that there's time or memory
+to reach an answer. Ranges that aren't proved, such as that a new outline is in the picture, are
+checked on every call.
 
-| Rule | Proved | Also only tested |
-|-|-|-|
-| Each pixel is visible for at most one object. | An object has just the pixels whose centers are inside its outline. Each of them is visible for exactly one object that has it, and never shows through one that you said is in front. That holds too for the shapes that the page reuses after a change. | |
-| An object that's cut into pieces counts as one. | Each object has one whole shape and one visible shape. Its pieces add up to the visible one. Each piece is one joined patch, and no two touch. | The outlines round the pieces, and their order. |
-| An ordering that would put an object behind itself is refused. | No chain of statements leads from an object back to itself. A statement is refused only if it would make such a loop, and then nothing changes. | |
-| A change doesn't cost other work. | Ordering a pair, or taking that back, changes no other statement, and no outline or class. Adding, reshaping or naming an object changes no statement, and no other's outline or class. Deleting one takes only its own statements with it. What's visible of the others can change. | |
-| A merge loses nothing that was said about a third object. | The larger stays, or the lower number if they're equal. It keeps its outline and its class, or takes the other's class if it had none. It has just the statements that either had with a third object. Other outlines, classes and statements stay as they were. A merge is refused only if statements put a third object between the two, and then nothing changes. | That a statement which both had is kept just once, and that the other's number isn't used again. |
-| Nothing reaches outside its picture. | Every corner, pixel and box is within the size that the labels have for their picture, and that size never changes. | That a photo is measured rightly, and upright. |
-| Labels stay with their own picture. | No two photos have the same name or id, none has a scene's id, and no id is given out again. Adding or removing a photo leaves the others as they were, in order. | That labels are saved and shown under their picture's id, and which files are refused. |
-| A class keeps its id. | No two classes have the same id, and none is deleted. A new one goes last, and renaming one changes no other. A name is accepted just when, trimmed, it has 1 to 40 characters, isn't all white space and ignorable characters, and isn't taken. | Which names count as taken, that the first nine keep their ids, and that an id gives the right name. |
-| No tag covers another. | No two tags overlap, as they're laid out. The first is never shrunk. Another is left out only if even its number would come within a pixel of another tag. | That a tag shrinks to its number only when it has to, which tags there are, which comes first, and their sizes. |
-| Boxes are tight. | A box holds every pixel of its shape, and each side touches one. | |
-| The hidden percentage is right. | It's the share of the whole shape's pixels that aren't visible. It's rounded to the nearest tenth, except that 0% and 100% are kept for none and all. | |
-| Likely duplicates are flagged. | A pair is flagged just when it's at least 70% alike, or has one class and at least 90% of one lies inside the other, unless you pressed **Keep both**. That choice lasts just until one of the two is moved, reshaped, deleted or merged into another. | That a pair is listed once, with the right reason and share. The flags for guessed orders and unnamed objects. |
-| Only orders that were given or asked for are marked. | **Check my work** calls an order wrong only if your statements put it that way, directly or through a chain, or if Second look lists the pair. It matches no outline or object twice, and none with a fit below 40%. | That each such wrong order is reported, and the rest of marking, including the fit and the score. |
-| The JSON is true to the labels. | Each object has exactly one annotation, with an id of its own. That has the right class, outline, masks, areas, boxes, hidden percentage, areas of pieces, likely duplicates and objects that it was said to lie behind. Each picture is listed with its id, name and size, and each class with its id. | The names of the fields, classes and scenes' files, the guessed orders, and each piece's box and outlines. |
-| So is the CSV. | It has a row for each object, with the right picture, number, class, hidden percentage, count of pieces, areas and likely duplicates, each under its heading. | Its boxes, what an object lies behind, the guessed orders, and the names of the classes and scenes' files. |
-| A photo is given back unchanged. | Nothing. | Its bytes. The browser may change its name, as by turning a colon into `_`. |
-| The PNG shows the scene's true shapes. | Nothing. | Its colors in three scenes, at every third pixel each way, away from the objects' edges. Where the lettering and the curved marks go isn't tested. |
+### Shapes and order
 
-The proofs take Stet's JSON, CSV and Unicode libraries at their word. They say that an answer is
-right if there is one, and not that there's time or memory to reach it. Both files are made a picture
-at a time. It's proved that the parts add up to the whole, for any number of pictures. That the
-workers hand back each picture's part in order, and that the browser joins them, is only tested.
+These are proved:
 
-**Checked as it runs.** Saved labels are checked as they're loaded. They aren't used if they have a
-loop, if their order doesn't list each object once, or if they don't fit the picture's size. The
-picture then starts afresh, and its next change moves the old labels to `unread/` in the browser's
-storage. If the list of photos or of classes can't be read, the page says so, and refuses to change
-it. Ranges that aren't proved, such as that a new outline is in the picture, are checked on every
-call.
+- An object has just the pixels whose centers are inside its outline, and an outline with none is
+  refused. No corner, pixel or box is outside the size that the labels have for their picture.
+- Each outlined pixel is visible for exactly one object, and never shows through one that you said
+  is in front. That holds too for the shapes that the page reuses after a change.
+- An object that's cut into pieces still has one visible shape, which the pieces add up to. Each
+  piece is one joined patch, and no two touch, even at a corner.
+- A box holds every pixel of its shape, and each side touches one.
+- The hidden percentage is the share of the whole shape that isn't visible. It's rounded to a tenth,
+  except that 0% and 100% are kept for none and all.
+- No statements can put an object behind itself. One is refused only if it would make such a loop,
+  and then nothing changes.
+- Ordering a pair, taking that back, or adding, reshaping or naming an object changes no other
+  statement, outline or class. Deleting an object takes only its own statements with it.
 
-Where the brief is silent, the page goes by these:
+The outlines round the pieces, and the pieces' order, are only tested. So is guessing. Until you
+order an overlap, the page guesses, and starts with a new object at the back. Second look lists
+unnamed objects, and each guess that decides at least 1% of either object, unless the pair is a
+likely duplicate.
 
-- A pixel is in an object if its center is inside the outline. Corners stay inside the picture, and
-  an outline with no pixel in it is refused. If an outline loops over itself, what it goes round
-  twice is outside, so a trace that goes round an object twice leaves only slivers.
-- Pixels that touch, even at a corner, are in one piece.
-- Until you order an overlap, the page guesses, and starts with a new object at the back. It flags
-  each guess that decides at least 1% of either object, unless the pair is flagged as a likely
-  duplicate.
-- Two outlines are likely duplicates if they share at least 70% of the pixels that either has,
-  whatever their classes. So are two of the same class if at least 90% of the smaller's pixels are
-  in the other, whichever is in front. An unnamed object has the same class as nothing. Each share
-  is rounded to a tenth first, as the page shows it, and a pair that meets both rules is listed
-  once, as alike.
-- **Keep both** lasts until one of the two outlines changes. Naming can raise or drop a flag, but
-  never takes back **Keep both**.
-- Flags don't stop an export. They go in the files.
-- A wholly hidden object is exported too, with an area of 0. So the count to expect of the camera is
-  that of the annotations whose `area` is above 0.
-- In marking, each object earns its fit (the same share as for duplicates, from 40% up), less a
-  quarter for the wrong class and a quarter for being wrongly in front. A missed or an extra object
-  earns nothing, and the score is the average.
-- When two outlines fit one object equally, to a tenth, the one in front is marked, and the other is
-  extra.
-- A pair that's the wrong way round is charged for, and gets its remark, only if your statements put
-  it that way, directly or through a chain, or if Second look lists it, as a question of order or as
-  a likely duplicate.
-- An unfinished outline stays with its picture until you finish it, or press **Cancel** or Escape
-  while drawing it. It isn't saved, so the browser asks before you leave.
-- Undo starts afresh when you change pictures or reload, or when another tab saves. It doesn't bring
-  back a canceled outline.
+### Duplicates and merging
 
-### Merging
+These are proved:
 
-- **Merge** makes a likely duplicate one object. The one with the larger whole area stays, or the
-  lower number if they're equal, and it keeps its number and its outline. The other's number isn't
-  used again.
-- It keeps its class, and takes the other's only if it's unnamed.
-- It keeps what was said between itself and any third object, and takes over what was said between
-  the other and any third object. A statement that both had is kept once, and one between the two
-  themselves goes. No third object's outline or class changes.
-- What it takes over counts as if you had just said it, so a guessed order can change, and is asked
-  about as usual.
-- If statements lead from one of the two to the other through any third object, the merge is
-  refused and changes nothing. The message spells out that chain, and you choose which statement to
-  take back.
-- **Keep both** lasts for the pairs of the one that stays, and isn't passed on from the other.
-- Afterwards it's selected, and a message says which went into which, by their names before the
-  merge. One Undo brings back both, with their classes and all that was said of them.
+- Two outlines are flagged as likely duplicates just when they share at least 70% of the pixels that
+  either has, or have the same class and at least 90% of one lies inside the other. Each share is
+  rounded to a tenth first. An unnamed object has the same class as nothing.
+- **Keep both** drops the flag just until one of the two is moved, reshaped, deleted or merged into
+  another.
+- In a merge, the object with the larger whole area stays, or the lower number if they're equal. It
+  keeps its outline and its class, or takes the other's class if it had none.
+- It then has just the statements that either had with a third object. Other outlines, classes and
+  statements stay as they were.
+- A merge is refused only if statements put a third object between the two, and then nothing
+  changes.
 
-### Photos
+These are only tested:
 
-- **Add photos** takes PNG and JPEG files, chosen or dropped, and opens the first that it accepts.
-  They stay in the browser, and are listed apart from the scenes.
-- The page shows how many files are done, of how many, counting those that were chosen meanwhile. A
-  file is done once it's on disk, or has been refused. The last count stays until you open another
-  picture or add more.
-- A photo is labelled in its own pixels, and a JPEG that's marked as turned is labelled upright.
-  Every rule of the scenes holds on it, and no corner, box or mask reaches outside it. Only **Check
-  my work** is missing.
-- A file is refused, by name and with the reason, if it isn't a readable PNG or JPEG, has a side
-  over 4096 pixels, or can't be stored. The others are still added.
-- A photo is known by its file name. The same name and bytes open it again, and the same name with
-  other bytes is refused.
-- What's in a file decides whether it's a PNG or a JPEG, whatever it's called. Names are compared
-  exactly, so door.png and Door.png are two photos.
-- **Remove**, in the list of photos, asks first, and then deletes the photo and its labels for good.
-  It asks again if another tab has outlined more meanwhile. A tab that had the photo open says that
-  it's gone, and goes back to the last scene.
-- Labels are only ever shown or exported with the picture that they were drawn on, even with two
-  tabs open. A photo keeps one image id, which no other picture in this browser has ever had. They
-  start at 1001, and another browser gives out the same ones.
-- Photos and scenes never share an export. The labelled photos go in the order that they were added.
-- Any picture can be enlarged eight times, and until a pixel is as large as a scene's can be. While
-  a photo's pixels are too small to see, borders are drawn without their steps, up to 1.5 pixels
-  off.
+- A pair is listed once, with its reason and share, and as alike if it meets both rules.
+- After a merge, a statement that both had is kept once, and the other's number isn't used again.
+  What's taken over counts as if you had just said it, so a guessed order can change.
+- The merged object is selected, a message says which went into which, and one Undo brings back
+  both. A refusal spells out the chain of statements.
 
 ### Classes
 
-- You can add classes, and rename those that you added. They take ids from 10 up, are offered on
-  every picture, and are never deleted. The first nine keep their names, ids and keys.
-- A name is trimmed, and has 1 to 40 characters. It's refused if it's blank, or if, ignoring case,
-  it's another class's, "unnamed" or "Object". Characters are counted as Unicode's code points, and
-  accents make a name different.
-- To judge whether a name is blank or taken, Unicode's default-ignorable characters, such as a
-  zero-width space, are left out. What's left is trimmed, and each run of white space counts as one
-  space. A name that's accepted keeps them all, and they count toward its 40.
-- Letters that merely look alike, such as a Latin C and a Cyrillic С, aren't caught.
-- A name that was saved before these rules stays, even if it would now be refused.
-- Ours work like the nine in duplicates, counts and marking, but have no keys.
-- Adding or renaming a class never changes which class an object has, or any class's id. Undo covers
-  neither.
+The page comes with nine classes, which have the ids and keys 1 to 9. Yours take ids from 10 up, can
+be renamed, and work like the nine on every picture, but have no keys.
 
-### Crowded pictures
+These are proved:
 
+- No two classes have the same id, and none is deleted. A new one goes last, and renaming one
+  changes no other.
+- A name is accepted just when, trimmed, it has 1 to 40 code points, isn't all white space and
+  Unicode's default-ignorable characters, and isn't taken.
+
+These are only tested:
+
+- A name is taken if it's another class's, "unnamed" or "Object". That ignores case and ignorable
+  characters, and counts a run of white space as one space, but accents make a name different. An
+  accepted name keeps all of these.
+- A name that's already saved stays, even if it would be refused now.
+- The first nine keep their ids, an id gives the right name, and no change to the classes changes
+  which one an object has.
+
+### Photos
+
+It's proved that no two photos have the same name or id, that none has a scene's id, and that no id
+is given out again. Adding or removing one leaves the others as they were, in order.
+
+These are only tested:
+
+- The page takes PNG and JPEG files, judged by their contents, and opens the first that it accepts.
+  It names each file that's unreadable, has a side over 4096 pixels or can't be stored, and still
+  adds the others.
+- It counts the files that are on disk or refused, of all that were chosen meanwhile. The last count
+  stays until you open another picture or add more.
+- A photo is known by its exact file name. The same name and bytes open it again, and the same name
+  with other bytes is refused. Ids start at 1001.
+- A photo is labelled upright, in its own pixels, by the same rules as a scene.
+- **Remove** asks, and then deletes the photo and its labels for good. It asks again if another tab
+  has outlined more meanwhile. A tab that had the photo open says so, and goes back to the last
+  scene.
+
+### Marking
+
+It's proved that **Check my work** matches no outline or object twice, and none with a fit below
+40%. It calls an order wrong only if your statements put it that way, directly or through a chain,
+or if Second look lists the pair.
+
+The rest is only tested, and so are the scenes themselves. An object's fit is the share of pixels
+that it has in common with your outline. It earns that, less a quarter for the wrong class and a
+quarter for being wrongly in front. A missed or an extra object earns nothing, and the score is the
+average. Of two outlines that fit equally, to a tenth, the one in front is marked.
+
+### What the picture shows
+
+It's proved that no two tags overlap as they're laid out, that the first is never shrunk, and that
+another is left out only if even its number would come within a pixel of another tag.
+
+These are only tested:
+
+- A tag shrinks to its number only when it has to. The selected object's comes first, then those
+  that stand out, then the rest from front to back, and last the numbers on smaller pieces. A wholly
+  hidden object has none.
 - Pointing at an item in Second look, or focusing one of its buttons, makes just its objects stand
-  out, with no other overlap amber.
-- No tag covers another. One that would shrinks to its number, or else is left out. The selected
-  object's name comes first, then those that stand out, then the rest from front to back, and last
-  the numbers on smaller pieces. An object that's wholly hidden has no tag.
+  out.
+- Any picture can be enlarged eight times, and until a pixel is as large as a scene's can be. While
+  pixels are too small to see, borders are drawn up to 1.5 pixels off.
 
-## Exports
+### Saving and Undo
 
-The JSON is laid out as in COCO, though it hasn't been tried with COCO's own tools. It has one
-annotation for each object. Boxes are `[x, y, width, height]` from the top left, outlines are
-`[x, y, x, y, …]`, and masks are COCO's uncompressed run lengths.
+These are only tested:
+
+- Labels are only ever shown or exported with the picture that they were drawn on, even with two
+  tabs open.
+- An unfinished outline stays with its picture until you finish or cancel it. It isn't saved, so the
+  browser asks before you leave.
+- Undo starts afresh when you change pictures or reload, or when another tab saves any picture. It
+  doesn't cover a canceled outline, or adding and renaming classes.
+- Saved labels are checked as they're loaded. If they have a loop, don't order each object once or
+  don't fit the picture, it starts afresh, and its next change copies them to `unread/` in storage.
+- If the list of photos or of classes can't be read, the page says so, and refuses to change it.
+
+### Exports
+
+The JSON is laid out as in COCO, with one annotation for each object. Boxes are
+`[x, y, width, height]` from the top left, outlines are `[x, y, x, y, …]`, and masks are COCO's
+uncompressed run lengths. The CSV has the figures without the shapes.
 
 | Fields | What they hold |
 |-|-|
 | `object`, `category_id` | Its number in the picture, and its class, which is 0 if it's unnamed. |
 | `whole_outline`, `whole_segmentation`, `whole_bbox`, `whole_area` | The whole shape. |
-| `segmentation`, `bbox`, `area` | The visible part. If there's none, the box is all zeros. |
+| `segmentation`, `bbox`, `area` | The visible part. If there's none, the area and the box are zeros, so expect the camera to count only those whose `area` is above 0. |
 | `visible_pieces` | Each piece's area, box and outlines. A pixel is in the piece if an odd number of those enclose it, which allows for holes. |
 | `hidden_percent` | How much of it other outlined objects cover. |
 | `behind` | The objects that it was said to lie behind. |
-| `order_guessed_with`, `likely_duplicate_of` | What still needs a second look. |
+| `order_guessed_with`, `likely_duplicate_of` | What still needs a second look, which never stops an export. |
 
-The JSON lists every class. Both files give the first nine in lower case, and ours as they were
-typed. The CSV has the figures without the shapes. A scene's picture is a PNG without labels, and a
-photo's is the file that was added.
+These are proved:
 
-- Scene 1 starts with sample labels on three of its seven objects. **Include every labelled scene**
-  leaves it out, and says so, while its outlines, classes and statements are just the sample's,
-  whatever the objects' numbers. It can still be exported alone.
-- A file holds the labels and classes as they were when its button was pressed. You can close the
-  dialog and go on working while it's made, and the page shows how many pictures are done.
-- Files come in the order that they were asked for. Asking again for one that's still on its way,
-  with nothing changed, doesn't give a second. Leaving the page drops those that haven't come.
-- If a file can't be made, the page names it, and gives no part of it. So it does for a photo that's
-  removed before its turn, and the other pictures still come.
-- The count of what needs a second look, and the CSV's preview, show once every picture has been
-  checked, and the buttons don't wait for that. The preview takes in no more pictures once it has
-  1,000 objects, and then says that it's cut short.
-- The work is done in workers. If their script can't be loaded, the page does it itself, and pauses
-  for each picture.
+- The JSON lists each picture with its id, name and size, and every class with its id. Each object
+  has exactly one annotation, with an id of its own, and the table's fields are true to the labels,
+  apart from those that are named below. That holds for any number of pictures, so long as the
+  workers hand back each picture's part in order and the browser joins the parts.
+- The CSV has a row for each object of the pictures that the workers hand back. That has the right
+  picture, number, class, hidden percentage, count of pieces, areas and likely duplicates.
+
+These are only tested:
+
+- The workers and the browser do their part. If the workers' script can't be loaded, the page does
+  their work itself.
+- The guessed orders, each piece's box and outlines, and the CSV's boxes and `behind` are right. So
+  are the names of fields, files and classes, with the first nine in lower case and yours as typed.
+- A photo is given back byte for byte, and a scene as a PNG without labels. Three scenes' colors are
+  sampled, away from edges, but the lettering and curved marks aren't checked.
+- Photos and scenes never share an export, and photos go in the order that they were added.
+- Scene 1 starts with sample labels. **Include every labelled scene** leaves it out, and says so,
+  while its outlines, classes and statements are just the sample's. It can be exported alone.
+- A file holds the labels and classes as they were when its button was pressed, so you can go on
+  working while the page counts the pictures that are done. Files come in the order asked for, and
+  asking again for one that's on its way, with nothing changed, doesn't give a second.
+- If a file can't be made, or a photo is removed before its turn, the page names it and gives no
+  part of it. The other pictures still come.
+- The dialog counts what needs a second look and previews the CSV, and its buttons don't wait for
+  that. The preview takes in no more pictures once it has 1,000 objects, and then says so.
+
+## Known limits
+
+- The browser may clear its storage, and an export can't be read back in.
+- Two tabs that change one picture at nearly the same moment can lose a change, without a message.
+- The browser doesn't ask if you leave while photos are being added or files are being made. Those
+  that aren't done are dropped.
+- A picture whose saved labels can't be read is left out of an export of every picture, without a
+  word. The warning shows only while that picture is open.
+- If the browser renames a photo as it downloads, as by turning a colon into `_`, the JSON's
+  `file_name` no longer finds it.
+- No field says that a JPEG is turned. Its labels are upright and its file is unchanged, so a tool
+  that ignores the turn will misplace the masks.
+- A class or a photo whose name starts with `=` goes into the CSV as it is, and a spreadsheet may
+  take it for a formula.
+- Each browser gives out the same ids for photos and classes, so two labellers' exports can't simply
+  be joined.
+- What an outline goes round twice is outside it, so tracing an object twice leaves only slivers,
+  with no flag.
+- Names whose letters merely look alike, such as a Latin C and a Cyrillic С, count as different.
+- Stet's pages are experimental. This one has only been tried in Chromium, and its JSON hasn't been
+  tried with COCO's own tools.
 
 ## Speed
 
-These were measured by slow/timings.py, in Chromium on four shared cores with no GPU, from the input
-to the next frame. The photo is a JPEG of 4000 × 3000 and 4.5 MB. It has 60 ovals of 24 corners,
-each 520 × 680, with 104 overlaps still to order.
+The scripts in slow/ measured these in Chromium, on four shared cores with no GPU. A crowded photo
+is 4000 × 3000, with 60 overlapping ovals.
 
 | Step | Time |
 |-|-|
-| Each move of a drag | 90 ms as a rule, and 130 ms at worst |
-| Dropping or naming an object | 0.3 s |
-| Merging a duplicate | 0.2 s |
-| Adding the photo | 0.8 s |
-| Opening **Export**, and writing the JSON | 0.7 s and 1.3 s, while the page goes on answering |
+| Each move of a drag on a crowded photo | 90 ms |
+| Dropping, naming or merging an object there | 0.3 s |
+| Writing its JSON | 1 s |
+| Writing the JSON of 200 such photos, which is 268 MB | 60 s, while the page goes on answering |
+| Adding 1,000 PNGs of 640 × 480 | 65 to 85 s, and over twice that while their list is showing |
 
-That's about 11 moves a second. Measured in the same way, a move in scene 30 takes 45 ms, and took
-75 ms before photos were added. Large files and large objects are slower. With a PNG of 4096 × 4096
-and 58 MB, and 60 objects that each cover most of it, adding the photo takes up to 8 s, a move 0.5
-s, a new outline 2.6 s and the JSON 20 s. Among 60 objects of about that size, a merge takes 1.5 s,
-as **Delete** does.
-
-slow/biggest_export.sh exports 200 photos with those 60 ovals each. Checking them takes 40 s, the
-JSON of 268 MB 77 s, the CSV 36 s and the pictures 24 s. The largest export tried was the JSON of 500
-such photos, which was 670 MB and took 187 s. In neither did the page freeze for over 0.2 s.
-
-Adding 1,000 PNGs of 640 × 480 takes 65 to 85 s, by slow/adding_pace.py. The first hundred and the
-last each take 6 to 9 s, in one batch or ten, and with another tab open. It's less than half as fast
-while the list of that many photos is showing.
+Large objects are slower. With 60 that each cover most of a photo of 4096 × 4096, a move takes 0.5 s
+and the JSON 20 s.
 
 ## The code
 
 In site/src, rules/ has the pixels and the order, scenes/ draws the shelves, and exports/ writes the
-files. None of those has a var or a view. state/ has the vars, and views/ has the markup. To follow
-the main rules, read rules/order.stet and then rules/survey.stet. The longer proofs are in
-rules/proofs/ and exports/proofs/. state/folder.stet keeps tabs from giving out one id twice, which
-test/two_tabs.py tries in real time. exports/sheets.stet does an export's heavy work in workers, and a
-claim in app.stet keeps other code from going round it.
+files. None of those has a var or a view. state/ has the vars, and views/ has the markup. Start with
+rules/order.stet, rules/survey.stet and exports/coco.stet. The longer proofs are in rules/proofs/
+and exports/proofs/. The page tests share steps.tests, and the scripts in test/ try what needs real
+time, such as tabs that race for an id.
 
 The page uses Stet's look, icons, data table, code view, dialogs, tabs, toasts, tooltips, shortcuts,
 gestures, undo, and uploads' button and drop zone. It leaves these:
 
 - **uploads' queue** is for sending files to a server.
 - **storage's slots and records** hold the labels, but not the photos or the classes, since they let
-  the later of two tabs win.
+  the later of two tabs win. state/folder.stet holds those.
 - **extra/zoomable's frame** takes drags, double clicks and arrow keys, which drawing needs. Its
   zoom rules and its buttons are used.
 - **extra/sortable** would order every pair of objects, where a labeller can only see the order of
