@@ -19,6 +19,7 @@ pub fn Numbering.new(sources: [Source]) -> Numbering {
 
   var first_ids = List<Int>(), next_id = 1
   for done, source in sources {
+    // An id follows all the objects of the pictures before.
     invariant next_id == first_id(sources, done)
 
     first_ids.push(next_id)
