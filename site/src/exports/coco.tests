@@ -1,4 +1,4 @@
-import ui_model
+import runs as waiting
 import worker
 import ../rules/album { Photo }
 import ../rules/geometry { scene_size }
@@ -12,9 +12,9 @@ with worker.Workers = worker.OnThisThread {}
 pub data Dataset { images: List<Image>, categories: List<Category>, annotations: List<Annotation> }
 pub Dataset is Json
 
+// With no page open, code that waits needs a scope to run in.
 fn text_of(sources: [Source], classes: Classes) -> Text {
-  var stretches = List<Held<Text>>()
-  ui_model.run(() => stretches = await write(sources, classes, text => Text(text), () => {}))
+  stretches = waiting.scope(() => await write(sources, classes, text => Text(text), () => {}))
   stretches.map(it => it.body).join("")
 }
 
