@@ -270,7 +270,7 @@ is 4000 × 3000, with 60 overlapping ovals.
 | Dropping, naming or merging an object there | 0.3 s |
 | Writing its JSON | 1 s |
 | Writing the JSON of 200 such photos, which is 268 MB | 60 s, while the page goes on answering |
-| Adding 1,000 PNGs of 640 × 480 | 65 to 85 s, and over twice that while their list is showing |
+| Adding 1,000 PNGs of 640 × 480 | 50 to 85 s, and over twice that while their list is showing |
 
 Large objects are slower. With 60 that each cover most of a photo of 4096 × 4096, a move takes 0.5 s
 and the JSON 20 s.
